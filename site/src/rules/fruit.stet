@@ -1,0 +1,73 @@
+// A piece of fruit. Its ripeness isn't stored: it's worked out from the fruit's own age and
+// exposure, so nothing else can affect it.
+
+// `pace` is what a tick of age adds to ripeness, and `sensitivity` is what a unit of exposure adds,
+// both in parts of `fineness`. `gas` is the most that the fruit gives off in a tick.
+pub table Kind | plural: Str | pace: u16 | sensitivity: u16 | gas: u16 {
+  banana       | "bananas"   | 4400      | 26               | 110
+  pear         | "pears"     | 1600      | 32               | 45
+  apple        | "apples"    | 4200      | 13               | 70
+  orange       | "oranges"   | 3000      | 22               | 0
+}
+
+const fineness = 10_000
+
+// A fruit takes in no more than this in a tick, however thick the gas is.
+pub const largest_dose = 1400
+
+pub type Ripeness = Int where 0 <= it <= 1000
+
+// A fruit is at its best in the middle of the time that it's ripe.
+pub table Stage | label: Str          | is_for_sale: Bool {
+  green         | "green"             | false
+  turning       | "turning"           | false
+  ripe          | "ripe"              | true
+  best          | "at its best"       | true
+  freckled      | "ripe and freckled" | true
+  spoiled       | "spoiled"           | false
+}
+
+table stage_at(ripeness: Ripeness) -> Stage {
+  0..250   => :green
+  250..450 => :turning
+  450..560 => :ripe
+  560..740 => :best
+  740..880 => :freckled
+  else     => :spoiled
+}
+
+// `age` is in ticks, and `exposure` is the sum of the doses of gas that it has taken in.
+pub data Fruit { id: Size, kind: Kind, age: Size = 0, exposure: Size = 0 }
+
+pub fn Fruit.ripeness(self) -> Ripeness {
+  min((@age * @kind.pace + @exposure * @kind.sensitivity) / fineness, 1000)
+}
+
+pub fn Fruit.stage(self) -> Stage { stage_at(@ripeness()) }
+
+// The same fruit after one more tick in a tray that holds this much gas.
+pub fn Fruit.after_tick(self, gas: Size) -> Fruit {
+  claim result.id == @id and result.kind == @kind and result.age == @age + 1
+  claim @exposure <= result.exposure <= @exposure + gas
+  claim result.ripeness() >= @ripeness()
+
+  Fruit { ..self, age: @age + 1, exposure: @exposure + min(gas, largest_dose) }
+}
+
+// The gas starts as the fruit turns, is strongest while it's ripe, and dwindles as it spoils.
+pub fn Fruit.gas_given_off(self) -> Size {
+  claim if @stage() == :green or @kind == :orange { result == 0 }
+
+  rising = (@ripeness() - 250) / 2
+  falling = 25 + (1000 - @ripeness()) / 3
+  min(rising, falling).clamp(0, 100) * @kind.gas / 100
+}
+
+// Of two fruits of a kind, one that's no younger and no less exposed is no less ripe. So two that
+// match in both are equally ripe.
+pub proof fn ripeness_follows_age_and_exposure(lesser: Fruit, greater: Fruit) {
+  require lesser.kind == greater.kind
+  require lesser.age <= greater.age and lesser.exposure <= greater.exposure
+  claim lesser.ripeness() <= greater.ripeness()
+  claim Int(lesser.stage()) <= Int(greater.stage())
+}

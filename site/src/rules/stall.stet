@@ -1,0 +1,114 @@
+// The display: its fruit, its covers and the gas among them.
+import ./air { Air }
+import ./drift { Breeze, Cover }
+import ./fruit { Fruit, Kind }
+import ./grid { Tray, tray_count }
+
+// Each fruit is given the next id as it's laid out, so it can be followed when it's moved.
+pub type Stall {
+  pub readonly trays: List<Fruit?>,
+  pub readonly covers: List<Cover>,
+  pub readonly air: Air,
+  next_id: Size,
+} where trays.size == tray_count and covers.size == tray_count
+  claim every tray: Tray {
+    if @trays[tray] is some(fruit) { fruit.id < @next_id }
+  }
+  claim has_no_twins(@trays)
+  // Nothing lies over a gap.
+  claim every tray: Tray {
+    if @covers[tray] == :gap { @trays[tray] is none }
+  }
+  // Whatever is done to the stall, no fruit in it becomes less ripe.
+  claim every method { none_is_less_ripe(old @trays, @trays) }
+
+spec fn has_no_twins(trays: [Fruit?]) -> Bool {
+  every here in 0..trays.size {
+    every there in 0..trays.size {
+      if trays[here] is some(one) and trays[there] is some(other) and one.id == other.id {
+        here == there
+      }
+    }
+  }
+}
+
+spec fn none_is_less_ripe(earlier: [Fruit?], later: [Fruit?]) -> Bool {
+  every from in 0..earlier.size {
+    every to in 0..later.size {
+      if earlier[from] is some(was) and later[to] is some(now) and was.id == now.id {
+        now.ripeness() >= was.ripeness()
+      }
+    }
+  }
+}
+
+pub fn Stall.new() -> Stall {
+  Stall {
+    trays: List.filled(tray_count, none),
+    covers: List.filled(tray_count, Cover.bare),
+    air: Air(),
+    next_id: 0,
+  }
+}
+
+pub fn Stall.has_room(self, tray: Tray) -> Bool { @trays[tray] is none and @covers[tray] != :gap }
+
+// Lays out a green fruit, and returns false if the tray has no room for one.
+pub fn Stall.lay(edit self, tray: Tray, kind: Kind) -> Bool {
+  claim result == old @has_room(tray)
+  claim if result {
+    @trays[tray] is some(fruit) and fruit.kind == kind and fruit.ripeness() == 0
+  }
+
+  if not @has_room(tray) { return false }
+  @trays[tray] = Fruit { id: @next_id, kind }
+  @next_id += 1
+  true
+}
+
+pub fn Stall.remove(edit self, tray: Tray) -> Fruit? {
+  claim result == old @trays[tray] and @trays[tray] is none
+  claim every other: Tray { other == tray or @trays[other] == (old @trays)[other] }
+
+  @trays[tray].take()
+}
+
+// Exchanges what two trays hold, unless one of them is a gap.
+pub fn Stall.exchange(edit self, one: Tray, other: Tray) {
+  if @covers[one] != :gap and @covers[other] != :gap { @trays.swap(one, other) }
+}
+
+// Returns false if nothing changed. A gap can't be opened under a fruit.
+pub fn Stall.set_cover(edit self, tray: Tray, cover: Cover) -> Bool {
+  if @covers[tray] == cover or (cover == :gap and @trays[tray] is not none) { return false }
+  @covers[tray] = cover
+  true
+}
+
+pub fn Stall.tick(edit self, breeze: Breeze) {
+  // What becomes of a fruit depends only on that fruit, and on the gas in its own tray.
+  claim every tray: Tray {
+    @trays[tray] == (old @trays)[tray].map(fruit => fruit.after_tick((old @air.gas)[tray]))
+  }
+
+  // The gas that's counted as released is exactly what the fruit gave off.
+  claim @air.released == old @air.released + @trays.sum(gas_from)
+
+  @trays = ripened(@trays, @air.gas)
+  release_gas(edit @air, @trays)
+  drift.drift(edit @air, @covers, breeze)
+}
+
+fn ripened(trays: [Fruit?], gas: [Size]) -> List<Fruit?> {
+  List.filled_by(tray_count, tray => trays[tray].map(fruit => fruit.after_tick(gas[tray])))
+}
+
+fn gas_from(held: Fruit?) -> Size {
+  if held is some(fruit) { fruit.gas_given_off() } else { 0 }
+}
+
+fn release_gas(edit air: Air, trays: [Fruit?]) {
+  claim air.released == old air.released + trays.sum(gas_from)
+
+  for tray, held in trays { air.release(tray, gas_from(held)) }
+}
