@@ -1,0 +1,90 @@
+// The monkey, who comes down from the beam twice a day and follows his nose.
+import ./calendar { hour }
+import ./fruit { Fruit }
+import ./grid { Tray, tray_count }
+import ./routes { Spot, is_reachable, routes_from, spot_of }
+import ./stall { Stall }
+
+// This is on the beam, near its right end.
+pub const perch: Spot = 11
+
+const raid_times = [12 * hour, 21 * hour]
+pub const meal_ticks = 3 * hour
+
+pub type Errand = resting | prowling | fleeing(loot: Fruit) | eating(loot: Fruit, ticks_left: Size)
+
+pub type Monkey { pub readonly spot: Spot, pub readonly errand: Errand, pub readonly thefts: Size }
+
+pub fn Monkey.new() -> Monkey { Monkey { spot: perch, errand: :resting, thefts: 0 } }
+
+// A fruit's scent is the gas in its tray. He can get a paw under a cloth, but not into a bag.
+spec fn is_within_reach(stall: Stall, from: Spot, tray: Tray) -> Bool {
+  stall.trays[tray] is not none
+    and stall.covers[tray] != :bag
+    and is_reachable(stall.covers, from, spot_of(tray))
+}
+
+// The reachable fruit with the strongest scent.
+pub fn Monkey.pick(self, stall: Stall) -> Tray? {
+  claim if result is some(picked) { is_within_reach(stall, @spot, picked) }
+  claim every tray: Tray {
+    if is_within_reach(stall, @spot, tray) {
+      result is some(picked) and stall.air.gas[picked] >= stall.air.gas[tray]
+    }
+  }
+
+  ways = routes_from(stall.covers, @spot)
+  List
+    .filled_by(tray_count, tray => Tray(tray))
+    .filter(
+      tray => stall.trays[tray] is not none
+        and stall.covers[tray] != :bag
+        and not ways[spot_of(tray)].is_empty()
+    )
+    .max_by(tray => stall.air.gas[tray])
+}
+
+pub fn Monkey.tick(edit self, edit stall: Stall, time: Size) {
+  // He takes nothing but the fruit that he picks at this moment, and only when he's on its tray.
+  claim every tray: Tray {
+    stall.trays[tray] == (old stall).trays[tray]
+      or (old @pick(stall) == tray and old @spot == spot_of(tray) and stall.trays[tray] is none)
+  }
+
+  // Fruit in a bag is safe.
+  claim every tray: Tray {
+    if (old stall).covers[tray] == :bag { stall.trays[tray] == (old stall).trays[tray] }
+  }
+
+  match @errand {
+    :resting => if raid_times.has(calendar.time_of_day(time)) { @errand = :prowling }
+    :prowling => @prowl(edit stall)
+    :fleeing(loot) => if not @hop_toward(perch, stall) { @errand = :eating(loot, meal_ticks) }
+    :eating(_, 0) => @errand = :resting
+    :eating(loot, ticks_left) => @errand = :eating(loot, ticks_left - 1)
+  }
+
+  if @errand is :resting { _ = @hop_toward(perch, stall) }
+}
+
+// He sniffs again before each hop, so he changes course if the gas or the covers change.
+fn Monkey.prowl(edit self, edit stall: Stall) {
+  tray = @pick(stall) else {
+    @errand = :resting
+    return
+  }
+
+  if @spot != spot_of(tray) {
+    _ = @hop_toward(spot_of(tray), stall)
+  } else if stall.remove(tray) is some(loot) {
+    @errand = :fleeing(loot)
+    @thefts += 1
+  }
+}
+
+// Returns false if he's there already, or has been walled off from it.
+fn Monkey.hop_toward(edit self, goal: Spot, stall: Stall) -> Bool {
+  if @spot == goal { return false }
+  @spot = routes_from(stall.covers, @spot)[goal].get(1) else return false
+  true
+}

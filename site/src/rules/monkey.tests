@@ -1,0 +1,65 @@
+import ./drift { Cover }
+
+const banana_tray = 38
+const pear_tray = 21
+
+// A ripe banana far from the perch, and a green pear close to it.
+fn tempting_stall() -> Stall {
+  var stall = Stall()
+  expect stall.lay(banana_tray, :banana) and stall.lay(pear_tray, :pear)
+  while stall.trays[banana_tray]?.stage() != :ripe { stall.tick(0) }
+  stall
+}
+
+fn surround_banana(edit stall: Stall, cover: Cover) {
+  for tray in [26, 37, 39, 50] { expect stall.set_cover(tray, cover) }
+}
+
+fn raid(edit monkey: Monkey, edit stall: Stall) {
+  monkey.tick(edit stall, 12 * hour)
+  while monkey.errand is :prowling { monkey.tick(edit stall, 0) }
+}
+
+test "he passes the nearer fruit for the one that smells stronger, and takes it home" {
+  var stall = tempting_stall(), monkey = Monkey()
+  expect stall.set_cover(banana_tray, :cloth)
+  raid(edit monkey, edit stall)
+  expect stall.trays[banana_tray] is none and stall.trays[pear_tray] is not none
+  for _ in 0..14 { monkey.tick(edit stall, 0) }
+  expect monkey.spot == perch and monkey.thefts == 1
+  expect monkey.errand is :eating(loot, _) and loot.kind == :banana
+}
+
+test "he settles for the pear when the banana is walled off" {
+  var stall = tempting_stall(), monkey = Monkey()
+  surround_banana(edit stall, each(Cover.gap, Cover.bag))
+  raid(edit monkey, edit stall)
+  expect stall.trays[banana_tray] is not none and stall.trays[pear_tray] is none
+}
+
+test "he gives up if all the fruit is bagged, even under his feet" {
+  var stall = tempting_stall(), monkey = Monkey()
+  while monkey.spot != spot_of(banana_tray) { monkey.tick(edit stall, 12 * hour) }
+  expect stall.set_cover(banana_tray, :bag) and stall.set_cover(pear_tray, :bag)
+  for _ in 0..20 { monkey.tick(edit stall, 0) }
+  expect monkey.thefts == 0 and monkey.spot == perch
+}
+
+test "if he's walled in, he eats where he is, and goes home once he's let out" {
+  var stall = tempting_stall(), monkey = Monkey()
+  raid(edit monkey, edit stall)
+  surround_banana(edit stall, :gap)
+  for _ in 0..40 { monkey.tick(edit stall, 0) }
+  expect monkey.spot == spot_of(banana_tray) and monkey.errand is :resting
+  surround_banana(edit stall, :bare)
+  for _ in 0..14 { monkey.tick(edit stall, 0) }
+  expect monkey.spot == perch
+}
+
+test "an empty stall has nothing to pick, and a tie doesn't make him dither" {
+  var stall = Stall(), monkey = Monkey()
+  expect monkey.pick(stall) is none
+  expect stall.lay(60, :orange) and stall.lay(71, :orange)
+  raid(edit monkey, edit stall)
+  expect monkey.thefts == 1
+}
