@@ -13,6 +13,7 @@ pub table Side | across: Int | down: Int {
   below        | 0           | 1
 }
 
+pub fn all_trays() -> List<Tray> { List.filled_by(tray_count, tray => Tray(tray)) }
 pub fn column_of(tray: Tray) -> Int { tray % columns }
 pub fn row_of(tray: Tray) -> Int { tray / columns }
 

@@ -1,7 +1,7 @@
 // The monkey, who comes down from the beam twice a day and follows his nose.
 import ./calendar { hour }
 import ./fruit { Fruit }
-import ./grid { Tray, tray_count }
+import ./grid { Tray }
 import ./routes { Spot, is_reachable, routes_from, spot_of }
 import ./stall { Stall }
 
@@ -34,8 +34,7 @@ pub fn Monkey.pick(self, stall: Stall) -> Tray? {
   }
 
   ways = routes_from(stall.covers, @spot)
-  List
-    .filled_by(tray_count, tray => Tray(tray))
+  grid.all_trays()
     .filter(
       tray => stall.trays[tray] is not none
         and stall.covers[tray] != :bag

@@ -1,0 +1,65 @@
+import ./fruit { Stage }
+
+// Fruit of one kind, spread thinly, and left until the first piece reaches this stage.
+fn stall_of(kind: Kind, count: Int, stage: Stage) -> Stall {
+  var stall = Stall()
+  for k in 0..count { expect stall.lay(k * 5, kind) }
+  while stall.trays[0]?.stage() != stage { stall.tick(0) }
+  stall
+}
+
+fn after_morning(take stall: Stall) -> Market {
+  var market = Market(stall, time: customers.opening_time - 1, coins: 0)
+  while market.time < customers.closing_time { market.tick() }
+  market
+}
+
+test "customers pay 2 for ripe fruit and 4 for the best, and leave the rest" {
+  (stage, price) = each(
+    (Stage.turning, 0),
+    (Stage.ripe, 2),
+    (Stage.best, 4),
+    (Stage.freckled, 2),
+    (Stage.spoiled, 0),
+  )
+  market = after_morning(stall_of(:orange, 6, stage))
+  wanted = market.customers.filter(one => one.kind == :orange).sum(one => one.wanted)
+  sold = market.customers.sum(one => one.basket.size)
+  expect wanted > 0 and sold == (if price > 0 { wanted } else { 0 })
+  expect market.coins == sold * price
+  expect market.stall.trays.count(held => held is not none) == 6 - sold
+}
+
+test "a customer takes the fruit at its best before a freckled one" {
+  var stall = stall_of(:orange, 1, :turning)
+  expect stall.lay(71, :orange)
+  while stall.trays[71]?.stage() != :best { stall.tick(0) }
+  var customer = Customer { kind: :orange, wanted: 2, turn: 0 }
+  expect customer.buy(edit stall)?.stage() == :best
+  expect customer.buy(edit stall)?.stage() == :freckled
+}
+
+test "the streak grows when every order is filled, and ends when one isn't" {
+  (wanted, streak) = each((2, 4), (3, 0))
+  var market = Market(stall_of(:orange, 2, :ripe))
+  market.customers = [Customer { kind: :orange, wanted, turn: customers.opening_time }]
+  market.streak = 3
+  while market.time < customers.closing_time { market.tick() }
+  expect market.streak == streak
+}
+
+test "fruit and bags cost a coin, and an empty purse is made up at midnight" {
+  var market = Market(Stall(), coins: 2)
+  expect market.lay(0, :pear) and not market.lay(0, :pear) and market.set_cover(0, :bag)
+  expect market.coins == 0 and not market.lay(1, :pear) and not market.set_cover(1, :bag)
+  expect market.set_cover(1, :cloth) and market.set_cover(2, :gap)
+  for _ in 0..calendar.day { market.tick() }
+  expect market.coins == 8
+}
+
+test "everyone has a turn between opening and closing" (date: u16) {
+  for customer in customers_on(date) {
+    expect calendar.date_of(customer.turn) == date
+    expect customers.opening_time <= calendar.time_of_day(customer.turn) < customers.closing_time
+  }
+}
