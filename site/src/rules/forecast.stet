@@ -1,0 +1,52 @@
+// What the next mornings will bring if nobody touches the stall. The rules have no chance in them,
+// so running a copy of the market ahead gives the exact answer, monkey and all.
+import ./calendar
+import ./customers { Customer, closing_time, opening_time }
+import ./fruit { Fruit, Kind }
+import ./market { Market }
+
+const mornings_ahead = 4
+
+// A morning's orders for one kind of fruit.
+pub data Order { kind: Kind, wanted: Int, filled: Int }
+pub data Morning { date: Size, orders: List<Order> }
+
+// `ripe_dates` has the first date on which each fruit is fit for sale as the stall opens, by its
+// id.
+pub type Forecast { pub readonly mornings: List<Morning>, ripe_dates: Map<Size, Size> }
+
+pub fn Forecast.new(take market: Market) -> Forecast {
+  var forecast = Forecast { mornings: [], ripe_dates: Map() }
+  while forecast.mornings.size < mornings_ahead {
+    market.tick()
+    if market.time_of_day() == opening_time { forecast.note_ripe_fruit(market) }
+    if market.time_of_day() == closing_time {
+      orders = Kind.all.map(kind => order_for(kind, market.customers))
+      forecast.mornings.push(Morning { date: market.date(), orders })
+    }
+  }
+
+  forecast
+}
+
+fn Forecast.note_ripe_fruit(edit self, market: Market) {
+  for held in market.stall.trays {
+    if held is some(fruit) and fruit.stage().is_for_sale and not @ripe_dates.has(fruit.id) {
+      @ripe_dates[fruit.id] = market.date()
+    }
+  }
+}
+
+fn order_for(kind: Kind, queue: [Customer]) -> Order {
+  buyers = queue.filter(customer => customer.kind == kind)
+  Order {
+    kind,
+    wanted: buyers.sum(buyer => buyer.wanted),
+    filled: buyers.sum(buyer => buyer.basket.size),
+  }
+}
+
+// This is none for a fruit that stays unripe too long, spoils first or is stolen first.
+pub fn Forecast.ripe_date(self, fruit: Fruit) -> Size? { @ripe_dates.get(fruit.id) }
+
+pub fn Order.is_short(self) -> Bool { @filled < @wanted }
