@@ -11,16 +11,20 @@ const mornings_ahead = 4
 pub data Order { kind: Kind, wanted: Int, filled: Int }
 pub data Morning { date: Size, orders: List<Order> }
 
-// `ripe_dates` has the first date on which each fruit is fit for sale as the stall opens, by its
-// id.
+// `ripe_dates` has the first morning on which each fruit is fit for sale, by its id.
 pub type Forecast { pub readonly mornings: List<Morning>, ripe_dates: Map<Size, Size> }
 
 pub fn Forecast.new(take market: Market) -> Forecast {
   var forecast = Forecast { mornings: [], ripe_dates: Map() }
   while forecast.mornings.size < mornings_ahead {
     market.tick()
-    if market.time_of_day() == opening_time { forecast.note_ripe_fruit(market) }
+    if market.time_of_day() == opening_time {
+      forecast.note_ripe(market.stall.trays.filter_map(held => held), market.date())
+    }
+
     if market.time_of_day() == closing_time {
+      // A fruit may become ripe just in time for a late customer.
+      for customer in market.customers { forecast.note_ripe(customer.basket, market.date()) }
       orders = Kind.all.map(kind => order_for(kind, market.customers))
       forecast.mornings.push(Morning { date: market.date(), orders })
     }
@@ -29,11 +33,9 @@ pub fn Forecast.new(take market: Market) -> Forecast {
   forecast
 }
 
-fn Forecast.note_ripe_fruit(edit self, market: Market) {
-  for held in market.stall.trays {
-    if held is some(fruit) and fruit.stage().is_for_sale and not @ripe_dates.has(fruit.id) {
-      @ripe_dates[fruit.id] = market.date()
-    }
+fn Forecast.note_ripe(edit self, pieces: [Fruit], date: Size) {
+  for fruit in pieces {
+    if fruit.stage().is_for_sale and not @ripe_dates.has(fruit.id) { @ripe_dates[fruit.id] = date }
   }
 }
 

@@ -32,7 +32,7 @@ test "a bag brings a banana's morning forward" {
   for tray in [17, 28, 30, 41] { expect stall.set_cover(tray, :gap) }
   while stall.trays[29]?.stage() != :turning { stall.tick(0) }
   banana = stall.trays[29] else panic("it was just laid")
-  expect Forecast(Market(stall)).ripe_date(banana) == 2
+  expect Forecast(Market(stall, time: closing_time)).ripe_date(banana) == 2
   expect stall.set_cover(29, :bag)
-  expect Forecast(Market(stall)).ripe_date(banana) == 1
+  expect Forecast(Market(stall, time: closing_time)).ripe_date(banana) == 1
 }

@@ -4,13 +4,16 @@
 // `pace` is what a tick of age adds to ripeness, and `sensitivity` is what a unit of exposure adds,
 // both in parts of `fineness`. `gas` is the most that the fruit gives off in a tick.
 pub table Kind | plural: Str | pace: u16 | sensitivity: u16 | gas: u16 {
-  banana       | "bananas"   | 4400      | 26               | 110
-  pear         | "pears"     | 1600      | 32               | 45
-  apple        | "apples"    | 4200      | 13               | 70
-  orange       | "oranges"   | 3000      | 22               | 0
+  banana       | "bananas"   | 5400      | 30               | 120
+  pear         | "pears"     | 2600      | 46               | 60
+  apple        | "apples"    | 5200      | 24               | 80
+  orange       | "oranges"   | 5000      | 60               | 0
 }
 
 const fineness = 10_000
+
+// This much age or exposure ripens any fruit fully, so more needn't be counted, and can't overflow.
+const ample = 1500 * fineness
 
 // A fruit takes in no more than this in a tick, however thick the gas is.
 pub const largest_dose = 1400
@@ -39,8 +42,11 @@ table stage_at(ripeness: Ripeness) -> Stage {
 // `age` is in ticks, and `exposure` is the sum of the doses of gas that it has taken in.
 pub data Fruit { id: Size, kind: Kind, age: Size = 0, exposure: Size = 0 }
 
+// Fruit ripens at half the speed once it's past 500, which gives it time to be sold.
 pub fn Fruit.ripeness(self) -> Ripeness {
-  min((@age * @kind.pace + @exposure * @kind.sensitivity) / fineness, 1000)
+  (age, exposure) = (min(@age, ample), min(@exposure, ample))
+  progress = (age * @kind.pace + exposure * @kind.sensitivity) / fineness
+  min(min(progress, 250 + progress / 2), 1000)
 }
 
 pub fn Fruit.stage(self) -> Stage { stage_at(@ripeness()) }

@@ -24,6 +24,6 @@ test "a fruit passes through every stage in order" {
 }
 
 test "a banana gives off more gas as it ripens, and less once it has spoiled" {
-  ages: [Size; 4] = [500, 800, 1400, 3000]
-  expect ages.map(age => Fruit { id: 0, kind: :banana, age }.gas_given_off()) == [0, 56, 110, 27]
+  ages: [Size; 4] = [400, 700, 1400, 3000]
+  expect ages.map(age => Fruit { id: 0, kind: :banana, age }.gas_given_off()) == [0, 76, 120, 30]
 }

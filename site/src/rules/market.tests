@@ -33,7 +33,7 @@ test "customers pay 2 for ripe fruit and 4 for the best, and leave the rest" {
 test "a customer takes the fruit at its best before a freckled one" {
   var stall = stall_of(:orange, 1, :turning)
   expect stall.lay(71, :orange)
-  while stall.trays[71]?.stage() != :best { stall.tick(0) }
+  while stall.trays[0]?.stage() != :freckled { stall.tick(0) }
   var customer = Customer { kind: :orange, wanted: 2, turn: 0 }
   expect customer.buy(edit stall)?.stage() == :best
   expect customer.buy(edit stall)?.stage() == :freckled

@@ -1,0 +1,123 @@
+// The stallholder, who keeps the stall going by rules of thumb. She has the same moves as the
+// player, and pays the same prices.
+import ./calendar { hour }
+import ./drift { Cover }
+import ./forecast { Forecast }
+import ./fruit { Kind }
+import ./grid { Side, Tray, tray_count }
+import ./market { Market }
+import ./stall { Stall }
+
+// She lays one kind in each row, with bananas beside everything else.
+const rows: [Kind; grid.rows] = [:apple, :banana, :pear, :pear, :banana, :orange]
+const most_gaps = 2
+
+// She opens a gap where there's more gas than `stuffy`, and closes it once there's less than
+// `fresh`.
+const stuffy = 800
+const fresh = 500
+
+pub type Job = throw_out | lay(Kind) | move(to: Tray) | set_cover(Cover)
+pub data Chore { tray: Tray, job: Job }
+
+// She restocks one column after another, so the fruit's ages rise across the display and ripeness
+// crosses it in waves. `hands_off_until` keeps her from undoing what the player did to a tray.
+pub type Stallholder { column: Size = 0, hands_off_until: List<Size> }
+  where hands_off_until.size == tray_count
+
+pub fn Stallholder.new() -> Stallholder {
+  Stallholder { hands_off_until: List.filled(tray_count, 0) }
+}
+
+pub fn usual_kind(tray: Tray) -> Kind { rows[grid.row_of(tray)] }
+
+pub fn Stallholder.leave_alone(edit self, tray: Tray, now: Size) {
+  @hands_off_until[tray] = now + 3 * calendar.day
+}
+
+// Does her most pressing chore, if she has one. She works from closing time until late evening.
+pub fn Stallholder.work(edit self, edit market: Market, forecast: Forecast) -> Chore? {
+  if not (12 * hour < market.time_of_day() < 23 * hour) { return none }
+  hers = grid.all_trays().filter(tray => @hands_off_until[tray] <= market.time)
+  var chores = hers.filter_map(tray => Chore { tray, job: try tend(tray, market.stall, forecast) })
+  if chores.is_empty() { chores = @restock(hers, market.stall) }
+  for chore in chores {
+    if carry_out(chore, edit market) { return chore }
+  }
+
+  none
+}
+
+fn carry_out(chore: Chore, edit market: Market) -> Bool {
+  match chore.job {
+    :lay(kind) => return market.lay(chore.tray, kind)
+    :set_cover(cover) => return market.set_cover(chore.tray, cover)
+    :move(to) => market.exchange(chore.tray, to)
+    :throw_out => market.throw_out(chore.tray)
+  }
+
+  true
+}
+
+// She moves the column's unsold fruit along to the spaces that customers left, and fills it with
+// green fruit. When it's done, and there are still spaces, she goes on to the next.
+fn Stallholder.restock(edit self, hers: [Tray], stall: Stall) -> List<Chore> {
+  spaces = hers.filter(tray => stall.has_room(tray) and @columns_to(tray) > 0)
+  var chores = List<Chore>()
+  for tray in hers.filter(tray => @columns_to(tray) == 0) {
+    if stall.has_room(tray) {
+      chores.push(Chore {
+        tray,
+        job: if needs_airing(tray, stall) { :set_cover(:gap) } else { :lay(usual_kind(tray)) },
+      })
+    } else if stall.trays[tray] is some(fruit) and fruit.stage().is_for_sale {
+      space =
+        spaces.min_by(other => (usual_kind(other) != fruit.kind, @columns_to(other))) else continue
+      chores.push(Chore { tray, job: :move(space) })
+    }
+  }
+
+  if chores.is_empty() and not spaces.is_empty() { @column = (@column + 1) % grid.columns }
+  chores
+}
+
+fn Stallholder.columns_to(self, tray: Tray) -> Int {
+  (grid.column_of(tray) - @column).floor_mod(grid.columns)
+}
+
+fn tend(tray: Tray, stall: Stall, forecast: Forecast) -> Job? {
+  cover = stall.covers[tray]
+  if cover == :gap and gas_around(tray, stall) >= fresh { return none }
+  match stall.trays[tray] {
+    some(fruit) if fruit.stage() == :spoiled => :throw_out
+    some(fruit) if not fruit.stage().is_for_sale => {
+      if cover != :bare or not is_needed_sooner(tray, fruit.kind, stall, forecast) { return none }
+      :set_cover(if fruit.gas_given_off() > 10 { :bag } else { :cloth })
+    }
+    else => if cover == :bare { none } else { :set_cover(:bare) }
+  }
+}
+
+fn gas_around(tray: Tray, stall: Stall) -> Int {
+  Side.all.filter_map(side => stall.air.gas[try grid.beside(tray, side)]).max() else 0
+}
+
+fn needs_airing(tray: Tray, stall: Stall) -> Bool {
+  gas_around(tray, stall) > stuffy and stall.covers.count(cover => cover == :gap) < most_gaps
+}
+
+// Whether this is among the ripest of the fruit that would miss the next morning's order.
+fn is_needed_sooner(tray: Tray, kind: Kind, stall: Stall, forecast: Forecast) -> Bool {
+  morning = forecast.mornings.first() else return false
+  shortfall =
+    morning.orders.filter(order => order.kind == kind).sum(order => order.wanted - order.filled)
+  late = grid.all_trays().filter(
+    other => stall.trays[other] is some(fruit)
+      and fruit.kind == kind
+      and fruit.stage() is :green | :turning
+      and forecast.ripe_date(fruit) != morning.date
+  )
+  place =
+    late.sorted_by(other => -(stall.trays[other]?.ripeness() else 0)).find(tray) else return false
+  place < 2 * shortfall
+}
