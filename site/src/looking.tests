@@ -1,0 +1,37 @@
+// Helpers for the tests that look at the picture. Places are in the scene's own units.
+import shading { Vec2, vec2 }
+import test_tabs { BrowserTab, TestColor, css, open_blank_tab, wait }
+import ./scene/camera
+
+pub fn open_stall() -> BrowserTab {
+  tab = open_blank_tab()
+  tab.add_gpu()
+  tab.resize(640, 480)
+  tab.set_frame_rate(5)
+  tab.visit("/")
+  look_after(tab, 0s)
+  tab
+}
+
+// Drawing in software is slow, so only the last frames of a wait are drawn.
+pub fn look_after(tab: BrowserTab, time: Duration) {
+  wait(time)
+  tab.set_gpu_drawing(true)
+  wait(400ms)
+  tab.set_gpu_drawing(false)
+}
+
+fn on_canvas(tab: BrowserTab, at: Vec2) -> (F64, F64) {
+  canvas = tab.bounding_box(css("canvas"))
+  in_view = camera.fitted_to(F32(canvas.width / canvas.height))
+  share = (at - in_view.top_left) / in_view.size
+  (F64(share.x) * canvas.width, F64(share.y) * canvas.height)
+}
+
+pub fn color(tab: BrowserTab, x: F32, y: F32) -> TestColor {
+  (left, top) = on_canvas(tab, vec2(x, y))
+  tab.color_at(css("canvas"), left, top)
+}
+
+pub fn brightness(seen: TestColor) -> Int { (seen.r + seen.g + seen.b) / 3 }
+pub fn is_red(seen: TestColor) -> Bool { seen.r > 140 and seen.r > 2 * max(seen.g, seen.b) }
