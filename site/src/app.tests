@@ -1,5 +1,7 @@
 import test_tabs { open_tab }
-import ./looking { brightness, color, is_red, look_after, open_stall }
+import ./looking {
+  brightness, color, is_green, is_orange, is_red, is_yellow, look_after, open_stall, tray_shows,
+}
 
 with test_tabs
 
@@ -16,4 +18,14 @@ test "the awning is striped, and the lanterns are lit when the sky goes dark" {
 
 test "a browser that has no GPU is told so" {
   expect open_tab("/").is_visible("This page needs WebGPU.")
+}
+
+test "each kind is ripe on the left and green on the right, and the wave moves on" {
+  set_time_limit(120s)
+  tab = open_stall()
+  expect tray_shows(tab, 2, is_red) and tray_shows(tab, 62, is_orange)
+  expect tray_shows(tab, 15, is_yellow) and tray_shows(tab, 26, is_yellow)
+  for tray in [11, 20, 35, 71] { expect tray_shows(tab, tray, is_green) }
+  look_after(tab, 46s)
+  expect tray_shows(tab, 20, is_yellow)
 }

@@ -1,6 +1,7 @@
 // Helpers for the tests that look at the picture. Places are in the scene's own units.
 import shading { Vec2, vec2 }
 import test_tabs { BrowserTab, TestColor, css, open_blank_tab, wait }
+import ./rules/grid { Tray }
 import ./scene/camera
 
 pub fn open_stall() -> BrowserTab {
@@ -35,3 +36,21 @@ pub fn color(tab: BrowserTab, x: F32, y: F32) -> TestColor {
 
 pub fn brightness(seen: TestColor) -> Int { (seen.r + seen.g + seen.b) / 3 }
 pub fn is_red(seen: TestColor) -> Bool { seen.r > 140 and seen.r > 2 * max(seen.g, seen.b) }
+pub fn is_green(seen: TestColor) -> Bool { seen.g > 100 and seen.g > max(seen.r, seen.b) + 20 }
+
+pub fn is_yellow(seen: TestColor) -> Bool {
+  seen.r > 190 and 160 < seen.g < seen.r and seen.b < 110
+}
+
+pub fn is_orange(seen: TestColor) -> Bool { seen.r > 220 and 100 < seen.g < 160 and seen.b < 80 }
+
+// Whether any of a few points around the middle of a tray has such a color.
+pub fn tray_shows(tab: BrowserTab, tray: Tray, is_sought: fn(TestColor) -> Bool) -> Bool {
+  shows_near(tab, camera.center_of(tray), 0.12, is_sought)
+}
+
+pub fn shows_near(tab: BrowserTab, at: Vec2, reach: F32, is_sought: fn(TestColor) -> Bool) -> Bool {
+  [vec2(0, 0), vec2(0, 1), vec2(-1, 0), vec2(1, 0), vec2(0, -1)].any(
+    step => is_sought(color(tab, at.x + step.x * reach, at.y + step.y * reach))
+  )
+}

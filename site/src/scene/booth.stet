@@ -57,7 +57,7 @@ fn paint_awning(edit paint: Paint, at: Vec2, setting: Setting) {
   stripe = x / 0.74 + 0.5
   across = (fract(stripe) - 0.5) * 0.74
   scallop = circle(vec2(across, hanging * (1 + flutter)), 0, 0.1, 0.37)
-  shape = max(max(x.abs() - 7.03, ridge - at.y), min(at.y - fold - 0.1, scallop))
+  shape = max(max(x.abs() - 7, ridge - at.y), min(at.y - fold - 0.1, scallop))
   dye = cream.mix(
     awning_red,
     paint.coverage(((fract(stripe / 2 + 0.25) - 0.5).abs() - 0.25) * 1.48),

@@ -1,6 +1,6 @@
 // The light and the weather at one moment. Everything is drawn in the same setting, which makes the
 // parts look like one place.
-import shading { Rgb, Rgba, Vec2, exp, rgb, smoothstep, srgb, vec2 }
+import shading { Quad, Rgb, Rgba, Vec2, exp, rgb, smoothstep, srgb, vec2 }
 import ./paint { Paint }
 
 pub const lamplight = rgb(1, 0.62, 0.26)
@@ -48,3 +48,9 @@ pub fn Setting.paint(self) -> Paint { Paint { pixel: @pixel } }
 
 // The finished color of a pixel, for the blend :premultiplied.
 pub fn Setting.lit(self, paint: Paint, at: Vec2) -> Rgba { paint.color * @light_at(at).opaque() }
+
+// Something that's painted inside a quad.
+pub trait Figure {
+  quad(self) -> Quad
+  color_at(self, at: Vec2, setting: Setting) -> Rgba
+}
