@@ -1,6 +1,7 @@
 import test_tabs { open_tab }
 import ./looking {
-  brightness, color, is_green, is_orange, is_red, is_yellow, look_after, open_stall, tray_shows,
+  brightness, color, is_green, is_orange, is_red, is_yellow, look_after, open_stall, shows_bag,
+  shows_cloth, shows_gap, tray_shows,
 }
 
 with test_tabs
@@ -28,4 +29,13 @@ test "each kind is ripe on the left and green on the right, and the wave moves o
   for tray in [11, 20, 35, 71] { expect tray_shows(tab, tray, is_green) }
   look_after(tab, 46s)
   expect tray_shows(tab, 20, is_yellow)
+}
+
+test "cloths, bags and gaps are drawn on their own trays, and fruit shows through" {
+  set_time_limit(120s)
+  tab = open_stall()
+  expect shows_cloth(tab, 30) and not shows_cloth(tab, 32)
+  expect shows_bag(tab, 22) and shows_bag(tab, 34) and not shows_bag(tab, 46)
+  expect shows_gap(tab, 6) and shows_gap(tab, 67) and not shows_gap(tab, 7)
+  expect tray_shows(tab, 31, is_green) and tray_shows(tab, 34, is_green)
 }

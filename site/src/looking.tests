@@ -54,3 +54,22 @@ pub fn shows_near(tab: BrowserTab, at: Vec2, reach: F32, is_sought: fn(TestColor
     step => is_sought(color(tab, at.x + step.x * reach, at.y + step.y * reach))
   )
 }
+
+pub fn shows_cloth(tab: BrowserTab, tray: Tray) -> Bool {
+  shows_near(
+    tab,
+    camera.center_of(tray) + 0.32,
+    0.06,
+    seen => seen.b > 140 and seen.b > seen.r + 20 and seen.b > seen.g + 25,
+  )
+}
+
+pub fn shows_bag(tab: BrowserTab, tray: Tray) -> Bool {
+  at = camera.center_of(tray) + vec2(0.39, 0.3)
+  seen = color(tab, at.x, at.y)
+  seen.r > 180 and 120 < seen.g < 185 and 70 < seen.b < 120
+}
+
+pub fn shows_gap(tab: BrowserTab, tray: Tray) -> Bool {
+  tray_shows(tab, tray, seen => seen.g > 170 and seen.b > seen.r + 30)
+}

@@ -21,9 +21,12 @@ pub type Produce { pieces: Map<Size, Piece> }
 pub fn places_in(stall: Stall) -> List<Place> {
   var places = List<Place>()
   for tray, held in stall.trays {
-    if held is some(fruit) {
-      places.push(Place { fruit, at: camera.center_of(tray), is_in_tray: true })
-    }
+    fruit = held else continue
+    var place = Place { fruit, at: camera.center_of(tray), is_in_tray: true }
+
+    // In a bag, it has to fit the window.
+    if stall.covers[tray] == :bag { (place.size, place.at.y) = (0.76, place.at.y + 0.06) }
+    places.push(place)
   }
 
   places

@@ -7,15 +7,23 @@ import ../rules/calendar
 import ../rules/market { Market }
 import ./booth
 import ./camera
+import ./covers { Covers }
 import ./produce { Produce }
 import ./setting { Figure, Setting }
 import ./street
 import ./trays
 
-pub type Scene { fruit: Produce, seconds: F32 = 0, hour: F32 = 0, breeze: F32 = 0, blown: F32 = 0 }
+pub type Scene {
+  fruit: Produce,
+  covers: Covers,
+  seconds: F32 = 0,
+  hour: F32 = 0,
+  breeze: F32 = 0,
+  blown: F32 = 0,
+}
 
 pub fn Scene.new(market: Market) -> Scene {
-  Scene { fruit: Produce(produce.places_in(market.stall)) }
+  Scene { fruit: Produce(produce.places_in(market.stall)), covers: Covers(market.stall.covers) }
 }
 
 pub fn Scene.follow(edit self, market: Market, part_of_tick: F32, seconds: F32) {
@@ -23,6 +31,7 @@ pub fn Scene.follow(edit self, market: Market, part_of_tick: F32, seconds: F32) 
   @hour = (F32(market.time_of_day()) + part_of_tick) / F32(calendar.hour)
   @breeze = mix(@breeze, F32(market.breeze()), seconds)
   @blown += @breeze * seconds
+  @covers.follow(market.stall.covers, seconds)
   @fruit.follow(produce.places_in(market.stall), seconds)
 }
 
@@ -35,7 +44,9 @@ pub fn Scene.draw(self, canvas: HTMLCanvasElement) {
     pass.fill(pixel => street.color_at(pixel.position_2d(), setting))
     pass.fill_with_alpha(:premultiplied, pixel => booth.color_at(pixel.position_2d(), setting))
     draw_all(edit pass, trays.all(), setting)
+    draw_all(edit pass, @covers.under_fruit(), setting)
     draw_all(edit pass, @fruit.settled(), setting)
+    draw_all(edit pass, @covers.over_fruit(), setting)
     draw_all(edit pass, @fruit.loose(), setting)
   })
 }
