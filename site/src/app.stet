@@ -25,7 +25,7 @@ task find_gpu {
 task play {
   run while @has_gpu == true and @screen is some(canvas)
 
-  var scene = Scene(@visit.market)
+  var scene = Scene(@visit)
   var last_frame = await Window.next_frame()
   loop {
     now = await Window.next_frame()
@@ -34,7 +34,7 @@ task play {
     seconds = min(now - last_frame, 250.0) / 1000.0
     last_frame = now
     @visit.pass(seconds)
-    scene.follow(@visit.market, F32(@visit.part_of_tick), F32(seconds))
+    scene.follow(@visit, F32(seconds))
     graphics.resize_to_display(canvas)
     scene.draw(canvas)
   }

@@ -1,7 +1,7 @@
 import test_tabs { open_tab }
 import ./looking {
-  brightness, color, is_green, is_orange, is_red, is_yellow, look_after, open_stall, shows_bag,
-  shows_cloth, shows_gap, tray_shows,
+  brightness, color, goldenness, is_green, is_orange, is_red, is_yellow, look_after, open_stall,
+  shows_bag, shows_cloth, shows_gap, tray_shows,
 }
 
 with test_tabs
@@ -38,4 +38,12 @@ test "cloths, bags and gaps are drawn on their own trays, and fruit shows throug
   expect shows_bag(tab, 22) and shows_bag(tab, 34) and not shows_bag(tab, 46)
   expect shows_gap(tab, 6) and shows_gap(tab, 67) and not shows_gap(tab, 7)
   expect tray_shows(tab, 31, is_green) and tray_shows(tab, 34, is_green)
+}
+
+test "the haze lies round the ripe fruit, and follows the wave" {
+  set_time_limit(120s)
+  tab = open_stall()
+  expect goldenness(tab, 38) > 42 and goldenness(tab, 45) < 10
+  look_after(tab, 80s)
+  expect goldenness(tab, 38) < 25 and goldenness(tab, 45) > 42
 }

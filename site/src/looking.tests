@@ -73,3 +73,12 @@ pub fn shows_bag(tab: BrowserTab, tray: Tray) -> Bool {
 pub fn shows_gap(tab: BrowserTab, tray: Tray) -> Bool {
   tray_shows(tab, tray, seen => seen.g > 170 and seen.b > seen.r + 30)
 }
+
+// How golden the floor of a tray is, in the corners that its fruit leaves clear.
+pub fn goldenness(tab: BrowserTab, tray: Tray) -> Int {
+  [vec2(-1, -1), vec2(1, -1), vec2(-1, 1), vec2(1, 1)].sum(corner => {
+    at = camera.center_of(tray) + corner * 0.36
+    seen = color(tab, at.x, at.y)
+    seen.g - seen.b
+  }) / 4
+}

@@ -71,14 +71,14 @@ fn Look.paint_finger(self, edit paint: Paint, at: Vec2) {
   radius = 0.108 - along.powi(4) * 0.078
   shape = off_spine.length() - radius
   ridge = 1 - 0.16 * smoothstep(0.2, 0.35, off_spine.y / radius)
-  paint.shadow(shape - 0.02, 0.06, 0.45)
+  paint.shadow(shape - 0.04, 0.08, 0.75)
   paint.outline(shape, shaded(@skin_at(at, banana_skin), off_spine / radius * 0.8, 0.15) * ridge)
   paint.fill(circle(at, 0.385, -0.18, 0.03), freckle_brown * 0.5)
 }
 
 fn Look.paint_pear(self, edit paint: Paint, at: Vec2) {
   shape = melt(circle(at, 0, 0.12, 0.265), circle(at, 0.01, -0.17, 0.13), 0.16)
-  paint.shadow(shape - 0.02, 0.07, 0.45)
+  paint.shadow(shape - 0.04, 0.08, 0.75)
   paint.outline(taper(at, vec2(0.01, -0.28), vec2(0.06, -0.4), 0.016, 0.022), spoiled_brown * 1.3)
   paint.outline(
     shape,
@@ -93,7 +93,7 @@ fn Look.paint_pear(self, edit paint: Paint, at: Vec2) {
 fn Look.paint_apple(self, edit paint: Paint, at: Vec2) {
   lobes =
     melt(circle(mirrored(at), 0.1, -0.01, 0.235), circle(mirrored(at), 0.07, 0.15, 0.18), 0.08)
-  paint.shadow(lobes - 0.02, 0.07, 0.45)
+  paint.shadow(lobes - 0.04, 0.08, 0.75)
   streaks = 0.9 + 0.2 * noise(at * vec2(30, 4) + @seed)
   paint.outline(
     lobes,
@@ -107,7 +107,7 @@ fn Look.paint_apple(self, edit paint: Paint, at: Vec2) {
 fn Look.paint_orange(self, edit paint: Paint, at: Vec2) {
   shape = oval(at, vec2(0, 0.03), vec2(0.325, 0.305))
   pores = 0.88 + 0.22 * noise(at * 48)
-  paint.shadow(shape - 0.02, 0.07, 0.45)
+  paint.shadow(shape - 0.04, 0.08, 0.75)
   paint.outline(shape, shaded(@skin_at(at, orange_skin) * pores, (at - vec2(0, 0.03)) / 0.32, 0.25))
   paint_leaf(edit paint, turned(at - vec2(-0.1, -0.26), 0.5))
   paint.outline(circle(at, 0.02, -0.2, 0.018), leaf_green)

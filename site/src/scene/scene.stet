@@ -2,58 +2,89 @@
 import browser
 import gpu
 import graphics { Frame, RenderPass }
-import shading { black, mix }
+import shading { Quad, Rgba, Vec2, black }
 import ../rules/calendar
-import ../rules/market { Market }
+import ../session { Session }
 import ./booth
-import ./camera
+import ./camera { display_center, display_size }
 import ./covers { Covers }
+import ./haze { Haze }
+import ./motes { Mote }
 import ./produce { Produce }
 import ./setting { Figure, Setting }
 import ./street
 import ./trays
 
 pub type Scene {
+  setting: Setting,
   fruit: Produce,
   covers: Covers,
-  seconds: F32 = 0,
-  hour: F32 = 0,
-  breeze: F32 = 0,
-  blown: F32 = 0,
+  haze: Haze,
+  motes: gpu.Buffer<Mote>,
 }
 
-pub fn Scene.new(market: Market) -> Scene {
-  Scene { fruit: Produce(produce.places_in(market.stall)), covers: Covers(market.stall.covers) }
+pub fn Scene.new(visit: Session) -> Scene {
+  stall = visit.market.stall
+  Scene {
+    setting: Setting {},
+    fruit: Produce(produce.places_in(stall)),
+    covers: Covers(stall.covers),
+    haze: Haze(stall),
+    motes: motes.new(),
+  }
 }
 
-pub fn Scene.follow(edit self, market: Market, part_of_tick: F32, seconds: F32) {
-  @seconds += seconds
-  @hour = (F32(market.time_of_day()) + part_of_tick) / F32(calendar.hour)
-  @breeze = mix(@breeze, F32(market.breeze()), seconds)
-  @blown += @breeze * seconds
+pub fn Scene.follow(edit self, visit: Session, seconds: F32) {
+  market = visit.market
+  hour = (F32(market.time_of_day()) + F32(visit.part_of_tick)) / F32(calendar.hour)
+  @setting.follow(hour, F32(market.breeze()), seconds)
   @covers.follow(market.stall.covers, seconds)
+  @haze.follow(market.stall, seconds)
+  motes.step(edit @motes, @haze.field(), @setting, seconds)
   @fruit.follow(produce.places_in(market.stall), seconds)
 }
 
 pub fn Scene.draw(self, canvas: HTMLCanvasElement) {
   frame = Frame.new(canvas)
   in_view = camera.fitted_to(F32(frame.width) / F32(frame.height))
-  setting = Setting(@seconds, @hour, @breeze, @blown, in_view.size.y / F32(frame.height))
+  setting = Setting { ..@setting, pixel: in_view.size.y / F32(frame.height) }
   frame.render_to_screen(black, (edit pass) => {
     pass.camera = in_view
     pass.fill(pixel => street.color_at(pixel.position_2d(), setting))
     pass.fill_with_alpha(:premultiplied, pixel => booth.color_at(pixel.position_2d(), setting))
-    draw_all(edit pass, trays.all(), setting)
-    draw_all(edit pass, @covers.under_fruit(), setting)
-    draw_all(edit pass, @fruit.settled(), setting)
-    draw_all(edit pass, @covers.over_fruit(), setting)
+    @draw_display(edit pass, setting)
     draw_all(edit pass, @fruit.loose(), setting)
   })
 }
 
-fn draw_all<T: Figure + Plain>(edit pass: RenderPass, figures: [T], setting: Setting) {
+fn Scene.draw_display(self, edit pass: RenderPass, setting: Setting) {
+  gas = @haze.field()
+  draw_all(edit pass, trays.all(), setting)
+  fill_display(edit pass, 0, at => gas.pool_at(at, setting))
+  draw_all(edit pass, @covers.under_fruit(), setting)
+  draw_all(edit pass, @fruit.settled(), setting)
+  draw_all(edit pass, @covers.over_fruit(), setting)
+  fill_display(edit pass, 1.3, at => gas.wisps_at(at, setting))
+  draw_buffer(edit pass, @motes, setting)
+}
+
+fn fill_display(edit pass: RenderPass, margin: F32, color_at: pure fn(Vec2) -> Rgba) {
+  area = Quad.rectangle(display_center, display_size + margin * 2, 0)
   pass.draw_quads(
-    gpu.Buffer.of(figures),
+    gpu.Buffer.of([area]),
+    :premultiplied,
+    quad => quad,
+    (pixel, _) => color_at(pixel.position_2d()),
+  )
+}
+
+fn draw_all<T: Figure + Plain>(edit pass: RenderPass, figures: [T], setting: Setting) {
+  draw_buffer(edit pass, gpu.Buffer.of(figures), setting)
+}
+
+fn draw_buffer<T: Figure + Plain>(edit pass: RenderPass, figures: gpu.Buffer<T>, setting: Setting) {
+  pass.draw_quads(
+    figures,
     :premultiplied,
     figure => figure.quad(),
     (pixel, figure) => figure.color_at(pixel.position_2d(), setting),
