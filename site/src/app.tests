@@ -1,7 +1,8 @@
+import shading { vec2 }
 import test_tabs { open_tab }
 import ./looking {
-  brightness, color, goldenness, is_green, is_orange, is_red, is_yellow, look_after, open_stall,
-  shows_bag, shows_cloth, shows_gap, tray_shows,
+  brightness, color, goldenness, is_fur, is_green, is_orange, is_red, is_yellow, look_after,
+  open_stall, shows_bag, shows_cloth, shows_gap, shows_near, shows_warning, tray_shows,
 }
 
 with test_tabs
@@ -46,4 +47,15 @@ test "the haze lies round the ripe fruit, and follows the wave" {
   expect goldenness(tab, 38) > 42 and goldenness(tab, 45) < 10
   look_after(tab, 80s)
   expect goldenness(tab, 38) < 25 and goldenness(tab, 45) > 42
+}
+
+test "the monkey leaves his perch for the banana that's ringed, and brings it back to eat" {
+  set_time_limit(120s)
+  (tab, lap) = (open_stall(), vec2(10.55, -0.55))
+  expect shows_near(tab, lap, 0.1, is_fur) and not shows_near(tab, lap, 0.1, is_yellow)
+  expect not shows_warning(tab, 16)
+  look_after(tab, 16s)
+  expect shows_warning(tab, 16) and not shows_near(tab, lap, 0.1, is_fur)
+  look_after(tab, 4s)
+  expect shows_near(tab, lap, 0.1, is_yellow) and not shows_warning(tab, 16)
 }

@@ -1,5 +1,5 @@
 // Helpers for the tests that look at the picture. Places are in the scene's own units.
-import shading { Vec2, vec2 }
+import shading { Vec2, direction, vec2 }
 import test_tabs { BrowserTab, TestColor, css, open_blank_tab, wait }
 import ./rules/grid { Tray }
 import ./scene/camera
@@ -81,4 +81,15 @@ pub fn goldenness(tab: BrowserTab, tray: Tray) -> Int {
     seen = color(tab, at.x, at.y)
     seen.g - seen.b
   }) / 4
+}
+
+pub fn is_fur(seen: TestColor) -> Bool {
+  (seen.r - 146).abs() < 12 and (seen.g - 107).abs() < 12 and (seen.b - 84).abs() < 12
+}
+
+// The ring is dashed, so this tries several points on it.
+pub fn shows_warning(tab: BrowserTab, tray: Tray) -> Bool {
+  List
+    .filled_by(5, k => camera.center_of(tray) + direction(F32(k) * 0.2) * 0.49)
+    .any(at => is_red(color(tab, at.x, at.y)))
 }

@@ -65,6 +65,7 @@ pub fn Produce.follow(edit self, places: [Place], seconds: F32) {
     piece.is_settled = false
   }
 
+  // What has been eaten or carried home is small already, and so goes at once.
   @pieces.retain((id, piece) => placed.has(id) or piece.size > 0.6)
 }
 

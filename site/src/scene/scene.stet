@@ -10,9 +10,11 @@ import ./camera { display_center, display_size }
 import ./covers { Covers }
 import ./haze { Haze }
 import ./motes { Mote }
-import ./produce { Produce }
+import ./produce { Place, Produce }
+import ./ring { Ring }
 import ./setting { Figure, Setting }
 import ./street
+import ./thief { Thief }
 import ./trays
 
 pub type Scene {
@@ -21,6 +23,8 @@ pub type Scene {
   covers: Covers,
   haze: Haze,
   motes: gpu.Buffer<Mote>,
+  thief: Thief,
+  rings: List<Ring> = [],
 }
 
 pub fn Scene.new(visit: Session) -> Scene {
@@ -31,6 +35,7 @@ pub fn Scene.new(visit: Session) -> Scene {
     covers: Covers(stall.covers),
     haze: Haze(stall),
     motes: motes.new(),
+    thief: Thief(visit.market.monkey),
   }
 }
 
@@ -41,7 +46,26 @@ pub fn Scene.follow(edit self, visit: Session, seconds: F32) {
   @covers.follow(market.stall.covers, seconds)
   @haze.follow(market.stall, seconds)
   motes.step(edit @motes, @haze.field(), @setting, seconds)
-  @fruit.follow(produce.places_in(market.stall), seconds)
+  @thief.follow(market.monkey, seconds)
+  @fruit.follow(@places(visit), seconds)
+  @rings = rings_for(visit)
+}
+
+// Where each fruit belongs at this moment.
+fn Scene.places(self, visit: Session) -> List<Place> {
+  var places = produce.places_in(visit.market.stall)
+  if @thief.loot(visit.market.monkey) is some(loot) { places.push(loot) }
+  places
+}
+
+fn rings_for(visit: Session) -> List<Ring> {
+  var rings = List<Ring>()
+  monkey = visit.market.monkey
+  if monkey.errand is :prowling and monkey.pick(visit.market.stall) is some(tray) {
+    rings.push(Ring.warning(tray))
+  }
+
+  rings
 }
 
 pub fn Scene.draw(self, canvas: HTMLCanvasElement) {
@@ -53,6 +77,8 @@ pub fn Scene.draw(self, canvas: HTMLCanvasElement) {
     pass.fill(pixel => street.color_at(pixel.position_2d(), setting))
     pass.fill_with_alpha(:premultiplied, pixel => booth.color_at(pixel.position_2d(), setting))
     @draw_display(edit pass, setting)
+    draw_all(edit pass, @rings, setting)
+    draw_all(edit pass, [@thief], setting)
     draw_all(edit pass, @fruit.loose(), setting)
   })
 }
