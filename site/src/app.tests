@@ -1,8 +1,8 @@
 import shading { vec2 }
 import test_tabs { open_tab }
 import ./looking {
-  brightness, color, goldenness, is_fur, is_green, is_orange, is_red, is_yellow, look_after,
-  open_stall, shows_bag, shows_cloth, shows_gap, shows_near, shows_warning, tray_shows,
+  brightness, color, goldenness, is_apple, is_fur, is_green, is_orange, is_red, is_yellow,
+  look_after, open_stall, shows_bag, shows_cloth, shows_gap, shows_near, shows_warning, tray_shows,
 }
 
 with test_tabs
@@ -58,4 +58,15 @@ test "the monkey leaves his perch for the banana that's ringed, and brings it ba
   expect shows_warning(tab, 16) and not shows_near(tab, lap, 0.1, is_fur)
   look_after(tab, 4s)
   expect shows_near(tab, lap, 0.1, is_yellow) and not shows_warning(tab, 16)
+}
+
+test "a customer asks for apples, and they go from their trays to the basket" {
+  set_time_limit(120s)
+  (tab, basket) = (open_stall(), vec2(0.8, 7.48))
+  expect color(tab, -1.42, 7).g > 2 * color(tab, -1.42, 7).r  // The stallholder wears teal.
+  expect color(tab, 0.8, 6.8).r > 130 and color(tab, 6.6, 6.8).r < 60  // Only one face is here yet.
+  expect is_apple(color(tab, 1.76, 6.82)) and brightness(color(tab, 1.98, 6.52)) > 230
+  expect tray_shows(tab, 1, is_apple) and not shows_near(tab, basket, 0.1, is_apple)
+  look_after(tab, 3s)
+  expect shows_near(tab, basket, 0.1, is_apple) and not tray_shows(tab, 1, is_apple)
 }

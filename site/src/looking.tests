@@ -93,3 +93,5 @@ pub fn shows_warning(tab: BrowserTab, tray: Tray) -> Bool {
     .filled_by(5, k => camera.center_of(tray) + direction(F32(k) * 0.2) * 0.49)
     .any(at => is_red(color(tab, at.x, at.y)))
 }
+
+pub fn is_apple(seen: TestColor) -> Bool { seen.r > 160 and seen.g < 55 and seen.b < 55 }

@@ -11,6 +11,7 @@ pub type Session {
   pub readonly market: Market,
   pub readonly forecast: Forecast,
   pub readonly part_of_tick: F64 = 0.0,
+  pub readonly is_stallholder_busy: Bool = false,
   stallholder: Stallholder,
 }
 
@@ -36,8 +37,8 @@ pub fn Session.pass(edit self, seconds: F64) {
 
 fn Session.tick(edit self) {
   @market.tick()
-  chore = @stallholder.work(edit @market, @forecast)
+  @is_stallholder_busy = @stallholder.work(edit @market, @forecast) is not none
 
   // A forecast stays true until somebody touches the stall, or its first morning is over.
-  if chore is not none or @market.time_of_day() == closing_time { @forecast = Forecast(@market) }
+  if @is_stallholder_busy or @market.time_of_day() == closing_time { @forecast = Forecast(@market) }
 }

@@ -9,12 +9,19 @@ import ./setting { Figure, Setting }
 import ./shapes { turned }
 
 // Green fruit comes from here, and fruit that's thrown out goes back.
-pub const basket = vec2(-1.3, 6.9)
+const basket = vec2(-1.4, 7.2)
 
 pub data Place { fruit: Fruit, at: Vec2, size: F32 = 1, is_in_tray: Bool = false }
 
 // A piece that's settled in its tray is drawn under the covers, and any other in front of them.
-pub data Piece { look: Look, at: Vec2, size: F32, tilt: F32 = 0, is_settled: Bool = false }
+pub data Piece {
+  look: Look,
+  at: Vec2,
+  size: F32,
+  tilt: F32 = 0,
+  is_settled: Bool = false,
+  goal: Vec2 = basket,
+}
 
 pub type Produce { pieces: Map<Size, Piece> }
 
@@ -54,6 +61,10 @@ pub fn Produce.follow(edit self, places: [Place], seconds: F32) {
     look = look_of(place.fruit)
     edit piece = @pieces.get_or_insert(place.fruit.id, Piece { look, at: basket, size: 0.4 })
     piece.look = look
+
+    // A goal that has only shifted a little is someone carrying the fruit, so it goes with them.
+    if (place.at - piece.goal).length() < 0.8 { piece.at += place.at - piece.goal }
+    piece.goal = place.at
     piece.fly_toward(place.at, place.size, share)
     piece.is_settled = place.is_in_tray and (place.at - piece.at).length() < 0.1
   }

@@ -8,7 +8,9 @@ import ../session { Session }
 import ./booth
 import ./camera { display_center, display_size }
 import ./covers { Covers }
+import ./crowd { Crowd }
 import ./haze { Haze }
+import ./keeper
 import ./motes { Mote }
 import ./produce { Place, Produce }
 import ./ring { Ring }
@@ -24,6 +26,7 @@ pub type Scene {
   haze: Haze,
   motes: gpu.Buffer<Mote>,
   thief: Thief,
+  crowd: Crowd = Crowd {},
   rings: List<Ring> = [],
 }
 
@@ -47,13 +50,15 @@ pub fn Scene.follow(edit self, visit: Session, seconds: F32) {
   @haze.follow(market.stall, seconds)
   motes.step(edit @motes, @haze.field(), @setting, seconds)
   @thief.follow(market.monkey, seconds)
+  @crowd = Crowd(market, F32(visit.part_of_tick))
+  @crowd.people.insert(0, keeper.figure_in(visit))
   @fruit.follow(@places(visit), seconds)
   @rings = rings_for(visit)
 }
 
 // Where each fruit belongs at this moment.
 fn Scene.places(self, visit: Session) -> List<Place> {
-  var places = produce.places_in(visit.market.stall)
+  var places = produce.places_in(visit.market.stall) + @crowd.purchases
   if @thief.loot(visit.market.monkey) is some(loot) { places.push(loot) }
   places
 }
@@ -79,6 +84,8 @@ pub fn Scene.draw(self, canvas: HTMLCanvasElement) {
     @draw_display(edit pass, setting)
     draw_all(edit pass, @rings, setting)
     draw_all(edit pass, [@thief], setting)
+    draw_all(edit pass, @crowd.people.sorted_by(person => person.at.y), setting)
+    draw_all(edit pass, @crowd.bubbles, setting)
     draw_all(edit pass, @fruit.loose(), setting)
   })
 }
