@@ -2,12 +2,13 @@
 import browser
 import gpu
 import graphics
+import widgets/tooltips { Tooltips }
+import ./game
+import ./panel/chalkboard { Accounts, OrderBook, Timepiece }
 import ./scene/scene { Scene }
-import ./session { Session }
 
 var screen: HTMLCanvasElement? = none
 var has_gpu: Bool? = none
-var visit = Session()
 
 // A browser may take its GPU away, as after a long sleep, and then have none for a while.
 task find_gpu {
@@ -25,7 +26,7 @@ task find_gpu {
 task play {
   run while @has_gpu == true and @screen is some(canvas)
 
-  var scene = Scene(@visit)
+  var scene = Scene(game.visit)
   var last_frame = await Window.next_frame()
   loop {
     now = await Window.next_frame()
@@ -33,16 +34,27 @@ task play {
     // A hidden tab gets no frames, so the gap is limited.
     seconds = min(now - last_frame, 250.0) / 1000.0
     last_frame = now
-    @visit.pass(seconds)
-    scene.follow(@visit, F32(seconds))
+    game.pass(seconds)
+
+    // The picture keeps up with a fast clock, and goes on moving while the clock is stopped.
+    scene.follow(game.visit, game.marked_date, F32(seconds * max(game.pace.factor, 1.0)))
     graphics.resize_to_display(canvas)
     scene.draw(canvas)
   }
 }
 
 view Page() {
-  <main>
-    <canvas role="img" aria-label="A fruit stall" on.mount={@screen = element}></canvas>
-    if @has_gpu == false { <p>"This page needs WebGPU."</p> }
+  <main class="dark">
+    <div class="stage">
+      <canvas role="img" aria-label="A fruit stall" on.mount={@screen = element}></canvas>
+      if @has_gpu == false { <p class="notice">"This page needs WebGPU."</p> }
+    </div>
+    <aside class="chalkboard">
+      <h1>"Ripening the Fruit Stall"</h1>
+      <Timepiece/>
+      <OrderBook/>
+      <Accounts/>
+    </aside>
+    <Tooltips/>
   </main>
 }

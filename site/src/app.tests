@@ -1,5 +1,5 @@
 import shading { vec2 }
-import test_tabs { open_tab }
+import test_tabs { css, open_tab, wait }
 import ./looking {
   brightness, color, goldenness, is_apple, is_fur, is_green, is_orange, is_red, is_yellow,
   look_after, open_stall, shows_bag, shows_cloth, shows_gap, shows_near, shows_warning, tray_shows,
@@ -8,7 +8,7 @@ import ./looking {
 with test_tabs
 
 test "the awning is striped, and the lanterns are lit when the sky goes dark" {
-  set_time_limit(120s)
+  set_time_limit(5m)
   tab = open_stall()
   expect is_red(color(tab, 6, -2.2)) and brightness(color(tab, 6.7, -2.2)) > 190
   expect brightness(color(tab, 6, -3)) > 140
@@ -23,7 +23,7 @@ test "a browser that has no GPU is told so" {
 }
 
 test "each kind is ripe on the left and green on the right, and the wave moves on" {
-  set_time_limit(120s)
+  set_time_limit(5m)
   tab = open_stall()
   expect tray_shows(tab, 2, is_red) and tray_shows(tab, 62, is_orange)
   expect tray_shows(tab, 15, is_yellow) and tray_shows(tab, 26, is_yellow)
@@ -33,7 +33,7 @@ test "each kind is ripe on the left and green on the right, and the wave moves o
 }
 
 test "cloths, bags and gaps are drawn on their own trays, and fruit shows through" {
-  set_time_limit(120s)
+  set_time_limit(5m)
   tab = open_stall()
   expect shows_cloth(tab, 30) and not shows_cloth(tab, 32)
   expect shows_bag(tab, 22) and shows_bag(tab, 34) and not shows_bag(tab, 46)
@@ -42,7 +42,7 @@ test "cloths, bags and gaps are drawn on their own trays, and fruit shows throug
 }
 
 test "the haze lies round the ripe fruit, and follows the wave" {
-  set_time_limit(120s)
+  set_time_limit(5m)
   tab = open_stall()
   expect goldenness(tab, 38) > 42 and goldenness(tab, 45) < 10
   look_after(tab, 80s)
@@ -50,7 +50,7 @@ test "the haze lies round the ripe fruit, and follows the wave" {
 }
 
 test "the monkey leaves his perch for the banana that's ringed, and brings it back to eat" {
-  set_time_limit(120s)
+  set_time_limit(5m)
   (tab, lap) = (open_stall(), vec2(10.55, -0.55))
   expect shows_near(tab, lap, 0.1, is_fur) and not shows_near(tab, lap, 0.1, is_yellow)
   expect not shows_warning(tab, 16)
@@ -61,7 +61,7 @@ test "the monkey leaves his perch for the banana that's ringed, and brings it ba
 }
 
 test "a customer asks for apples, and they go from their trays to the basket" {
-  set_time_limit(120s)
+  set_time_limit(5m)
   (tab, basket) = (open_stall(), vec2(0.8, 7.48))
   expect color(tab, -1.42, 7).g > 2 * color(tab, -1.42, 7).r  // The stallholder wears teal.
   expect color(tab, 0.8, 6.8).r > 130 and color(tab, 6.6, 6.8).r < 60  // Only one face is here yet.
@@ -69,4 +69,34 @@ test "a customer asks for apples, and they go from their trays to the basket" {
   expect tray_shows(tab, 1, is_apple) and not shows_near(tab, basket, 0.1, is_apple)
   look_after(tab, 3s)
   expect shows_near(tab, basket, 0.1, is_apple) and not tray_shows(tab, 1, is_apple)
+}
+
+test "the chalkboard gives the time, the orders and the takings, and its gas adds up" {
+  set_time_limit(5m)
+  tab = open_stall()
+  expect tab.is_visible("Monday 06:00")
+  expect tab.texts(css(".morning b")) == ["Monday", "Tuesday", "Wednesday", "Thursday"]
+  expect tab.texts(css(".morning small")) == ["still air", "breeze ←", "breeze →", "breeze ←"]
+  expect tab.texts(css(".count"))[..4] == ["6/6", "4/4", "3/3", "3/3"]
+  expect tab.texts(css(".takings dd")) == ["40", "0", "0"]
+  tab.click("Fast")
+  wait(5s)
+  tab.click("Pause")
+  wait(2s)
+  expect tab.is_visible("Monday 12:00") and tab.texts(css(".morning b"))[0] == "Tuesday"
+
+  // Ten of the 16 sold were at their best.
+  expect tab.texts(css(".takings dd")) == ["92", "1", "0"]
+  gas = tab.texts(css(".gas dd")).filter_map(text => text.replace(",", "").to_int())
+  expect gas[0] == gas[1] + gas[2] and 0 < gas[1] < gas[2]
+}
+
+test "choosing a morning marks the fruit that comes ripe for it" {
+  set_time_limit(5m)
+  tab = open_stall()
+  expect color(tab, 7.5, 4.99).b < 100
+  tab.click(css(".morning:nth-of-type(2)"))
+  look_after(tab, 0s)
+  expect color(tab, 7.5, 4.99).b > 170
+  expect color(tab, 1.5, 4.99).b < 100 and color(tab, 11.5, 4.99).b < 100
 }

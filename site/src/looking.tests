@@ -7,7 +7,7 @@ import ./scene/camera
 pub fn open_stall() -> BrowserTab {
   tab = open_blank_tab()
   tab.add_gpu()
-  tab.resize(640, 480)
+  tab.resize(970, 480)
   tab.set_frame_rate(5)
   tab.visit("/")
   look_after(tab, 0s)

@@ -5,6 +5,7 @@ import ./camera
 import ./setting { Figure, Setting }
 import ./shapes { box }
 
+const mint = srgb(0x6ff0d2)
 const alarm_red = srgb(0xff3b4e)
 
 pub data Ring { center: Vec2, color: Rgb, is_dashed: Bool }
@@ -12,6 +13,11 @@ pub data Ring { center: Vec2, color: Rgb, is_dashed: Bool }
 // This warns of the fruit that the monkey is after.
 pub fn Ring.warning(tray: Tray) -> Ring {
   Ring { center: camera.center_of(tray), color: alarm_red, is_dashed: true }
+}
+
+// This picks out a fruit that will come ripe for the chosen morning.
+pub fn Ring.mark(tray: Tray) -> Ring {
+  Ring { center: camera.center_of(tray), color: mint, is_dashed: false }
 }
 
 pub Ring is Figure {

@@ -4,6 +4,7 @@ import gpu
 import graphics { Frame, RenderPass }
 import shading { Quad, Rgba, Vec2, black }
 import ../rules/calendar
+import ../rules/grid
 import ../session { Session }
 import ./booth
 import ./camera { display_center, display_size }
@@ -42,7 +43,7 @@ pub fn Scene.new(visit: Session) -> Scene {
   }
 }
 
-pub fn Scene.follow(edit self, visit: Session, seconds: F32) {
+pub fn Scene.follow(edit self, visit: Session, marked_date: Size?, seconds: F32) {
   market = visit.market
   hour = (F32(market.time_of_day()) + F32(visit.part_of_tick)) / F32(calendar.hour)
   @setting.follow(hour, F32(market.breeze()), seconds)
@@ -53,7 +54,7 @@ pub fn Scene.follow(edit self, visit: Session, seconds: F32) {
   @crowd = Crowd(market, F32(visit.part_of_tick))
   @crowd.people.insert(0, keeper.figure_in(visit))
   @fruit.follow(@places(visit), seconds)
-  @rings = rings_for(visit)
+  @rings = marks_for(visit, marked_date) + rings_for(visit)
 }
 
 // Where each fruit belongs at this moment.
@@ -61,6 +62,16 @@ fn Scene.places(self, visit: Session) -> List<Place> {
   var places = produce.places_in(visit.market.stall) + @crowd.purchases
   if @thief.loot(visit.market.monkey) is some(loot) { places.push(loot) }
   places
+}
+
+fn marks_for(visit: Session, marked_date: Size?) -> List<Ring> {
+  date = marked_date else return []
+  grid.all_trays()
+    .filter(
+      tray => visit.market.stall.trays[tray] is some(fruit)
+        and visit.forecast.ripe_date(fruit) == date
+    )
+    .map(Ring.mark)
 }
 
 fn rings_for(visit: Session) -> List<Ring> {

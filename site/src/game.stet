@@ -1,0 +1,27 @@
+// The page's state.
+import ./session { Session }
+
+pub table Pace | label: Str | factor: F64 {
+  paused       | "Pause"    | 0.0
+  normal       | "Play"     | 1.0
+  fast         | "Fast"     | 3.0
+}
+
+pub var visit = Session()
+pub var pace = Pace.normal
+
+// The morning whose newly ripe fruit is marked on the display.
+pub var marked_date: Size? = none
+
+pub fn pass(seconds: F64) {
+  @visit.pass(seconds * @pace.factor)
+  if not @visit.forecast.mornings.any(morning => morning.date == @marked_date) {
+    @marked_date = none
+  }
+}
+
+pub fn set_pace(chosen: Pace) { @pace = chosen }
+
+pub fn toggle_marks(date: Size) {
+  @marked_date = if @marked_date == date { none } else { date }
+}

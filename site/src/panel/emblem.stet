@@ -1,0 +1,23 @@
+// Small pictures for the chalkboard, each on a square of 24 by 24.
+import ../rules/fruit { Kind }
+
+pub table Drawing | color: Literal | body: Str                                     | lines: Str {
+  banana          | "#ffd92e"      | "M5 5C1 15 11 24 22 17L21 15C13 16 8 12 8 5Z" | "M6.5 5V2M6 9Q9 19 19 17"
+  pear            | "#dfd85a"      | "M12 5C8 5 9 10 6.5 13C3 18 7 22.5 12 22.5S21 18 17.5 13C15 10 16 5 12 5Z" | "M12 6Q12 3 14 1.5"
+  apple           | "#ee4238"      | "M12 7C6 3 1 9 4 16S10 21 12 21S17 23 20 16S18 3 12 7Z" | "M12 9Q11 5 14 2"
+  orange          | "#ff9416"      | "M3 13A9 9 0 1 0 21 13A9 9 0 1 0 3 13Z"       | "M10.5 7H13.5M12 7V3"
+}
+
+pub table drawing_of(kind: Kind) -> Drawing {
+  :banana => :banana
+  :pear   => :pear
+  :apple  => :apple
+  :orange => :orange
+}
+
+pub view Emblem(drawing: Drawing) {
+  <svg class="emblem" viewBox="0 0 24 24" aria-hidden="true">
+    <path d={drawing.body} fill={drawing.color}/>
+    <path d={drawing.lines} fill="none" stroke="#9a6534" stroke-width="1.5" stroke-linecap="round"/>
+  </svg>
+}
