@@ -18,6 +18,22 @@ main { display: grid; grid-template: 100dvh / minmax(0, 1fr) 330px; color: var(-
 .stage canvas { position: absolute; width: 100%; height: 100%; touch-action: none; outline-offset: -3px; }
 .stage .notice { position: absolute; inset: 40% 1rem auto; text-align: center; }
 
+.caption {
+  position: absolute;
+  top: 8px;
+  left: 50%;
+  translate: -50%;
+  width: max-content;
+  max-width: 96%;
+  margin: 0;
+  padding: 4px 14px;
+  border-radius: 16px;
+  font-variant-numeric: tabular-nums;
+  background: var(--slate);
+  pointer-events: none;
+}
+.caption::first-letter { text-transform: uppercase; }
+
 .chalkboard {
   display: flex;
   flex-direction: column;
@@ -36,6 +52,12 @@ main { display: grid; grid-template: 100dvh / minmax(0, 1fr) 330px; color: var(-
 .timepiece { display: flex; justify-content: space-between; align-items: center; }
 .timepiece p { font-size: 17px; font-variant-numeric: tabular-nums; }
 
+.tools { display: grid; grid-template-columns: repeat(4, 1fr); gap: 4px; }
+.tools button { display: grid; justify-items: center; gap: 0; padding: 5px 0 2px; border-radius: 8px; font-size: 12px; background: var(--smudge); }
+.tools button[aria-pressed=true] { box-shadow: inset 0 0 0 2px var(--gold); color: var(--gold); }
+.tools .emblem { width: 26px; height: 26px; }
+.hint { flex: none; min-height: 2lh; font: italic 13px/1.35 var(--font-sans); }
+
 .orders { display: grid; gap: 4px; }
 .morning {
   position: relative;
@@ -47,7 +69,7 @@ main { display: grid; grid-template: 100dvh / minmax(0, 1fr) 330px; color: var(-
   border-radius: 8px;
   background: var(--smudge);
 }
-.morning:hover { background: rgb(255 255 255 / 12%); }
+.morning:hover, .tools button:hover { background: rgb(255 255 255 / 12%); }
 .morning[aria-pressed=true] { box-shadow: inset 0 0 0 2px #6ff0d2; }
 .morning > b { grid-column: span 2; text-align: start; }
 .morning > small { grid-column: span 2; text-align: end; }

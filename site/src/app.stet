@@ -2,9 +2,12 @@
 import browser
 import gpu
 import graphics
+import shading { vec2 }
 import widgets/tooltips { Tooltips }
 import ./game
 import ./panel/chalkboard { Accounts, OrderBook, Timepiece }
+import ./panel/toolbox { Caption, Toolbox }
+import ./scene/camera
 import ./scene/scene { Scene }
 
 var screen: HTMLCanvasElement? = none
@@ -37,21 +40,47 @@ task play {
     game.pass(seconds)
 
     // The picture keeps up with a fast clock, and goes on moving while the clock is stopped.
-    scene.follow(game.visit, game.marked_date, F32(seconds * max(game.pace.factor, 1.0)))
+    scene.follow(game.visit, game.hand, game.marked_date, F32(seconds * max(game.pace.factor, 1.0)))
     graphics.resize_to_display(canvas)
     scene.draw(canvas)
   }
 }
 
+fn follow(event: PointerEvent) {
+  size = vec2(F32(event.width), F32(event.height)).max(vec2(1, 1))
+  in_view = camera.fitted_to(size.x / size.y)
+  game.point_at(in_view.top_left + vec2(F32(event.x), F32(event.y)) / size * in_view.size)
+}
+
+fn press(event: PointerEvent) {
+  if event.button != 0 { return }
+
+  // A finger that lands somewhere new hasn't swept over the trays on its way there.
+  game.withdraw()
+  follow(event)
+  game.press()
+}
+
 view Page() {
   <main class="dark">
     <div class="stage">
-      <canvas role="img" aria-label="A fruit stall" on.mount={@screen = element}></canvas>
+      <canvas
+        role="img"
+        aria-label="A fruit stall"
+        on.mount={@screen = element}
+        on.pointerdown={press(event)}
+        on.pointermove={follow(event)}
+        on.pointerup={game.release()}
+        on.pointercancel={game.withdraw()}
+        on.pointerleave={if not event.touch { game.withdraw() }}
+      ></canvas>
+      <Caption/>
       if @has_gpu == false { <p class="notice">"This page needs WebGPU."</p> }
     </div>
     <aside class="chalkboard">
       <h1>"Ripening the Fruit Stall"</h1>
       <Timepiece/>
+      <Toolbox/>
       <OrderBook/>
       <Accounts/>
     </aside>

@@ -1,8 +1,9 @@
 import shading { vec2 }
 import test_tabs { css, open_tab, wait }
 import ./looking {
-  brightness, color, goldenness, is_apple, is_fur, is_green, is_orange, is_red, is_yellow,
-  look_after, open_stall, shows_bag, shows_cloth, shows_gap, shows_near, shows_warning, tray_shows,
+  brightness, color, drag, goldenness, hurry, is_apple, is_fur, is_green, is_orange, is_red,
+  is_yellow, look_after, open_stall, point_at_tray, shows_bag, shows_cloth, shows_gap, shows_near,
+  shows_warning, tray_shows,
 }
 
 with test_tabs
@@ -13,7 +14,7 @@ test "the awning is striped, and the lanterns are lit when the sky goes dark" {
   expect is_red(color(tab, 6, -2.2)) and brightness(color(tab, 6.7, -2.2)) > 190
   expect brightness(color(tab, 6, -3)) > 140
   unlit = color(tab, 6, -1.06)
-  look_after(tab, 34s)
+  hurry(tab, 33s)
   expect brightness(color(tab, 6, -3)) < 80
   expect brightness(color(tab, 6, -1.06)) > brightness(unlit) + 40
 }
@@ -28,7 +29,7 @@ test "each kind is ripe on the left and green on the right, and the wave moves o
   expect tray_shows(tab, 2, is_red) and tray_shows(tab, 62, is_orange)
   expect tray_shows(tab, 15, is_yellow) and tray_shows(tab, 26, is_yellow)
   for tray in [11, 20, 35, 71] { expect tray_shows(tab, tray, is_green) }
-  look_after(tab, 46s)
+  hurry(tab, 45s)
   expect tray_shows(tab, 20, is_yellow)
 }
 
@@ -45,7 +46,7 @@ test "the haze lies round the ripe fruit, and follows the wave" {
   set_time_limit(5m)
   tab = open_stall()
   expect goldenness(tab, 38) > 42 and goldenness(tab, 45) < 10
-  look_after(tab, 80s)
+  hurry(tab, 81s)
   expect goldenness(tab, 38) < 25 and goldenness(tab, 45) > 42
 }
 
@@ -54,7 +55,7 @@ test "the monkey leaves his perch for the banana that's ringed, and brings it ba
   (tab, lap) = (open_stall(), vec2(10.55, -0.55))
   expect shows_near(tab, lap, 0.1, is_fur) and not shows_near(tab, lap, 0.1, is_yellow)
   expect not shows_warning(tab, 16)
-  look_after(tab, 16s)
+  hurry(tab, 16.2s)
   expect shows_warning(tab, 16) and not shows_near(tab, lap, 0.1, is_fur)
   look_after(tab, 4s)
   expect shows_near(tab, lap, 0.1, is_yellow) and not shows_warning(tab, 16)
@@ -64,7 +65,7 @@ test "a customer asks for apples, and they go from their trays to the basket" {
   set_time_limit(5m)
   (tab, basket) = (open_stall(), vec2(0.8, 7.48))
   expect color(tab, -1.42, 7).g > 2 * color(tab, -1.42, 7).r  // The stallholder wears teal.
-  expect color(tab, 0.8, 6.8).r > 130 and color(tab, 6.6, 6.8).r < 60  // Only one face is here yet.
+  expect color(tab, 0.8, 6.8).r > 130 and color(tab, 3.7, 6.8).r < 60  // Only one face is here yet.
   expect is_apple(color(tab, 1.76, 6.82)) and brightness(color(tab, 1.98, 6.52)) > 230
   expect tray_shows(tab, 1, is_apple) and not shows_near(tab, basket, 0.1, is_apple)
   look_after(tab, 3s)
@@ -99,4 +100,33 @@ test "choosing a morning marks the fruit that comes ripe for it" {
   look_after(tab, 0s)
   expect color(tab, 7.5, 4.99).b > 170
   expect color(tab, 1.5, 4.99).b < 100 and color(tab, 11.5, 4.99).b < 100
+}
+
+test "each tool acts on the trays under the pointer" {
+  set_time_limit(5m)
+  tab = open_stall()
+  tab.click("Pause")
+  drag(tab, 2, 71)
+  for (tool, from, to) in [("Cloth", 8, 9), ("Bag", 45, 46), ("Gap", 59, 59), ("Pear", 0, 0)] {
+    tab.click(tool)
+    drag(tab, from, to)
+  }
+
+  look_after(tab, 1s)
+  expect tray_shows(tab, 71, is_apple) and tray_shows(tab, 0, is_green)
+  expect shows_cloth(tab, 8) and shows_cloth(tab, 9) and not shows_cloth(tab, 10)
+  expect shows_bag(tab, 45) and shows_bag(tab, 46) and shows_gap(tab, 59)
+  expect tab.texts(css(".takings dd"))[0] == "37" and tab.has_text(css(".hint"), "Pears are slow")
+}
+
+test "the caption says when a pear will be ripe, which is sooner with a ripe banana in its bag" {
+  set_time_limit(5m)
+  tab = open_stall()
+  tab.click("Pause")
+  point_at_tray(tab, 34)
+  expect tab.has_text(css(".caption"), "green · misses the next four mornings · gas 0")
+  drag(tab, 17, 22)
+  wait(200ms)
+  point_at_tray(tab, 34)
+  expect tab.has_text(css(".caption"), "green · ripe for Tuesday · gas 0")
 }

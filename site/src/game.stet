@@ -1,4 +1,6 @@
 // The page's state.
+import shading { Vec2 }
+import ./hand { Hand, Tool }
 import ./session { Session }
 
 pub table Pace | label: Str | factor: F64 {
@@ -8,6 +10,7 @@ pub table Pace | label: Str | factor: F64 {
 }
 
 pub var visit = Session()
+pub var hand = Hand()
 pub var pace = Pace.normal
 
 // The morning whose newly ripe fruit is marked on the display.
@@ -25,3 +28,9 @@ pub fn set_pace(chosen: Pace) { @pace = chosen }
 pub fn toggle_marks(date: Size) {
   @marked_date = if @marked_date == date { none } else { date }
 }
+
+pub fn choose(tool: Tool) { @hand.choose(tool) }
+pub fn point_at(at: Vec2) { @hand.move_to(at, edit @visit) }
+pub fn press() { @hand.press(edit @visit) }
+pub fn release() { @hand.release(edit @visit) }
+pub fn withdraw() { @hand.withdraw() }

@@ -22,6 +22,14 @@ pub fn look_after(tab: BrowserTab, time: Duration) {
   tab.set_gpu_drawing(false)
 }
 
+// The same in a third of the frames.
+pub fn hurry(tab: BrowserTab, time: Duration) {
+  tab.click("Fast")
+  wait(time / 3)
+  tab.click("Play")
+  look_after(tab, 0s)
+}
+
 fn on_canvas(tab: BrowserTab, at: Vec2) -> (F64, F64) {
   canvas = tab.bounding_box(css("canvas"))
   in_view = camera.fitted_to(F32(canvas.width / canvas.height))
@@ -95,3 +103,15 @@ pub fn shows_warning(tab: BrowserTab, tray: Tray) -> Bool {
 }
 
 pub fn is_apple(seen: TestColor) -> Bool { seen.r > 160 and seen.g < 55 and seen.b < 55 }
+
+pub fn point_at_tray(tab: BrowserTab, tray: Tray) {
+  (left, top) = on_canvas(tab, camera.center_of(tray))
+  tab.point_at(css("canvas"), left, top)
+}
+
+pub fn drag(tab: BrowserTab, from: Tray, to: Tray) {
+  point_at_tray(tab, from)
+  tab.pointer_down()
+  point_at_tray(tab, to)
+  tab.pointer_up()
+}

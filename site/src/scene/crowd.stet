@@ -9,7 +9,9 @@ import ./produce { Place }
 // Each one stands at the counter from this many ticks before their turn until this many after it.
 const early: F32 = 6
 const lingering: F32 = 3.5
-const distance_per_tick: F32 = 1
+
+// At a speed near 1, two customers would walk in the very same place.
+const distance_per_tick: F32 = 0.75
 
 pub data Crowd {
   people: List<Person> = [],

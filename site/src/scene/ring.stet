@@ -1,6 +1,7 @@
 // A ring that draws the eye to one tray.
-import shading { Quad, Rgb, Rgba, Vec2, sin, srgb, vec2 }
+import shading { Quad, Rgb, Rgba, Vec2, sin, srgb, vec2, white }
 import ../rules/grid { Tray }
+import ../session { Session }
 import ./camera
 import ./setting { Figure, Setting }
 import ./shapes { box }
@@ -10,14 +11,29 @@ const alarm_red = srgb(0xff3b4e)
 
 pub data Ring { center: Vec2, color: Rgb, is_dashed: Bool }
 
-// This warns of the fruit that the monkey is after.
-pub fn Ring.warning(tray: Tray) -> Ring {
-  Ring { center: camera.center_of(tray), color: alarm_red, is_dashed: true }
+// These mark the fruit that comes ripe on the chosen date, the one that the monkey is after, and
+// the tray that the player is pointing at.
+pub fn all_for(visit: Session, pointed_at: Tray?, marked_date: Size?) -> List<Ring> {
+  var rings = List<Ring>()
+  for tray, held in visit.market.stall.trays {
+    if held is some(fruit)
+        and marked_date is some(date)
+        and visit.forecast.ripe_date(fruit) == date {
+      rings.push(Ring(tray, mint))
+    }
+  }
+
+  monkey = visit.market.monkey
+  if monkey.errand is :prowling and monkey.pick(visit.market.stall) is some(tray) {
+    rings.push(Ring(tray, alarm_red, is_dashed: true))
+  }
+
+  if pointed_at is some(tray) { rings.push(Ring(tray, white)) }
+  rings
 }
 
-// This picks out a fruit that will come ripe for the chosen morning.
-pub fn Ring.mark(tray: Tray) -> Ring {
-  Ring { center: camera.center_of(tray), color: mint, is_dashed: false }
+fn Ring.new(tray: Tray, color: Rgb, is_dashed: Bool = false) -> Ring {
+  Ring { center: camera.center_of(tray), color, is_dashed }
 }
 
 pub Ring is Figure {

@@ -3,8 +3,8 @@ import browser
 import gpu
 import graphics { Frame, RenderPass }
 import shading { Quad, Rgba, Vec2, black }
+import ../hand { Hand }
 import ../rules/calendar
-import ../rules/grid
 import ../session { Session }
 import ./booth
 import ./camera { display_center, display_size }
@@ -43,7 +43,7 @@ pub fn Scene.new(visit: Session) -> Scene {
   }
 }
 
-pub fn Scene.follow(edit self, visit: Session, marked_date: Size?, seconds: F32) {
+pub fn Scene.follow(edit self, visit: Session, hand: Hand, marked_date: Size?, seconds: F32) {
   market = visit.market
   hour = (F32(market.time_of_day()) + F32(visit.part_of_tick)) / F32(calendar.hour)
   @setting.follow(hour, F32(market.breeze()), seconds)
@@ -53,35 +53,22 @@ pub fn Scene.follow(edit self, visit: Session, marked_date: Size?, seconds: F32)
   @thief.follow(market.monkey, seconds)
   @crowd = Crowd(market, F32(visit.part_of_tick))
   @crowd.people.insert(0, keeper.figure_in(visit))
-  @fruit.follow(@places(visit), seconds)
-  @rings = marks_for(visit, marked_date) + rings_for(visit)
+  @fruit.follow(@places(visit, hand), seconds)
+  @rings = ring.all_for(visit, hand.tray(), marked_date)
 }
 
 // Where each fruit belongs at this moment.
-fn Scene.places(self, visit: Session) -> List<Place> {
-  var places = produce.places_in(visit.market.stall) + @crowd.purchases
-  if @thief.loot(visit.market.monkey) is some(loot) { places.push(loot) }
-  places
-}
-
-fn marks_for(visit: Session, marked_date: Size?) -> List<Ring> {
-  date = marked_date else return []
-  grid.all_trays()
-    .filter(
-      tray => visit.market.stall.trays[tray] is some(fruit)
-        and visit.forecast.ripe_date(fruit) == date
-    )
-    .map(Ring.mark)
-}
-
-fn rings_for(visit: Session) -> List<Ring> {
-  var rings = List<Ring>()
-  monkey = visit.market.monkey
-  if monkey.errand is :prowling and monkey.pick(visit.market.stall) is some(tray) {
-    rings.push(Ring.warning(tray))
+fn Scene.places(self, visit: Session, hand: Hand) -> List<Place> {
+  var places = produce.places_in(visit.market.stall)
+  for edit place in places {
+    if place.fruit.id == hand.carried() and hand.at is some(at) {
+      place = Place { fruit: place.fruit, at, size: 1.3 }
+    }
   }
 
-  rings
+  places.extend(@crowd.purchases)
+  if @thief.loot(visit.market.monkey) is some(loot) { places.push(loot) }
+  places
 }
 
 pub fn Scene.draw(self, canvas: HTMLCanvasElement) {

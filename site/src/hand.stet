@@ -1,0 +1,73 @@
+// The player's hand: the tool that it holds, and what a press and a drag do with it.
+import shading { Vec2 }
+import ./rules/drift { Cover }
+import ./rules/fruit { Kind }
+import ./rules/grid { Tray }
+import ./scene/camera { tray_under }
+import ./session { Session }
+
+pub type Tool = move | cover(Cover) | fruit(Kind)
+
+// The first tray of a stroke settles what the stroke does to all the others.
+type Stroke = idle | carrying(id: Size) | laying(Kind) | covering(Cover) | uncovering(Cover)
+
+pub type Hand {
+  pub readonly tool: Tool = :move,
+  pub readonly at: Vec2? = none,
+  stroke: Stroke = :idle,
+}
+
+pub fn Hand.new() -> Hand { Hand {} }
+pub fn Hand.tray(self) -> Tray? { tray_under(try @at) }
+
+// The id of the fruit that's being dragged. For the rules, that's in its tray until it's dropped.
+pub fn Hand.carried(self) -> Size? {
+  if @stroke is :carrying(id) { id } else { none }
+}
+
+pub fn Hand.choose(edit self, tool: Tool) { (@tool, @stroke) = (tool, :idle) }
+
+// Ends any stroke without dropping what it carries.
+pub fn Hand.withdraw(edit self) { (@at, @stroke) = (none, :idle) }
+
+pub fn Hand.press(edit self, edit visit: Session) {
+  tray = @tray() else return
+  @stroke = match @tool {
+    :move => if visit.market.stall.trays[tray] is some(fruit) { :carrying(fruit.id) } else { :idle }
+    :cover(cover) if visit.market.stall.covers[tray] == cover => :uncovering(cover)
+    :cover(cover) => :covering(cover)
+    :fruit(kind) => :laying(kind)
+  }
+
+  @touch(tray, edit visit)
+}
+
+// It goes there in short steps, so that a quick drag skips no tray.
+pub fn Hand.move_to(edit self, goal: Vec2, edit visit: Session) {
+  start = @at else goal
+  steps = ((goal - start).length() * 4).to_int_clamped(1, 200)
+  for step in 1..=steps {
+    left = @tray()
+    @at = start.mix(goal, F32(step) / F32(steps))
+    if @tray() is some(tray) and tray != left { @touch(tray, edit visit) }
+  }
+}
+
+pub fn Hand.release(edit self, edit visit: Session) {
+  :carrying(id) = replace(edit @stroke, :idle) else return
+
+  // The fruit may have been moved, sold or stolen since it was picked up.
+  from = visit.market.stall.trays.find_where(held => held?.id == id) else return
+  if @tray() is some(to) { visit.exchange(from, to) } else { visit.throw_out(from) }
+}
+
+fn Hand.touch(self, tray: Tray, edit visit: Session) {
+  match @stroke {
+    :laying(kind) => visit.lay(tray, kind)
+    :covering(cover) => visit.set_cover(tray, cover)
+    :uncovering(cover) => if visit.market.stall.covers[tray] == cover {
+      visit.set_cover(tray, :bare)
+    }
+    :idle | :carrying(_) => {}
+  }
+}

@@ -1,0 +1,72 @@
+// The buttons that choose a tool, and a line about the tray or the tool in hand.
+import ../game
+import ../hand { Tool }
+import ../rules/calendar
+import ../rules/grid { Tray }
+import ../session { Session }
+import ./emblem { Drawing, Emblem }
+
+pub table Choice | label: Str | tool: Tool      | drawing: Drawing {
+  move           | "Move"     | :move           | :arrows
+  cloth          | "Cloth"    | :cover(:cloth)  | :cloth
+  bag            | "Bag"      | :cover(:bag)    | :bag
+  gap            | "Gap"      | :cover(:gap)    | :gap
+  banana         | "Banana"   | :fruit(:banana) | :banana
+  pear           | "Pear"     | :fruit(:pear)   | :pear
+  apple          | "Apple"    | :fruit(:apple)  | :apple
+  orange         | "Orange"   | :fruit(:orange) | :orange
+}
+
+table hint(choice: Choice) -> Str {
+  :move   => "Drag ripe fruit among green to start a wave, or off the display to throw it out."
+  :cloth  => "A cloth holds gas down and leads it along. Drag to spread one, and again to lift it."
+  :bag    => "A bag traps gas and stops the monkey. Bags that touch become one. 1 coin a tray."
+  :gap    => "A gap empties a tray and lets the breeze take its gas. The monkey can't cross it."
+  :banana => "Bananas ripen first, and give off the most gas. 1 coin each."
+  :pear   => "Pears are slow alone and quick in gas, so bag one with a banana. 1 coin each."
+  :apple  => "Apples give off plenty of gas, and are the least hurried by it. 1 coin each."
+  :orange => "Oranges give off no gas, but a whiff of it colors them. 1 coin each."
+}
+
+pub view Toolbox() {
+  live chosen = Choice.all.first_where(choice => choice.tool == game.hand.tool) else :move
+  live is_broke = game.visit.market.coins == 0 and game.hand.tool is :fruit(_) | :cover(:bag)
+
+  <div class="tools" role="group" aria-label="Tools">
+    for choice in Choice.all {
+      <button class="plain" aria-pressed={choice == @chosen} on.click={game.choose(choice.tool)}>
+        <Emblem drawing={choice.drawing}/>
+        {choice.label}
+      </button>
+    }
+  </div>
+  <p class="hint">
+    if @is_broke {
+      "The purse is empty. The grower will help you out at midnight."
+    } else {
+      {hint(@chosen)}
+    }
+  </p>
+}
+
+pub view Caption() {
+  live words = game.hand.tray().map(tray => describe(tray, game.visit))
+
+  <p class="caption" hidden={@words is none}>{@words else ""}</p>
+}
+
+fn describe(tray: Tray, visit: Session) -> Text {
+  stall = visit.market.stall
+  gas = "gas {stall.air.gas[tray].with_commas()}"
+  fruit = stall.trays[tray] else {
+    return if stall.covers[tray] == :gap { "open gap · {gas}" } else { "empty tray · {gas}" }
+  }
+
+  outlook = match visit.forecast.ripe_date(fruit) {
+    _ if fruit.stage() is not :green | :turning => ""
+    some(date) => " · ripe for {calendar.weekday(date)}"
+    none => " · misses the next four mornings"
+  }
+
+  "{fruit.kind.name}, {fruit.stage().label}{outlook} · {gas}"
+}
