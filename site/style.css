@@ -32,7 +32,6 @@ main { display: grid; grid-template: 100dvh / minmax(0, 1fr) 330px; color: var(-
   background: var(--slate);
   pointer-events: none;
 }
-.caption::first-letter { text-transform: uppercase; }
 
 .chalkboard {
   display: flex;
@@ -79,6 +78,14 @@ main { display: grid; grid-template: 100dvh / minmax(0, 1fr) 330px; color: var(-
 .figures { display: flex; justify-content: space-between; text-align: center; font-variant-numeric: tabular-nums; }
 .figures > div { display: flex; flex: auto; flex-direction: column-reverse; }
 .takings dd { font: bold 22px/1.1 var(--font-heading); color: var(--gold); }
+
+.options { display: grid; gap: 8px; margin-top: auto; }
+.options button { flex: 1; background: var(--smudge); }
+
+dialog { background: var(--slate); }
+.help { width: min(40rem, 94vw); }
+.chalkboard .help > * { margin: 0 0 10px; }
+.help .shortcuts { display: grid; grid-template-columns: repeat(auto-fill, minmax(10rem, 1fr)); gap: 0 1.5rem; }
 
 /* In a tall window, the chalkboard goes below the stall. */
 @media (max-aspect-ratio: 1) {

@@ -1,11 +1,14 @@
-// The page: it runs the market, and draws it on each frame.
+// The page: it passes input to the game, and runs and draws it on each frame.
 import browser
 import gpu
 import graphics
 import shading { vec2 }
+import widgets/shortcuts
 import widgets/tooltips { Tooltips }
 import ./game
 import ./panel/chalkboard { Accounts, OrderBook, Timepiece }
+import ./panel/keys
+import ./panel/options { Options }
 import ./panel/toolbox { Caption, Toolbox }
 import ./scene/camera
 import ./scene/scene { Scene }
@@ -62,11 +65,16 @@ fn press(event: PointerEvent) {
 }
 
 view Page() {
-  <main class="dark">
+  var listener = shortcuts.Listener()
+
+  <main
+    class="dark"
+    on.keydown={if @listener.press(event, keys.commands()) is some(chosen) { keys.perform(chosen) }}
+  >
     <div class="stage">
       <canvas
         role="img"
-        aria-label="A fruit stall"
+        aria-label="Trays of fruit in a golden haze. The arrow keys point at a tray, and X uses the tool on it."
         on.mount={@screen = element}
         on.pointerdown={press(event)}
         on.pointermove={follow(event)}
@@ -83,6 +91,7 @@ view Page() {
       <Toolbox/>
       <OrderBook/>
       <Accounts/>
+      <Options/>
     </aside>
     <Tooltips/>
   </main>

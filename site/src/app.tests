@@ -124,9 +124,40 @@ test "the caption says when a pear will be ripe, which is sooner with a ripe ban
   tab = open_stall()
   tab.click("Pause")
   point_at_tray(tab, 34)
-  expect tab.has_text(css(".caption"), "green · misses the next four mornings · gas 0")
+  expect tab.has_text(css(".caption"), "Pear, green · misses the next four mornings · gas 0")
   drag(tab, 17, 22)
   wait(200ms)
   point_at_tray(tab, 34)
-  expect tab.has_text(css(".caption"), "green · ripe for Tuesday · gas 0")
+  expect tab.has_text(css(".caption"), "Pear, green · ripe for Tuesday · gas 0")
+}
+
+test "the keyboard moves a fruit, bags it, and throws it out" {
+  tab = open_tab("/")
+  for key in ["down", "down", "x", "up", "x", "3", "x"] { tab.press(key) }
+  expect tab.has_text(css(".caption"), "Banana, at its best")
+  expect tab.texts(css(".takings dd"))[0] == "39"
+  tab.press("backspace")
+  expect tab.has_text(css(".caption"), "Empty tray")
+}
+
+test "an empty start fills no orders, and stays empty until the stallholder is asked to help" {
+  set_time_limit(5m)
+  tab = open_stall()
+  expect tab.count(css(".short")) == 2
+  tab.click("Start empty")
+  tab.click("Empty it")
+  hurry(tab, 3s)
+  expect tab.count(css(".short")) == 16 and tab.texts(css(".takings dd"))[0] == "60"
+  expect not tray_shows(tab, 0, is_green) and not tray_shows(tab, 35, is_green)
+  tab.click("The stallholder helps")
+  look_after(tab, 1s)
+  expect tray_shows(tab, 0, is_green)
+}
+
+test "the help opens and closes" {
+  tab = open_tab("/")
+  tab.click("How to play")
+  expect tab.has_text(css("dialog"), "Use the tool")
+  tab.click("Back to the stall")
+  expect tab.count(css("dialog")) == 0
 }

@@ -1,6 +1,7 @@
 // The page's state.
 import shading { Vec2 }
 import ./hand { Hand, Tool }
+import ./rules/grid { Side }
 import ./session { Session }
 
 pub table Pace | label: Str | factor: F64 {
@@ -34,3 +35,16 @@ pub fn point_at(at: Vec2) { @hand.move_to(at, edit @visit) }
 pub fn press() { @hand.press(edit @visit) }
 pub fn release() { @hand.release(edit @visit) }
 pub fn withdraw() { @hand.withdraw() }
+pub fn step(side: Side) { @hand.step(side) }
+pub fn tap() { @hand.tap(edit @visit) }
+
+pub fn throw_out() {
+  if @hand.tray() is some(tray) { @visit.throw_out(tray) }
+}
+
+pub fn set_help(has_help: Bool) { @visit.has_help = has_help }
+
+pub fn start_empty() {
+  (@visit, @pace, @marked_date) = (Session.empty(), :paused, none)
+  @hand.choose(:fruit(:banana))
+}

@@ -2,7 +2,7 @@
 import shading { Vec2 }
 import ./rules/drift { Cover }
 import ./rules/fruit { Kind }
-import ./rules/grid { Tray }
+import ./rules/grid { Side, Tray }
 import ./scene/camera { tray_under }
 import ./session { Session }
 
@@ -70,4 +70,17 @@ fn Hand.touch(self, tray: Tray, edit visit: Session) {
     }
     :idle | :carrying(_) => {}
   }
+}
+
+// ## The keyboard
+
+pub fn Hand.step(edit self, side: Side) {
+  @at = camera.center_of(if @tray() is some(tray) { grid.beside(tray, side) else tray } else { 0 })
+}
+
+// A key isn't held down to drag, so one tap picks a fruit up and the next puts it down.
+pub fn Hand.tap(edit self, edit visit: Session) {
+  was_carrying = @carried() is not none
+  if not was_carrying { @press(edit visit) }
+  if was_carrying or @carried() is none { @release(edit visit) }
 }

@@ -7,6 +7,7 @@ import ./rules/fruit { Kind }
 import ./rules/grid { Tray }
 import ./rules/market { Market }
 import ./rules/opening { opening_market }
+import ./rules/stall { Stall }
 import ./rules/stallholder { Stallholder }
 
 // `part_of_tick` runs from 0 to 1 between one tick and the next.
@@ -15,13 +16,20 @@ pub type Session {
   pub readonly forecast: Forecast,
   pub readonly part_of_tick: F64 = 0.0,
   pub readonly is_stallholder_busy: Bool = false,
+  pub has_help: Bool,
   stallholder: Stallholder,
   is_forecast_stale: Bool = false,
 }
 
-pub fn Session.new() -> Session {
-  market = opening_market()
-  Session { market, forecast: Forecast(market), stallholder: Stallholder() }
+pub fn Session.new() -> Session { session_at(opening_market(), true) }
+
+// A bare stall after Monday's customers have gone, for the player to run alone.
+pub fn Session.empty() -> Session {
+  session_at(Market(Stall(), time: 15 * hour, coins: 60), false)
+}
+
+fn session_at(take market: Market, has_help: Bool) -> Session {
+  Session { market, forecast: Forecast(market), has_help, stallholder: Stallholder() }
 }
 
 // The clock lingers over the morning's trade, and hurries through the small hours.
@@ -44,7 +52,7 @@ pub fn Session.pass(edit self, seconds: F64) {
 
 fn Session.tick(edit self) {
   @market.tick()
-  @is_stallholder_busy = @stallholder.work(edit @market, @forecast) is not none
+  @is_stallholder_busy = @has_help and @stallholder.work(edit @market, @forecast) is not none
 
   // A forecast stays true until somebody touches the stall, or its first morning is over.
   if @is_stallholder_busy or @market.time_of_day() == closing_time { @forecast = Forecast(@market) }

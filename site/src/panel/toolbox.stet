@@ -28,8 +28,12 @@ table hint(choice: Choice) -> Str {
   :orange => "Oranges give off no gas, but a whiff of it colors them. 1 coin each."
 }
 
+fn choice_of(tool: Tool) -> Choice {
+  Choice.all.first_where(choice => choice.tool == tool) else panic("a tool has no button")
+}
+
 pub view Toolbox() {
-  live chosen = Choice.all.first_where(choice => choice.tool == game.hand.tool) else :move
+  live chosen = choice_of(game.hand.tool)
   live is_broke = game.visit.market.coins == 0 and game.hand.tool is :fruit(_) | :cover(:bag)
 
   <div class="tools" role="group" aria-label="Tools">
@@ -59,7 +63,7 @@ fn describe(tray: Tray, visit: Session) -> Text {
   stall = visit.market.stall
   gas = "gas {stall.air.gas[tray].with_commas()}"
   fruit = stall.trays[tray] else {
-    return if stall.covers[tray] == :gap { "open gap · {gas}" } else { "empty tray · {gas}" }
+    return if stall.covers[tray] == :gap { "Open gap · {gas}" } else { "Empty tray · {gas}" }
   }
 
   outlook = match visit.forecast.ripe_date(fruit) {
@@ -68,5 +72,5 @@ fn describe(tray: Tray, visit: Session) -> Text {
     none => " · misses the next four mornings"
   }
 
-  "{fruit.kind.name}, {fruit.stage().label}{outlook} · {gas}"
+  "{choice_of(:fruit(fruit.kind)).label}, {fruit.stage().label}{outlook} · {gas}"
 }

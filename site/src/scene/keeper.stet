@@ -21,6 +21,6 @@ pub fn figure_in(visit: Session) -> Person {
     gaze: 0.8,
     smile: 0.8,
     wave: if visit.is_stallholder_busy { 0.4 + 0.6 * sin(F32(visit.part_of_tick * pi)) } else { 0 },
-    is_asleep: visit.market.time_of_day() < 5 * hour,
+    is_asleep: not visit.has_help or visit.market.time_of_day() < 5 * hour,
   }
 }

@@ -1,0 +1,59 @@
+// The foot of the chalkboard: who minds the stall, a fresh start, and how to play.
+import widgets/dialog { ConfirmDialog, Dialog }
+import widgets/shortcuts
+import ../game
+import ./keys
+
+action start_over() {
+  skip if running
+
+  detail =
+    "The fruit and the takings go. You get 60 coins, and the clock waits until you press Play."
+  if await dialog.confirm("Start with an empty stall?", detail: detail, accept: "Empty it") {
+    game.start_empty()
+  }
+}
+
+pub view Options() {
+  var shows_help = false
+
+  <footer class="options">
+    <label>
+      <input
+        type="checkbox"
+        role="switch"
+        checked={game.visit.has_help}
+        on.change={game.set_help(checked)}
+      />
+      "The stallholder helps"
+    </label>
+    <div class="row">
+      <button class="small" on.click={@shows_help = true}>"How to play"</button>
+      <button class="small" on.click={start_over()}>"Start empty"</button>
+    </div>
+  </footer>
+  if @shows_help { <Help on.close={@shows_help = false}/> }
+  <ConfirmDialog/>
+}
+
+view Help(on.close) {
+  <Dialog class="help" aria-label="How to play" on.close={on.close()}>
+    <h2>"Bring each fruit to its best on the right day"</h2>
+    <p>
+      "As fruit turns, it gives off a golden gas that ripens its neighbors. Hurry it with cloths "
+      "and bags, or hold it back with gaps."
+    </p>
+    <p>
+      "Customers come from seven each morning. They pay 2 coins for a ripe fruit, and 4 for one at "
+      "its best, which twinkles. The orders show what will happen if nobody touches the stall, so "
+      "pause, and rearrange things until none is short."
+    </p>
+    <p>
+      "At noon and at nine, the monkey takes the fruit that lies in the thickest gas, out of those "
+      "that he can reach without crossing a bag or a gap."
+    </p>
+    <p>"The stallholder leaves any tray that you've touched alone for three days."</p>
+    <shortcuts.Sheet commands={keys.commands()}/>
+    <button class="primary" on.click={on.close()}>"Back to the stall"</button>
+  </Dialog>
+}
