@@ -85,6 +85,9 @@ main { display: grid; grid-template: 100dvh / minmax(0, 1fr) 330px; color: var(-
 dialog { background: var(--slate); }
 .help { width: min(40rem, 94vw); }
 .chalkboard .help > * { margin: 0 0 10px; }
+.help p { color: var(--chalk); }
+.help .shortcuts > div { align-items: center; }
+.help kbd { color: var(--gold); }
 .help .shortcuts { display: grid; grid-template-columns: repeat(auto-fill, minmax(10rem, 1fr)); gap: 0 1.5rem; }
 
 /* In a tall window, the chalkboard goes below the stall. */

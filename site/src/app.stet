@@ -87,6 +87,9 @@ view Page() {
     </div>
     <aside class="chalkboard">
       <h1>"Ripening the Fruit Stall"</h1>
+      <small>
+        "Ripe fruit gives off a gas that ripens its neighbors. Steer it, and have each morning's orders ready."
+      </small>
       <Timepiece/>
       <Toolbox/>
       <OrderBook/>

@@ -28,6 +28,7 @@ test "each kind is ripe on the left and green on the right, and the wave moves o
   tab = open_stall()
   expect tray_shows(tab, 2, is_red) and tray_shows(tab, 62, is_orange)
   expect tray_shows(tab, 15, is_yellow) and tray_shows(tab, 26, is_yellow)
+  expect color(tab, 3.78, 1.26).b > 220 and color(tab, 6.78, 1.26).b < 120  // The best twinkle.
   for tray in [11, 20, 35, 71] { expect tray_shows(tab, tray, is_green) }
   hurry(tab, 45s)
   expect tray_shows(tab, 20, is_yellow)

@@ -86,6 +86,7 @@ fn paint_bag(edit paint: Paint, at: Vec2, local: Vec2, edge: F32, below_top: F32
   creases = (noise(at * 4) - 0.5).abs() + (noise(at.rotate(vec2(7, 5))) - 0.5).abs() * 0.6
   paper = kraft * (0.76 + creases * 0.4 + 0.14 * smoothstep(0, -0.1, edge))
   pane = box(local, vec2(0, 0.06), vec2(0.31, 0.3), 0.22)
+  paint.shadow(max(edge + 0.08, -pane - 0.03), 0.07, 0.85)
   paint.outline(max(edge, -pane), paper)
 
   flap = max(edge, below_top - 0.13 - (fract(at.x * 8) - 0.5).abs() * 0.11)

@@ -65,7 +65,7 @@ pub fn Field.thickness(self, at: Vec2) -> F32 {
 pub fn Field.pool_at(self, at: Vec2, setting: Setting) -> Rgba {
   swirl = swirl_at(at, setting)
   billow = 0.45 + 1.1 * noise(carried(at, setting) * 1.5 + swirl * 2.5)
-  amount = @thickness(at + swirl * 0.5) * billow + @nearest(at).bagged
+  amount = @thickness(at + swirl * 0.5) * billow + @nearest(at).bagged * 0.35
   amber.mix(gold, saturate(amount * 0.7)).opaque()
     * (0.62 * (1 - exp(-amount * (0.25 + amount * 0.75))))
 }

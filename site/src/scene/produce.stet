@@ -1,5 +1,5 @@
 // The fruit in the picture. Each piece is told where it belongs, and flies there by itself.
-import shading { Quad, Rgba, Vec2, exp, mix, random, vec2 }
+import shading { Quad, Rgba, Vec2, exp, mix, random, sin, vec2, white }
 import ../rules/fruit { Fruit }
 import ../rules/stall { Stall }
 import ./camera
@@ -20,6 +20,7 @@ pub data Piece {
   size: F32,
   tilt: F32 = 0,
   is_settled: Bool = false,
+  twinkles: Bool = false,
   goal: Vec2 = basket,
 }
 
@@ -61,6 +62,7 @@ pub fn Produce.follow(edit self, places: [Place], seconds: F32) {
     look = look_of(place.fruit)
     edit piece = @pieces.get_or_insert(place.fruit.id, Piece { look, at: basket, size: 0.4 })
     piece.look = look
+    piece.twinkles = place.fruit.stage() == :best
 
     // A goal that has only shifted a little is someone carrying the fruit, so it goes with them.
     if (place.at - piece.goal).length() < 0.8 { piece.at += place.at - piece.goal }
@@ -97,6 +99,21 @@ pub Piece is Figure {
   fn color_at(self, at: Vec2, setting: Setting) -> Rgba {
     var paint = Paint { pixel: setting.pixel / @size }
     @look.paint(edit paint, turned(at - @at, @tilt) / @size)
-    setting.lit(paint, at)
+    paint.color = setting.lit(paint, at)
+    if @twinkles {
+      paint_twinkle(
+        edit paint,
+        (at - @at) / @size - vec2(0.28, -0.24),
+        setting.seconds + @look.seed,
+      )
+    }
+
+    paint.color
   }
+}
+
+// A star with four points, which marks a fruit that's at its best.
+fn paint_twinkle(edit paint: Paint, at: Vec2, seconds: F32) {
+  reach = 0.37 + 0.05 * sin(seconds * 3)
+  paint.fill((at.x.abs().sqrt() + at.y.abs().sqrt() - reach) * 0.25, white)
 }

@@ -9,7 +9,7 @@ pub data Sky { high: Rgb, low: Rgb, light: Rgb }
 
 const noon_sky = Sky { high: srgb(0x4fa3dc), low: srgb(0xcdebf2), light: rgb(1, 0.98, 0.94) }
 const sunset_sky = Sky { high: srgb(0x7a7fc4), low: srgb(0xffb070), light: rgb(1, 0.8, 0.66) }
-const night_sky = Sky { high: srgb(0x0c1233), low: srgb(0x2c2f66), light: rgb(0.07, 0.09, 0.22) }
+const night_sky = Sky { high: srgb(0x0c1233), low: srgb(0x2c2f66), light: rgb(0.1, 0.12, 0.25) }
 
 // `night` runs from 0 to 1. `breeze` is as the rules have it, but changes smoothly, and `blown` is
 // how far it has carried things so far. `pixel` is the width of one.
