@@ -50,6 +50,16 @@ pub fn Monkey.tick(edit self, edit stall: Stall, time: Size) {
       or (old @pick(stall) == tray and old @spot == spot_of(tray) and stall.trays[tray] is none)
   }
 
+  // Once he's there, he does take it.
+  claim if old @errand is :prowling
+      and old @pick(stall) is some(tray)
+      and old @spot == spot_of(tray) {
+    stall.trays[tray] is none
+  }
+
+  // He never jumps a bag or a gap.
+  claim @spot == old @spot or routes.can_hop(stall.covers, old @spot, @spot)
+
   // Fruit in a bag is safe.
   claim every tray: Tray {
     if (old stall).covers[tray] == :bag { stall.trays[tray] == (old stall).trays[tray] }

@@ -20,11 +20,15 @@ pub fn spot_of(tray: Tray) -> Spot {
 
 // He'd fall through a gap, and a paper bag would rustle and give him away.
 fn is_foothold(covers: [Cover], spot: Spot) -> Bool {
+  claim if covers.size == grid.tray_count {
+    result == every under: Tray { spot_of(under) != spot or covers[under] is not :bag | :gap }
+  }
+
   tray = grid.tray_at(column_of(spot), row_of(spot)) else return true
   covers.get(tray) is some(:bare | :cloth)
 }
 
-spec fn can_hop(covers: [Cover], from: Spot, to: Spot) -> Bool {
+pub spec fn can_hop(covers: [Cover], from: Spot, to: Spot) -> Bool {
   distance = (column_of(from) - column_of(to)).abs() + (row_of(from) - row_of(to)).abs()
   distance == 1 and is_foothold(covers, to)
 }

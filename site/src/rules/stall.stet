@@ -21,6 +21,10 @@ pub type Stall {
   }
   // Whatever is done to the stall, no fruit in it becomes less ripe.
   claim every method { none_is_less_ripe(old @trays, @trays) }
+  // Only time changes a fruit or the gas. Arranging the stall changes neither.
+  claim every method except [tick] {
+    none_has_changed(old @trays, @trays) and identical(@air, old @air)
+  }
 
 spec fn has_no_twins(trays: [Fruit?]) -> Bool {
   every here in 0..trays.size {
@@ -38,6 +42,14 @@ spec fn none_is_less_ripe(earlier: [Fruit?], later: [Fruit?]) -> Bool {
       if earlier[from] is some(was) and later[to] is some(now) and was.id == now.id {
         now.ripeness() >= was.ripeness()
       }
+    }
+  }
+}
+
+spec fn none_has_changed(earlier: [Fruit?], later: [Fruit?]) -> Bool {
+  every from in 0..earlier.size {
+    every to in 0..later.size {
+      if earlier[from] is some(was) and later[to] is some(now) and was.id == now.id { now == was }
     }
   }
 }
