@@ -99,7 +99,6 @@ fn extend_routes(
   route = copy routes[from]
   fresh = hops_from(covers, from).filter(to => routes[to].is_empty())
   for done, to in fresh {
-    invariant are_routes(covers, routes, start)
     invariant every spot: Spot {
       routes[spot].is_empty() == ((old routes)[spot].is_empty() and not fresh[..done].has(spot))
     }
