@@ -162,3 +162,34 @@ test "the help opens and closes" {
   tab.click("Back to the stall")
   expect tab.count(css("dialog")) == 0
 }
+
+test "a dragged fruit follows the pointer, over a tray that's outlined" {
+  set_time_limit(5m)
+  tab = open_stall()
+  tab.click("Pause")
+  point_at_tray(tab, 2)
+  tab.pointer_down()
+  point_at_tray(tab, 45)
+  look_after(tab, 1s)
+  expect tray_shows(tab, 45, is_apple) and not tray_shows(tab, 2, is_apple)
+  expect color(tab, 9.01, 3.8).b > 180 and color(tab, 11.01, 3.8).b < 100
+}
+
+test "the hint says when the purse is empty" {
+  tab = open_tab("/")
+  for key in ["down", "3"] { tab.press(key) }
+  for _ in 0..78 { tab.press("x") }  // Every other press buys a bag.
+  expect not tab.has_text(css(".hint"), "The purse is empty")
+  tab.press("x")
+  expect tab.has_text(css(".hint"), "The purse is empty")
+}
+
+test "the stall is as it was when a lost GPU comes back" {
+  set_time_limit(5m)
+  tab = open_stall()
+  tab.click("Pause")
+  drag(tab, 2, 71)
+  tab.lose_gpu(missing_for: 1s)
+  look_after(tab, 3s)
+  expect tray_shows(tab, 71, is_apple)
+}
