@@ -63,3 +63,32 @@ test "everyone has a turn between opening and closing" (date: u16) {
     expect customers.opening_time <= calendar.time_of_day(customer.turn) < customers.closing_time
   }
 }
+
+test "the gas drifts the way that the day's breeze is chalked up" {
+  // The page's tests see these days as "still air", "breeze ←" and "breeze →".
+  (date, breeze) = each((0, 0), (1, -1), (2, 1))
+  expect calendar.breeze_on(date) == breeze
+  var stall = Stall()
+  expect stall.lay(29, :banana)
+  while stall.trays[29]?.stage() != :ripe { stall.tick(0) }
+  var market = Market(stall, time: date * calendar.day)
+  for _ in 0..calendar.hour { market.tick() }
+  gas = market.stall.air.gas
+  expect (gas[30] - gas[28]).clamp(-1, 1) == breeze
+}
+
+test "the monkey sets out at noon and at nine, and steals one fruit each time" {
+  var stall = Stall()
+  for tray in 0..6 { expect stall.lay(tray, :orange) }
+  var market = Market(stall), raids = List<Text>()
+  for _ in 0..2 * calendar.day {
+    was_resting = market.monkey.errand is :resting
+    market.tick()
+    if was_resting and market.monkey.errand is :prowling {
+      raids.push(calendar.clock_face(market.time))
+    }
+  }
+
+  expect raids == ["12:00", "21:00", "12:00", "21:00"]
+  expect market.monkey.thefts == 4 and market.stall.trays.count(held => held is not none) == 2
+}

@@ -1,0 +1,40 @@
+fn pass_ticks(edit visit: Session, ticks: Int) {
+  goal = visit.market.time + ticks
+  while visit.market.time < goal { visit.pass(0.1) }
+}
+
+// Spoiled oranges in the first five trays, which the stallholder would clear away at once.
+fn neglected_visit() -> Session {
+  var stall = Stall()
+  for tray in 0..5 { expect stall.lay(tray, :orange) }
+  while stall.trays[0]?.stage() != :spoiled { stall.tick(0) }
+
+  // The monkey can't get at them here.
+  for tray in 0..5 { expect stall.set_cover(tray, :bag) }
+  session_at(Market(stall, time: 13 * hour, coins: 100), true)
+}
+
+test "the stallholder undoes none of the player's moves for three days, and then tidies up" {
+  set_time_limit(120s)
+  var visit = neglected_visit()
+  visit.exchange(0, 1)
+  visit.throw_out(2)
+  visit.lay(3, :pear)
+  visit.set_cover(12, :gap)
+  pass_ticks(edit visit, 3 * calendar.day - 1)
+  stall = copy visit.market.stall
+  expect stall.trays[..3].map(held => held?.id) == [1, 0, none] and stall.trays[4]?.id != 4
+  expect stall.covers[..4] == [:bag, :bag, :bag, :bag] and stall.covers[12] == :gap
+  expect stall.trays[3]?.kind == :pear
+
+  pass_ticks(edit visit, 2 * hour)
+  expect visit.market.stall.trays[..3].all(held => held?.stage() != :spoiled)
+  expect visit.market.stall.covers[2] != :bag and visit.market.stall.covers[12] != :gap
+}
+
+test "she starts on those trays at once if the player hasn't touched them" {
+  var visit = neglected_visit()
+  pass_ticks(edit visit, 2 * hour)
+  expect visit.market.stall.trays[..5].all(held => held?.stage() != :spoiled)
+  expect visit.market.stall.covers[..5].all(cover => cover != :bag)
+}
