@@ -22,7 +22,9 @@ pub fn Air.in_stall(self) -> Int {
 
 pub fn Air.release(edit self, tray: Tray, amount: Size) {
   claim @released == old @released + amount and @blown_away == old @blown_away
-  claim @gas[tray] == old @gas[tray] + amount
+  claim every other: Tray {
+    @gas[other] == (old @gas)[other] + (if other == tray { amount } else { 0 })
+  }
 
   @gas[tray] += amount
   @released += amount
@@ -30,9 +32,15 @@ pub fn Air.release(edit self, tray: Tray, amount: Size) {
 
 // Moves gas to another tray, or out of the stall if `to` is none.
 pub fn Air.carry(edit self, from: Tray, to: Tray?, amount: Size) {
-  require amount <= @gas[from]
+  proved require amount <= @gas[from]
   claim @released == old @released
   claim @blown_away == old @blown_away + (if to is none { amount } else { 0 })
+  claim every tray: Tray {
+    @gas[tray]
+      == (old @gas)[tray]
+        - (if tray == from { amount } else { 0 })
+        + (if to == tray { amount } else { 0 })
+  }
 
   @gas[from] -= amount
   if to is some(tray) { @gas[tray] += amount } else { @blown_away += amount }

@@ -26,6 +26,13 @@ pub fn tray_at(column: Int, row: Int) -> Tray? {
 
 // The next tray on one side, or none at the edge of the display.
 pub fn beside(tray: Tray, side: Side) -> Tray? {
+  claim result == match side {
+    :left => if tray % columns > 0 { some(tray - 1) } else { none }
+    :right => if tray % columns < columns - 1 { some(tray + 1) } else { none }
+    :above => if tray >= columns { some(tray - columns) } else { none }
+    :below => if tray + columns < tray_count { some(tray + columns) } else { none }
+  }
+
   tray_at(column_of(tray) + side.across, row_of(tray) + side.down)
 }
 
