@@ -55,9 +55,18 @@ pub fn Fruit.stage(self) -> Stage { stage_at(@ripeness()) }
 pub fn Fruit.after_tick(self, gas: Size) -> Fruit {
   claim result.id == @id and result.kind == @kind and result.age == @age + 1
   claim @exposure <= result.exposure <= @exposure + gas
+  claim result.is_tick_after(self, gas)
   claim result.ripeness() >= @ripeness()
 
   Fruit { ..self, age: @age + 1, exposure: @exposure + min(gas, largest_dose) }
+}
+
+// Whether this is the `earlier` fruit, one tick older, with one dose of this much gas.
+pub spec fn Fruit.is_tick_after(self, earlier: Fruit, gas: Size) -> Bool {
+  @id == earlier.id
+    and @kind == earlier.kind
+    and @age == earlier.age + 1
+    and @exposure == earlier.exposure + min(gas, largest_dose)
 }
 
 // The gas starts as the fruit turns, is strongest while it's ripe, and dwindles as it spoils.
@@ -76,4 +85,10 @@ pub proof fn ripeness_follows_age_and_exposure(lesser: Fruit, greater: Fruit) {
   require lesser.age <= greater.age and lesser.exposure <= greater.exposure
   claim lesser.ripeness() <= greater.ripeness()
   claim Int(lesser.stage()) <= Int(greater.stage())
+}
+
+// Two that match also give off the same gas.
+pub proof fn gas_follows_age_and_exposure(one: Fruit, other: Fruit) {
+  require one.kind == other.kind and one.age == other.age and one.exposure == other.exposure
+  claim one.gas_given_off() == other.gas_given_off()
 }

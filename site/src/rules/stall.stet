@@ -9,7 +9,7 @@ pub type Stall {
   pub readonly trays: List<Fruit?>,
   pub readonly covers: List<Cover>,
   pub readonly air: Air,
-  next_id: Size,
+  pub readonly next_id: Size,
 } where trays.size == tray_count and covers.size == tray_count
   claim every tray: Tray {
     if @trays[tray] is some(fruit) { fruit.id < @next_id }
@@ -25,6 +25,10 @@ pub type Stall {
   claim every method except [tick] {
     none_has_changed(old @trays, @trays) and identical(@air, old @air)
   }
+  // A fruit leaves only by `remove`, which hands it to the caller, and comes only by `lay`.
+  claim every method except [remove] { has_all_of(@trays, old @trays) }
+  claim every method except [lay] { has_all_of(old @trays, @trays) and @next_id == old @next_id }
+  claim every method except [set_cover] { @covers == old @covers }
 
 spec fn has_no_twins(trays: [Fruit?]) -> Bool {
   every here in 0..trays.size {
@@ -32,6 +36,14 @@ spec fn has_no_twins(trays: [Fruit?]) -> Bool {
       if trays[here] is some(one) and trays[there] is some(other) and one.id == other.id {
         here == there
       }
+    }
+  }
+}
+
+spec fn has_all_of(trays: [Fruit?], others: [Fruit?]) -> Bool {
+  every other in others {
+    if other is some(fruit) {
+      any held in trays { held?.id == fruit.id }
     }
   }
 }
@@ -72,6 +84,13 @@ pub fn Stall.lay(edit self, tray: Tray, kind: Kind) -> Bool {
     @trays[tray] is some(fruit) and fruit.kind == kind and fruit.ripeness() == 0
   }
 
+  claim if result {
+    @trays == (old @trays).with_item_at(tray, Fruit { id: old @next_id, kind })
+      and @next_id == old @next_id + 1
+  } else {
+    identical(self, old self)
+  }
+
   if not @has_room(tray) { return false }
   @trays[tray] = Fruit { id: @next_id, kind }
   @next_id += 1
@@ -87,11 +106,22 @@ pub fn Stall.remove(edit self, tray: Tray) -> Fruit? {
 
 // Exchanges what two trays hold, unless one of them is a gap.
 pub fn Stall.exchange(edit self, one: Tray, other: Tray) {
+  claim if @covers[one] == :gap or @covers[other] == :gap {
+    @trays == old @trays
+  } else {
+    @trays
+      == (old @trays).with_item_at(one, (old @trays)[other]).with_item_at(other, (old @trays)[one])
+  }
+
   if @covers[one] != :gap and @covers[other] != :gap { @trays.swap(one, other) }
 }
 
 // Returns false if nothing changed. A gap can't be opened under a fruit.
 pub fn Stall.set_cover(edit self, tray: Tray, cover: Cover) -> Bool {
+  claim @trays == old @trays
+  claim result == ((old @covers)[tray] != cover and (cover != :gap or @trays[tray] is none))
+  claim @covers == if result { (old @covers).with_item_at(tray, cover) } else { old @covers }
+
   if @covers[tray] == cover or (cover == :gap and @trays[tray] is not none) { return false }
   @covers[tray] = cover
   true
@@ -106,9 +136,20 @@ pub fn Stall.tick(edit self, breeze: Breeze) {
   // The gas that's counted as released is exactly what the fruit gave off.
   claim @air.released == old @air.released + @trays.sum(gas_from)
 
+  // It's released in the fruit's own tray, and then all the gas drifts once.
+  claim every tray: Tray {
+    @air.gas[tray] == drift.drifted(topped_up(old @air.gas, @trays), @covers, breeze, tray)
+  }
+
   @trays = ripened(@trays, @air.gas)
   release_gas(edit @air, @trays)
   drift.drift(edit @air, @covers, breeze)
+}
+
+spec fn topped_up(gas: [Size], trays: [Fruit?]) -> [Int] {
+  require gas.size == tray_count and trays.size == tray_count
+
+  range_list(0, tray_count).map(tray => gas[tray] + gas_from(trays[tray]))
 }
 
 fn ripened(trays: [Fruit?], gas: [Size]) -> List<Fruit?> {
@@ -121,6 +162,7 @@ fn gas_from(held: Fruit?) -> Size {
 
 fn release_gas(edit air: Air, trays: [Fruit?]) {
   claim air.released == old air.released + trays.sum(gas_from)
+  claim every tray in 0..trays.size { air.gas[tray] == (old air.gas)[tray] + gas_from(trays[tray]) }
 
   for tray, held in trays { air.release(tray, gas_from(held)) }
 }
