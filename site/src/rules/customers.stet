@@ -29,6 +29,8 @@ pub fn customers_on(date: Size) -> List<Customer> {
 }
 
 pub fn price(fruit: Fruit) -> Size {
+  claim result == if 560 <= fruit.ripeness() < 740 { 4 } else { 2 }
+
   if fruit.stage() == :best { 4 } else { 2 }
 }
 
@@ -59,8 +61,70 @@ pub fn Customer.buy(edit self, edit stall: Stall) -> Fruit? {
     }
   }
 
+  // The fruit that's sold goes from its tray to the basket, and nothing else changes.
+  claim if result is some(fruit) {
+    self == Customer { ..old self, basket: @basket }
+      and @basket == old @basket + [fruit]
+      and stall.is_remainder_of(old stall)
+      and stall.fruit_count() == old stall.fruit_count() - 1
+      and any tray: Tray {
+        (old stall).trays[tray] == fruit
+          and stall.trays == (old stall).trays.with_item_at(tray, none)
+      }
+  } else {
+    identical(self, old self) and identical(stall, old stall)
+  }
+
   if @basket.size >= @wanted { return none }
   bought = try stall.remove(try @choose(stall))
   @basket.push(bought)
   bought
+}
+
+// Buys all that they can, and returns what they pay.
+pub fn Customer.shop(edit self, edit stall: Stall) -> Size {
+  claim @has_shopped(old self, old stall, stall)
+  claim result == @spent() - old @spent()
+  claim @is_done_with(stall)
+
+  var paid: Size = 0
+  loop {
+    invariant @has_shopped(old self, old stall, stall)
+    invariant paid == @spent() - old @spent()
+
+    fruit = @buy(edit stall) else return paid
+    paid += price(fruit)
+  }
+}
+
+// ## What the claims mean
+
+pub spec fn Customer.spent(self) -> Int { @basket.sum(price) }
+
+spec fn Customer.came_for(self, fruit: Fruit) -> Bool {
+  fruit.kind == @kind and 450 <= fruit.ripeness() < 880
+}
+
+// They hold only ripe fruit of the kind that they asked for, and no more than they asked for.
+pub spec fn Customer.is_fairly_served(self) -> Bool {
+  @basket.size <= @wanted and every fruit in @basket { @came_for(fruit) }
+}
+
+// They have all that they want, or the stall has no more of it.
+pub spec fn Customer.is_done_with(self, stall: Stall) -> Bool {
+  @basket.size >= @wanted or every tray: Tray {
+    if stall.trays[tray] is some(fruit) { not @came_for(fruit) }
+  }
+}
+
+// What the stall has lost between `full` and `left` is just what the basket has gained.
+spec fn Customer.has_shopped(self, earlier: Customer, full: Stall, left: Stall) -> Bool {
+  self == Customer { ..earlier, basket: @basket }
+    and @basket.starts_with(earlier.basket)
+    and (not earlier.is_fairly_served() or @is_fairly_served())
+    and left.is_remainder_of(full)
+    and left.fruit_count() + @basket.size == full.fruit_count() + earlier.basket.size
+    and every tray: Tray {
+      if full.trays[tray] is some(fruit) and left.trays[tray] is none { @basket.has(fruit) }
+    }
 }

@@ -42,8 +42,7 @@ pub fn Market.tick(edit self) {
 
 fn Market.serve_customers(edit self) {
   for edit customer in @customers {
-    if customer.turn != @time { continue }
-    while customer.buy(edit @stall) is some(fruit) { @coins += customers.price(fruit) }
+    if customer.turn == @time { @coins += customer.shop(edit @stall) }
   }
 
   if @time_of_day() == customers.closing_time {

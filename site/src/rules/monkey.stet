@@ -65,6 +65,20 @@ pub fn Monkey.tick(edit self, edit stall: Stall, time: Size) {
     if (old stall).covers[tray] == :bag { stall.trays[tray] == (old stall).trays[tray] }
   }
 
+  // The fruit that leaves the stall is the one in his paws, and is counted as stolen.
+  claim stall.is_remainder_of(old stall)
+  claim stall.fruit_count() + @thefts == old stall.fruit_count() + old @thefts
+  claim every tray: Tray {
+    if (old stall).trays[tray] is some(fruit) and stall.trays[tray] is none {
+      @errand == :fleeing(fruit) and @spot == spot_of(tray) and @thefts == old @thefts + 1
+    }
+  }
+
+  // He sets out at noon and at nine, unless he's still busy with the last raid.
+  claim if old @errand is :resting {
+    (@errand is :prowling) == (time % calendar.day == 12 * hour or time % calendar.day == 21 * hour)
+  }
+
   match @errand {
     :resting => if raid_times.has(calendar.time_of_day(time)) { @errand = :prowling }
     :prowling => @prowl(edit stall)

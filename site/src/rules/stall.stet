@@ -66,6 +66,16 @@ spec fn none_has_changed(earlier: [Fruit?], later: [Fruit?]) -> Bool {
   }
 }
 
+// Whether this is the `earlier` stall, but for any fruit that has been taken from it.
+pub spec fn Stall.is_remainder_of(self, earlier: Stall) -> Bool {
+  identical(@air, earlier.air)
+    and @covers == earlier.covers
+    and @next_id == earlier.next_id
+    and every tray: Tray { @trays[tray] is none or @trays[tray] == earlier.trays[tray] }
+}
+
+pub spec fn Stall.fruit_count(self) -> Int { @trays.count(held => held is not none) }
+
 pub fn Stall.new() -> Stall {
   Stall {
     trays: List.filled(tray_count, none),
@@ -100,6 +110,7 @@ pub fn Stall.lay(edit self, tray: Tray, kind: Kind) -> Bool {
 pub fn Stall.remove(edit self, tray: Tray) -> Fruit? {
   claim result == old @trays[tray] and @trays[tray] is none
   claim every other: Tray { other == tray or @trays[other] == (old @trays)[other] }
+  claim @fruit_count() == old @fruit_count() - Int(result is not none)
 
   @trays[tray].take()
 }
