@@ -16,6 +16,8 @@ const feast_guests: [Kind; 2] = [:banana, :pear]
 
 // The date alone settles who comes, so their orders can be chalked up days ahead.
 pub fn customers_on(date: Size) -> List<Customer> {
+  claim every customer in result { customer.basket.is_empty() }
+
   var dice = random.stream(23, date), kinds = List<Kind>(), queue = List<Customer>()
   kinds.extend(regulars)
   if calendar.is_feast(date) { kinds.extend(feast_guests) }

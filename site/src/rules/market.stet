@@ -2,9 +2,10 @@
 import ./calendar
 import ./customers { Customer, customers_on }
 import ./drift { Breeze, Cover }
-import ./fruit { Kind }
+import ./fruit { Fruit, Kind }
 import ./grid { Tray }
-import ./monkey { Monkey }
+import ./monkey { Monkey, is_within_reach }
+import ./routes { spot_of }
 import ./stall { Stall }
 
 // The grower makes the purse up to this at midnight, so nobody is left with no way to go on.
@@ -19,6 +20,9 @@ pub type Market {
   pub readonly coins: Size,
   pub readonly streak: Size = 0,
 }
+  claim every customer in @customers { customer.is_fairly_served() }
+  // Only a tick moves the clock, the gas, the monkey or the customers.
+  claim every pub method except [tick] { @is_same_moment_as(old self) }
 
 pub fn Market.new(take stall: Stall, time: Size = 0, coins: Size = 40) -> Market {
   Market { stall, monkey: Monkey(), customers: customers_on(calendar.date_of(time)), time, coins }
@@ -29,6 +33,49 @@ pub fn Market.time_of_day(self) -> Size { calendar.time_of_day(@time) }
 pub fn Market.breeze(self) -> Breeze { calendar.breeze_on(@date()) }
 
 pub fn Market.tick(edit self) {
+  spec earlier = old @stall
+  spec is_midnight = (old @time + 1) % calendar.day == 0
+  claim @time == old @time + 1
+  claim @stall.covers == earlier.covers and @stall.next_id == earlier.next_id
+
+  // The gas is what one tick of the stall makes it, in the breeze that's chalked up for the day.
+  claim Stall.tick.calls.size == 1
+  claim before Stall.tick(stall, _) { identical(stall, old @stall) }
+  claim every Stall.tick(ticked, breeze) returned _ {
+    identical(@stall.air, ticked.air) and breeze == calendar.breeze_on(@time / calendar.day)
+  }
+
+  // Each fruit ages once, in its own tray's gas. It stays there, unless it's sold or stolen.
+  claim every tray: Tray {
+    match (earlier.trays[tray], @stall.trays[tray]) {
+      (some(was), some(now)) => now.is_tick_after(was, earlier.air.gas[tray])
+      (some(was), none) => @has_just_lost(was, earlier.air.gas[tray])
+      (none, now) => now is none
+    }
+  }
+
+  // The baskets and the monkey gain only as many as the stall loses, and each sale is paid for.
+  claim @stall.fruit_count() + @monkey.thefts + @sold()
+    == earlier.fruit_count() + old @monkey.thefts + (if is_midnight { 0 } else { old @sold() })
+  claim @coins - @takings()
+    == if is_midnight { max(old @coins, least_coins) } else { old @coins - old @takings() }
+
+  // Nobody is refused at their turn while the stall has what they want.
+  claim every customer in @customers {
+    if customer.turn == @time { customer.is_done_with(@stall) }
+  }
+
+  // What the monkey steals wasn't in a bag, and he leaves nothing in reach that smells stronger.
+  claim if @monkey.thefts != old @monkey.thefts {
+    any robbed: Tray {
+      spot_of(robbed) == @monkey.spot and earlier.covers[robbed] != :bag and every tray: Tray {
+        if is_within_reach(@stall, @monkey.spot, tray) {
+          @stall.air.gas[tray] <= @stall.air.gas[robbed]
+        }
+      }
+    }
+  }
+
   @time += 1
   if @time_of_day() == 0 {
     @customers = customers_on(@date())
@@ -41,6 +88,12 @@ pub fn Market.tick(edit self) {
 }
 
 fn Market.serve_customers(edit self) {
+  claim @time == old @time and identical(@monkey, old @monkey)
+  claim @has_traded_since(old self)
+  claim every customer in @customers {
+    if customer.turn == @time { customer.is_done_with(@stall) }
+  }
+
   for edit customer in @customers {
     if customer.turn == @time { @coins += customer.shop(edit @stall) }
   }
@@ -53,6 +106,15 @@ fn Market.serve_customers(edit self) {
 
 // A green fruit costs a coin. This returns false if there's no coin or no room.
 pub fn Market.lay(edit self, tray: Tray, kind: Kind) -> Bool {
+  claim result == (old @coins > 0 and old @stall.has_room(tray))
+  claim if result {
+    @stall.trays == (old @stall.trays).with_item_at(tray, Fruit { id: old @stall.next_id, kind })
+      and @stall.covers == old @stall.covers
+      and @coins == old @coins - 1
+  } else {
+    identical(self, old self)
+  }
+
   if @coins == 0 or not @stall.lay(tray, kind) { return false }
   @coins -= 1
   true
@@ -60,6 +122,14 @@ pub fn Market.lay(edit self, tray: Tray, kind: Kind) -> Bool {
 
 // A bag costs a coin, and the other covers are free. This returns false if nothing changed.
 pub fn Market.set_cover(edit self, tray: Tray, cover: Cover) -> Bool {
+  claim @stall.trays == old @stall.trays
+  claim if result {
+    @stall.covers == (old @stall.covers).with_item_at(tray, cover)
+      and @coins == old @coins - Int(cover == :bag)
+  } else {
+    @stall.covers == old @stall.covers and @coins == old @coins
+  }
+
   cost = if cover == :bag { 1 } else { 0 }
   if @coins < cost or not @stall.set_cover(tray, cover) { return false }
   @coins -= cost
@@ -68,3 +138,36 @@ pub fn Market.set_cover(edit self, tray: Tray, cover: Cover) -> Bool {
 
 pub fn Market.exchange(edit self, one: Tray, other: Tray) { @stall.exchange(one, other) }
 pub fn Market.throw_out(edit self, tray: Tray) { _ = @stall.remove(tray) }
+
+// ## What the claims mean
+
+pub spec fn Market.is_same_moment_as(self, other: Market) -> Bool {
+  @time == other.time
+    and identical(@stall.air, other.stall.air)
+    and @monkey == other.monkey
+    and @customers == other.customers
+    and @streak == other.streak
+}
+
+// These two count today's sales.
+spec fn Market.sold(self) -> Int { @customers.sum(customer => customer.basket.size) }
+spec fn Market.takings(self) -> Int { @customers.sum(customer => customer.spent()) }
+
+// Whether the fruit, a tick older, is with a customer whose turn it is, or with the monkey.
+pub spec fn Market.has_just_lost(self, was: Fruit, gas: Size) -> Bool {
+  (@monkey.errand is :fleeing(loot) and loot.is_tick_after(was, gas))
+    or any customer in @customers {
+      customer.turn == @time and any fruit in customer.basket { fruit.is_tick_after(was, gas) }
+    }
+}
+
+spec fn Market.has_traded_since(self, earlier: Market) -> Bool {
+  @stall.is_remainder_of(earlier.stall)
+    and @stall.fruit_count() + @sold() == earlier.stall.fruit_count() + earlier.sold()
+    and @coins - @takings() == earlier.coins - earlier.takings()
+    and every tray: Tray {
+      if earlier.stall.trays[tray] is some(fruit) and @stall.trays[tray] is none {
+        any customer in @customers { customer.turn == @time and customer.basket.has(fruit) }
+      }
+    }
+}

@@ -18,7 +18,7 @@ pub type Monkey { pub readonly spot: Spot, pub readonly errand: Errand, pub read
 pub fn Monkey.new() -> Monkey { Monkey { spot: perch, errand: :resting, thefts: 0 } }
 
 // A fruit's scent is the gas in its tray. He can get a paw under a cloth, but not into a bag.
-spec fn is_within_reach(stall: Stall, from: Spot, tray: Tray) -> Bool {
+pub spec fn is_within_reach(stall: Stall, from: Spot, tray: Tray) -> Bool {
   stall.trays[tray] is not none
     and stall.covers[tray] != :bag
     and is_reachable(stall.covers, from, spot_of(tray))
