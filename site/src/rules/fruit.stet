@@ -69,6 +69,14 @@ pub spec fn Fruit.is_tick_after(self, earlier: Fruit, gas: Size) -> Bool {
     and @exposure == earlier.exposure + min(gas, largest_dose)
 }
 
+pub spec fn Fruit.has_aged_from(self, earlier: Fruit, ticks: Int) -> Bool {
+  @id == earlier.id
+    and @kind == earlier.kind
+    and @age == earlier.age + ticks
+    and earlier.exposure <= @exposure <= earlier.exposure + ticks * largest_dose
+    and @ripeness() >= earlier.ripeness()
+}
+
 // The gas starts as the fruit turns, is strongest while it's ripe, and dwindles as it spoils.
 pub fn Fruit.gas_given_off(self) -> Size {
   claim if @stage() == :green or @kind == :orange { result == 0 }

@@ -23,6 +23,8 @@ pub type Market {
   claim every customer in @customers { customer.is_fairly_served() }
   // Only a tick moves the clock, the gas, the monkey or the customers.
   claim every pub method except [tick] { @is_same_moment_as(old self) }
+  // Every fruit ages with the clock, and none becomes less ripe.
+  claim every pub method { @stall.has_aged_from(old @stall, @time - old @time) }
 
 pub fn Market.new(take stall: Stall, time: Size = 0, coins: Size = 40) -> Market {
   Market { stall, monkey: Monkey(), customers: customers_on(calendar.date_of(time)), time, coins }
@@ -127,7 +129,7 @@ pub fn Market.set_cover(edit self, tray: Tray, cover: Cover) -> Bool {
     @stall.covers == (old @stall.covers).with_item_at(tray, cover)
       and @coins == old @coins - Int(cover == :bag)
   } else {
-    @stall.covers == old @stall.covers and @coins == old @coins
+    identical(self, old self)
   }
 
   cost = if cover == :bag { 1 } else { 0 }

@@ -74,6 +74,26 @@ pub spec fn Stall.is_remainder_of(self, earlier: Stall) -> Bool {
     and every tray: Tray { @trays[tray] is none or @trays[tray] == earlier.trays[tray] }
 }
 
+// Whether each fruit here was in the `earlier` stall, and is this many ticks older and no less
+// ripe, or else has been laid out since.
+pub spec fn Stall.has_aged_from(self, earlier: Stall, ticks: Int) -> Bool {
+  ticks >= 0 and @next_id >= earlier.next_id and every tray: Tray {
+    if @trays[tray] is some(now) {
+      if now.id >= earlier.next_id {
+        now.age <= ticks
+      } else {
+        any from: Tray {
+          earlier.trays[from] is some(was) and now.has_aged_from(was, ticks)
+        }
+      }
+    }
+  }
+}
+
+pub spec fn Stall.holds(self, fruit: Fruit) -> Bool {
+  any tray: Tray { @trays[tray] == fruit }
+}
+
 pub spec fn Stall.fruit_count(self) -> Int { @trays.count(held => held is not none) }
 
 pub fn Stall.new() -> Stall {

@@ -22,7 +22,7 @@ pub data Chore { tray: Tray, job: Job }
 
 // She restocks one column after another, so the fruit's ages rise across the display and ripeness
 // crosses it in waves. `hands_off_until` keeps her from undoing what the player did to a tray.
-pub type Stallholder { column: Size = 0, hands_off_until: List<Size> }
+pub type Stallholder { column: Size = 0, pub readonly hands_off_until: List<Size> }
   where hands_off_until.size == tray_count
 
 pub fn Stallholder.new() -> Stallholder {
@@ -32,16 +32,37 @@ pub fn Stallholder.new() -> Stallholder {
 pub fn usual_kind(tray: Tray) -> Kind { rows[grid.row_of(tray)] }
 
 pub fn Stallholder.leave_alone(edit self, tray: Tray, now: Size) {
+  claim @hands_off_until == (old @hands_off_until).with_item_at(tray, now + 3 * calendar.day)
+
   @hands_off_until[tray] = now + 3 * calendar.day
 }
 
 // Does her most pressing chore, if she has one. She works from closing time until late evening.
 pub fn Stallholder.work(edit self, edit market: Market, forecast: Forecast) -> Chore? {
+  claim @hands_off_until == old @hands_off_until
+  claim market.is_same_moment_as(old market)
+  claim market.stall.has_aged_from(old market.stall, 0)
+  claim keeps_sound_fruit(old market.stall, market.stall)
+
+  // She doesn't touch a tray that's the player's, or move fruit into one.
+  claim every tray: Tray {
+    if @hands_off_until[tray] > market.time { is_untouched(old market.stall, market.stall, tray) }
+  }
+
   if not (12 * hour < market.time_of_day() < 23 * hour) { return none }
   hers = grid.all_trays().filter(tray => @hands_off_until[tray] <= market.time)
   var chores = hers.filter_map(tray => Chore { tray, job: try tend(tray, market.stall, forecast) })
   if chores.is_empty() { chores = @restock(hers, market.stall) }
+  prove every chore in chores { wastes_nothing(chore, market.stall) }
+  prove every chore in chores {
+    every tray: Tray {
+      if touches(chore, tray) { @hands_off_until[tray] <= market.time }
+    }
+  }
+
   for chore in chores {
+    invariant identical(market, old market)
+
     if carry_out(chore, edit market) { return chore }
   }
 
@@ -49,6 +70,17 @@ pub fn Stallholder.work(edit self, edit market: Market, forecast: Forecast) -> C
 }
 
 fn carry_out(chore: Chore, edit market: Market) -> Bool {
+  claim result or identical(market, old market)
+  claim market.is_same_moment_as(old market)
+  claim market.stall.has_aged_from(old market.stall, 0)
+  claim if wastes_nothing(chore, old market.stall) {
+    keeps_sound_fruit(old market.stall, market.stall)
+  }
+
+  claim every tray: Tray {
+    touches(chore, tray) or is_untouched(old market.stall, market.stall, tray)
+  }
+
   match chore.job {
     :lay(kind) => return market.lay(chore.tray, kind)
     :set_cover(cover) => return market.set_cover(chore.tray, cover)
@@ -62,6 +94,13 @@ fn carry_out(chore: Chore, edit market: Market) -> Bool {
 // She moves the column's unsold fruit along to the spaces that customers left, and fills it with
 // green fruit. When it's done, and there are still spaces, she goes on to the next.
 fn Stallholder.restock(edit self, hers: [Tray], stall: Stall) -> List<Chore> {
+  claim @hands_off_until == old @hands_off_until
+  claim every chore in result {
+    chore.job is not :throw_out and every tray: Tray {
+      if touches(chore, tray) { hers.has(tray) }
+    }
+  }
+
   spaces = hers.filter(tray => stall.has_room(tray) and @columns_to(tray) > 0)
   var chores = List<Chore>()
   for tray in hers.filter(tray => @columns_to(tray) == 0) {
@@ -86,6 +125,11 @@ fn Stallholder.columns_to(self, tray: Tray) -> Int {
 }
 
 fn tend(tray: Tray, stall: Stall, forecast: Forecast) -> Job? {
+  claim result is not some(:move(_))
+  claim if result is some(:throw_out) {
+    stall.trays[tray] is some(fruit) and fruit.ripeness() >= 880
+  }
+
   cover = stall.covers[tray]
   if cover == :gap and gas_around(tray, stall) >= fresh { return none }
   match stall.trays[tray] {
@@ -120,4 +164,24 @@ fn is_needed_sooner(tray: Tray, kind: Kind, stall: Stall, forecast: Forecast) ->
   place =
     late.sorted_by(other => -(stall.trays[other]?.ripeness() else 0)).find(tray) else return false
   place < 2 * shortfall
+}
+
+// ## What the claims mean
+
+// She throws out nothing but spoiled fruit.
+spec fn keeps_sound_fruit(earlier: Stall, later: Stall) -> Bool {
+  every tray: Tray {
+    if earlier.trays[tray] is some(fruit) and fruit.ripeness() < 880 { later.holds(fruit) }
+  }
+}
+
+spec fn wastes_nothing(chore: Chore, stall: Stall) -> Bool {
+  chore.job is not :throw_out
+    or (stall.trays[chore.tray] is some(fruit) and fruit.ripeness() >= 880)
+}
+
+spec fn touches(chore: Chore, tray: Tray) -> Bool { chore.tray == tray or chore.job == :move(tray) }
+
+spec fn is_untouched(earlier: Stall, later: Stall, tray: Tray) -> Bool {
+  later.trays[tray] == earlier.trays[tray] and later.covers[tray] == earlier.covers[tray]
 }
