@@ -10,8 +10,29 @@ import ./panel/chalkboard { Accounts, OrderBook, Timepiece }
 import ./panel/keys
 import ./panel/options { Options }
 import ./panel/toolbox { Caption, Toolbox }
+import ./rules/air { Air }
+import ./rules/customers { Customer }
+import ./rules/drift
+import ./rules/market { Market }
+import ./rules/monkey { Monkey }
+import ./rules/opening { opening_market }
+import ./rules/stall { Stall }
+import ./rules/stallholder { Stallholder }
 import ./scene/camera
 import ./scene/scene { Scene }
+import ./session { Session }
+
+// No handler or task goes round the rules to take a fruit, age the stall or make gas.
+claim never uses Stall.remove except [
+  Customer.buy,
+  Monkey.tick,
+  Stallholder.work,
+  Session.throw_out,
+]
+
+claim never uses Stall.tick except [Market.tick, opening_market]
+claim never uses Air.release except [Stall.tick]
+claim never uses Air.carry except [drift.drift]
 
 var screen: HTMLCanvasElement? = none
 var has_gpu: Bool? = none

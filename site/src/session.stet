@@ -3,7 +3,7 @@ import ./rules/calendar { hour }
 import ./rules/customers { closing_time }
 import ./rules/drift { Cover }
 import ./rules/forecast { Forecast }
-import ./rules/fruit { Kind }
+import ./rules/fruit { Fruit, Kind }
 import ./rules/grid { Tray }
 import ./rules/market { Market }
 import ./rules/opening { opening_market }
@@ -20,6 +20,27 @@ pub type Session {
   stallholder: Stallholder,
   is_forecast_stale: Bool = false,
 }
+  // Whatever happens, every fruit ages with the clock, and none becomes less ripe.
+  claim every method {
+    @market.stall.has_aged_from(old @market.stall, @market.time - old @market.time)
+  }
+  // The player's moves take no time, and leave the gas, the monkey and the customers as they were.
+  claim every method except [pass, tick] { @market.is_same_moment_as(old @market) }
+  // A tray that the player changes is theirs for three days, and the forecast is to be made again.
+  claim every pub method except [pass] {
+    every tray: Tray {
+      @market.stall.is_alike_at(tray, old @market.stall)
+        or (@stallholder.hands_off_until[tray] == @market.time + 3 * calendar.day
+          and @is_forecast_stale)
+    }
+  }
+  // Nothing gives one back to the stallholder any sooner.
+  claim every method {
+    every tray: Tray {
+      @stallholder.hands_off_until[tray] >= (old @stallholder.hands_off_until)[tray]
+    }
+  }
+  claim every until in @stallholder.hands_off_until { until <= @market.time + 3 * calendar.day }
 
 pub fn Session.new() -> Session { session_at(opening_market(), true) }
 
@@ -40,6 +61,10 @@ table seconds_per_tick(hour_of_day: Int) -> F64 {
 }
 
 pub fn Session.pass(edit self, seconds: F64) {
+  // The market changes only by ticks. The forecast works on a copy.
+  claim never uses Stall.remove except [Session.tick, Forecast.new]
+  claim @market.time > old @market.time or identical(@market, old @market)
+
   // One stroke may touch many trays, so the forecast waits until now to catch up with them all.
   if replace(edit @is_forecast_stale, false) { @forecast = Forecast(@market) }
 
@@ -51,6 +76,31 @@ pub fn Session.pass(edit self, seconds: F64) {
 }
 
 fn Session.tick(edit self) {
+  spec earlier = old @market.stall
+  claim @market.time == old @market.time + 1
+
+  // A fruit leaves only by being sold, stolen, or thrown out by the stallholder once it's spoiled.
+  claim every tray: Tray {
+    if earlier.trays[tray] is some(was) {
+      @market.has_just_lost(was, earlier.air.gas[tray]) or any now: Fruit {
+        now.is_tick_after(was, earlier.air.gas[tray])
+          and (@market.stall.holds(now) or (@has_help and now.ripeness() >= 880))
+      }
+    }
+  }
+
+  // A tray that's the player's keeps its cover, and gets no other fruit.
+  claim every tray: Tray {
+    if @stallholder.hands_off_until[tray] > @market.time or not @has_help {
+      @market.stall.covers[tray] == earlier.covers[tray]
+        and match (earlier.trays[tray], @market.stall.trays[tray]) {
+          (some(was), some(now)) => now.id == was.id
+          (some(was), none) => @market.has_just_lost(was, earlier.air.gas[tray])
+          (none, now) => now is none
+        }
+    }
+  }
+
   @market.tick()
   @is_stallholder_busy = @has_help and @stallholder.work(edit @market, @forecast) is not none
 
@@ -62,6 +112,17 @@ fn Session.tick(edit self) {
 
 // This replaces any fruit that's there, unless that's a green one of the same kind.
 pub fn Session.lay(edit self, tray: Tray, kind: Kind) {
+  claim every other: Tray {
+    other == tray or @market.stall.is_alike_at(other, old @market.stall)
+  }
+
+  // The old fruit goes only if the new one comes.
+  claim if old @market.coins > 0 {
+    @market.stall.trays[tray] is some(fruit) and fruit.kind == kind and fruit.stage() == :green
+  } else {
+    identical(self, old self)
+  }
+
   is_there =
     @market.stall.trays[tray] is some(fruit) and fruit.kind == kind and fruit.stage() == :green
   if is_there or @market.coins == 0 { return }
@@ -71,11 +132,36 @@ pub fn Session.lay(edit self, tray: Tray, kind: Kind) {
 }
 
 pub fn Session.set_cover(edit self, tray: Tray, cover: Cover) {
+  // A cloth or a bag leaves all the fruit as it was, and a gap empties just its own tray.
+  claim @market.stall.trays
+    == if cover == :gap {
+      (old @market.stall.trays).with_item_at(tray, none)
+    } else {
+      old @market.stall.trays
+    }
+
+  claim @market.stall.covers
+    == if cover == :bag and old @market.coins == 0 {
+      old @market.stall.covers
+    } else {
+      (old @market.stall.covers).with_item_at(tray, cover)
+    }
+
   if cover == :gap { @throw_out(tray) }
   if @market.set_cover(tray, cover) { @note_touch(tray) }
 }
 
 pub fn Session.exchange(edit self, one: Tray, other: Tray) {
+  spec trays = old @market.stall.trays
+  spec covers = old @market.stall.covers
+  claim @market.stall.covers == covers
+  claim @market.stall.trays
+    == if covers[one] == :gap or covers[other] == :gap {
+      trays
+    } else {
+      trays.with_item_at(one, trays[other]).with_item_at(other, trays[one])
+    }
+
   if one == other { return }
   @market.exchange(one, other)
   @note_touch(one)
@@ -83,6 +169,9 @@ pub fn Session.exchange(edit self, one: Tray, other: Tray) {
 }
 
 pub fn Session.throw_out(edit self, tray: Tray) {
+  claim @market.stall.trays == (old @market.stall.trays).with_item_at(tray, none)
+  claim @market.stall.covers == old @market.stall.covers
+
   @market.throw_out(tray)
   @note_touch(tray)
 }

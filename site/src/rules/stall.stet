@@ -90,6 +90,10 @@ pub spec fn Stall.has_aged_from(self, earlier: Stall, ticks: Int) -> Bool {
   }
 }
 
+pub spec fn Stall.is_alike_at(self, tray: Tray, other: Stall) -> Bool {
+  @trays[tray] == other.trays[tray] and @covers[tray] == other.covers[tray]
+}
+
 pub spec fn Stall.holds(self, fruit: Fruit) -> Bool {
   any tray: Tray { @trays[tray] == fruit }
 }

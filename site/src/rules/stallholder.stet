@@ -46,7 +46,7 @@ pub fn Stallholder.work(edit self, edit market: Market, forecast: Forecast) -> C
 
   // She doesn't touch a tray that's the player's, or move fruit into one.
   claim every tray: Tray {
-    if @hands_off_until[tray] > market.time { is_untouched(old market.stall, market.stall, tray) }
+    if @hands_off_until[tray] > market.time { market.stall.is_alike_at(tray, old market.stall) }
   }
 
   if not (12 * hour < market.time_of_day() < 23 * hour) { return none }
@@ -78,7 +78,7 @@ fn carry_out(chore: Chore, edit market: Market) -> Bool {
   }
 
   claim every tray: Tray {
-    touches(chore, tray) or is_untouched(old market.stall, market.stall, tray)
+    touches(chore, tray) or market.stall.is_alike_at(tray, old market.stall)
   }
 
   match chore.job {
@@ -181,7 +181,3 @@ spec fn wastes_nothing(chore: Chore, stall: Stall) -> Bool {
 }
 
 spec fn touches(chore: Chore, tray: Tray) -> Bool { chore.tray == tray or chore.job == :move(tray) }
-
-spec fn is_untouched(earlier: Stall, later: Stall, tray: Tray) -> Bool {
-  later.trays[tray] == earlier.trays[tray] and later.covers[tray] == earlier.covers[tray]
-}
