@@ -37,6 +37,9 @@ claim never uses Air.carry except [drift.drift]
 var screen: HTMLCanvasElement? = none
 var has_gpu: Bool? = none
 
+// There's one hand, so the pointer that pressed last has it to itself until it lifts.
+var pressing: Int? = none
+
 // A browser may take its GPU away, as after a long sleep, and then have none for a while.
 task find_gpu {
   loop {
@@ -70,7 +73,10 @@ task play {
   }
 }
 
+fn has_the_hand(event: PointerEvent) -> Bool { @pressing is none or @pressing == event.id }
+
 fn follow(event: PointerEvent) {
+  if not has_the_hand(event) { return }
   size = vec2(F32(event.width), F32(event.height)).max(vec2(1, 1))
   in_view = camera.fitted_to(size.x / size.y)
   game.point_at(in_view.top_left + vec2(F32(event.x), F32(event.y)) / size * in_view.size)
@@ -81,8 +87,21 @@ fn press(event: PointerEvent) {
 
   // A finger that lands somewhere new hasn't swept over the trays on its way there.
   game.withdraw()
+  @pressing = event.id
   follow(event)
   game.press()
+}
+
+fn lift(event: PointerEvent) {
+  if @pressing != event.id { return }
+  @pressing = none
+  game.release()
+}
+
+fn withdraw(event: PointerEvent) {
+  if not has_the_hand(event) { return }
+  @pressing = none
+  game.withdraw()
 }
 
 view Page() {
@@ -99,9 +118,9 @@ view Page() {
         on.mount={@screen = element}
         on.pointerdown={press(event)}
         on.pointermove={follow(event)}
-        on.pointerup={game.release()}
-        on.pointercancel={game.withdraw()}
-        on.pointerleave={if not event.touch { game.withdraw() }}
+        on.pointerup={lift(event)}
+        on.pointercancel={withdraw(event)}
+        on.pointerleave={if not event.touch { withdraw(event) }}
       ></canvas>
       <Caption/>
       if @has_gpu == false { <p class="notice">"This page needs WebGPU."</p> }

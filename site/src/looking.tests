@@ -30,7 +30,7 @@ pub fn hurry(tab: BrowserTab, time: Duration) {
   look_after(tab, 0s)
 }
 
-fn on_canvas(tab: BrowserTab, at: Vec2) -> (F64, F64) {
+pub fn on_canvas(tab: BrowserTab, at: Vec2) -> (F64, F64) {
   canvas = tab.bounding_box(css("canvas"))
   in_view = camera.fitted_to(F32(canvas.width / canvas.height))
   share = (at - in_view.top_left) / in_view.size
