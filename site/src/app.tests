@@ -1,9 +1,9 @@
 import shading { vec2 }
 import test_tabs { css, open_tab, wait }
 import ./looking {
-  brightness, color, drag, goldenness, hurry, is_apple, is_fur, is_green, is_orange, is_red,
-  is_yellow, look_after, open_stall, point_at_tray, shows_bag, shows_cloth, shows_gap, shows_near,
-  shows_warning, tray_shows,
+  brightness, color, colors_along, drag, goldenness, hurry, is_apple, is_fur, is_green, is_orange,
+  is_red, is_yellow, look_after, open_stall, point_at_tray, shows_bag, shows_cloth, shows_gap,
+  shows_near, shows_warning, tray_shows,
 }
 
 with test_tabs
@@ -49,6 +49,30 @@ test "the haze lies round the ripe fruit, and follows the wave" {
   expect goldenness(tab, 38) > 42 and goldenness(tab, 45) < 10
   hurry(tab, 81s)
   expect goldenness(tab, 38) < 25 and goldenness(tab, 45) > 42
+}
+
+test "motes glint and wisps curl where the gas is, and not at the green end" {
+  set_time_limit(5m)
+  tab = open_stall()
+  tab.click("Pause")
+  var motes = 0, wisps = 0
+  for _ in 0..3 {
+    look_after(tab, 2s)
+
+    // Between the rows there's no fruit, and a mote has far more blue in it than the haze has.
+    for y in [F32(3), 4] {
+      motes += colors_along(tab, vec2(0, y), vec2(5, y), 100).count(seen => seen.b > 60)
+    }
+
+    expect colors_along(tab, vec2(9, 4), vec2(12, 4), 60).all(seen => seen.b <= 60)
+
+    // The rest of the haze stops at the trays, so only a wisp gilds the frame beside them.
+    wisps += colors_along(tab, vec2(-0.2, 0), vec2(-0.2, 6), 30)
+      .count(seen => seen.r > 135 and seen.b <= 60)
+    expect colors_along(tab, vec2(12.2, 0), vec2(12.2, 6), 30).all(seen => seen.r < 125)
+  }
+
+  expect 4 <= motes < 40 and 6 <= wisps < 45
 }
 
 test "the monkey leaves his perch for the banana that's ringed, and brings it back to eat" {

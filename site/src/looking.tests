@@ -1,6 +1,6 @@
 // Helpers for the tests that look at the picture. Places are in the scene's own units.
 import shading { Vec2, direction, vec2 }
-import test_tabs { BrowserTab, TestColor, css, open_blank_tab, wait }
+import test_tabs { BoundingBox, BrowserTab, TestColor, css, open_blank_tab, wait }
 import ./rules/grid { Tray }
 import ./scene/camera
 
@@ -31,7 +31,10 @@ pub fn hurry(tab: BrowserTab, time: Duration) {
 }
 
 pub fn on_canvas(tab: BrowserTab, at: Vec2) -> (F64, F64) {
-  canvas = tab.bounding_box(css("canvas"))
+  in_box(tab.bounding_box(css("canvas")), at)
+}
+
+fn in_box(canvas: BoundingBox, at: Vec2) -> (F64, F64) {
   in_view = camera.fitted_to(F32(canvas.width / canvas.height))
   share = (at - in_view.top_left) / in_view.size
   (F64(share.x) * canvas.width, F64(share.y) * canvas.height)
@@ -40,6 +43,15 @@ pub fn on_canvas(tab: BrowserTab, at: Vec2) -> (F64, F64) {
 pub fn color(tab: BrowserTab, x: F32, y: F32) -> TestColor {
   (left, top) = on_canvas(tab, vec2(x, y))
   tab.color_at(css("canvas"), left, top)
+}
+
+// The colors at evenly spaced points of a line.
+pub fn colors_along(tab: BrowserTab, from: Vec2, to: Vec2, count: Size) -> List<TestColor> {
+  canvas = tab.bounding_box(css("canvas"))
+  List.filled_by(count, k => {
+    (left, top) = in_box(canvas, from.mix(to, F32(k) / F32(count)))
+    tab.color_at(css("canvas"), left, top)
+  })
 }
 
 pub fn brightness(seen: TestColor) -> Int { (seen.r + seen.g + seen.b) / 3 }
