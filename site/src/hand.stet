@@ -16,6 +16,16 @@ pub type Hand {
   pub readonly at: Vec2? = none,
   stroke: Stroke = :idle,
 }
+  // A stroke is always made by the tool in hand.
+  claim match @stroke {
+    :idle => true
+    :carrying(_) => @tool == :move
+    :laying(kind) => @tool == :fruit(kind)
+    :covering(cover) | :uncovering(cover) => @tool == :cover(cover)
+  }
+
+// Only a gap or a new fruit takes the place of the fruit that's in a tray.
+spec fn spares_fruit(tool: Tool) -> Bool { tool is :move | :cover(:cloth | :bag) }
 
 pub fn Hand.new() -> Hand { Hand {} }
 pub fn Hand.tray(self) -> Tray? { tray_under(try @at) }
@@ -31,6 +41,8 @@ pub fn Hand.choose(edit self, tool: Tool) { (@tool, @stroke) = (tool, :idle) }
 pub fn Hand.withdraw(edit self) { (@at, @stroke) = (none, :idle) }
 
 pub fn Hand.press(edit self, edit visit: Session) {
+  claim if spares_fruit(@tool) { visit.market.stall.trays == old visit.market.stall.trays }
+
   tray = @tray() else return
   @stroke = match @tool {
     :move => if visit.market.stall.trays[tray] is some(fruit) { :carrying(fruit.id) } else { :idle }
@@ -44,6 +56,8 @@ pub fn Hand.press(edit self, edit visit: Session) {
 
 // It goes there in short steps, so that a quick drag skips no tray.
 pub fn Hand.move_to(edit self, goal: Vec2, edit visit: Session) {
+  claim if spares_fruit(@tool) { visit.market.stall.trays == old visit.market.stall.trays }
+
   start = @at else goal
   steps = ((goal - start).length() * 4).to_int_clamped(1, 200)
   for step in 1..=steps {
@@ -54,6 +68,13 @@ pub fn Hand.move_to(edit self, goal: Vec2, edit visit: Session) {
 }
 
 pub fn Hand.release(edit self, edit visit: Session) {
+  // The only fruit that can be lost is the one that's carried, if it's dropped off the display.
+  claim every tray: Tray {
+    if (old visit.market.stall.trays)[tray] is some(fruit) {
+      visit.market.stall.holds(fruit) or (old @carried() == fruit.id and @tray() is none)
+    }
+  }
+
   :carrying(id) = replace(edit @stroke, :idle) else return
 
   // The fruit may have been moved, sold or stolen since it was picked up.
@@ -62,6 +83,8 @@ pub fn Hand.release(edit self, edit visit: Session) {
 }
 
 fn Hand.touch(self, tray: Tray, edit visit: Session) {
+  claim if spares_fruit(@tool) { visit.market.stall.trays == old visit.market.stall.trays }
+
   match @stroke {
     :laying(kind) => visit.lay(tray, kind)
     :covering(cover) => visit.set_cover(tray, cover)

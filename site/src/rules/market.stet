@@ -5,7 +5,7 @@ import ./drift { Breeze, Cover }
 import ./fruit { Fruit, Kind }
 import ./grid { Tray }
 import ./monkey { Monkey, is_within_reach }
-import ./routes { spot_of }
+import ./routes { can_hop, spot_of }
 import ./stall { Stall }
 
 // The grower makes the purse up to this at midnight, so nobody is left with no way to go on.
@@ -62,10 +62,18 @@ pub fn Market.tick(edit self) {
   claim @coins - @takings()
     == if is_midnight { max(old @coins, least_coins) } else { old @coins - old @takings() }
 
+  // The day's orders come at midnight, and stand until the next.
+  claim have_same_orders(
+    @customers,
+    if is_midnight { customers_on(@time / calendar.day) } else { old @customers },
+  )
+
   // Nobody is refused at their turn while the stall has what they want.
   claim every customer in @customers {
     if customer.turn == @time { customer.is_done_with(@stall) }
   }
+
+  claim @monkey.spot == old @monkey.spot or can_hop(@stall.covers, old @monkey.spot, @monkey.spot)
 
   // What the monkey steals wasn't in a bag, and he leaves nothing in reach that smells stronger.
   claim if @monkey.thefts != old @monkey.thefts {
@@ -92,6 +100,7 @@ pub fn Market.tick(edit self) {
 fn Market.serve_customers(edit self) {
   claim @time == old @time and identical(@monkey, old @monkey)
   claim @has_traded_since(old self)
+  claim have_same_orders(@customers, old @customers)
   claim every customer in @customers {
     if customer.turn == @time { customer.is_done_with(@stall) }
   }
@@ -149,6 +158,12 @@ pub spec fn Market.is_same_moment_as(self, other: Market) -> Bool {
     and @monkey == other.monkey
     and @customers == other.customers
     and @streak == other.streak
+}
+
+spec fn have_same_orders(queue: [Customer], others: [Customer]) -> Bool {
+  queue.size == others.size and every place in 0..queue.size {
+    queue[place] == Customer { ..others[place], basket: queue[place].basket }
+  }
 }
 
 // These two count today's sales.
