@@ -1,5 +1,6 @@
 import ./drift { Cover }
 import ./grid { Tray }
+import ./opening { opening_market }
 import ./stall { Stall }
 
 test "the forecast comes true" (layout: List<(Tray, Kind, Cover)>, start: u8) {
@@ -35,4 +36,24 @@ test "a bag brings a banana's morning forward" {
   expect Forecast(Market(stall, time: closing_time)).ripe_date(banana) == 2
   expect stall.set_cover(29, :bag)
   expect Forecast(Market(stall, time: closing_time)).ripe_date(banana) == 1
+}
+
+test "a fruit's date is the first morning on which a customer could have it" {
+  var market = opening_market()
+  for _ in 0..each(0, 2, 5) * calendar.day { market.tick() }
+  (forecast, pieces) = (Forecast(market), market.stall.trays.filter_map(held => held))
+  var first_dates = Map<Size, Size>()
+  for morning in forecast.mornings {
+    while market.time < morning.date * calendar.day + opening_time { market.tick() }
+    var offered = market.stall.trays.filter_map(held => held)
+    while market.time_of_day() < closing_time { market.tick() }
+    for customer in market.customers { offered.extend(customer.basket) }
+    for fruit in offered {
+      if 450 <= fruit.ripeness() < 880 { _ = first_dates.get_or_insert(fruit.id, morning.date) }
+    }
+  }
+
+  for fruit in pieces {
+    expect forecast.ripe_date(fruit) == first_dates.get(fruit.id)
+  }
 }

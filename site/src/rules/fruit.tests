@@ -27,3 +27,13 @@ test "a banana gives off more gas as it ripens, and less once it has spoiled" {
   ages: [Size; 4] = [400, 700, 1400, 3000]
   expect ages.map(age => Fruit { id: 0, kind: :banana, age }.gas_given_off()) == [0, 76, 120, 30]
 }
+
+test "at their best, bananas give off the most gas, then apples and pears, and oranges none" {
+  given = Kind.all.map(kind => {
+    var fruit = Fruit { id: 0, kind }
+    while fruit.stage() != :best { fruit = fruit.after_tick(0) }
+    fruit.gas_given_off()
+  })
+
+  expect given == [120, 60, 80, 0]
+}

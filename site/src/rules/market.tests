@@ -39,6 +39,18 @@ test "a customer takes the fruit at its best before a freckled one" {
   expect customer.buy(edit stall)?.stage() == :freckled
 }
 
+test "of two fruits at one price, a customer takes the one that would spoil sooner" {
+  (older, newer) = each((Tray(0), Tray(71)), (Tray(71), Tray(0)))
+  var stall = Stall()
+  expect stall.lay(older, :orange)
+  for _ in 0..20 { stall.tick(0) }
+  expect stall.lay(newer, :orange)
+  while stall.trays[newer]?.stage() != :ripe { stall.tick(0) }
+  expect stall.trays[older]?.stage() == :ripe
+  var customer = Customer { kind: :orange, wanted: 1, turn: 0 }
+  expect customer.buy(edit stall)?.id == 0
+}
+
 test "the streak grows when every order is filled, and ends when one isn't" {
   (wanted, streak) = each((2, 4), (3, 0))
   var market = Market(stall_of(:orange, 2, :ripe))

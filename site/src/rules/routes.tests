@@ -19,3 +19,17 @@ test "a route goes down a post to get round a wall" {
   expect route.map(spot => (column_of(spot), row_of(spot)))
     == [(0, -1), (-1, -1), (-1, 0), (-1, 1), (0, 1)]
 }
+
+test "among bags and gaps, no hop would shorten a route" (
+  covered: List<(Tray, Cover)>,
+  start: Spot,
+) {
+  var covers = covers_with([], :bare)
+  for (tray, cover) in covered { covers[tray] = cover }
+  routes = routes_from(covers, start)
+  expect routes[start] == [start]
+  for from, route in routes {
+    if route.is_empty() { continue }
+    for to in hops_from(covers, from) { expect routes[to].size <= route.size + 1 }
+  }
+}
