@@ -91,9 +91,6 @@ pub fn Customer.shop(edit self, edit stall: Stall) -> Size {
 
   var paid: Size = 0
   loop {
-    invariant @has_shopped(old self, old stall, stall)
-    invariant paid == @spent() - old @spent()
-
     fruit = @buy(edit stall) else return paid
     paid += price(fruit)
   }

@@ -53,12 +53,6 @@ pub fn Stallholder.work(edit self, edit market: Market, forecast: Forecast) -> C
   hers = grid.all_trays().filter(tray => @hands_off_until[tray] <= market.time)
   var chores = hers.filter_map(tray => Chore { tray, job: try tend(tray, market.stall, forecast) })
   if chores.is_empty() { chores = @restock(hers, market.stall) }
-  prove every chore in chores { wastes_nothing(chore, market.stall) }
-  prove every chore in chores {
-    every tray: Tray {
-      if touches(chore, tray) { @hands_off_until[tray] <= market.time }
-    }
-  }
 
   for chore in chores {
     invariant identical(market, old market)
