@@ -34,14 +34,6 @@ fn escape_rate(cover: Cover, breeze: Breeze) -> Rate {
   }
 }
 
-// What lies beyond the edge of the display counts as bare.
-fn flow_rate(covers: [Cover], tray: Tray, side: Side, breeze: Breeze) -> Rate {
-  require covers.size == tray_count
-
-  next_cover = if beside(tray, side) is some(next) { covers[next] } else { Cover.bare }
-  spread_rate(covers[tray], next_cover) + push_rate(covers[tray], next_cover, side, breeze)
-}
-
 pub fn drift(edit air: Air, covers: [Cover], breeze: Breeze) {
   require covers.size == tray_count
   claim air.released == old air.released
@@ -77,13 +69,16 @@ fn let_out(edit air: Air, before: [Size], covers: [Cover], breeze: Breeze, from:
   }
 
   proof shares_fit(before, covers, breeze, from)
-  gas = before[from]
+  (gas, cover) = (before[from], covers[from])
   for side in Side.all {
-    air.carry(from, beside(from, side), gas * flow_rate(covers, from, side, breeze) / 1000)
+    neighbor = beside(from, side)
+    next_cover = if neighbor is some(next) { covers[next] } else { Cover.bare }
+    rate = spread_rate(cover, next_cover) + push_rate(cover, next_cover, side, breeze)
+    air.carry(from, neighbor, gas * rate / 1000)
   }
 
   // This rounds up, or the last few units would stay for ever.
-  air.carry(from, none, (gas * escape_rate(covers[from], breeze)).ceil_div(1000))
+  air.carry(from, none, (gas * escape_rate(cover, breeze)).ceil_div(1000))
 }
 
 // ## What the claims mean
@@ -148,6 +143,14 @@ spec fn flow(gas: [Size], covers: [Cover], breeze: Breeze, from: Tray, side: Sid
   claim result >= 0
 
   gas[from] * flow_rate(covers, from, side, breeze) / 1000
+}
+
+// What lies beyond the edge of the display counts as bare.
+spec fn flow_rate(covers: [Cover], tray: Tray, side: Side, breeze: Breeze) -> Rate {
+  require covers.size == tray_count
+
+  next_cover = if beside(tray, side) is some(next) { covers[next] } else { Cover.bare }
+  spread_rate(covers[tray], next_cover) + push_rate(covers[tray], next_cover, side, breeze)
 }
 
 spec fn has_no_gas_beside(gas: [Size], tray: Tray) -> Bool {
