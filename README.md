@@ -20,21 +20,28 @@ Point at a fruit to see when it will be ripe, or choose a morning to mark the fr
 
 ## The rules
 
-These are **proved**, of the whole numbers in site/src/rules:
+These are **proved**, of site/src/rules and of the session and the hand that run them:
 
-- **Every unit of gas released is in the stall or has blown away.** What's counted as released is exactly what the fruit gave off, and arranging the stall changes no gas.
-- **Fruit never becomes less ripe,** whether time passes or it's moved or covered.
-- **Each piece responds only to its own age and exposure.** Two of a kind that match in both are equally ripe. A tick changes a fruit according to the gas in its own tray, and nothing else changes it.
-- **The monkey picks the reachable fruit with the strongest scent,** and takes no other. A fruit's scent is the gas in its tray. It's reachable if it isn't in a bag, and any route of hops leads there from where he is without crossing a bag or a gap. His search misses no such route, and he makes only such hops.
-- **Customers are sold only ripe fruit** of the kind that they asked for, and no more than they asked for. Nobody is refused at their turn while the stall has what they want.
+- **Every unit of gas released is in the stall or has blown away.** What's counted as released is exactly what the fruit gave off, each in its own tray, and arranging the stall changes no gas.
+- **Gas goes only to the next tray or out of the stall,** once a tick, in that day's breeze. No tray is asked for more than it holds. The breeze pushes gas only downwind, and never into a bag or out from under a bag or a cloth. The harder it blows, the more it takes from a gap or a bare tray.
+- **Fruit never becomes less ripe,** whether time passes or it's moved or covered. Each tick of the clock ages every fruit exactly once.
+- **Each piece responds only to its own age and exposure.** Two of a kind that match in both are equally ripe, and give off the same gas. A tick changes a fruit according to the gas in its own tray, and nothing else changes it.
+- **A fruit leaves only by being sold, stolen or thrown out.** The baskets and the monkey gain just as many as they take. Moving fruit between trays, or setting a cloth or a bag, loses and replaces none. A drag loses only the fruit that's dropped off the display, and a gap or a new fruit clears only its own tray.
+- **The monkey picks the reachable fruit with the strongest scent,** and takes no other. A fruit's scent is the gas in its tray. It's reachable if it isn't in a bag, and any route of hops leads there from where he is without crossing a bag or a gap. His search misses no such route, and he makes only such hops. He sets out at noon and at nine, unless he's still busy with the last raid.
+- **Customers are sold only ripe fruit** of the kind that they asked for, and no more than they asked for. They pay its price for each. Nobody is refused at their turn while the stall has what they want.
+- **The stallholder throws out only spoiled fruit.** She keeps off any tray that you've changed for three days, and touches nothing while her help is switched off.
+
+**The proofs stop** at `Session` and `Hand`. No handler can go round them to the functions that take a fruit, age the stall or change the gas, but which gesture a handler passes on is only tested. "Start empty" replaces the whole session. The claims use the code's own rates, calendar and formula for the gas that a fruit gives off, so those numbers are only tested too. A claim is about calls that return: that no count overflows is **checked at run time**, and that each loop ends isn't proved.
 
 These are **only tested**:
 
-- Which way the gas goes and how fast, and that no tray is asked for more than it holds. That last is also checked at every move.
-- That fruit does ripen, sooner in gas, and in waves.
+- How fast the gas spreads and escapes, against a plain model, and that the chalkboard's arrow and the picture's breeze point the way that it goes.
+- That fruit does ripen, sooner in gas, and in waves, and how much gas each kind gives off.
 - That the monkey gets to the fruit that he picks, by a shortest way, and gets home.
-- That each customer has a turn, what they pay, and that the forecast comes true.
-- The stallholder, the tools, the chalkboard and the picture. The page's tests read pixels for the fruit, the covers, the haze, the people and the monkey. They use a software GPU, and it hasn't been run on a real one.
+- That each customer has a turn, which fruit they choose, and that the forecast's orders and dates come true.
+- That the stallholder keeps the stall stocked, and takes your trays back after the three days.
+- The mouse, the keys and touch. If several fingers are down, only the last to land counts.
+- The chalkboard and the picture. The page's tests read pixels for the fruit, the covers, the haze with its wisps and motes, the people and the monkey. They use a software GPU and simulated fingers, and it hasn't been run on a real GPU or phone.
 
 ## The code
 
