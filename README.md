@@ -23,10 +23,10 @@ Point at a fruit to see when it will be ripe, or choose a morning to mark the fr
 These are **proved**, of site/src/rules and of the session and the hand that run them:
 
 - **Every unit of gas released is in the stall or has blown away.** What's counted as released is exactly what the fruit gave off, each in its own tray, and arranging the stall changes no gas.
-- **Gas goes only to the next tray or out of the stall,** once a tick, in that day's breeze. No tray is asked for more than it holds. The breeze pushes gas only downwind, and never into a bag or out from under a bag or a cloth. The harder it blows, the more it takes from a gap or a bare tray.
+- **Gas goes only to the next tray or out of the stall,** once a tick, in that day's breeze. No tray is asked for more than it holds. The breeze pushes gas only downwind, and never into a bag or out from under a bag or a cloth. The harder it blows, the larger the share that it takes from a gap or a bare tray.
 - **Fruit never becomes less ripe,** whether time passes or it's moved or covered. Each tick of the clock ages every fruit exactly once.
 - **Each piece responds only to its own age and exposure.** Two of a kind that match in both are equally ripe, and give off the same gas. A tick changes a fruit according to the gas in its own tray, and nothing else changes it.
-- **A fruit leaves only by being sold, stolen or thrown out.** The baskets and the monkey gain just as many as they take. Moving fruit between trays, or setting a cloth or a bag, loses and replaces none. A drag loses only the fruit that's dropped off the display, and a gap or a new fruit clears only its own tray.
+- **A fruit leaves only by being sold, stolen or thrown out.** The baskets and the monkey gain just as many as the stall loses to them. Moving fruit between trays, or setting a cloth or a bag, loses and replaces none. The Move tool loses only a fruit that's dropped off the display, and a gap or a new fruit clears only its own tray.
 - **The monkey picks the reachable fruit with the strongest scent,** and takes no other. A fruit's scent is the gas in its tray. It's reachable if it isn't in a bag, and any route of hops leads there from where he is without crossing a bag or a gap. His search misses no such route, and he makes only such hops. He sets out at noon and at nine, unless he's still busy with the last raid.
 - **Customers are sold only ripe fruit** of the kind that they asked for, and no more than they asked for. They pay its price for each. Nobody is refused at their turn while the stall has what they want.
 - **The stallholder throws out only spoiled fruit.** She keeps off any tray that you've changed for three days, and touches nothing while her help is switched off.

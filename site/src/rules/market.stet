@@ -73,6 +73,9 @@ pub fn Market.tick(edit self) {
     if customer.turn == @time { customer.is_done_with(@stall) }
   }
 
+  // The monkey has one move in each tick, and goes by the market's clock.
+  claim Monkey.tick.calls.size == 1
+  claim before Monkey.tick(_, _, time) { time == old @time + 1 }
   claim @monkey.spot == old @monkey.spot or can_hop(@stall.covers, old @monkey.spot, @monkey.spot)
 
   // What the monkey steals wasn't in a bag, and he leaves nothing in reach that smells stronger.
