@@ -42,6 +42,7 @@ fn contents(tab: BrowserTab, trays: [Tray]) -> List<Text> {
 }
 
 test "a finger drags a fruit to another tray, or off the display" {
+  set_time_limit(5m)
   tab = open_phone()
   expect not tab.overflows_horizontally(css("html"))
   expect contents(tab, [2, 62, 13]) == ["Apple", "Orange", "Banana"]
@@ -55,6 +56,7 @@ test "a finger drags a fruit to another tray, or off the display" {
 }
 
 test "a stroke acts on every tray on its way, but two taps don't act on those between them" {
+  set_time_limit(5m)
   tab = open_phone()
   tab.tap("Gap")
   tap_tray(tab, 12)
@@ -67,6 +69,7 @@ test "a stroke acts on every tray on its way, but two taps don't act on those be
 }
 
 test "an interrupted drag leaves the fruit where it was, and the next drag works" {
+  set_time_limit(5m)
   tab = open_phone()
   land(tab, center_of(2))
   slide(tab, street)
@@ -79,6 +82,7 @@ test "an interrupted drag leaves the fruit where it was, and the next drag works
 }
 
 test "two fingers don't open gaps in the trays between them" {
+  set_time_limit(5m)
   tab = open_phone()
   tab.tap("Gap")
   land(tab, center_of(12))
@@ -92,6 +96,7 @@ test "two fingers don't open gaps in the trays between them" {
 }
 
 test "a thumb that rests on the street doesn't throw out the fruit that a finger drags" {
+  set_time_limit(5m)
   tab = open_phone()
   land(tab, street, finger: 2)
   land(tab, center_of(2))

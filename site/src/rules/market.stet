@@ -89,15 +89,25 @@ pub fn Market.tick(edit self) {
     }
   }
 
+  @advance_clock()
+  @stall.tick(@breeze())
+  @serve_customers()
+  @monkey.tick(edit @stall, @time)
+}
+
+fn Market.advance_clock(edit self) {
+  claim @time == old @time + 1 and identical(@stall, old @stall) and identical(@monkey, old @monkey)
+  claim if @time % calendar.day == 0 {
+    @sold() == 0 and @takings() == 0 and @coins == max(old @coins, least_coins)
+  } else {
+    @customers == old @customers and @coins == old @coins
+  }
+
   @time += 1
   if @time_of_day() == 0 {
     @customers = customers_on(@date())
     @coins = max(@coins, least_coins)
   }
-
-  @stall.tick(@breeze())
-  @serve_customers()
-  @monkey.tick(edit @stall, @time)
 }
 
 fn Market.serve_customers(edit self) {
