@@ -165,6 +165,14 @@ test "the keyboard moves a fruit, bags it, and throws it out" {
   expect tab.has_text(css(".caption"), "Empty tray")
 }
 
+test "Backspace throws out the fruit in hand, and not the one that it's held over" {
+  tab = open_tab("/")
+  for key in ["down", "x", "down", "backspace"] { tab.press(key) }
+  expect tab.has_text(css(".caption"), "Banana, at its best")
+  tab.press("up")
+  expect tab.has_text(css(".caption"), "Empty tray")
+}
+
 test "an empty start fills no orders, and stays empty until the stallholder is asked to help" {
   set_time_limit(5m)
   tab = open_stall()
