@@ -6,6 +6,7 @@ import shading { vec2 }
 import widgets/shortcuts
 import widgets/tooltips { Tooltips }
 import ./game
+import ./hand { Hand }
 import ./panel/chalkboard { Accounts, OrderBook, Timepiece }
 import ./panel/keys
 import ./panel/options { Options }
@@ -33,6 +34,9 @@ claim never uses Stall.remove except [
 claim never uses Stall.tick except [Market.tick, opening_market]
 claim never uses Air.release except [Stall.tick]
 claim never uses Air.carry except [drift.drift]
+
+// The player throws fruit out only through the hand, whose claims say which.
+claim never uses Session.throw_out except [Hand.release, Hand.throw_out, Hand.touch]
 
 var screen: HTMLCanvasElement? = none
 var has_gpu: Bool? = none

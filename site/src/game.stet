@@ -37,10 +37,7 @@ pub fn release() { @hand.release(edit @visit) }
 pub fn withdraw() { @hand.withdraw() }
 pub fn step(side: Side) { @hand.step(side) }
 pub fn tap() { @hand.tap(edit @visit) }
-
-pub fn throw_out() {
-  if @hand.tray() is some(tray) { @visit.throw_out(tray) }
-}
+pub fn throw_out() { @hand.throw_out(edit @visit) }
 
 pub fn set_help(has_help: Bool) { @visit.has_help = has_help }
 

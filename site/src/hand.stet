@@ -107,3 +107,16 @@ pub fn Hand.tap(edit self, edit visit: Session) {
   if not was_carrying { @press(edit visit) }
   if was_carrying or @carried() is none { @release(edit visit) }
 }
+
+pub fn Hand.throw_out(edit self, edit visit: Session) {
+  // What goes is the fruit in hand, or with an empty hand the one that's pointed at, and no other.
+  claim every tray: Tray {
+    visit.market.stall.trays[tray] == match (old visit.market.stall.trays)[tray] {
+      some(fruit) if old @carried() == fruit.id => none
+      _ if old @carried() is none and @tray() == tray => none
+      held => held
+    }
+  }
+
+  if @tray() is some(tray) { visit.throw_out(tray) }
+}
