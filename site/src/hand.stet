@@ -76,10 +76,13 @@ pub fn Hand.release(edit self, edit visit: Session) {
   }
 
   :carrying(id) = replace(edit @stroke, :idle) else return
-
-  // The fruit may have been moved, sold or stolen since it was picked up.
-  from = visit.market.stall.trays.find_where(held => held?.id == id) else return
+  from = tray_holding(id, visit) else return
   if @tray() is some(to) { visit.exchange(from, to) } else { visit.throw_out(from) }
+}
+
+// A fruit may have been moved, sold or stolen since it was picked up.
+fn tray_holding(id: Size, visit: Session) -> Tray? {
+  Tray(try visit.market.stall.trays.find_where(held => held?.id == id))
 }
 
 fn Hand.touch(self, tray: Tray, edit visit: Session) {
@@ -118,5 +121,7 @@ pub fn Hand.throw_out(edit self, edit visit: Session) {
     }
   }
 
-  if @tray() is some(tray) { visit.throw_out(tray) }
+  target = if @carried() is some(id) { tray_holding(id, visit) } else { @tray() }
+  @stroke = :idle
+  if target is some(tray) { visit.throw_out(tray) }
 }
