@@ -1,5 +1,6 @@
 // Keys that are held down. With no GPU the clock stands still, so only the keys change things.
 import test_tabs { BrowserTab, css, open_tab }
+import ./panel/keys
 
 with test_tabs
 
@@ -14,4 +15,32 @@ test "holding X for a second buys one bag" {
   for key in ["down", "3"] { tab.press(key) }
   hold(tab, "x", 30)
   expect tab.texts(css(".takings dd"))[0] == "39"
+}
+
+// What the page shows once a key has been held, after some other keys were tapped.
+fn screen_after(taps: [Str], key: Str, repeats: Int) -> Text {
+  tab = open_tab("/")
+  for tapped in taps { tab.press(tapped) }
+  hold(tab, key, repeats)
+
+  // This shows whether a fruit is in hand.
+  for tapped in ["down", "x"] { tab.press(tapped) }
+  screen = tab.screen()
+  tab.close()
+  screen
+}
+
+test "a held key acts once, unless it's an arrow" {
+  set_time_limit(120s)
+  command = each(keys.commands())
+  if command.id is :step(_) { return }
+  for taps in [["down", "1", "right"], ["down", "3", "right"], ["down", "x", "down"]] {
+    expect screen_after(taps, command.keys, 1) == screen_after(taps, command.keys, 0)
+  }
+}
+
+test "a held arrow goes on from tray to tray" {
+  tab = open_tab("/")
+  hold(tab, "right", 6)
+  expect tab.has_text(css(".caption"), "Open gap")
 }
