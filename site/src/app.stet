@@ -113,7 +113,11 @@ view Page() {
 
   <main
     class="dark"
-    on.keydown={if @listener.press(event, keys.commands()) is some(chosen) { keys.perform(chosen) }}
+    on.keydown={
+      if @listener.press(event, keys.commands()) is some(chosen) {
+        keys.perform(chosen, event.repeat)
+      }
+    }
   >
     <div class="stage">
       <canvas

@@ -26,7 +26,9 @@ pub fn commands() -> List<Command<Action>> {
   ]
 }
 
-pub fn perform(chosen: Action) {
+// Only an arrow goes on acting while its key is held, since the others would undo their own work.
+pub fn perform(chosen: Action, is_repeat: Bool) {
+  if is_repeat and chosen is not :step(_) { return }
   match chosen {
     :choose(tool) => game.choose(tool)
     :step(side) => game.step(side)
