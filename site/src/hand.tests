@@ -54,6 +54,16 @@ test "a fruit that's sold while it's being dragged can't be dropped" {
   expect before[1] is none and visit.market.stall.trays == before
 }
 
+test "an arrow key in the middle of a stroke doesn't drag the tool across the stall" {
+  var visit = Session(), hand = Hand { tool: :cover(:gap), at: center_of(71) }
+  hand.press(edit visit)
+  hand.move_to(vec2(12.5, 5.5), edit visit)
+  before = copy visit.market.stall.trays
+  hand.step(:left)
+  hand.move_to(vec2(12.6, 5.5), edit visit)
+  expect visit.market.stall.trays.count(held => held is none) == before.count(held => held is none)
+}
+
 type Gesture = choose(Tool) | press | release | move(Tray) | leave | wait
 
 test "the forecast is up to date whatever the player, the stallholder and the monkey do at once" (
