@@ -23,6 +23,8 @@ pub type Hand {
     :laying(kind) => @tool == :fruit(kind)
     :covering(cover) | :uncovering(cover) => @tool == :cover(cover)
   }
+  // A sweep never jumps. The hand gets from one tray of it to the next only by `move_to`.
+  claim every method except [move_to] { identical(@at, old @at) or not @is_sweeping() }
 
 // Only a gap or a new fruit takes the place of the fruit that's in a tray.
 spec fn spares_fruit(tool: Tool) -> Bool { tool is :move | :cover(:cloth | :bag) }
@@ -34,6 +36,9 @@ pub fn Hand.tray(self) -> Tray? { tray_under(try @at) }
 pub fn Hand.carried(self) -> Size? {
   if @stroke is :carrying(id) { id } else { none }
 }
+
+// Whether the tool acts on each tray that the hand comes to.
+fn Hand.is_sweeping(self) -> Bool { @stroke is :laying(_) | :covering(_) | :uncovering(_) }
 
 pub fn Hand.choose(edit self, tool: Tool) { (@tool, @stroke) = (tool, :idle) }
 
