@@ -106,6 +106,7 @@ fn Hand.touch(self, tray: Tray, edit visit: Session) {
 // ## The keyboard
 
 pub fn Hand.step(edit self, side: Side) {
+  if @is_sweeping() { @stroke = :idle }
   @at = camera.center_of(if @tray() is some(tray) { grid.beside(tray, side) else tray } else { 0 })
 }
 
