@@ -207,6 +207,18 @@ test "a dragged fruit follows the pointer, over a tray that's outlined" {
   expect color(tab, 9.01, 3.8).b > 180 and color(tab, 11.01, 3.8).b < 100
 }
 
+// A browser that opens its menu doesn't tell the page when the button is let go.
+test "a right click in the middle of a stroke ends it" {
+  set_time_limit(5m)
+  tab = open_stall()
+  for button in ["Pause", "Gap"] { tab.click(button) }
+  point_at_tray(tab, 12)
+  tab.pointer_down()
+  tab.fire_event(css("canvas"), "contextmenu")
+  point_at_tray(tab, 15)
+  expect tab.has_text(css(".caption"), "Banana")
+}
+
 test "the hint says when the purse is empty" {
   tab = open_tab("/")
   for key in ["down", "3"] { tab.press(key) }
