@@ -5,6 +5,7 @@ import ./looking {
   is_red, is_yellow, look_after, open_stall, point_at_tray, shows_bag, shows_cloth, shows_gap,
   shows_near, shows_warning, tray_shows,
 }
+import ./panel/toolbox { Choice }
 
 with test_tabs
 
@@ -217,6 +218,27 @@ test "a right click in the middle of a stroke ends it" {
   tab.fire_event(css("canvas"), "contextmenu")
   point_at_tray(tab, 15)
   expect tab.has_text(css(".caption"), "Banana")
+}
+
+test "whatever the tool, an interrupted stroke goes no farther and drops nothing" {
+  set_time_limit(5m)
+  tab = open_stall()
+  tab.click("Pause")
+  for choice in Choice.all {
+    tab.click(choice.label)
+    point_at_tray(tab, 26)
+    before = tab.texts(css(".caption"))
+    point_at_tray(tab, 14)
+    tab.pointer_down()
+    tab.fire_event(css("canvas"), "contextmenu")
+    point_at_tray(tab, 26)
+    tab.pointer_up()
+    expect tab.texts(css(".caption")) == before
+  }
+
+  // A cloth or a bag doesn't show in the caption.
+  look_after(tab, 1s)
+  expect not shows_cloth(tab, 26) and not shows_bag(tab, 26)
 }
 
 test "the hint says when the purse is empty" {
