@@ -103,7 +103,10 @@ fn lift(event: PointerEvent) {
 }
 
 fn withdraw(event: PointerEvent) {
-  if not has_the_hand(event) { return }
+  if has_the_hand(event) { let_go() }
+}
+
+fn let_go() {
   @pressing = none
   game.withdraw()
 }
@@ -129,6 +132,8 @@ view Page() {
         on.pointerup={lift(event)}
         on.pointercancel={withdraw(event)}
         on.pointerleave={if not event.touch { withdraw(event) }}
+        // The browser's menu takes the button's release. A finger's long press opens none here.
+        on.contextmenu={if not event.touch { let_go() }}
       ></canvas>
       <Caption/>
       if @has_gpu == false { <p class="notice">"This page needs WebGPU."</p> }
