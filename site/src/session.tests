@@ -38,3 +38,13 @@ test "she starts on those trays at once if the player hasn't touched them" {
   expect visit.market.stall.trays[..5].all(held => held?.stage() != :spoiled)
   expect visit.market.stall.covers[..5].all(cover => cover != :bag)
 }
+
+test "a move during the morning doesn't put today's ripe fruit down for tomorrow" {
+  var visit = Session()
+  pass_ticks(edit visit, 2 * hour)
+  apple = visit.market.stall.trays[3] else panic("no customer takes this one")
+  expect apple.stage().is_for_sale and visit.forecast.ripe_date(apple) == 0
+  visit.set_cover(71, :cloth)
+  visit.pass(0.0)
+  expect visit.forecast.ripe_date(apple) == 0
+}
