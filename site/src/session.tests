@@ -48,3 +48,24 @@ test "a move during the morning doesn't put today's ripe fruit down for tomorrow
   visit.pass(0.0)
   expect visit.forecast.ripe_date(apple) == 0
 }
+
+fn ripe_dates(visit: Session) -> List<Size?> {
+  visit.market.stall.trays.map(held => if held is some(fruit) {
+    visit.forecast.ripe_date(fruit)
+  } else {
+    none
+  })
+}
+
+test "at any time of day, a move that's taken back leaves every fruit's date as it was" {
+  set_time_limit(120s)
+  var visit = Session()
+  visit.has_help = false
+  for _ in 0..calendar.day + 6 * hour {
+    pass_ticks(edit visit, 1)
+    var touched = copy visit
+    for _ in 0..2 { touched.exchange(0, 71) }
+    touched.pass(0.0)
+    expect ripe_dates(touched) == ripe_dates(visit)
+  }
+}
