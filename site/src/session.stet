@@ -66,7 +66,7 @@ pub fn Session.pass(edit self, seconds: F64) {
   claim @market.time > old @market.time or identical(@market, old @market)
 
   // One stroke may touch many trays, so the forecast waits until now to catch up with them all.
-  if replace(edit @is_forecast_stale, false) { @forecast = Forecast(@market) }
+  if replace(edit @is_forecast_stale, false) { @forecast.renew(@market) }
 
   @part_of_tick += seconds / seconds_per_tick(@market.time_of_day() / hour)
   while @part_of_tick >= 1.0 {
@@ -105,7 +105,7 @@ fn Session.tick(edit self) {
   @is_stallholder_busy = @has_help and @stallholder.work(edit @market, @forecast) is not none
 
   // A forecast stays true until somebody touches the stall, or its first morning is over.
-  if @is_stallholder_busy or @market.time_of_day() == closing_time { @forecast = Forecast(@market) }
+  if @is_stallholder_busy or @market.time_of_day() == closing_time { @forecast.renew(@market) }
 }
 
 // ## The player's moves

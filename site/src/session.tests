@@ -69,3 +69,17 @@ test "at any time of day, a move that's taken back leaves every fruit's date as 
     expect ripe_dates(touched) == ripe_dates(visit)
   }
 }
+
+test "a fruit that was to ripen for a late customer loses today's date if it's held back" {
+  var stall = Stall()
+  expect stall.lay(29, :banana) and stall.set_cover(29, :bag)
+
+  // From here it's ripe by nine in its bag, and not in the open.
+  while (stall.trays[29]?.ripeness() else 0) < 420 { stall.tick(0) }
+  banana = stall.trays[29] else panic("it was just laid")
+  var visit = session_at(Market(stall, time: 7 * hour), false)
+  expect visit.forecast.ripe_date(banana) == 0
+  visit.exchange(29, 0)
+  visit.pass(0.0)
+  expect visit.forecast.ripe_date(banana) != 0
+}

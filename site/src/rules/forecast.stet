@@ -33,6 +33,18 @@ pub fn Forecast.new(take market: Market) -> Forecast {
   forecast
 }
 
+// Makes it again, for the same market later on. Once the stall has opened, running ahead can't find
+// what has ripened for this morning already, so that's kept.
+pub fn Forecast.renew(edit self, market: Market) {
+  earlier = replace(edit self, Forecast(market))
+  if not (opening_time <= market.time_of_day() < closing_time) { return }
+  for fruit in market.stall.trays.filter_map(held => held) {
+    if fruit.stage() is not :green | :turning and earlier.ripe_date(fruit) == market.date() {
+      @ripe_dates[fruit.id] = market.date()
+    }
+  }
+}
+
 fn Forecast.note_ripe(edit self, pieces: [Fruit], date: Size) {
   for fruit in pieces {
     if fruit.stage().is_for_sale and not @ripe_dates.has(fruit.id) { @ripe_dates[fruit.id] = date }
