@@ -1,4 +1,5 @@
-import ./drift { Cover }
+import ./drift { Breeze, Cover }
+import ./fruit { Kind }
 
 const banana_tray = 38
 const pear_tray = 21
@@ -62,4 +63,23 @@ test "an empty stall has nothing to pick, and a tie doesn't make him dither" {
   expect stall.lay(60, :orange) and stall.lay(71, :orange)
   raid(edit monkey, edit stall)
   expect monkey.thefts == 1
+}
+
+// How many ticks he prowls for at noon, when a stall has only two fruits of one kind and age.
+fn prowl_between(one: Tray, other: Tray, kind: Kind, age: Int, breeze: Breeze) -> Int {
+  var stall = Stall(), monkey = Monkey(), ticks = 0
+  for tray in [one, other] { _ = stall.lay(tray, kind) }
+  for _ in 0..age { stall.tick(breeze) }
+  monkey.tick(edit stall, 12 * hour)
+  while monkey.thefts == 0 and ticks < calendar.day {
+    stall.tick(breeze)
+    monkey.tick(edit stall, 0)
+    ticks += 1
+  }
+
+  ticks
+}
+
+test "he doesn't hop to and fro between two apples whose scents take turns to lead by a unit" {
+  expect prowl_between(61, 7, :apple, 1711, 0) <= 4 * hour
 }
