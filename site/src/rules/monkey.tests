@@ -1,3 +1,4 @@
+import random
 import ./drift { Breeze, Cover }
 import ./fruit { Kind }
 
@@ -82,4 +83,12 @@ fn prowl_between(one: Tray, other: Tray, kind: Kind, age: Int, breeze: Breeze) -
 
 test "he doesn't hop to and fro between two apples whose scents take turns to lead by a unit" {
   expect prowl_between(61, 7, :apple, 1711, 0) <= 4 * hour
+}
+
+test "however close two scents are, he has a fruit within six hours" (seed: u32) {
+  set_time_limit(120s)
+  var dice = random.new(seed)
+  (one, other) = (dice.below(grid.tray_count), dice.below(grid.tray_count))
+  (kind, age, breeze) = (Kind.all[dice.below(4)], dice.below(2400), dice.below(7) - 3)
+  expect prowl_between(one, other, kind, age, breeze) <= 6 * hour
 }
