@@ -96,7 +96,7 @@ test "the monkey sets out at noon and at nine, and steals one fruit each time" {
   for _ in 0..2 * calendar.day {
     was_resting = market.monkey.errand is :resting
     market.tick()
-    if was_resting and market.monkey.errand is :prowling {
+    if was_resting and market.monkey.errand is :prowling(_) {
       raids.push(calendar.clock_face(market.time))
     }
   }

@@ -11,7 +11,18 @@ pub const perch: Spot = 11
 const raid_times = [12 * hour, 21 * hour]
 pub const meal_ticks = 3 * hour
 
-pub type Errand = resting | prowling | fleeing(loot: Fruit) | eating(loot: Fruit, ticks_left: Size)
+// Two like fruits take turns to smell stronger by a unit, so he'd never arrive if he turned at
+// once.
+const patience = hour
+
+// `doubts` counts the ticks since this tray's scent was last the strongest.
+pub data Chase { tray: Tray, doubts: Size = 0 }
+
+pub type Errand =
+  | resting
+  | prowling(Chase?)
+  | fleeing(loot: Fruit)
+  | eating(loot: Fruit, ticks_left: Size)
 
 pub type Monkey { pub readonly spot: Spot, pub readonly errand: Errand, pub readonly thefts: Size }
 
@@ -33,14 +44,33 @@ pub fn Monkey.pick(self, stall: Stall) -> Tray? {
     }
   }
 
+  @trays_in_reach(stall).max_by(tray => stall.air.gas[tray])
+}
+
+fn Monkey.trays_in_reach(self, stall: Stall) -> List<Tray> {
   ways = routes_from(stall.covers, @spot)
-  grid.all_trays()
-    .filter(
-      tray => stall.trays[tray] is not none
-        and stall.covers[tray] != :bag
-        and not ways[spot_of(tray)].is_empty()
-    )
-    .max_by(tray => stall.air.gas[tray])
+  grid.all_trays().filter(
+    tray => stall.trays[tray] is not none
+      and stall.covers[tray] != :bag
+      and not ways[spot_of(tray)].is_empty()
+  )
+}
+
+// The fruit that he makes for, if he's prowling. It's his pick, or one that was within the hour.
+pub fn Monkey.chase(self, stall: Stall) -> Chase? {
+  claim (result is none) == (@errand is not :prowling(_) or @pick(stall) is none)
+  claim if result is some(chase) { is_within_reach(stall, @spot, chase.tray) }
+
+  :prowling(last) = @errand else return none
+  picked = try @pick(stall)
+  if last is some(chase)
+      and chase.tray != picked
+      and chase.doubts < patience
+      and @trays_in_reach(stall).has(chase.tray) {
+    return Chase { tray: chase.tray, doubts: chase.doubts + 1 }
+  }
+
+  Chase { tray: picked }
 }
 
 pub fn Monkey.tick(edit self, edit stall: Stall, time: Size) {
@@ -51,10 +81,15 @@ pub fn Monkey.tick(edit self, edit stall: Stall, time: Size) {
   }
 
   // Once he's there, he does take it.
-  claim if old @errand is :prowling
+  claim if old @errand is :prowling(_)
       and old @pick(stall) is some(tray)
       and old @spot == spot_of(tray) {
     stall.trays[tray] is none
+  }
+
+  // He gives up a raid only when there's nothing in reach.
+  claim if old @errand is :prowling(_) and old @pick(stall) is not none {
+    @errand is :prowling(_) | :fleeing(_)
   }
 
   // He never jumps a bag or a gap.
@@ -76,12 +111,13 @@ pub fn Monkey.tick(edit self, edit stall: Stall, time: Size) {
 
   // He sets out at noon and at nine, unless he's still busy with the last raid.
   claim if old @errand is :resting {
-    (@errand is :prowling) == (time % calendar.day == 12 * hour or time % calendar.day == 21 * hour)
+    (@errand is :prowling(_))
+      == (time % calendar.day == 12 * hour or time % calendar.day == 21 * hour)
   }
 
   match @errand {
-    :resting => if raid_times.has(calendar.time_of_day(time)) { @errand = :prowling }
-    :prowling => @prowl(edit stall)
+    :resting => if raid_times.has(calendar.time_of_day(time)) { @errand = :prowling(none) }
+    :prowling(_) => @prowl(edit stall)
     :fleeing(loot) => if not @hop_toward(perch, stall) { @errand = :eating(loot, meal_ticks) }
     :eating(_, 0) => @errand = :resting
     :eating(loot, ticks_left) => @errand = :eating(loot, ticks_left - 1)
@@ -92,16 +128,14 @@ pub fn Monkey.tick(edit self, edit stall: Stall, time: Size) {
 
 // He sniffs again before each hop, so he changes course if the gas or the covers change.
 fn Monkey.prowl(edit self, edit stall: Stall) {
-  tray = @pick(stall) else {
-    @errand = :resting
-    return
-  }
-
-  if @spot != spot_of(tray) {
-    _ = @hop_toward(spot_of(tray), stall)
-  } else if stall.remove(tray) is some(loot) {
+  if @pick(stall) is some(tray) and @spot == spot_of(tray) and stall.remove(tray) is some(loot) {
     @errand = :fleeing(loot)
     @thefts += 1
+  } else if @chase(stall) is some(chase) {
+    @errand = :prowling(chase)
+    _ = @hop_toward(spot_of(chase.tray), stall)
+  } else {
+    @errand = :resting
   }
 }
 

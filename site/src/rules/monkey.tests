@@ -19,7 +19,7 @@ fn surround_banana(edit stall: Stall, cover: Cover) {
 
 fn raid(edit monkey: Monkey, edit stall: Stall) {
   monkey.tick(edit stall, 12 * hour)
-  while monkey.errand is :prowling { monkey.tick(edit stall, 0) }
+  while monkey.errand is :prowling(_) { monkey.tick(edit stall, 0) }
 }
 
 test "he passes the nearer fruit for the one that smells stronger, and takes it home" {
@@ -66,29 +66,52 @@ test "an empty stall has nothing to pick, and a tie doesn't make him dither" {
   expect monkey.thefts == 1
 }
 
-// How many ticks he prowls for at noon, when a stall has only two fruits of one kind and age.
-fn prowl_between(one: Tray, other: Tray, kind: Kind, age: Int, breeze: Breeze) -> Int {
-  var stall = Stall(), monkey = Monkey(), ticks = 0
+// Where he is at each tick of the noon raid, on a stall with just two fruits of one kind and age.
+fn prowl_between(one: Tray, other: Tray, kind: Kind, age: Int, breeze: Breeze) -> List<Spot> {
+  var stall = Stall(), monkey = Monkey(), trail = List<Spot>()
   for tray in [one, other] { _ = stall.lay(tray, kind) }
   for _ in 0..age { stall.tick(breeze) }
   monkey.tick(edit stall, 12 * hour)
-  while monkey.thefts == 0 and ticks < calendar.day {
+  while monkey.thefts == 0 and trail.size < calendar.day {
     stall.tick(breeze)
     monkey.tick(edit stall, 0)
-    ticks += 1
+    trail.push(monkey.spot)
   }
 
-  ticks
+  trail
 }
 
 test "he doesn't hop to and fro between two apples whose scents take turns to lead by a unit" {
-  expect prowl_between(61, 7, :apple, 1711, 0) <= 4 * hour
+  expect prowl_between(61, 7, :apple, 1711, 0).size <= 4 * hour
 }
 
-test "however close two scents are, he has a fruit within six hours" (seed: u32) {
+test "however close two scents are, he gets a fruit, and doubles back at most once an hour" (
+  seed: u32,
+) {
   set_time_limit(120s)
   var dice = random.new(seed)
   (one, other) = (dice.below(grid.tray_count), dice.below(grid.tray_count))
   (kind, age, breeze) = (Kind.all[dice.below(4)], dice.below(2400), dice.below(7) - 3)
-  expect prowl_between(one, other, kind, age, breeze) <= 6 * hour
+  trail = prowl_between(one, other, kind, age, breeze)
+  var turns = List<Int>()
+  for tick in 2..trail.size {
+    if trail[tick] == trail[tick - 2] and trail[tick] != trail[tick - 1] { turns.push(tick) }
+  }
+
+  expect trail.size < calendar.day
+  expect turns.all(turn => turns.all(next => next <= turn or next >= turn + hour))
+}
+
+test "he turns at once from a fruit that's bagged, and within the hour for a stronger scent" {
+  var stall = tempting_stall(), monkey = Monkey()
+  for _ in 0..2 { monkey.tick(edit stall, 12 * hour) }
+  expect monkey.chase(stall)?.tray == banana_tray
+  var bagged = copy stall
+  expect bagged.set_cover(banana_tray, :bag) and monkey.chase(bagged)?.tray == pear_tray
+
+  stall.exchange(banana_tray, 60)
+  expect stall.lay(banana_tray, :orange)
+  for _ in 0..calendar.day { stall.tick(0) }
+  for _ in 0..hour { monkey.tick(edit stall, 0) }
+  expect monkey.chase(stall)?.tray == 60
 }

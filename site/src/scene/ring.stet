@@ -23,9 +23,8 @@ pub fn all_for(visit: Session, pointed_at: Tray?, marked_date: Size?) -> List<Ri
     }
   }
 
-  monkey = visit.market.monkey
-  if monkey.errand is :prowling and monkey.pick(visit.market.stall) is some(tray) {
-    rings.push(Ring(tray, alarm_red, is_dashed: true))
+  if visit.market.monkey.chase(visit.market.stall) is some(chase) {
+    rings.push(Ring(chase.tray, alarm_red, is_dashed: true))
   }
 
   if pointed_at is some(tray) { rings.push(Ring(tray, white)) }

@@ -53,7 +53,7 @@ pub fn Thief.loot(self, monkey: Monkey) -> Place? {
       at: paws,
       size: 0.2 + 0.55 * F32(ticks_left) / F32(meal_ticks),
     }
-    :resting | :prowling => none
+    :resting | :prowling(_) => none
   }
 }
 
