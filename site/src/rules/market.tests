@@ -104,3 +104,22 @@ test "the monkey sets out at noon and at nine, and steals one fruit each time" {
   expect raids == ["12:00", "21:00", "12:00", "21:00"]
   expect market.monkey.thefts == 4 and market.stall.trays.count(held => held is not none) == 2
 }
+
+// The times at which the monkey sets out, up to the third day's noon.
+fn raids_on(take stall: Stall) -> List<Size> {
+  var market = Market(stall), raids = List<Size>()
+  for _ in 0..2 * calendar.day + 11 * calendar.hour {
+    was_resting = market.monkey.errand is :resting
+    market.tick()
+    if was_resting and market.monkey.errand is :prowling(_) { raids.push(market.time) }
+  }
+
+  raids
+}
+
+test "a detour makes the monkey late for the evening's raid, but he doesn't skip it" {
+  var stall = Stall()
+  for tray in 48..=60 { expect stall.set_cover(tray, :gap) }
+  for tray in [61, 62, 63, 64] { expect stall.lay(tray, :banana) }
+  expect raids_on(stall).size == 4
+}
