@@ -123,3 +123,15 @@ test "a detour makes the monkey late for the evening's raid, but he doesn't skip
   for tray in [61, 62, 63, 64] { expect stall.lay(tray, :banana) }
   expect raids_on(stall).size == 4
 }
+
+test "wherever the wall and the fruit are, he sets out once for each noon and each nine" {
+  set_time_limit(120s)
+  (row, column, wall) = (each(1..5), each(0, 1, 4, 7, 11), each(Cover.gap, Cover.bag))
+  var stall = Stall()
+  for k in 0..grid.columns { expect stall.set_cover(row * grid.columns + k, wall) }
+  for k in 0..4 { expect stall.lay(60 + (column + k) % grid.columns, :banana) }
+  raids = raids_on(stall)
+  due = [12, 21, 36, 45, 60].map(hours => hours * calendar.hour)
+  expect raids.size == 4
+  for k, time in raids { expect due[k] <= time < due[k + 1] }
+}
