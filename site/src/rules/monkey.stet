@@ -24,7 +24,13 @@ pub type Errand =
   | fleeing(loot: Fruit)
   | eating(loot: Fruit, ticks_left: Size)
 
-pub type Monkey { pub readonly spot: Spot, pub readonly errand: Errand, pub readonly thefts: Size }
+// `is_due` says that the time for a raid has come, and he hasn't yet set out on it.
+pub type Monkey {
+  pub readonly spot: Spot,
+  pub readonly errand: Errand,
+  pub readonly thefts: Size,
+  is_due: Bool = false,
+}
 
 pub fn Monkey.new() -> Monkey { Monkey { spot: perch, errand: :resting, thefts: 0 } }
 
@@ -109,14 +115,17 @@ pub fn Monkey.tick(edit self, edit stall: Stall, time: Size) {
     }
   }
 
-  // He sets out at noon and at nine, unless he's still busy with the last raid.
+  // He sets out at noon and at nine, or as soon after as he has finished with the last raid.
+  spec is_time = old @is_due or time % calendar.day == 12 * hour or time % calendar.day == 21 * hour
   claim if old @errand is :resting {
-    (@errand is :prowling(_))
-      == (time % calendar.day == 12 * hour or time % calendar.day == 21 * hour)
+    (@errand is :prowling(_)) == is_time and not @is_due
+  } else {
+    @is_due == is_time
   }
 
+  if raid_times.has(calendar.time_of_day(time)) { @is_due = true }
   match @errand {
-    :resting => if raid_times.has(calendar.time_of_day(time)) { @errand = :prowling(none) }
+    :resting => if replace(edit @is_due, false) { @errand = :prowling(none) }
     :prowling(_) => @prowl(edit stall)
     :fleeing(loot) => if not @hop_toward(perch, stall) { @errand = :eating(loot, meal_ticks) }
     :eating(_, 0) => @errand = :resting
