@@ -196,6 +196,16 @@ test "the help opens and closes" {
   expect tab.count(css("dialog")) == 0
 }
 
+test "on a small screen, the help opens at its top" {
+  set_time_limit(5m)
+  (width, height) = each((740, 360), (360, 640))
+  tab = open_tab("/")
+  tab.resize(width, height)
+  tab.click("How to play")
+  wait(1s)
+  expect tab.bounding_box(css("dialog h2")).y > tab.bounding_box(css("dialog")).y
+}
+
 test "a dragged fruit follows the pointer, over a tray that's outlined" {
   set_time_limit(5m)
   tab = open_stall()
