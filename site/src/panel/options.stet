@@ -38,7 +38,8 @@ pub view Options() {
 
 view Help(on.close) {
   <Dialog class="help" aria-label="How to play" on.close={on.close()}>
-    <h2>"Bring each fruit to its best on the right day"</h2>
+    // The focus would go to the button, and scroll a small screen past the rules.
+    <h2 tabindex="-1" autofocus>"Bring each fruit to its best on the right day"</h2>
     <p>
       "As fruit turns, it gives off a golden gas that ripens its neighbors. Hurry it with cloths "
       "and bags, or hold it back with gaps."
