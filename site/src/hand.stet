@@ -48,6 +48,15 @@ pub fn Hand.withdraw(edit self) { (@at, @stroke) = (none, :idle) }
 pub fn Hand.press(edit self, edit visit: Session) {
   claim if spares_fruit(@tool) { visit.market.stall.trays == old visit.market.stall.trays }
 
+  // It acts only on the tray that's pointed at, and Move picks up just the fruit that's there.
+  claim every tray: Tray {
+    @tray() == tray or visit.market.stall.is_alike_at(tray, old visit.market.stall)
+  }
+
+  claim if @tool == :move and @tray() is some(tray) {
+    @carried() == visit.market.stall.trays[tray]?.id
+  }
+
   tray = @tray() else return
   @stroke = match @tool {
     :move => if visit.market.stall.trays[tray] is some(fruit) { :carrying(fruit.id) } else { :idle }
@@ -62,6 +71,10 @@ pub fn Hand.press(edit self, edit visit: Session) {
 // It goes there in short steps, so that a quick drag skips no tray.
 pub fn Hand.move_to(edit self, goal: Vec2, edit visit: Session) {
   claim if spares_fruit(@tool) { visit.market.stall.trays == old visit.market.stall.trays }
+
+  // Whatever the tool, only pointing at the stall changes nothing.
+  claim @stroke == old @stroke
+  claim @is_sweeping() or identical(visit, old visit)
 
   start = @at else goal
   steps = ((goal - start).length() * 4).to_int_clamped(1, 200)
@@ -80,6 +93,18 @@ pub fn Hand.release(edit self, edit visit: Session) {
     }
   }
 
+  // Dropped on a tray that isn't a gap, it lands there.
+  claim every from: Tray {
+    if (old visit.market.stall.trays)[from] is some(fruit)
+        and old @carried() == fruit.id
+        and @tray() is some(to)
+        and visit.market.stall.covers[to] != :gap {
+      visit.market.stall.trays[to] == fruit
+    }
+  }
+
+  claim @stroke == :idle
+
   :carrying(id) = replace(edit @stroke, :idle) else return
   from = tray_holding(id, visit) else return
   if @tray() is some(to) { visit.exchange(from, to) } else { visit.throw_out(from) }
@@ -92,6 +117,10 @@ fn tray_holding(id: Size, visit: Session) -> Tray? {
 
 fn Hand.touch(self, tray: Tray, edit visit: Session) {
   claim if spares_fruit(@tool) { visit.market.stall.trays == old visit.market.stall.trays }
+  claim @is_sweeping() or identical(visit, old visit)
+  claim every other: Tray {
+    other == tray or visit.market.stall.is_alike_at(other, old visit.market.stall)
+  }
 
   match @stroke {
     :laying(kind) => visit.lay(tray, kind)
@@ -112,6 +141,8 @@ pub fn Hand.step(edit self, side: Side) {
 
 // A key isn't held down to drag, so one tap picks a fruit up and the next puts it down.
 pub fn Hand.tap(edit self, edit visit: Session) {
+  claim not @is_sweeping()
+
   was_carrying = @carried() is not none
   if not was_carrying { @press(edit visit) }
   if was_carrying or @carried() is none { @release(edit visit) }

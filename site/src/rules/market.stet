@@ -147,6 +147,13 @@ pub fn Market.lay(edit self, tray: Tray, kind: Kind) -> Bool {
 // A bag costs a coin, and the other covers are free. This returns false if nothing changed.
 pub fn Market.set_cover(edit self, tray: Tray, cover: Cover) -> Bool {
   claim @stall.trays == old @stall.trays
+  claim result
+    == ((old @stall.covers)[tray] != cover and match cover {
+      :bag => old @coins > 0
+      :gap => @stall.trays[tray] is none
+      :bare | :cloth => true
+    })
+
   claim if result {
     @stall.covers == (old @stall.covers).with_item_at(tray, cover)
       and @coins == old @coins - Int(cover == :bag)
