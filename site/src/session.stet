@@ -77,6 +77,7 @@ pub fn Session.pass(edit self, seconds: F64) {
 
 fn Session.tick(edit self) {
   spec earlier = old @market.stall
+  claim terminates
   claim @market.time == old @market.time + 1
 
   // A fruit leaves only by being sold, stolen, or thrown out by the stallholder once it's spoiled.

@@ -91,6 +91,8 @@ pub fn Customer.shop(edit self, edit stall: Stall) -> Size {
 
   var paid: Size = 0
   loop {
+    decreases stall.fruit_count()
+
     fruit = @buy(edit stall) else return paid
     paid += price(fruit)
   }

@@ -17,6 +17,8 @@ pub type Forecast { pub readonly mornings: List<Morning>, ripe_dates: Map<Size, 
 pub fn Forecast.new(take market: Market) -> Forecast {
   var forecast = Forecast { mornings: [], ripe_dates: Map() }
   while forecast.mornings.size < mornings_ahead {
+    decreases (mornings_ahead - forecast.mornings.size, ticks_to_closing(market.time))
+
     market.tick()
     if market.time_of_day() == opening_time {
       forecast.note_ripe(market.stall.trays.filter_map(held => held), market.date())
@@ -64,3 +66,5 @@ fn order_for(kind: Kind, queue: [Customer]) -> Order {
 pub fn Forecast.ripe_date(self, fruit: Fruit) -> Size? { @ripe_dates.get(fruit.id) }
 
 pub fn Order.is_short(self) -> Bool { @filled < @wanted }
+
+spec fn ticks_to_closing(time: Size) -> Int { (closing_time - 1 - time).floor_mod(calendar.day) }

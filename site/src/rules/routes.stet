@@ -67,6 +67,7 @@ pub fn routes_from(covers: [Cover], start: Spot) -> List<List<Spot>> {
     invariant are_routes(covers, routes, start)
     invariant every spot in waiting { not routes[spot].is_empty() }
     invariant every spot: Spot { waiting.has(spot) or leads_nowhere_new(covers, routes, spot) }
+    decreases (unfound(routes), waiting.size)
 
     from = waiting.remove(0)
     waiting.extend(extend_routes(edit routes, covers, start, from))
@@ -96,6 +97,9 @@ fn extend_routes(
     routes[spot].is_empty() == ((old routes)[spot].is_empty() and not result.has(spot))
   }
 
+  claim result.is_empty() == (unfound(routes) == unfound(old routes))
+  claim unfound(routes) <= unfound(old routes)
+
   route = copy routes[from]
   fresh = hops_from(covers, from).filter(to => routes[to].is_empty())
   for done, to in fresh {
@@ -108,6 +112,8 @@ fn extend_routes(
 
   fresh
 }
+
+spec fn unfound(routes: [List<Spot>]) -> Int { routes.count(route => route.is_empty()) }
 
 spec fn are_routes(covers: [Cover], routes: [List<Spot>], start: Spot) -> Bool {
   routes.size == spot_count and not routes[start].is_empty() and every to: Spot {
