@@ -11,8 +11,7 @@ pub const perch: Spot = 11
 const raid_times = [12 * hour, 21 * hour]
 pub const meal_ticks = 3 * hour
 
-// Two like fruits take turns to smell stronger by a unit, so he'd never arrive if he turned at
-// once.
+// Like fruits take turns to smell stronger by a unit, so if he turned at once he'd never arrive.
 const patience = hour
 
 // `doubts` counts the ticks since this tray's scent was last the strongest.
@@ -66,11 +65,18 @@ fn Monkey.trays_in_reach(self, stall: Stall) -> List<Tray> {
 pub fn Monkey.chase(self, stall: Stall) -> Chase? {
   claim (result is none) == (@errand is not :prowling(_) or @pick(stall) is none)
   claim if result is some(chase) { is_within_reach(stall, @spot, chase.tray) }
+  claim if result is some(chase) and @pick(stall) != chase.tray {
+    chase.doubts <= hour
+      and @errand is :prowling(some(was))
+      and was.tray == chase.tray
+      and chase.doubts == was.doubts + 1
+  }
 
   :prowling(last) = @errand else return none
   picked = try @pick(stall)
   if last is some(chase)
       and chase.tray != picked
+      and @spot != spot_of(picked)
       and chase.doubts < patience
       and @trays_in_reach(stall).has(chase.tray) {
     return Chase { tray: chase.tray, doubts: chase.doubts + 1 }
@@ -92,6 +98,9 @@ pub fn Monkey.tick(edit self, edit stall: Stall, time: Size) {
       and old @spot == spot_of(tray) {
     stall.trays[tray] is none
   }
+
+  // Until then, he makes for the fruit that `chase` gives.
+  claim if @errand is :prowling(some(chase)) { old @chase(stall) == chase }
 
   // He gives up a raid only when there's nothing in reach.
   claim if old @errand is :prowling(_) and old @pick(stall) is not none {
@@ -137,14 +146,17 @@ pub fn Monkey.tick(edit self, edit stall: Stall, time: Size) {
 
 // He sniffs again before each hop, so he changes course if the gas or the covers change.
 fn Monkey.prowl(edit self, edit stall: Stall) {
-  if @pick(stall) is some(tray) and @spot == spot_of(tray) and stall.remove(tray) is some(loot) {
-    @errand = :fleeing(loot)
-    @thefts += 1
-  } else if @chase(stall) is some(chase) {
+  chase = @chase(stall) else {
+    @errand = :resting
+    return
+  }
+
+  if @spot != spot_of(chase.tray) or chase.doubts > 0 {
     @errand = :prowling(chase)
     _ = @hop_toward(spot_of(chase.tray), stall)
-  } else {
-    @errand = :resting
+  } else if stall.remove(chase.tray) is some(loot) {
+    @errand = :fleeing(loot)
+    @thefts += 1
   }
 }
 
