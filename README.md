@@ -6,9 +6,14 @@ A market stall in the browser, written in Stet and drawn by WebGPU. As bananas, 
     stet prove   # proves the claims
     stet test    # runs the tests, some of them in Chromium
 
+## Open questions
+
+- **Should a stall survive a reload?** The spec doesn't say, so nothing is saved, and a reload loses what you've arranged without a warning. The other way is to keep the session in the browser's storage.
+- **May the monkey take a fruit that has stopped being the strongest?** Here he never does. So when two scents are close and the lead keeps changing hands, he may cross the stall several times. If he kept his first pick, every raid would be short.
+
 ## What you can do
 
-You can just watch, since the stallholder restocks and covers the fruit herself. But she misses some orders, and the chalkboard shows which: it forecasts four mornings, as they'll go if nobody touches the stall.
+You can just watch, since the stallholder restocks and covers the fruit herself. But she misses some orders. The chalkboard shows which are at risk: it forecasts four mornings, as they'll go if neither of you touches the stall.
 
 - **Move** fruit by dragging it, or drag it off the display to throw it out.
 - **Lay out** green bananas, pears, apples or oranges, for a coin each, in place of what's there.
@@ -26,22 +31,22 @@ These are **proved**, of site/src/rules and of the session and the hand that run
 - **Gas goes only to the next tray or out of the stall,** once a tick, in that day's breeze. No tray is asked for more than it holds. The breeze pushes gas only downwind, and never into a bag or out from under a bag or a cloth. The harder it blows, the larger the share that it takes from a gap or a bare tray.
 - **Fruit never becomes less ripe,** whether time passes or it's moved or covered. Each tick of the clock ages every fruit exactly once.
 - **Each piece responds only to its own age and exposure.** Two of a kind that match in both are equally ripe, and give off the same gas. A tick changes a fruit according to the gas in its own tray, and nothing else changes it.
-- **A fruit leaves only by being sold, stolen or thrown out.** The baskets and the monkey gain just as many as the stall loses to them. Moving fruit between trays, or setting a cloth or a bag, loses and replaces none. The Move tool loses only a fruit that's dropped off the display, and a gap or a new fruit clears only its own tray.
-- **The monkey picks the reachable fruit with the strongest scent,** and takes no other. A fruit's scent is the gas in its tray. It's reachable if it isn't in a bag, and any route of hops leads there from where he is without crossing a bag or a gap. His search misses no such route, and he makes only such hops. He sets out at noon and at nine, unless he's still busy with the last raid.
+- **A fruit leaves only by being sold, stolen or thrown out.** The baskets and the monkey gain just as many as the stall loses to them. Moving fruit between trays, or setting a cloth or a bag, loses and replaces none. The Move tool loses only a fruit that's dropped off the display, and Backspace only the one in hand, or with an empty hand the one that's pointed at. A press acts only on the tray that's pointed at, a gap or a new fruit clears only its own tray, and pointing without a stroke changes nothing.
+- **The monkey picks the reachable fruit with the strongest scent,** and takes no other. A fruit's scent is the gas in its tray. It's reachable if it isn't in a bag, and any route of hops leads there from where he is without crossing a bag or a gap. His search misses no such route, and he makes only such hops. On the way, he's after a fruit that was the strongest within the last hour, and he gives up only when nothing is in reach. He sets out at noon and at nine, or as soon after as he has finished the last raid. Only one raid can be kept waiting.
 - **Customers are sold only ripe fruit** of the kind that they asked for, and no more than they asked for. They pay its price for each. Nobody is refused at their turn while the stall has what they want.
 - **The stallholder throws out only spoiled fruit.** She keeps off any tray that you've changed for three days, and touches nothing while her help is switched off.
 
-**The proofs stop** at `Session` and `Hand`. No handler can go round them to the functions that take a fruit, age the stall or change the gas, but which gesture a handler passes on is only tested. "Start empty" replaces the whole session. The claims use the code's own rates, calendar and formula for the gas that a fruit gives off, so those numbers are only tested too. A claim is about calls that return: that no count overflows is **checked at run time**, and that each loop ends isn't proved.
+**The proofs stop** at `Session` and `Hand`. No handler can go round them to the functions that take a fruit, age the stall or change the gas, but which gesture a handler passes on is only tested. "Start empty" replaces the whole session. The claims use the code's own rates, calendar and formula for the gas that a fruit gives off, so those numbers are only tested too. A claim is about calls that return. Each tick is proved to end, but not the loop that turns a frame's seconds into ticks, and that no count overflows is **checked at run time**.
 
 These are **only tested**:
 
 - How fast the gas spreads and escapes, against a plain model, and that the chalkboard's arrow and the picture's breeze point the way that it goes.
 - That fruit does ripen, sooner in gas, and in waves, and how much gas each kind gives off.
-- That the monkey gets to the fruit that he picks, by a shortest way, and gets home.
-- That each customer has a turn, which fruit they choose, and that the forecast's orders and dates come true.
+- That the monkey gets to a fruit, by a shortest way and without dithering, and gets home.
+- That each customer has a turn, which fruit they choose, and that the forecast's orders and dates come true, and don't shift when it's made again.
 - That the stallholder keeps the stall stocked, and takes your trays back after the three days.
-- The mouse, the keys and touch. If several fingers are down, only the last to land counts.
-- The chalkboard and the picture. The page's tests read pixels for the fruit, the covers, the haze with its wisps and motes, the people and the monkey. They use a software GPU and simulated fingers, and it hasn't been run on a real GPU or phone.
+- The mouse, the keys and touch, and which trays a stroke passes over. If several fingers are down, only the last to land counts. Only the arrow keys repeat when they're held. The browser's menu ends a stroke, and so does an arrow key unless a fruit is in hand.
+- The chalkboard and the picture. The page's tests read pixels for the fruit, the covers, the haze with its wisps and motes, the people and the monkey. They use a software GPU, simulated fingers and a simulated menu, and it hasn't been run on a real GPU or phone.
 
 ## The code
 
