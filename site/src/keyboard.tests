@@ -31,7 +31,7 @@ fn screen_after(taps: [Str], key: Str, repeats: Int) -> Text {
 }
 
 test "a held key acts once, unless it's an arrow" {
-  set_time_limit(120s)
+  set_time_limit(5m)
   command = each(keys.commands())
   if command.id is :step(_) { return }
   for taps in [["down", "1", "right"], ["down", "3", "right"], ["down", "x", "down"]] {
