@@ -6,11 +6,6 @@ A market stall in the browser, written in Stet and drawn by WebGPU. As bananas, 
     stet prove   # proves the claims
     stet test    # runs the tests, some of them in Chromium
 
-## Open questions
-
-- **Should a stall survive a reload?** The spec doesn't say, so nothing is saved, and a reload loses what you've arranged without a warning. The other way is to keep the session in the browser's storage.
-- **May the monkey take a fruit that has stopped being the strongest?** Here he never does. So when two scents are close and the lead keeps changing hands, he may cross the stall several times. If he kept his first pick, every raid would be short.
-
 ## What you can do
 
 You can just watch, since the stallholder restocks and covers the fruit herself. But she misses some orders. The chalkboard shows which are at risk: it forecasts four mornings, as they'll go if neither of you touches the stall.
@@ -21,7 +16,15 @@ You can just watch, since the stallholder restocks and covers the fruit herself.
 - Set a paper **bag**, for a coin, which traps the gas and stops the monkey. Bags that touch become one.
 - Open a **gap**, which empties a tray, lets the breeze take its gas, and can't be crossed by the monkey.
 
-Point at a fruit to see when it will be ripe, or choose a morning to mark the fruit that comes ripe for it. Customers buy from under covers too. They pay 2 coins for ripe fruit and 4 for fruit at its best, which twinkles. A purse with less than 8 coins is made up at midnight. You can pause or hurry the clock, let the stallholder sleep, or start with an empty stall. "How to play" lists the keys. Nothing is saved, and every visit has the same orders and weather.
+Point at a fruit to see when it will be ripe, or choose a morning to mark the fruit that comes ripe for it. Customers buy from under covers too. They pay 2 coins for ripe fruit and 4 for fruit at its best, which twinkles. A purse with less than 8 coins is made up at midnight. You can pause or hurry the clock, let the stallholder sleep, or start over. "How to play" lists the keys. Every stall has the same orders and weather, with six customers a day and eight on Saturday, the feast.
+
+## Coming back
+
+- **The stall is kept in the browser,** with no Save button. A reload or a later visit finds it at the tick where it was left, with every move made, and it goes on exactly as it would have. No time passes while the page is closed. A fruit that was being dragged is in its old tray. The tool and the marked morning aren't kept.
+- **It comes back paused,** with a line that says so until the clock is started.
+- **"Start again"** gives just what a first visit does, and **"Start empty"** a bare stall. Each asks first, and replaces the kept stall.
+- **If what's kept can't be read,** or is an impossible stall, the page opens as on a first visit, and says so. If the browser refuses to keep the stall, you can play on, and the page says that it isn't being kept.
+- **Only one stall is kept.** Two tabs each play their own, and the one that changed last is kept, whole. Opening or closing a paused tab isn't a change.
 
 ## The rules
 
