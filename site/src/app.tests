@@ -118,6 +118,17 @@ test "the chalkboard gives the time, the orders and the takings, and its gas add
   expect gas[0] == gas[1] + gas[2] and 0 < gas[1] < gas[2]
 }
 
+test "the morning that's chalked up as the feast has the orders of its eight customers" {
+  set_time_limit(5m)
+  tab = open_stall()
+  for button in ["Start empty", "Empty it"] { tab.click(button) }
+  hurry(tab, 45s)
+  expect tab.texts(css(".morning b")) == ["Wednesday", "Thursday", "Friday", "Saturday feast"]
+
+  // Three of them want 2, 1 and 3 bananas, and three want 3, 3 and 1 pears.
+  expect tab.texts(css(".count"))[8..] == ["0/5", "0/5", "0/1", "0/3", "0/6", "0/7", "0/2", "0/1"]
+}
+
 test "choosing a morning marks the fruit that comes ripe for it" {
   set_time_limit(5m)
   tab = open_stall()

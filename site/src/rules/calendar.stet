@@ -15,7 +15,11 @@ pub fn time_of_day(time: Size) -> Size { time % day }
 pub fn weekday(date: Size) -> Str { weekdays[date % 7] }
 
 // Saturday brings the largest crowd.
-pub fn is_feast(date: Size) -> Bool { date % 7 == 5 }
+pub fn is_feast(date: Size) -> Bool {
+  claim result == (weekday(date) == "Saturday")
+
+  date % 7 == 5
+}
 
 pub fn clock_face(time: Size) -> Text {
   "{(time_of_day(time) / hour).zero_pad(2)}:{(time % hour * (60 / hour)).zero_pad(2)}"

@@ -18,6 +18,9 @@ const feast_guests: [Kind; 2] = [:banana, :pear]
 pub fn customers_on(date: Size) -> List<Customer> {
   claim every customer in result { customer.basket.is_empty() }
 
+  // Eight come on a Saturday, and six on any other day. The first day is a Monday.
+  claim result.size == if date % 7 == 5 { 8 } else { 6 }
+
   var dice = random.stream(23, date), kinds = List<Kind>(), queue = List<Customer>()
   kinds.extend(regulars)
   if calendar.is_feast(date) { kinds.extend(feast_guests) }

@@ -76,6 +76,28 @@ test "everyone has a turn between opening and closing" (date: u16) {
   }
 }
 
+test "over the first 14 days, eight customers come on each Saturday, and six on every other day" {
+  var market = Market(Stall()), crowds = List<Int>(), saturdays = List<Size>()
+  for date in 0..14 {
+    var came = 0
+    while market.date() == date {
+      came += market.customers.count(customer => customer.turn == market.time)
+      market.tick()
+    }
+
+    crowds.push(came)
+    if calendar.weekday(date) == "Saturday" { saturdays.push(date) }
+  }
+
+  expect crowds == [6, 6, 6, 6, 6, 8, 6, 6, 6, 6, 6, 6, 8, 6] and saturdays == [5, 12]
+}
+
+test "the feast's guests want bananas and pears" (date: u16) {
+  queue = customers_on(date)
+  buyers = Kind.all.map(kind => queue.count(customer => customer.kind == kind))
+  expect buyers == if calendar.weekday(date) == "Saturday" { [3, 3, 1, 1] } else { [2, 2, 1, 1] }
+}
+
 test "the gas drifts the way that the day's breeze is chalked up" {
   // The page's tests see these days as "still air", "breeze ←" and "breeze →".
   (date, breeze) = each((0, 0), (1, -1), (2, 1))
