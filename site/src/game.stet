@@ -17,8 +17,18 @@ pub var pace = Pace.normal
 // The morning whose newly ripe fruit is marked on the display.
 pub var marked_date: Size? = none
 
+fn run_clock(edit running: Session, at: Pace, seconds: F64) {
+  // Pause stops the clock, however long the frame was.
+  claim if at == :paused and seconds.is_finite() and old running.part_of_tick < 1.0 {
+    identical(running.market, old running.market)
+      and running.part_of_tick == old running.part_of_tick
+  }
+
+  running.pass(seconds * at.factor)
+}
+
 pub fn pass(seconds: F64) {
-  @visit.pass(seconds * @pace.factor)
+  run_clock(edit @visit, @pace, seconds)
   if not @visit.forecast.mornings.any(morning => morning.date == @marked_date) {
     @marked_date = none
   }

@@ -65,6 +65,12 @@ pub fn Session.pass(edit self, seconds: F64) {
   claim never uses Stall.remove except [Session.tick, Forecast.new]
   claim @market.time > old @market.time or identical(@market, old @market)
 
+  // While no time passes, the clock doesn't even creep toward the next tick.
+  claim @part_of_tick < 1.0 or @part_of_tick.is_nan()
+  claim if seconds == 0.0 and old @part_of_tick < 1.0 {
+    identical(@market, old @market) and @part_of_tick == old @part_of_tick
+  }
+
   // One stroke may touch many trays, so the forecast waits until now to catch up with them all.
   if replace(edit @is_forecast_stale, false) { @forecast.renew(@market) }
 
