@@ -1,5 +1,5 @@
 // The player's hand: the tool that it holds, and what a press and a drag do with it.
-import shading { Vec2 }
+import shading { Vec2, floor }
 import ./rules/drift { Cover }
 import ./rules/fruit { Kind }
 import ./rules/grid { Side, Tray }
@@ -79,10 +79,24 @@ pub fn Hand.move_to(edit self, goal: Vec2, edit visit: Session) {
   start = @at else goal
   steps = ((goal - start).length() * 4).to_int_clamped(1, 200)
   for step in 1..=steps {
-    left = @tray()
-    @at = start.mix(goal, F32(step) / F32(steps))
-    if @tray() is some(tray) and tray != left { @touch(tray, edit visit) }
+    for stop in stops_in_step(@at else goal, start.mix(goal, F32(step) / F32(steps))) {
+      left = @tray()
+      @at = stop
+      if @tray() is some(tray) and tray != left { @touch(tray, edit visit) }
+    }
   }
+}
+
+// However short it is, a step into another row and another column cuts the corner of a third tray.
+// So the hand stops there too, unless it goes right through the point where the four trays meet.
+fn stops_in_step(from: Vec2, to: Vec2) -> List<Vec2> {
+  (one, other) = (from.map(floor), to.map(floor))
+  if one.x == other.x or one.y == other.y { return [to] }
+
+  // These are the shares of the step at which it changes column and row.
+  crossing = (one.max(other) - from) / (to - from)
+  if (crossing.x - crossing.y).abs() < 0.001 { return [to] }
+  [from.mix(to, (crossing.x + crossing.y) / 2), to]
 }
 
 pub fn Hand.release(edit self, edit visit: Session) {

@@ -18,6 +18,109 @@ test "a stroke covers every tray on its way, and one that starts on that cover t
   expect visit.market.stall.covers[17..23] == [:bare, :cloth, :bare, :bare, :bare, :bag]
 }
 
+// The trays that change when the pointer gets from press to release in one event.
+fn swept_trays(visit: Session, tool: Tool, from: Vec2, to: Vec2) -> List<Tray> {
+  var swept = copy visit, hand = Hand { tool, at: from }
+  hand.press(edit swept)
+  hand.move_to(to, edit swept)
+  hand.release(edit swept)
+  (before, after) = (visit.market.stall, swept.market.stall)
+  grid.all_trays().filter(
+    tray => after.trays[tray] != before.trays[tray] or after.covers[tray] != before.covers[tray]
+  )
+}
+
+test "a quick stroke that only just enters its first and last trays leaves no hole between them" {
+  var visit = Session.empty(), hand = Hand { tool: :cover(:cloth) }
+  hand.move_to(vec2(0.9, 0.5), edit visit)
+  hand.press(edit visit)
+  hand.move_to(vec2(2.1, 0.5), edit visit)
+  hand.release(edit visit)
+  expect grid.all_trays().filter(tray => visit.market.stall.covers[tray] == :cloth) == [0, 1, 2]
+}
+
+test "every tool sweeps a whole row or column, either way, however far off the stroke ends" {
+  var visit = Session.empty()
+  expect_sweeps(visit, :cover(each(Cover.cloth, Cover.bag, Cover.gap)))
+  expect_sweeps(visit, :fruit(:pear))
+
+  // These strokes take the cloth off.
+  for tray in grid.all_trays() { visit.set_cover(tray, :cloth) }
+  expect_sweeps(visit, :cover(:cloth))
+}
+
+fn expect_sweeps(visit: Session, tool: Tool) {
+  row = grid.all_trays().filter(tray => grid.row_of(tray) == 2)
+  column = grid.all_trays().filter(tray => grid.column_of(tray) == 3)
+  for beyond in [F32(-0.9), -0.5, 0.1, 3, 40, 100] {
+    expect swept_trays(visit, tool, vec2(0.9, 2.5), vec2(12 + beyond, 2.5)) == row
+    expect swept_trays(visit, tool, vec2(11.1, 2.5), vec2(-beyond, 2.5)) == row
+    expect swept_trays(visit, tool, vec2(3.5, 0.9), vec2(3.5, 6 + beyond)) == column
+    expect swept_trays(visit, tool, vec2(3.5, 5.1), vec2(3.5, -beyond)) == column
+  }
+}
+
+// A point in hundredths of a tray, on the display or just off it.
+data Point { x: Int where -100 <= it <= 1300, y: Int where -100 <= it <= 700 }
+
+fn Point.in_scene(self) -> Vec2 { vec2(F32(@x), F32(@y)) / 100 }
+
+// Whether the line meets a tray that's grown by `margin` all round. This is exact, and takes no
+// steps.
+fn crosses(from: Point, to: Point, tray: Tray, margin: Int) -> Bool {
+  (left, top) = (grid.column_of(tray) * 100 - margin, grid.row_of(tray) * 100 - margin)
+  (right, bottom) = (left + 100 + 2 * margin, top + 100 + 2 * margin)
+  sides = [(left, top), (right, top), (left, bottom), (right, bottom)].map(
+    ((x, y)) => (to.x - from.x) * (y - from.y) - (to.y - from.y) * (x - from.x)
+  )
+
+  min(from.x, to.x) <= right
+    and max(from.x, to.x) >= left
+    and min(from.y, to.y) <= bottom
+    and max(from.y, to.y) >= top
+    and sides.any(side => side <= 0)
+    and sides.any(side => side >= 0)
+}
+
+const empty_visit = Session.empty()
+
+// Within a hundredth of a tray's edge, which is less than a pixel, it may go either way.
+fn expect_exact_stroke(from: Point, to: Point) {
+  swept = swept_trays(empty_visit, :cover(:cloth), from.in_scene(), to.in_scene())
+  for tray in grid.all_trays() {
+    if crosses(from, to, tray, -1) { expect swept.has(tray) }
+    if not crosses(from, to, tray, 1) { expect not swept.has(tray) }
+  }
+}
+
+type Share = Int where 0 <= it < 100
+
+test "a stroke acts on every tray that it passes over, and on no other" (
+  start: Tray,
+  across: Share,
+  down: Share,
+  to: Point,
+) {
+  from = Point { x: grid.column_of(start) * 100 + across, y: grid.row_of(start) * 100 + down }
+  expect_exact_stroke(from, to)
+}
+
+test "so does a short stroke in any direction, from near any side or corner of a tray" {
+  from = Point { x: 500 + each(5, 30, 70, 95), y: 200 + each(5, 30, 70, 95) }
+  for across in -7..=7 {
+    for down in -7..=7 {
+      expect_exact_stroke(from, Point { x: from.x + across * 28, y: from.y + down * 28 })
+    }
+  }
+}
+
+test "a stroke acts on a tray whose corner it cuts, but not on one that it only touches there" {
+  cloth = Tool.cover(:cloth)
+  expect swept_trays(empty_visit, cloth, vec2(0.98, 0.7), vec2(1.3, 1.02)) == [0, 1, 13]
+  expect swept_trays(empty_visit, cloth, center_of(0), center_of(26)) == [0, 13, 26]
+  expect swept_trays(empty_visit, cloth, center_of(2), center_of(24)) == [2, 13, 24]
+}
+
 test "a dragged fruit changes places with another, or is thrown out if it's dropped outside" {
   var visit = Session()
   before = copy visit.market.stall.trays
