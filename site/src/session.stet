@@ -1,4 +1,5 @@
 // One visit to the market: the rules, run against the real clock.
+import json { Json }
 import ./rules/calendar { hour }
 import ./rules/customers { closing_time }
 import ./rules/drift { Cover }
@@ -41,6 +42,8 @@ pub type Session {
     }
   }
   claim every until in @stallholder.hands_off_until { until <= @market.time + 3 * calendar.day }
+
+pub Session is Json { is_saved = true }
 
 pub fn Session.new() -> Session { session_at(opening_market(), true) }
 

@@ -1,5 +1,6 @@
 // The ripening gas, counted in whole units. Other modules can change it only through these
 // methods, so none is ever made or lost on the way.
+import json { Json }
 import ./grid { Tray, tray_count }
 
 // Every unit that has been released is in the stall, or has blown away.
@@ -9,6 +10,8 @@ pub type Air {
   pub readonly blown_away: Size,
 } where gas.size == tray_count
   claim @released == @gas.sum() + @blown_away
+
+pub Air is Json
 
 pub fn Air.new() -> Air {
   Air { gas: List.filled(tray_count, 0), released: 0, blown_away: 0 }

@@ -1,5 +1,6 @@
 // What the next mornings will bring if nobody touches the stall. The rules have no chance in them,
 // so running a copy of the market ahead gives the exact answer, monkey and all.
+import json { Json }
 import ./calendar
 import ./customers { Customer, closing_time, opening_time }
 import ./fruit { Fruit, Kind }
@@ -13,6 +14,8 @@ pub data Morning { date: Size, orders: List<Order> }
 
 // `ripe_dates` has the first morning on which each fruit is fit for sale, by its id.
 pub type Forecast { pub readonly mornings: List<Morning>, ripe_dates: Map<Size, Size> }
+
+pub Forecast is Json
 
 pub fn Forecast.new(take market: Market) -> Forecast {
   var forecast = Forecast { mornings: [], ripe_dates: Map() }

@@ -1,4 +1,5 @@
 // The whole world of the rules: the stall, its customers, the monkey, the purse and the clock.
+import json { Json }
 import ./calendar
 import ./customers { Customer, customers_on }
 import ./drift { Breeze, Cover }
@@ -25,6 +26,8 @@ pub type Market {
   claim every pub method except [tick] { @is_same_moment_as(old self) }
   // Every fruit ages with the clock, and none becomes less ripe.
   claim every pub method { @stall.has_aged_from(old @stall, @time - old @time) }
+
+pub Market is Json
 
 pub fn Market.new(take stall: Stall, time: Size = 0, coins: Size = 40) -> Market {
   Market { stall, monkey: Monkey(), customers: customers_on(calendar.date_of(time)), time, coins }

@@ -1,4 +1,5 @@
 // The monkey, who comes down from the beam twice a day and follows his nose.
+import json { Json }
 import ./calendar { hour }
 import ./fruit { Fruit }
 import ./grid { Tray }
@@ -30,6 +31,8 @@ pub type Monkey {
   pub readonly thefts: Size,
   is_due: Bool = false,
 }
+
+pub Monkey is Json
 
 pub fn Monkey.new() -> Monkey { Monkey { spot: perch, errand: :resting, thefts: 0 } }
 

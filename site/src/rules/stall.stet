@@ -1,4 +1,5 @@
 // The display: its fruit, its covers and the gas among them.
+import json { Json }
 import ./air { Air }
 import ./drift { Breeze, Cover }
 import ./fruit { Fruit, Kind }
@@ -11,12 +12,14 @@ pub type Stall {
   pub readonly air: Air,
   pub readonly next_id: Size,
 } where trays.size == tray_count and covers.size == tray_count
-  claim every tray: Tray {
+  // These three go over ranges, and not over the type Tray, so that a kept stall can be tested.
+  claim every tray in 0..tray_count {
     if @trays[tray] is some(fruit) { fruit.id < @next_id }
   }
+  // allow(slow-guard): there are only 72 trays
   claim has_no_twins(@trays)
   // Nothing lies over a gap.
-  claim every tray: Tray {
+  claim every tray in 0..tray_count {
     if @covers[tray] == :gap { @trays[tray] is none }
   }
   // Whatever is done to the stall, no fruit in it becomes less ripe.
@@ -29,6 +32,8 @@ pub type Stall {
   claim every method except [remove] { has_all_of(@trays, old @trays) }
   claim every method except [lay] { has_all_of(old @trays, @trays) and @next_id == old @next_id }
   claim every method except [set_cover] { @covers == old @covers }
+
+pub Stall is Json
 
 spec fn has_no_twins(trays: [Fruit?]) -> Bool {
   every here in 0..trays.size {

@@ -1,5 +1,6 @@
 // The stallholder, who keeps the stall going by rules of thumb. She has the same moves as the
 // player, and pays the same prices.
+import json { Json }
 import ./calendar { hour }
 import ./drift { Cover }
 import ./forecast { Forecast }
@@ -24,6 +25,8 @@ pub data Chore { tray: Tray, job: Job }
 // crosses it in waves. `hands_off_until` keeps her from undoing what the player did to a tray.
 pub type Stallholder { column: Size = 0, pub readonly hands_off_until: List<Size> }
   where hands_off_until.size == tray_count
+
+pub Stallholder is Json
 
 pub fn Stallholder.new() -> Stallholder {
   Stallholder { hands_off_until: List.filled(tray_count, 0) }
