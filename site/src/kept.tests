@@ -1,3 +1,4 @@
+import json
 import ./rules/calendar { day, hour }
 import ./rules/drift { Cover }
 import ./rules/fruit { Kind }
@@ -8,14 +9,19 @@ pub fn play_until(edit visit: Session, time: Size) {
   while visit.market.time < time { visit.pass(0.1) }
 }
 
+pub fn visit_at(time: Size) -> Session {
+  var visit = Session()
+  play_until(edit visit, time)
+  visit
+}
+
 fn reloaded(visit: Session) -> Session {
   session_in(text_of(visit)) else panic("a stall that was played has been refused")
 }
 
 test "a stall that's reloaded in mid-raid is the same on Friday as one that never was" {
   set_time_limit(120s)
-  var visit = Session()
-  play_until(edit visit, day + 13 * hour + 3)
+  var visit = visit_at(day + 13 * hour + 3)
   var back = reloaded(visit)
   expect back.market.monkey.errand is :fleeing(loot) and loot.kind == :banana
   (market, air) = (back.market, back.market.stall.air)
@@ -80,4 +86,163 @@ test "whatever the player does, a stall that's reloaded after every move is like
     back = reloaded(back)
     expect back == visit
   }
+}
+
+test "a stall that's left to itself can be reloaded at every tick of two weeks" {
+  set_time_limit(120s)
+  var visit = if each(false, true) { Session.empty() } else { Session() }
+  visit.has_help = each(false, true)
+  while visit.market.date() < 14 {
+    play_until(edit visit, visit.market.time + 1)
+    expect reloaded(visit) == visit
+  }
+}
+
+// ## Stalls that are refused
+
+// Tuesday 13:30. Tray 0 has fruit 70, which is 151 ticks old, and 20 of gas. The monkey has
+// fruit 42.
+pub fn kept_in_mid_raid() -> Text { text_of(visit_at(day + 13 * hour + 3)) }
+
+// The text with other JSON at a path such as "market.stall.trays.0".
+pub fn with_value(text: Str, path: Str, value: Str) -> Text {
+  var tree = json.parse(text).tree()
+  expect tree.put_at(path.split('.').list(), json.parse(value).tree())
+  tree.json()
+}
+
+test "a text that's cut off anywhere is refused, and so is one that's no stall" {
+  mid_raid = kept_in_mid_raid()
+  expect session_in(mid_raid) is not none
+  for size in 0..mid_raid.size by 7 { expect session_in(mid_raid[..size]) is none }
+  for text in ["null", "[]", "\{}", "a stall"] { expect session_in(text) is none }
+
+  // A fruit whose age was passed over would come back green.
+  expect session_in(mid_raid.replace(`"age":151`, `"agf":151`)) is none
+}
+
+// Each has a path, a value that's possible there, and one that isn't.
+const edits: List<(Text, Text, Text)> = [
+  ("market.stall.air.gas.0", "20", "21"),
+  ("market.stall.air.gas.0", "20", "19"),
+  ("market.stall.air.released", "554937", "554938"),
+  ("market.stall.air.blown_away", "532181", "532180"),
+  ("market.stall.covers.0", `"bag"`, `"gap"`),
+  ("market.stall.covers.0", `"cloth"`, `"lid"`),
+  ("market.stall.trays.0.id", "0", "76"),
+  ("market.stall.trays.0.id", "0", "90"),
+  ("market.stall.trays.0.id", "0", "42"),
+  ("market.stall.trays.0.id", "0", "33"),
+  ("market.stall.trays.0.age", "152", "-1"),
+  ("market.stall.trays.0.age", "{largest_count}", "{largest_count + 1}"),
+  ("market.stall.trays.0.exposure", "211400", "211401"),
+  ("market.stall.next_id", "{largest_count}", "{largest_count + 1}"),
+  ("market.monkey.spot", "97", "98"),
+  ("market.monkey.thefts", "4", "5"),
+  ("market.monkey.errand.fleeing.id", "0", "90"),
+  ("market.monkey.errand", `{"prowling":{"tray":71}}`, `{"prowling":{"tray":72}}`),
+  (
+    "market.monkey.errand",
+    `{"prowling":{"tray":0,"doubts":6}}`,
+    `{"prowling":{"tray":0,"doubts":7}}`,
+  ),
+  (
+    "market.monkey.errand",
+    `{"eating":[{"id":0,"kind":"pear"},18]}`,
+    `{"eating":[{"id":0,"kind":"pear"},19]}`,
+  ),
+  (
+    "market.monkey.errand",
+    `{"eating":[{"id":0,"kind":"pear"},0]}`,
+    `{"eating":[{"id":70,"kind":"pear"},0]}`,
+  ),
+  ("market.customers.0.wanted", "3", "4"),
+  ("market.customers.0.turn", "186", "187"),
+  ("market.customers.0.basket.0.kind", `"pear"`, `"apple"`),
+  ("market.customers.0.basket.0.exposure", "169124", "0"),
+  ("market.time", "287", "288"),
+  ("market.time", "216", "215"),
+  ("market.coins", "0", "-1"),
+  ("market.coins", "{largest_count}", "{largest_count + 1}"),
+  ("market.streak", "2", "3"),
+  ("forecast.mornings.1.date", "3", "2"),
+  ("forecast.mornings.0.orders.0.filled", "0", "-1"),
+  ("forecast.mornings.0.orders.0.filled", "3", "4"),
+  ("forecast.mornings.0.orders.0.wanted", "3", "4"),
+  ("forecast.mornings.0.orders.0.kind", `"banana"`, `"pear"`),
+  ("forecast.ripe_dates.0", "[0,5]", "[90,5]"),
+  ("forecast.ripe_dates.0", "[24,5]", "[24,6]"),
+  ("part_of_tick", "0.99", "1"),
+  ("part_of_tick", "0", "-0.5"),
+  ("part_of_tick", "0", `"NaN"`),
+  ("stallholder.column", "11", "12"),
+  ("stallholder.hands_off_until.5", "657", "658"),
+]
+
+test "an impossible stall is refused, though a possible one that's nearly the same is not" {
+  set_time_limit(120s)
+  (mid_raid, (path, possible, impossible)) = (kept_in_mid_raid(), each(edits))
+  expect session_in(with_value(mid_raid, path, possible)) is not none
+  expect session_in(with_value(mid_raid, path, impossible)) is none
+}
+
+test "a stall with a list that's too short is refused" {
+  path = each(
+    "market.stall.trays",
+    "market.stall.covers",
+    "market.stall.air.gas",
+    "market.customers",
+    "forecast.mornings",
+    "forecast.mornings.0.orders",
+    "stallholder.hands_off_until",
+  )
+  expect session_in(with_value(text_of(Session()), path, "[]")) is none
+}
+
+test "a customer can't have been served before their turn" {
+  dawn = text_of(Session())
+  apple = `[{"id":0,"kind":"apple","age":768,"exposure":89954}]`
+  sold =
+    with_value(with_value(dawn, "market.stall.trays.0", "null"), "market.customers.0.basket", apple)
+  expect session_in(with_value(sold, "market.time", "42")) is not none
+  expect session_in(with_value(sold, "market.time", "41")) is none
+}
+
+// An opening stall with these counts raised to `count`, and all the gas in its first tray.
+pub fn stall_with_counts(count: Int) -> Text {
+  var text = text_of(Session())
+  for path in ["coins", "stall.next_id", "stall.trays.0.age", "stall.trays.0.exposure"] {
+    text = with_value(text, "market.{path}", "{count}")
+  }
+
+  gas = json.encode([count] + List.filled(71, 0))
+  with_value(
+    text,
+    "market.stall.air",
+    `{"released":` + "{count}" + `,"blown_away":0,"gas":` + gas + "}",
+  )
+}
+
+test "a stall whose counts are the largest allowed plays on, and one that could overflow is refused" {
+  var visit = session_in(stall_with_counts(largest_count)) else panic("it's in range")
+  play_until(edit visit, 2 * day)
+  expect visit.market.coins > largest_count
+
+  expect session_in(stall_with_counts(1 << 56)) is none
+  expect session_in(with_value(text_of(Session()), "market.time", "{1 << 56}")) is none
+}
+
+test "whichever digit is changed, the stall is refused, or else plays on and can be kept again" {
+  set_time_limit(120s)
+  mid_raid = kept_in_mid_raid()
+  var played = 0
+  for at, byte in mid_raid.bytes {
+    digit = byte.to_digit(10) else continue
+    var visit = session_in("{mid_raid[..at]}{(digit + 1) % 10}{mid_raid[at + 1..]}") else continue
+    play_until(edit visit, visit.market.time + 1)
+    expect reloaded(visit) == visit
+    played += 1
+  }
+
+  expect played > 0
 }

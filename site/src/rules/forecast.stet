@@ -2,7 +2,7 @@
 // so running a copy of the market ahead gives the exact answer, monkey and all.
 import json { Json }
 import ./calendar
-import ./customers { Customer, closing_time, opening_time }
+import ./customers { Customer, closing_time, customers_on, opening_time }
 import ./fruit { Fruit, Kind }
 import ./market { Market }
 
@@ -67,6 +67,22 @@ fn order_for(kind: Kind, queue: [Customer]) -> Order {
 
 // This is none for a fruit that stays unripe too long, spoils first or is stolen first.
 pub fn Forecast.ripe_date(self, fruit: Fruit) -> Size? { @ripe_dates.get(fruit.id) }
+
+// Whether it has just the mornings that come next for this market, with their customers' orders.
+pub fn Forecast.suits(self, market: Market) -> Bool {
+  first = market.date() + Int(market.time_of_day() >= closing_time)
+  dates = List.filled_by(mornings_ahead, ahead => first + ahead)
+  @mornings.map(morning => morning.date) == dates
+    and @mornings.all(morning => morning.has_possible_orders())
+    and @ripe_dates.all((id, date) => id < market.stall.next_id and dates.has(date))
+}
+
+fn Morning.has_possible_orders(self) -> Bool {
+  queue = customers_on(@date)
+  @orders.all(order => 0 <= order.filled <= order.wanted)
+    and @orders.map(order => Order { ..order, filled: 0 })
+      == Kind.all.map(kind => order_for(kind, queue))
+}
 
 pub fn Order.is_short(self) -> Bool { @filled < @wanted }
 

@@ -16,13 +16,15 @@ pub const meal_ticks = 3 * hour
 const patience = hour
 
 // `doubts` counts the ticks since this tray's scent was last the strongest.
-pub data Chase { tray: Tray, doubts: Size = 0 }
+pub data Chase { tray: Tray, doubts: Int where 0 <= it <= patience = 0 }
+
+pub type MealTicks = Int where 0 <= it <= meal_ticks
 
 pub type Errand =
   | resting
   | prowling(Chase?)
   | fleeing(loot: Fruit)
-  | eating(loot: Fruit, ticks_left: Size)
+  | eating(loot: Fruit, ticks_left: MealTicks)
 
 // `is_due` says that the time for a raid has come, and he hasn't yet set out on it.
 pub type Monkey {

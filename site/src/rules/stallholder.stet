@@ -23,8 +23,10 @@ pub data Chore { tray: Tray, job: Job }
 
 // She restocks one column after another, so the fruit's ages rise across the display and ripeness
 // crosses it in waves. `hands_off_until` keeps her from undoing what the player did to a tray.
-pub type Stallholder { column: Size = 0, pub readonly hands_off_until: List<Size> }
-  where hands_off_until.size == tray_count
+pub type Stallholder {
+  column: Int where 0 <= it < grid.columns = 0,
+  pub readonly hands_off_until: List<Size>,
+} where hands_off_until.size == tray_count
 
 pub Stallholder is Json
 
