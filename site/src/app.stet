@@ -7,7 +7,7 @@ import widgets/shortcuts
 import widgets/tooltips { Tooltips }
 import ./game
 import ./hand { Hand }
-import ./panel/chalkboard { Accounts, OrderBook, Timepiece }
+import ./panel/chalkboard { Accounts, Notices, OrderBook, Timepiece }
 import ./panel/keys
 import ./panel/options { Options }
 import ./panel/toolbox { Caption, Toolbox }
@@ -144,6 +144,7 @@ view Page() {
         "Ripe fruit gives off a gas that ripens its neighbors. Steer it, and have each morning's orders ready."
       </small>
       <Timepiece/>
+      <Notices/>
       <Toolbox/>
       <OrderBook/>
       <Accounts/>

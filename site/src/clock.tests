@@ -1,17 +1,8 @@
 // The clock, and the buttons and keys that set its pace.
-import test_tabs { BrowserTab, css, open_blank_tab, wait }
+import test_tabs { css, wait }
+import ./looking { open_unseen }
 
 with test_tabs
-
-// No time has passed yet, and nothing is drawn.
-fn open_unseen() -> BrowserTab {
-  tab = open_blank_tab()
-  tab.add_gpu()
-  tab.set_gpu_drawing(false)
-  tab.set_frame_rate(4)
-  tab.visit("/")
-  tab
-}
 
 test "a minute after Pause is pressed at Monday 06:00, it's still 06:00" {
   set_time_limit(5m)

@@ -1,6 +1,7 @@
 // The page's state.
 import shading { Vec2 }
 import ./hand { Hand, Tool }
+import ./kept
 import ./rules/grid { Side }
 import ./session { Session }
 
@@ -10,12 +11,46 @@ pub table Pace | label: Str | factor: F64 {
   fast         | "Fast"     | 3.0
 }
 
-pub var visit = Session()
+pub const storage_key = "stall"
+
+// What the page found in the browser as it opened. It's `nothing` again once that's no longer news.
+pub type Find = nothing | unreadable | stall(Session)
+
+pub var found = find_kept()
+pub var visit = if @found is :stall(back) { back } else { Session() }
 pub var hand = Hand()
-pub var pace = Pace.normal
+pub var pace = if @found is :stall(_) { Pace.paused } else { Pace.normal }
+
+// The stall as this tab found it, or last asked the browser to keep it.
+var last_kept: Session? = if @found is :stall(back) { back } else { none }
+pub var is_keeping_refused = false
 
 // The morning whose newly ripe fruit is marked on the display.
 pub var marked_date: Size? = none
+
+fn find_kept() -> Find {
+  text = Storage.get(:local, storage_key) else return :nothing
+  var back = kept.session_in(text) else return :unreadable
+
+  // A move is kept before the forecast has caught up with it. This takes no time.
+  back.pass(0.0)
+  :stall(back)
+}
+
+// Each tick and each move is kept, and so is the part of a tick at which the clock is stopped. A
+// tab that's only looked at writes nothing, and so leaves another tab's stall alone.
+task keep_changes {
+  restart on @visit.market, @visit.stallholder, @visit.has_help, @pace
+
+  if @last_kept != @visit { keep() }
+}
+
+fn keep() {
+  @last_kept = @visit
+  @is_keeping_refused = not Storage.set(:local, storage_key, kept.text_of(@visit))
+}
+
+pub fn dismiss_find() { @found = :nothing }
 
 fn run_clock(edit running: Session, at: Pace, seconds: F64) {
   // Pause stops the clock, however long the frame was.
@@ -34,7 +69,10 @@ pub fn pass(seconds: F64) {
   }
 }
 
-pub fn set_pace(chosen: Pace) { @pace = chosen }
+pub fn set_pace(chosen: Pace) {
+  @pace = chosen
+  if chosen != :paused and @found is :stall(_) { @found = :nothing }
+}
 
 pub fn toggle_marks(date: Size) {
   @marked_date = if @marked_date == date { none } else { date }
@@ -52,6 +90,9 @@ pub fn throw_out() { @hand.throw_out(edit @visit) }
 pub fn set_help(has_help: Bool) { @visit.has_help = has_help }
 
 pub fn start_empty() {
-  (@visit, @pace, @marked_date) = (Session.empty(), :paused, none)
+  (@visit, @pace, @marked_date, @found) = (Session.empty(), :paused, none, :nothing)
   @hand.choose(:fruit(:banana))
+
+  // This replaces the kept stall even if this tab's was empty already.
+  keep()
 }

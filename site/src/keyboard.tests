@@ -1,5 +1,6 @@
 // Keys that are held down. With no GPU the clock stands still, so only the keys change things.
-import test_tabs { BrowserTab, css, open_tab }
+import test_tabs { BrowserTab, css, open_blank_tab, open_tab }
+import ./game
 import ./panel/keys
 
 with test_tabs
@@ -17,9 +18,11 @@ test "holding X for a second buys one bag" {
   expect tab.texts(css(".takings dd"))[0] == "39"
 }
 
-// What the page shows once a key has been held, after some other keys were tapped.
+// What a first visit shows once a key has been held, after some other keys were tapped.
 fn screen_after(taps: [Str], key: Str, repeats: Int) -> Text {
-  tab = open_tab("/")
+  tab = open_blank_tab()
+  tab.store(:local, game.storage_key, none)
+  tab.visit("/")
   for tapped in taps { tab.press(tapped) }
   hold(tab, key, repeats)
 

@@ -14,6 +14,16 @@ pub fn open_stall() -> BrowserTab {
   tab
 }
 
+// No time has passed yet, and nothing is drawn.
+pub fn open_unseen() -> BrowserTab {
+  tab = open_blank_tab()
+  tab.add_gpu()
+  tab.set_gpu_drawing(false)
+  tab.set_frame_rate(4)
+  tab.visit("/")
+  tab
+}
+
 // Drawing in software is slow, so only the last frames of a wait are drawn.
 pub fn look_after(tab: BrowserTab, time: Duration) {
   wait(time)

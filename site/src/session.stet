@@ -18,7 +18,7 @@ pub type Session {
   pub readonly part_of_tick: F64 = 0.0,
   pub readonly is_stallholder_busy: Bool = false,
   pub has_help: Bool,
-  stallholder: Stallholder,
+  pub readonly stallholder: Stallholder,
   is_forecast_stale: Bool = false,
 }
   // Whatever happens, every fruit ages with the clock, and none becomes less ripe.

@@ -32,6 +32,26 @@ pub view Timepiece() {
   </div>
 }
 
+pub view Notices() {
+  match game.found {
+    :nothing => {}
+    :stall(_) => <p class="alert" role="status">
+      "Your stall is as you left it, and paused. Press Play to go on."
+    </p>
+    :unreadable => <p class="alert warning" role="alert">
+      <span>"The kept stall couldn't be read, so this is a new one."</span>
+      <button class="icon small ghost" aria-label="Dismiss" on.click={game.dismiss_find()}>
+        <Icon name={icons.x}/>
+      </button>
+    </p>
+  }
+  if game.is_keeping_refused {
+    <p class="alert warning" role="alert">
+      "This stall isn't being kept, because the browser refuses to store it."
+    </p>
+  }
+}
+
 pub view OrderBook() {
   live mornings = game.visit.forecast.mornings
 

@@ -1,0 +1,230 @@
+// The stall through a reload. A tab with no GPU has a clock that stands still.
+import test_tabs { BrowserTab, css, open_blank_tab, open_tab, role, wait }
+import ./game { storage_key }
+import ./kept { kept_in_mid_raid, session_in, text_of, visit_at, with_value }
+import ./looking { open_unseen, point_at_tray }
+import ./rules/calendar { day, hour }
+import ./session { Session }
+
+with test_tabs
+
+const is_back = "Your stall is as you left it, and paused. Press Play to go on."
+const is_unreadable = "The kept stall couldn't be read, so this is a new one."
+const is_refused = "This stall isn't being kept, because the browser refuses to store it."
+
+fn kept_text(tab: BrowserTab) -> Text {
+  tab.stored(:local, storage_key) else panic("nothing is kept")
+}
+
+fn kept_visit(tab: BrowserTab) -> Session {
+  session_in(kept_text(tab)) else panic("it's unreadable")
+}
+
+fn coins(tab: BrowserTab) -> Text { tab.texts(css(".takings dd"))[0] }
+fn is_at(tab: BrowserTab, pace: Str) -> Bool { tab.attribute(pace, "aria-pressed") == "true" }
+
+fn press_all(tab: BrowserTab, keys: [Str]) {
+  for key in keys { tab.press(key) }
+}
+
+fn open_with(text: Str) -> BrowserTab {
+  tab = open_blank_tab()
+  tab.store(:local, storage_key, text)
+  tab.visit("/")
+  tab
+}
+
+// An empty start, with a bagged banana in the top left tray and a gap in the third.
+fn arrange(tab: BrowserTab) {
+  for button in ["Start empty", "Empty it"] { tab.click(button) }
+  press_all(tab, ["down", "x", "3", "x", "right", "right", "4", "x"])
+}
+
+fn expect_arranged(tab: BrowserTab) {
+  expect tab.is_visible("Monday 15:00") and is_at(tab, "Pause") and coins(tab) == "58"
+  expect not tab.is_checked("The stallholder helps")
+  stall = kept_visit(tab).market.stall
+  expect stall.covers[..4] == [:bag, :bare, :gap, :bare] and stall.trays[0]?.kind == :banana
+}
+
+fn expect_opening(tab: BrowserTab) {
+  expect tab.is_visible("Monday 06:00") and is_at(tab, "Play") and coins(tab) == "40"
+  expect tab.is_checked("The stallholder helps") and not tab.is_visible(is_back)
+}
+
+test "a first visit plays, with no notice" {
+  tab = open_tab("/")
+  expect_opening(tab)
+  expect tab.count(css(".alert")) == 0
+}
+
+test "moves that were made while paused come back after a reload, or on a later visit" {
+  var tab = open_tab("/")
+  arrange(tab)
+  if each(false, true) {
+    tab.reload()
+  } else {
+    tab.close()
+    wait(48h)
+    tab = open_tab("/")
+  }
+
+  expect_arranged(tab)
+  tab.press("down")
+  expect tab.texts(css(".caption")) == ["Banana, green · misses the next four mornings · gas 0"]
+  press_all(tab, ["right", "right"])
+  expect tab.has_text(css(".caption"), "Open gap")
+}
+
+test "a stall that was kept straight after a move comes back with that move in its dates" {
+  var visit = Session()
+  visit.exchange(17, 22)
+  tab = open_with(text_of(visit))
+  press_all(tab, ["down", "down", "down"])
+  for _ in 0..10 { tab.press("right") }
+  expect tab.texts(css(".caption")) == ["Pear, green · ripe for Tuesday · gas 0"]
+}
+
+test "a line says that the stall is back, until the clock is started or the stall is replaced" {
+  tab = open_with(text_of(Session()))
+  tab.click("Pause")
+  press_all(tab, ["down", "2", "x"])
+  expect tab.texts(css(".alert")) == [is_back]
+  match each(0..5) {
+    0 => tab.click("Play")
+    1 => tab.click("Fast")
+    2 => tab.press("p")
+    3 => tab.press("f")
+    else => arrange(tab)
+  }
+
+  tab.click("Pause")
+  expect tab.count(css(".alert")) == 0
+}
+
+test "the stallholder's switch is kept, and so is a tray that was claimed but looks the same" {
+  tab = open_tab("/")
+  tab.click("The stallholder helps")
+  tab.reload()
+  expect not tab.is_checked("The stallholder helps")
+
+  // Tray 6 is a gap, so there's nothing in it to throw out.
+  for _ in 0..7 { tab.press("right") }
+  tab.press("backspace")
+  expect kept_visit(tab).stallholder.hands_off_until[6] == 6 * hour + 3 * day
+}
+
+test "a fruit that was being dragged is in its old tray" {
+  tab = open_tab("/")
+  press_all(tab, ["down", "x", "down"])
+  tab.reload()
+  expect kept_visit(tab) == Session()
+  tab.press("down")
+  expect tab.has_text(css(".caption"), "Apple")
+}
+
+test "reloaded as the monkey runs home, the stall waits, and then goes on as it would have" {
+  set_time_limit(5m)
+  tab = open_unseen()
+  tab.click("Fast")
+  wait(20s)
+  tab.click("Play")
+  for _ in 0..100 {
+    if not tab.is_visible("Tuesday 13:30") { wait(250ms) }
+  }
+
+  board = tab.texts(css(".timepiece, .orders, .figures"))
+  tab.reload()
+  wait(5s)
+  expect tab.is_visible("Tuesday 13:30") and is_at(tab, "Pause")
+  expect tab.texts(css(".figures dd")) == ["120", "2", "3", "554,937", "22,756", "532,181"]
+  expect tab.texts(css(".timepiece, .orders, .figures")) == board
+  expect kept_visit(tab).market.monkey.errand is :fleeing(loot) and loot.kind == :banana
+
+  tab.click("Fast")
+  wait(45s)
+  (played, unbroken) = (kept_visit(tab), visit_at(kept_visit(tab).market.time))
+  expect played.market.time >= 4 * day + 12 * hour and played.market == unbroken.market
+  expect played.forecast == unbroken.forecast and played.stallholder == unbroken.stallholder
+}
+
+test "a stall that's paused between two ticks is kept just there" {
+  set_time_limit(5m)
+  tab = open_unseen()
+  for button in ["Start empty", "Empty it"] { tab.click(button) }
+  wait(1s)
+  tab.click("Play")
+  wait(250ms)
+  tab.click("Pause")
+
+  // An afternoon's tick takes 0.3 seconds.
+  expect tab.is_visible("Monday 15:00") and kept_visit(tab).part_of_tick == 0.25 / 0.3
+}
+
+test "a kept stall that's cut off or has too much gas gives a first visit, and a notice" {
+  text = kept_in_mid_raid()
+  tab = open_with(each(text[..text.size / 2], with_value(text, "market.stall.air.gas.0", "21"), ""))
+  expect_opening(tab)
+  expect tab.texts(role(:alert)) == [is_unreadable]
+  for button in ["Pause", "Play"] { tab.click(button) }
+  expect tab.is_visible(is_unreadable)
+  tab.click("Dismiss")
+  expect tab.count(css(".alert")) == 0 and kept_visit(tab) == Session()
+}
+
+test "if the browser refuses to keep the stall, play goes on, with a notice for as long as it does" {
+  tab = open_tab("/")
+  tab.set_storage_full(true)
+  press_all(tab, ["down", "3", "x"])
+  expect coins(tab) == "39" and tab.texts(role(:alert)) == [is_refused]
+  tab.set_storage_full(false)
+  press_all(tab, ["right", "x"])
+  expect not tab.is_visible(is_refused) and kept_visit(tab).market.coins == 38
+}
+
+test "two tabs each play their own stall, and the one that changed last is kept whole" {
+  first = open_tab("/")
+  second = open_tab("/")
+  press_all(first, ["down", "3", "x"])
+  arrange(second)
+  expect coins(first) == "39" and first.is_visible("Monday 06:00")
+  expect_arranged(second)
+
+  press_all(first, ["right", "x"])
+  var expected = Session()
+  for tray in [0, 1] { expected.set_cover(tray, :bag) }
+  expect kept_visit(first) == expected and coins(second) == "58"
+  second.reload()
+  expect coins(second) == "38" and second.is_visible("Monday 06:00")
+}
+
+test "opening a paused tab, looking round it and closing it changes nothing that's kept" {
+  set_time_limit(5m)
+  first = open_unseen()
+  arrange(first)
+
+  // The kept forecast is behind as the second tab opens, and its catching up isn't a change.
+  second = open_blank_tab()
+  second.set_gpu_drawing(false)
+  second.set_frame_rate(4)
+  second.visit("/")
+  press_all(first, ["right", "x"])
+  text = kept_text(first)
+  wait(2s)
+  point_at_tray(second, 0)
+  second.pointer_down()
+  second.pointer_up()
+  for target in ["Pause", "Cloth", css(".morning:nth-of-type(2)")] { second.click(target) }
+  second.hide()
+  second.show()
+  wait(1s)
+  second.close()
+  expect kept_text(first) == text and kept_visit(first).market.stall.covers[3] == :gap
+}
+
+test "an empty start replaces another tab's stall, even if this tab's was empty already" {
+  first = open_with(text_of(Session.empty()))
+  arrange(open_tab("/"))
+  for button in ["Start empty", "Empty it"] { first.click(button) }
+  expect kept_visit(first) == Session.empty()
+}
