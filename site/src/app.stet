@@ -3,6 +3,7 @@ import browser
 import gpu
 import graphics
 import shading { vec2 }
+import widgets/dialog
 import widgets/shortcuts
 import widgets/tooltips { Tooltips }
 import ./game
@@ -37,6 +38,10 @@ claim never uses Air.carry except [drift.drift]
 
 // The player throws fruit out only through the hand, whose claims say which.
 claim never uses Session.throw_out except [Hand.release, Hand.throw_out, Hand.touch]
+
+// A fresh start replaces the kept stall for good, so the player is always asked first.
+claim before game.start_again() { dialog.confirm returned true }
+claim before game.start_empty() { dialog.confirm returned true }
 
 var screen: HTMLCanvasElement? = none
 var has_gpu: Bool? = none

@@ -89,10 +89,19 @@ pub fn throw_out() { @hand.throw_out(edit @visit) }
 
 pub fn set_help(has_help: Bool) { @visit.has_help = has_help }
 
-pub fn start_empty() {
-  (@visit, @pace, @marked_date, @found) = (Session.empty(), :paused, none, :nothing)
-  @hand.choose(:fruit(:banana))
+pub fn start_again() {
+  @hand = Hand()
+  start(Session(), :normal)
+}
 
-  // This replaces the kept stall even if this tab's was empty already.
+pub fn start_empty() {
+  @hand.choose(:fruit(:banana))
+  start(Session.empty(), :paused)
+}
+
+fn start(take fresh: Session, at: Pace) {
+  (@visit, @pace, @marked_date, @found) = (fresh, at, none, :nothing)
+
+  // This replaces the kept stall even if this tab's was no different.
   keep()
 }

@@ -222,9 +222,38 @@ test "opening a paused tab, looking round it and closing it changes nothing that
   expect kept_text(first) == text and kept_visit(first).market.stall.covers[3] == :gap
 }
 
-test "an empty start replaces another tab's stall, even if this tab's was empty already" {
-  first = open_with(text_of(Session.empty()))
+test "Start again changes nothing if it's declined, and otherwise replaces the kept stall" {
+  tab = open_tab("/")
+  arrange(tab)
+  tab.reload()
+  (screen, text) = (tab.screen(), kept_text(tab))
+  for button in ["Start again", "Cancel"] { tab.click(button) }
+  expect tab.screen() == screen and kept_text(tab) == text
+
+  for button in ["Start again", "Reset it"] { tab.click(button) }
+  expect_opening(tab)
+  tab.reload()
+  expect tab.is_visible("Monday 06:00") and is_at(tab, "Pause") and coins(tab) == "40"
+  expect kept_visit(tab) == Session()
+}
+
+test "Start again leaves no tool, mark, pace, notice or fruit in hand from before" {
+  first_visit = open_tab("/", browser: "another")
+  tab = open_with(each("cut off", kept_in_mid_raid()))
+  press_all(tab, each<List<Str>>(["down", "x", "f"], ["down", "4"]))
+  tab.click(css(".morning:nth-of-type(2)"))
+  for button in ["Start again", "Reset it"] { tab.click(button) }
+  pressed = css("[aria-pressed=true]")
+  expect tab.texts(pressed) == first_visit.texts(pressed)
+  for one in [tab, first_visit] { press_all(one, ["down", "right", "x"]) }
+  expect tab.texts(css("main")) == first_visit.texts(css("main")) and kept_visit(tab) == Session()
+}
+
+test "a fresh start replaces another tab's stall, even if this tab's was just as fresh" {
+  (fresh, buttons) =
+    each((Session(), ["Start again", "Reset it"]), (Session.empty(), ["Start empty", "Empty it"]))
+  first = open_with(text_of(fresh))
   arrange(open_tab("/"))
-  for button in ["Start empty", "Empty it"] { first.click(button) }
-  expect kept_visit(first) == Session.empty()
+  for button in buttons { first.click(button) }
+  expect kept_visit(first) == fresh
 }

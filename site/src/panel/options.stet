@@ -4,7 +4,16 @@ import widgets/shortcuts
 import ../game
 import ./keys
 
-action start_over() {
+action ask_to_start_again() {
+  skip if running
+
+  detail = "The fruit and the takings go. You get the opening stall and 40 coins, early on Monday."
+  if await dialog.confirm("Start again with the opening stall?", detail: detail, accept: "Reset it") {
+    game.start_again()
+  }
+}
+
+action ask_to_start_empty() {
   skip if running
 
   detail =
@@ -29,7 +38,8 @@ pub view Options() {
     </label>
     <div class="row">
       <button class="small" on.click={@shows_help = true}>"How to play"</button>
-      <button class="small" on.click={start_over()}>"Start empty"</button>
+      <button class="small" on.click={ask_to_start_again()}>"Start again"</button>
+      <button class="small" on.click={ask_to_start_empty()}>"Start empty"</button>
     </div>
   </footer>
   if @shows_help { <Help on.close={@shows_help = false}/> }
@@ -54,6 +64,7 @@ view Help(on.close) {
       "that he can reach without crossing a bag or a gap."
     </p>
     <p>"The stallholder leaves any tray that you've touched alone for three days."</p>
+    <p>"Your stall is kept in this browser. With two tabs open, it's the one that changed last."</p>
     <shortcuts.Sheet commands={keys.commands()}/>
     <button class="primary" on.click={on.close()}>"Back to the stall"</button>
   </Dialog>
