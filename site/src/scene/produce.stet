@@ -46,7 +46,7 @@ pub fn Produce.new(places: [Place]) -> Produce {
       places,
       place => (
         place.fruit.id,
-        Piece { look: look_of(place.fruit), at: place.at, size: place.size },
+        Piece { look: look_of(place.fruit), at: place.at, size: place.size, goal: place.at },
       ),
     ),
   }

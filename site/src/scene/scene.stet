@@ -27,20 +27,25 @@ pub type Scene {
   haze: Haze,
   motes: gpu.Buffer<Mote>,
   thief: Thief,
-  crowd: Crowd = Crowd {},
+  crowd: Crowd,
   rings: List<Ring> = [],
 }
 
 pub fn Scene.new(visit: Session) -> Scene {
   stall = visit.market.stall
-  Scene {
+  var scene = Scene {
     setting: Setting {},
-    fruit: Produce(produce.places_in(stall)),
+    fruit: Produce([]),
     covers: Covers(stall.covers),
     haze: Haze(stall),
     motes: motes.new(),
     thief: Thief(visit.market.monkey),
+    crowd: Crowd(visit.market, F32(visit.part_of_tick)),
   }
+
+  // A kept stall may have fruit in the baskets or the monkey's paws, which mustn't fly there again.
+  scene.fruit = Produce(scene.places(visit, Hand()))
+  scene
 }
 
 pub fn Scene.follow(edit self, visit: Session, hand: Hand, marked_date: Size?, seconds: F32) {
