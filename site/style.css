@@ -51,7 +51,7 @@ main { display: grid; grid-template: 100dvh / minmax(0, 1fr) 330px; color: var(-
 .timepiece { display: flex; justify-content: space-between; align-items: center; }
 .timepiece p { font-size: 17px; font-variant-numeric: tabular-nums; }
 
-.chalkboard .alert { display: flex; flex: none; justify-content: space-between; align-items: center; padding: 5px 9px; font-size: 13px; }
+.chalkboard .alert { display: flex; flex: none; justify-content: space-between; align-items: center; padding: 3px 9px; font-size: 13px; }
 
 .tools { display: grid; grid-template-columns: repeat(4, 1fr); gap: 4px; }
 .tools button { display: grid; justify-items: center; gap: 0; padding: 5px 0 2px; border-radius: 8px; font-size: 12px; background: var(--smudge); }

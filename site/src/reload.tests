@@ -1,14 +1,18 @@
 // The stall through a reload. A tab with no GPU has a clock that stands still.
+import shading { vec2 }
 import test_tabs { BrowserTab, css, open_blank_tab, open_tab, role, wait }
 import ./game { storage_key }
-import ./kept { kept_in_mid_raid, session_in, text_of, visit_at, with_value }
-import ./looking { open_unseen, point_at_tray }
+import ./kept { kept_in_mid_raid, session_in, stall_with_counts, text_of, visit_at, with_value }
+import ./looking {
+  hurry, is_green, is_yellow, look_after, open_stall, open_unseen, point_at_tray, shows_bag,
+  shows_gap, shows_near, tray_shows,
+}
 import ./rules/calendar { day, hour }
 import ./session { Session }
 
 with test_tabs
 
-const is_back = "Your stall is as you left it, and paused. Press Play to go on."
+const is_back = "Your stall is as you left it, and paused."
 const is_unreadable = "The kept stall couldn't be read, so this is a new one."
 const is_refused = "This stall isn't being kept, because the browser refuses to store it."
 
@@ -146,6 +150,26 @@ test "reloaded as the monkey runs home, the stall waits, and then goes on as it 
   (played, unbroken) = (kept_visit(tab), visit_at(kept_visit(tab).market.time))
   expect played.market.time >= 4 * day + 12 * hour and played.market == unbroken.market
   expect played.forecast == unbroken.forecast and played.stallholder == unbroken.stallholder
+}
+
+test "the picture has the kept fruit, covers and loot, even with the largest counts allowed" {
+  set_time_limit(5m)
+  tab = open_stall()
+  arrange(tab)
+  tab.reload()
+  look_after(tab, 1s)
+  expect shows_bag(tab, 0) and tray_shows(tab, 0, is_green) and shows_gap(tab, 2)
+  expect not shows_bag(tab, 1) and not tray_shows(tab, 11, is_green)
+
+  tab.store(:local, storage_key, kept_in_mid_raid())
+  tab.reload()
+  look_after(tab, 0s)
+  expect shows_near(tab, vec2(9.38, 0.42), 0.1, is_yellow)
+
+  tab.store(:local, storage_key, stall_with_counts(1 << 50))
+  tab.reload()
+  hurry(tab, 3s)
+  expect tray_shows(tab, 71, is_green) and kept_text(tab) != stall_with_counts(1 << 50)
 }
 
 test "a stall that's paused between two ticks is kept just there" {

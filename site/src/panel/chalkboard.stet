@@ -35,9 +35,7 @@ pub view Timepiece() {
 pub view Notices() {
   match game.found {
     :nothing => {}
-    :stall(_) => <p class="alert" role="status">
-      "Your stall is as you left it, and paused. Press Play to go on."
-    </p>
+    :stall(_) => <p class="alert" role="status">"Your stall is as you left it, and paused."</p>
     :unreadable => <p class="alert warning" role="alert">
       <span>"The kept stall couldn't be read, so this is a new one."</span>
       <button class="icon small ghost" aria-label="Dismiss" on.click={game.dismiss_find()}>

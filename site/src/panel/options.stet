@@ -8,7 +8,11 @@ action ask_to_start_again() {
   skip if running
 
   detail = "The fruit and the takings go. You get the opening stall and 40 coins, early on Monday."
-  if await dialog.confirm("Start again with the opening stall?", detail: detail, accept: "Reset it") {
+  if await dialog.confirm(
+    "Start again with the opening stall?",
+    detail: detail,
+    accept: "Reset it",
+  ) {
     game.start_again()
   }
 }
