@@ -122,7 +122,7 @@ test "a text that's cut off anywhere is refused, and so is one that's no stall" 
 }
 
 // Each has a path, a value that's possible there, and one that isn't.
-const edits: List<(Text, Text, Text)> = [
+pub const edits: List<(Text, Text, Text)> = [
   ("market.stall.air.gas.0", "20", "21"),
   ("market.stall.air.gas.0", "20", "19"),
   ("market.stall.air.released", "554937", "554938"),

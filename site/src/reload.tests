@@ -196,6 +196,27 @@ test "a kept stall that's cut off or has too much gas gives a first visit, and a
   expect tab.count(css(".alert")) == 0 and kept_visit(tab) == Session()
 }
 
+// A page has the browser's parser, and a panic as it opened would come again on every visit.
+test "the page refuses each impossible stall too, and opens whatever is kept" {
+  set_time_limit(5m)
+  (tab, text) = (open_tab("/"), kept_in_mid_raid())
+  var damaged = kept.edits.map(((path, _, impossible)) => with_value(text, path, impossible))
+  damaged.extend(["null", "[".repeat(100_000), "9".repeat(1_000_000), stall_with_counts(1 << 56)])
+  for path in [
+    "market.time", "market.stall.trays.0.age", "forecast.mornings.0.date", "part_of_tick",
+  ] {
+    for number in ["1e400", "{1 << 56}", "{Int.max_value()}"] {
+      damaged.push(with_value(text, path, number))
+    }
+  }
+
+  for one in damaged {
+    tab.store(:local, storage_key, one)
+    tab.reload()
+    expect tab.is_visible(is_unreadable) and tab.is_visible("Monday 06:00")
+  }
+}
+
 test "if the browser refuses to keep the stall, play goes on, with a notice for as long as it does" {
   tab = open_tab("/")
   tab.set_storage_full(true)
@@ -204,6 +225,14 @@ test "if the browser refuses to keep the stall, play goes on, with a notice for 
   tab.set_storage_full(false)
   press_all(tab, ["right", "x"])
   expect not tab.is_visible(is_refused) and kept_visit(tab).market.coins == 38
+}
+
+test "the clock runs on while the browser refuses to keep the stall" {
+  set_time_limit(5m)
+  tab = open_unseen()
+  tab.set_storage_full(true)
+  wait(3s)
+  expect tab.is_visible(is_refused) and tab.is_visible("Monday 07:00")
 }
 
 test "two tabs each play their own stall, and the one that changed last is kept whole" {
