@@ -23,8 +23,9 @@ Point at a fruit to see when it will be ripe, or choose a morning to mark the fr
 - **The stall is kept in the browser,** with no Save button. A reload or a later visit finds it at the tick where it was left, with every move made, and it goes on exactly as it would have. No time passes while the page is closed. A fruit that was being dragged is in its old tray. The tool and the marked morning aren't kept.
 - **It comes back paused,** with a line that says so until the clock is started.
 - **"Start again"** gives just what a first visit does, and **"Start empty"** a bare stall. Each asks first, and replaces the kept stall.
-- **If what's kept can't be read,** or is an impossible stall, the page opens as on a first visit, and says so. If the browser refuses to keep the stall, you can play on, and the page says that it isn't being kept.
-- **Only one stall is kept.** Two tabs each play their own, and the one that changed last is kept, whole. Opening or closing a paused tab isn't a change.
+- **If what's kept can't be read,** or is an impossible stall, the page opens as on a first visit, says so, and keeps the new stall in its place.
+- **If the browser refuses to keep the stall,** you can play on, and the page says that it isn't being kept. A reload then finds the last one that was. So does a visit after the browser has crashed, which can lose it a minute of saves.
+- **Only one stall is kept.** Two tabs each play their own, and the one that changed last is kept, whole. Opening or closing a paused tab isn't a change, but a running clock is.
 
 ## The rules
 
@@ -38,8 +39,11 @@ These are **proved**, of site/src/rules and of the session and the hand that run
 - **The monkey picks the reachable fruit with the strongest scent,** and takes no other. A fruit's scent is the gas in its tray. It's reachable if it isn't in a bag, and any route of hops leads there from where he is without crossing a bag or a gap. His search misses no such route, and he makes only such hops. On the way, he's after a fruit that was the strongest within the last hour, and he gives up only when nothing is in reach. He sets out at noon and at nine, or as soon after as he has finished the last raid. Only one raid can be kept waiting.
 - **Customers are sold only ripe fruit** of the kind that they asked for, and no more than they asked for. They pay its price for each. Nobody is refused at their turn while the stall has what they want.
 - **The stallholder throws out only spoiled fruit.** She keeps off any tray that you've changed for three days, and touches nothing while her help is switched off.
+- **Eight customers come on a Saturday, and six on any other day.** The calendar's feast is that Saturday.
+- **Pause stops the clock.** A frame at the paused pace changes nothing in the market, and brings the next tick no nearer.
+- **A kept stall that's read back is the very one that was written,** in every part. Whatever text is kept, a stall that's read from it keeps the rules above: its gas adds up, no fruit lies on a gap or in two trays, and no basket holds what its customer wouldn't buy. That, and the counts' ranges, are **checked on every load**. Neither fresh start happens without a yes.
 
-**The proofs stop** at `Session` and `Hand`. No handler can go round them to the functions that take a fruit, age the stall or change the gas, but which gesture a handler passes on is only tested. "Start empty" replaces the whole session. The claims use the code's own rates, calendar and formula for the gas that a fruit gives off, so those numbers are only tested too. A claim is about calls that return. Each tick is proved to end, but not the loop that turns a frame's seconds into ticks, and that no count overflows is **checked at run time**.
+**The proofs stop** at `Session` and `Hand`. No handler can go round them to the functions that take a fruit, age the stall or change the gas, but which gesture a handler passes on is only tested. "Start again" and "Start empty" replace the whole session. A kept stall that has been edited into another possible one is played as it stands. The claims use the code's own rates, calendar and formula for the gas that a fruit gives off, so those numbers are only tested too. A claim is about calls that return. Each tick is proved to end, but not the loop that turns a frame's seconds into ticks, and that no count overflows is **checked at run time**.
 
 These are **only tested**:
 
@@ -48,11 +52,14 @@ These are **only tested**:
 - That the monkey gets to a fruit, by a shortest way and without dithering, and gets home.
 - That each customer has a turn, which fruit they choose, and that the forecast's orders and dates come true, and don't shift when it's made again.
 - That the stallholder keeps the stall stocked, and takes your trays back after the three days.
-- The mouse, the keys and touch, and which trays a stroke passes over. If several fingers are down, only the last to land counts. Only the arrow keys repeat when they're held. The browser's menu ends a stroke, and so does an arrow key unless a fruit is in hand.
+- That every tick and every move is kept, that a stall which came from play is never refused as impossible, the notices, and what two tabs do.
+- That the buttons and keys set the pace, how fast Play and Fast are, and that the chalkboard's feast is the day of the crowd.
+- That a stroke acts on every tray that it passes over, even by a corner, and on no other. It's compared with exact geometry, to a hundredth of a tray.
+- The mouse, the keys and touch. If several fingers are down, only the last to land counts. Only the arrow keys repeat when they're held. The browser's menu ends a stroke, and so does an arrow key unless a fruit is in hand.
 - The chalkboard and the picture. The page's tests read pixels for the fruit, the covers, the haze with its wisps and motes, the people and the monkey. They use a software GPU, simulated fingers and a simulated menu, and it hasn't been run on a real GPU or phone.
 
 ## The code
 
-It's all in site/src. rules/ has the world, with no drawing: start at stall.stet, and then market.stet. session.stet runs it against the clock, and hand.stet turns gestures into moves. scene/ draws it, with no images: each shape is painted by a shader from its distance to the pixel. panel/ is the chalkboard.
+It's all in site/src. rules/ has the world, with no drawing: start at stall.stet, and then market.stet. session.stet runs it against the clock, and hand.stet turns gestures into moves. kept.stet writes a session as text and reads it back, and game.stet keeps that in the browser. `Session` is a saved type, so after changing it or any type in it, run `stet accept` and commit saved/. scene/ draws it, with no images: each shape is painted by a shader from its distance to the pixel. panel/ is the chalkboard.
 
-The page uses Stet's look, icons, dialog, tooltips and shortcuts. It leaves out extra/data_table, since the orders are four buttons with nothing to sort or filter, and toasts, since its one notice, of an empty purse, should stay for as long as it's true.
+The page uses Stet's look, icons, dialog, tooltips and shortcuts. It leaves out extra/data_table, since the orders are four buttons with nothing to sort or filter, and toasts, since its notices should stay until they stop being true, and the page can't take a toast back. It uses `Storage` and not storage.slot, since a slot is the same in every tab, and here each tab has its own stall.
