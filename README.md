@@ -29,7 +29,7 @@ Point at a fruit to see when it will be ripe, or choose a morning to mark the fr
 
 ## The rules
 
-These are **proved**, of site/src/rules and of the session and the hand that run them:
+These are **proved**, of site/src/rules, of the session and the hand that run them, and of the kept text:
 
 - **Every unit of gas released is in the stall or has blown away.** What's counted as released is exactly what the fruit gave off, each in its own tray, and arranging the stall changes no gas.
 - **Gas goes only to the next tray or out of the stall,** once a tick, in that day's breeze. No tray is asked for more than it holds. The breeze pushes gas only downwind, and never into a bag or out from under a bag or a cloth. The harder it blows, the larger the share that it takes from a gap or a bare tray.
@@ -41,9 +41,9 @@ These are **proved**, of site/src/rules and of the session and the hand that run
 - **The stallholder throws out only spoiled fruit.** She keeps off any tray that you've changed for three days, and touches nothing while her help is switched off.
 - **Eight customers come on a Saturday, and six on any other day.** The calendar's feast is that Saturday.
 - **Pause stops the clock.** A frame at the paused pace changes nothing in the market, and brings the next tick no nearer.
-- **A kept stall that's read back is the very one that was written,** in every part. Whatever text is kept, a stall that's read from it keeps the rules above: its gas adds up, no fruit lies on a gap or in two trays, and no basket holds what its customer wouldn't buy. That, and the counts' ranges, are **checked on every load**. Neither fresh start happens without a yes.
+- **A kept stall that's read back is the very one that was written,** in every part. (The page then lets its forecast catch up with the last move, as the next frame would have.) Whatever text is kept, a stall that's read from it keeps the rules above: its gas adds up, no fruit lies on a gap or in two trays, and no basket holds what its customer wouldn't buy. That, and the counts' ranges, are **checked on every load**. Neither fresh start happens without a yes.
 
-**The proofs stop** at `Session` and `Hand`. No handler can go round them to the functions that take a fruit, age the stall or change the gas, but which gesture a handler passes on is only tested. "Start again" and "Start empty" replace the whole session. A kept stall that has been edited into another possible one is played as it stands. The claims use the code's own rates, calendar and formula for the gas that a fruit gives off, so those numbers are only tested too. A claim is about calls that return. Each tick is proved to end, but not the loop that turns a frame's seconds into ticks, and that no count overflows is **checked at run time**.
+**The proofs stop** at `Session`, `Hand` and the kept text. No handler can go round them to the functions that take a fruit, age the stall or change the gas, but which gesture a handler passes on is only tested. "Start again" and "Start empty" replace the whole session. A kept stall that has been edited into another possible one is played as it stands. The claims use the code's own rates, calendar and formula for the gas that a fruit gives off, so those numbers are only tested too. A claim is about calls that return. Each tick is proved to end, but not the loop that turns a frame's seconds into ticks, and that no count overflows is **checked at run time**.
 
 These are **only tested**:
 
@@ -53,7 +53,7 @@ These are **only tested**:
 - That each customer has a turn, which fruit they choose, and that the forecast's orders and dates come true, and don't shift when it's made again.
 - That the stallholder keeps the stall stocked, and takes your trays back after the three days.
 - That every tick and every move is kept, that a stall which came from play is never refused as impossible, the notices, and what two tabs do.
-- That the buttons and keys set the pace, how fast Play and Fast are, and that the chalkboard's feast is the day of the crowd.
+- That each frame runs at the pace that the buttons and keys set, how fast Play and Fast are, and that the chalkboard's feast is the day of the crowd.
 - That a stroke acts on every tray that it passes over, even by a corner, and on no other. It's compared with exact geometry, to a hundredth of a tray.
 - The mouse, the keys and touch. If several fingers are down, only the last to land counts. Only the arrow keys repeat when they're held. The browser's menu ends a stroke, and so does an arrow key unless a fruit is in hand.
 - The chalkboard and the picture. The page's tests read pixels for the fruit, the covers, the haze with its wisps and motes, the people and the monkey. They use a software GPU, simulated fingers and a simulated menu, and it hasn't been run on a real GPU or phone.

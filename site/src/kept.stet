@@ -8,7 +8,11 @@ import ./session { Session }
 // No count gets this far in a lifetime of play, and from here none overflows in another.
 const largest_count = 1 << 50
 
-pub fn text_of(visit: Session) -> Text { json.encode(visit) }
+pub fn text_of(visit: Session) -> Text {
+  claim json.spells(result, visit)
+
+  json.encode(visit)
+}
 
 // The reader tests the claims and the ranges of Session and of every type in it, so it refuses gas
 // that doesn't add up, or a fruit on a gap. `is_possible` tests what the types don't say.

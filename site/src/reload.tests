@@ -260,7 +260,9 @@ test "opening a paused tab, looking round it and closing it changes nothing that
   second = open_blank_tab()
   second.set_gpu_drawing(false)
   second.set_frame_rate(4)
+  before = kept_text(first)
   second.visit("/")
+  expect second.is_visible(is_back) and kept_text(first) == before
   press_all(first, ["right", "x"])
   text = kept_text(first)
   wait(2s)
