@@ -15,12 +15,34 @@ You can just watch, since the stallholder restocks and covers the fruit herself.
 - Spread a **cloth**, which holds the gas down and leads it along.
 - Set a paper **bag**, for a coin, which traps the gas and stops the monkey. Bags that touch become one.
 - Open a **gap**, which empties a tray, lets the breeze take its gas, and can't be crossed by the monkey.
+- Tie a **ribbon**, which is free, to keep a fruit for the cook.
 
-Point at a fruit to see when it will be ripe, or choose a morning to mark the fruit that comes ripe for it. Customers buy from under covers too. They pay 2 coins for ripe fruit and 4 for fruit at its best, which twinkles. A purse with less than 8 coins is made up at midnight. You can pause or hurry the clock, let the stallholder sleep, or start over. "How to play" lists the keys. Every stall has the same orders and weather, with six customers a day and eight on Saturday, the feast.
+Point at a fruit to see when it will be ripe and when it will come to its best, or choose a morning to mark the fruit that comes ripe for it. Customers buy from under covers too. They pay 2 coins for ripe fruit and 4 for fruit at its best, which twinkles. A purse with less than 8 coins is made up at midnight. You can pause or hurry the clock, let the stallholder sleep, or start over. "How to play" lists the keys. Every stall has the same orders and weather, with six customers a day and eight on Saturday, the feast.
+
+## The cook's orders
+
+The cook has five special orders, which the chalkboard offers one at a time. Fill them all to win.
+
+| Order | Wants, at their best | Days | Pays |
+|-|-|-|-|
+| 1 | 2 bananas | 2 | 25 |
+| 2 | 3 pears | 2 | 35 |
+| 3 | 2 apples, 2 oranges | 3 | 45 |
+| 4 | 2 bananas, 2 pears | 5 | 65 |
+| 5 | 2 of each kind | 2 | 100 |
+
+- **An offer waits for ever.** Taking it costs 10 coins, which are never returned, and is refused with fewer. He comes at 11:00, that many days after the day that it's taken.
+- **Ribbons** are tied and untied as a cloth is spread and lifted, but only on green fruit, while an order is taken, and on no more of a kind than it wants. The line under the tools says why one was refused. Tying or untying one counts as changing that tray.
+- **A ribbon goes with its fruit,** and is free again if that's stolen or thrown out. Customers pass over ribboned fruit, even if they go short. The stallholder leaves its tray alone for as long as the ribbon is on, and doesn't count on it for a morning's orders. The gas, the ripening and the monkey take no notice.
+- **When he comes,** he takes the fruit and pays only if all that he wants is ribboned and at its best, covered or not. A rosette then goes on the awning, and the next order is offered. Otherwise the ribbons come off, and the same order is offered again. The chalkboard says what happened, and why, until an order is next taken. "Full mornings" doesn't count him.
+- **A taken order's card** gives his day, the ribbons still to tie, whether it will be filled, and what he'll find of each ribboned fruit, which it names by (row, column) from the top left. Like the mornings, that's how it will go if neither you nor the stallholder touches the stall, so it can change when she does.
+- **A fruit's best time** is given if it's still to come, by the fourth morning's noon or by his visit if that's later.
+- **After the fifth rosette,** confetti falls for the rest of the day, and the chalkboard says on which day it was won and how many orders were missed. The first Monday is day 1. The stall plays on, with no more offers.
 
 ## Coming back
 
 - **The stall is kept in the browser,** with no Save button. A reload or a later visit finds it at the tick where it was left, with every move made, and it goes on exactly as it would have. No time passes while the page is closed. A fruit that was being dragged is in its old tray. The tool and the marked morning aren't kept.
+- **Orders, ribbons, rosettes and misses are kept too,** and both fresh starts clear them. A stall that was kept before there was a cook opens as it was, with order 1 on offer.
 - **It comes back paused,** with a line that says so until the clock is started.
 - **"Start again"** gives just what a first visit does, and **"Start empty"** a bare stall. Each asks first, and replaces the kept stall.
 - **If what's kept can't be read,** or is an impossible stall, the page opens as on a first visit, says so, and keeps the new stall in its place.
