@@ -40,7 +40,7 @@ pub fn price(fruit: Fruit) -> Size {
 }
 
 fn Customer.would_buy(self, held: Fruit?) -> Bool {
-  held is some(fruit) and fruit.kind == @kind and fruit.stage().is_for_sale
+  held is some(fruit) and fruit.kind == @kind and fruit.stage().is_for_sale and not fruit.has_ribbon
 }
 
 // They choose fruit at its best first, and then whatever would spoil soonest.
@@ -57,10 +57,13 @@ pub fn Customer.buy(edit self, edit stall: Stall) -> Fruit? {
     fruit.kind == @kind and 450 <= fruit.ripeness() < 880 and @basket.size <= @wanted
   }
 
-  // Nobody is refused while the stall has what they came for.
+  // Nobody is sold the cook's fruit.
+  claim if result is some(fruit) { not fruit.has_ribbon }
+
+  // Nobody is refused while the stall has what they came for, with no ribbon on it.
   claim if result is none and @basket.size < @wanted {
     every tray: Tray {
-      if stall.trays[tray] is some(fruit) and fruit.kind == @kind {
+      if stall.trays[tray] is some(fruit) and fruit.kind == @kind and not fruit.has_ribbon {
         not (450 <= fruit.ripeness() < 880)
       }
     }
@@ -106,10 +109,11 @@ pub fn Customer.shop(edit self, edit stall: Stall) -> Size {
 pub spec fn Customer.spent(self) -> Int { @basket.sum(price) }
 
 spec fn Customer.came_for(self, fruit: Fruit) -> Bool {
-  fruit.kind == @kind and 450 <= fruit.ripeness() < 880
+  fruit.kind == @kind and 450 <= fruit.ripeness() < 880 and not fruit.has_ribbon
 }
 
-// They hold only ripe fruit of the kind that they asked for, and no more than they asked for.
+// They hold only ripe fruit of the kind that they asked for, with no ribbon, and no more than they
+// asked for.
 pub spec fn Customer.is_fairly_served(self) -> Bool {
   @basket.size <= @wanted and every fruit in @basket { @came_for(fruit) }
 }

@@ -39,8 +39,11 @@ table stage_at(ripeness: Ripeness) -> Stage {
   else     => :spoiled
 }
 
-// `age` is in ticks, and `exposure` is the sum of the doses of gas that it has taken in.
-pub data Fruit { id: Size, kind: Kind, age: Size = 0, exposure: Size = 0 }
+// `age` is in ticks, and `exposure` is the sum of the doses of gas that it has taken in. A ribbon
+// keeps it for the cook.
+pub data Fruit { id: Size, kind: Kind, age: Size = 0, exposure: Size = 0, has_ribbon: Bool = false }
+
+pub fn Fruit.with_ribbon(self, has_ribbon: Bool) -> Fruit { Fruit { ..self, has_ribbon } }
 
 // Fruit ripens at half the speed once it's past 500, which gives it time to be sold.
 pub fn Fruit.ripeness(self) -> Ripeness {
@@ -55,7 +58,7 @@ pub fn Fruit.stage(self) -> Stage { stage_at(@ripeness()) }
 pub fn Fruit.after_tick(self, gas: Size) -> Fruit {
   claim result.id == @id and result.kind == @kind and result.age == @age + 1
   claim @exposure <= result.exposure <= @exposure + gas
-  claim result.is_tick_after(self, gas)
+  claim result.is_tick_after(self, gas) and result.has_ribbon == @has_ribbon
   claim result.ripeness() >= @ripeness()
 
   Fruit { ..self, age: @age + 1, exposure: @exposure + min(gas, largest_dose) }

@@ -51,6 +51,14 @@ test "of two fruits at one price, a customer takes the one that would spoil soon
   expect customer.buy(edit stall)?.id == 0
 }
 
+test "a customer passes over ribboned fruit, even if they then go short" {
+  var stall = stall_of(:orange, 2, :best)
+  stall.set_ribbon(0, true)
+  var customer = Customer { kind: :orange, wanted: 2, turn: 0 }
+  expect customer.shop(edit stall) == 4 and customer.basket.map(fruit => fruit.id) == [1]
+  expect stall.has_ribbon(0)
+}
+
 test "the streak grows when every order is filled, and ends when one isn't" {
   (wanted, streak) = each((2, 4), (3, 0))
   var market = Market(stall_of(:orange, 2, :ripe))

@@ -24,10 +24,10 @@ pub type Stall {
   }
   // Whatever is done to the stall, no fruit in it becomes less ripe.
   claim every method { none_is_less_ripe(old @trays, @trays) }
-  // Only time changes a fruit or the gas. Arranging the stall changes neither.
-  claim every method except [tick] {
-    none_has_changed(old @trays, @trays) and identical(@air, old @air)
-  }
+  // Only time changes a fruit or the gas. Arranging the stall changes neither, and a ribbon goes
+  // with its fruit. What `set_ribbon` changes is in its own claim.
+  claim every method except [tick, set_ribbon] { none_has_changed(old @trays, @trays) }
+  claim every method except [tick] { identical(@air, old @air) }
   // A fruit leaves only by `remove`, which hands it to the caller, and comes only by `lay`.
   claim every method except [remove] { has_all_of(@trays, old @trays) }
   claim every method except [lay] { has_all_of(old @trays, @trays) and @next_id == old @next_id }
@@ -116,6 +116,10 @@ pub fn Stall.new() -> Stall {
 
 pub fn Stall.has_room(self, tray: Tray) -> Bool { @trays[tray] is none and @covers[tray] != :gap }
 
+pub fn Stall.has_ribbon(self, tray: Tray) -> Bool { is_ribboned(@trays[tray]) }
+
+fn is_ribboned(held: Fruit?) -> Bool { held is some(fruit) and fruit.has_ribbon }
+
 // Lays out a green fruit, and returns false if the tray has no room for one.
 pub fn Stall.lay(edit self, tray: Tray, kind: Kind) -> Bool {
   claim result == old @has_room(tray)
@@ -165,6 +169,15 @@ pub fn Stall.set_cover(edit self, tray: Tray, cover: Cover) -> Bool {
   if @covers[tray] == cover or (cover == :gap and @trays[tray] is not none) { return false }
   @covers[tray] = cover
   true
+}
+
+pub fn Stall.set_ribbon(edit self, tray: Tray, has_ribbon: Bool) {
+  claim @trays == (old @trays).with_item_at(tray, (old @trays)[tray].map(fruit => Fruit {
+    ..fruit,
+    has_ribbon,
+  }))
+
+  @trays[tray] = @trays[tray].map(fruit => fruit.with_ribbon(has_ribbon))
 }
 
 pub fn Stall.tick(edit self, breeze: Breeze) {

@@ -46,3 +46,20 @@ test "fruit can't be laid on other fruit or over a gap, or be moved to one" {
   stall.exchange(0, 2)
   expect stall.trays[0] is none and stall.trays[2]?.kind == :pear
 }
+
+test "a ribbon goes with its fruit, and the gas and the ripening take no notice of it" {
+  var plain = Stall()
+  expect plain.lay(29, :banana) and plain.lay(30, :pear)
+  var marked = copy plain
+  for tray in [29, 31] { marked.set_ribbon(tray, true) }
+  plain.exchange(29, 30)
+  marked.exchange(29, 30)
+  for _ in 0..1000 {
+    plain.tick(1)
+    marked.tick(1)
+  }
+
+  expect grid.all_trays().filter(tray => marked.has_ribbon(tray)) == [30]
+  marked.set_ribbon(30, false)
+  expect marked == plain
+}

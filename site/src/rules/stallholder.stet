@@ -54,8 +54,16 @@ pub fn Stallholder.work(edit self, edit market: Market, forecast: Forecast) -> C
     if @hands_off_until[tray] > market.time { market.stall.is_alike_at(tray, old market.stall) }
   }
 
+  // She leaves a ribboned fruit's tray alone, however long ago it was tied, and ties none herself.
+  claim every tray: Tray {
+    if old market.stall.has_ribbon(tray) or market.stall.has_ribbon(tray) {
+      market.stall.is_alike_at(tray, old market.stall)
+    }
+  }
+
   if not (12 * hour < market.time_of_day() < 23 * hour) { return none }
-  hers = grid.all_trays().filter(tray => @hands_off_until[tray] <= market.time)
+  hers = grid.all_trays()
+    .filter(tray => @hands_off_until[tray] <= market.time and not market.stall.has_ribbon(tray))
   var chores = hers.filter_map(tray => Chore { tray, job: try tend(tray, market.stall, forecast) })
   if chores.is_empty() { chores = @restock(hers, market.stall) }
 
@@ -157,6 +165,7 @@ fn is_needed_sooner(tray: Tray, kind: Kind, stall: Stall, forecast: Forecast) ->
   late = grid.all_trays().filter(
     other => stall.trays[other] is some(fruit)
       and fruit.kind == kind
+      and not fruit.has_ribbon
       and fruit.stage() is :green | :turning
       and forecast.ripe_date(fruit) != morning.date
   )

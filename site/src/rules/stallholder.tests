@@ -45,3 +45,14 @@ test "she builds an empty stall up again from an empty purse" {
   for _ in 0..21 * calendar.day { tick(edit holder, edit market, edit forecast) }
   expect market.stall.trays.count(held => held is not none) >= 60
 }
+
+test "she doesn't count on ribboned fruit to make up a morning's orders" {
+  var stall = Stall()
+  for tray in 60..65 { expect stall.lay(tray, :orange) }
+
+  // Tuesday's customer wants two oranges, so she hurries the four ripest.
+  forecast = Forecast(Market(stall, time: closing_time))
+  expect not is_needed_sooner(64, :orange, stall, forecast)
+  stall.set_ribbon(60, true)
+  expect is_needed_sooner(64, :orange, stall, forecast)
+}
