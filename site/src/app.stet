@@ -13,6 +13,7 @@ import ./panel/keys
 import ./panel/options { Options }
 import ./panel/toolbox { Caption, Toolbox }
 import ./rules/air { Air }
+import ./rules/cook { Cook }
 import ./rules/customers { Customer }
 import ./rules/drift
 import ./rules/market { Market }
@@ -27,6 +28,7 @@ import ./session { Session }
 // No handler or task goes round the rules to take a fruit, age the stall or make gas.
 claim never uses Stall.remove except [
   Customer.buy,
+  Cook.tick,
   Monkey.tick,
   Stallholder.work,
   Session.throw_out,

@@ -1,6 +1,8 @@
-// The whole world of the rules: the stall, its customers, the monkey, the purse and the clock.
+// The whole world of the rules: the stall, its customers, the cook, the monkey, the purse and the
+// clock.
 import json { Json }
 import ./calendar
+import ./cook { Cook, Refusal }
 import ./customers { Customer, customers_on }
 import ./drift { Breeze, Cover }
 import ./fruit { Fruit, Kind }
@@ -20,9 +22,15 @@ pub type Market {
   pub readonly time: Size,
   pub readonly coins: Size,
   pub readonly streak: Size = 0,
+  pub readonly cook: Cook = Cook(),
 }
+  // There are ribbons only while an order is taken, and on no more of a kind than it wants.
+  claim every kind in Kind.all { @stall.ribbons_on(kind) <= @cook.wants(kind) }
+  // The cook's time never goes by without him.
+  claim if @cook.due is some(due) { @time < due }
+  claim every pub method except [tick, take_order] { @cook.due == old @cook.due }
   claim every customer in @customers { customer.is_fairly_served() }
-  // Only a tick moves the clock, the gas, the monkey or the customers.
+  // Only a tick moves the clock, the gas, the monkey or the customers, or brings the cook.
   claim every pub method except [tick] { @is_same_moment_as(old self) }
   // Every fruit ages with the clock, and none becomes less ripe.
   claim every pub method { @stall.has_aged_from(old @stall, @time - old @time) }
@@ -59,10 +67,13 @@ pub fn Market.tick(edit self) {
     }
   }
 
-  // The baskets and the monkey gain only as many as the stall loses, and each sale is paid for.
-  claim @stall.fruit_count() + @monkey.thefts + @sold()
-    == earlier.fruit_count() + old @monkey.thefts + (if is_midnight { 0 } else { old @sold() })
-  claim @coins - @takings()
+  // The buyers and the monkey gain only as many as the stall loses, and each sale is paid for.
+  claim @stall.fruit_count() + @monkey.thefts + @sold() + @cook.bought()
+    == earlier.fruit_count()
+      + old @monkey.thefts
+      + old @cook.bought()
+      + (if is_midnight { 0 } else { old @sold() })
+  claim @coins - @takings() - (@cook.paid() - old @cook.paid())
     == if is_midnight { max(old @coins, least_coins) } else { old @coins - old @takings() }
 
   // The day's orders come at midnight, and stand until the next.
@@ -94,6 +105,7 @@ pub fn Market.tick(edit self) {
 
   @advance_clock()
   @stall.tick(@breeze())
+  @coins += @cook.tick(edit @stall, @time)
   @serve_customers()
   @monkey.tick(edit @stall, @time)
 }
@@ -170,6 +182,49 @@ pub fn Market.set_cover(edit self, tray: Tray, cover: Cover) -> Bool {
   true
 }
 
+// This returns false if there's no order on offer, or the purse can't pay for it.
+pub fn Market.take_order(edit self) -> Bool {
+  claim result == (old @coins >= 10 and old @cook.due is none and old @cook.rosettes < 5)
+  claim identical(@stall, old @stall)
+  claim if result {
+    @coins == old @coins - 10
+      and @cook.due
+        == (@time / calendar.day + [2, 2, 3, 5, 2][@cook.rosettes]) * calendar.day
+          + 11 * calendar.hour
+  } else {
+    identical(self, old self)
+  }
+
+  if @coins < cook.fee or not @cook.take_order(@date()) { return false }
+  @coins -= cook.fee
+  true
+}
+
+// Ties or unties a ribbon, or else says why not.
+pub fn Market.set_ribbon(edit self, tray: Tray, has_ribbon: Bool) -> Refusal? {
+  spec held = (old @stall.trays)[tray]
+  claim (result is none)
+    == (@cook.due is not none
+      and held is some(fruit)
+      and fruit.ripeness() < 250
+      and (fruit.has_ribbon
+        or not has_ribbon
+        or old @stall.ribbons_on(fruit.kind) < @cook.wants(fruit.kind)))
+
+  claim if result is none {
+    @stall.trays
+        == (old @stall.trays).with_item_at(tray, held.map(fruit => fruit.with_ribbon(has_ribbon)))
+      and @stall.covers == old @stall.covers
+      and @coins == old @coins
+  } else {
+    identical(self, old self)
+  }
+
+  refusal = @cook.refusal(@stall, tray, has_ribbon)
+  if refusal is none { @stall.set_ribbon(tray, has_ribbon) }
+  refusal
+}
+
 pub fn Market.exchange(edit self, one: Tray, other: Tray) { @stall.exchange(one, other) }
 pub fn Market.throw_out(edit self, tray: Tray) { _ = @stall.remove(tray) }
 
@@ -181,6 +236,7 @@ pub spec fn Market.is_same_moment_as(self, other: Market) -> Bool {
     and @monkey == other.monkey
     and @customers == other.customers
     and @streak == other.streak
+    and @cook.has_record_of(other.cook)
 }
 
 spec fn have_same_orders(queue: [Customer], others: [Customer]) -> Bool {
@@ -193,9 +249,10 @@ spec fn have_same_orders(queue: [Customer], others: [Customer]) -> Bool {
 spec fn Market.sold(self) -> Int { @customers.sum(customer => customer.basket.size) }
 spec fn Market.takings(self) -> Int { @customers.sum(customer => customer.spent()) }
 
-// Whether the fruit, a tick older, is with a customer whose turn it is, or with the monkey.
+// Whether the fruit, a tick older, is with a customer whose turn it is, the cook or the monkey.
 pub spec fn Market.has_just_lost(self, was: Fruit, gas: Size) -> Bool {
   (@monkey.errand is :fleeing(loot) and loot.is_tick_after(was, gas))
+    or (was.has_ribbon and any fruit in @cook.basket_at(@time) { fruit.is_tick_after(was, gas) })
     or any customer in @customers {
       customer.turn == @time and any fruit in customer.basket { fruit.is_tick_after(was, gas) }
     }

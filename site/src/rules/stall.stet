@@ -120,6 +120,14 @@ pub fn Stall.has_ribbon(self, tray: Tray) -> Bool { is_ribboned(@trays[tray]) }
 
 fn is_ribboned(held: Fruit?) -> Bool { held is some(fruit) and fruit.has_ribbon }
 
+pub fn Stall.ribboned(self) -> List<Fruit> {
+  @trays.filter_map(held => held).filter(fruit => fruit.has_ribbon)
+}
+
+pub fn Stall.ribbons_on(self, kind: Kind) -> Int {
+  @trays.count(held => held is some(fruit) and fruit.has_ribbon and fruit.kind == kind)
+}
+
 // Lays out a green fruit, and returns false if the tray has no room for one.
 pub fn Stall.lay(edit self, tray: Tray, kind: Kind) -> Bool {
   claim result == old @has_room(tray)
