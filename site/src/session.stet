@@ -1,6 +1,7 @@
 // One visit to the market: the rules, run against the real clock.
 import json { Json }
 import ./rules/calendar { hour }
+import ./rules/cook { Refusal }
 import ./rules/customers { closing_time }
 import ./rules/drift { Cover }
 import ./rules/forecast { Forecast }
@@ -25,8 +26,13 @@ pub type Session {
   claim every method {
     @market.stall.has_aged_from(old @market.stall, @market.time - old @market.time)
   }
-  // The player's moves take no time, and leave the gas, the monkey and the customers as they were.
+  // The player's moves take no time, and leave the gas, the monkey, the customers and the cook's
+  // record as they were.
   claim every method except [pass, tick] { @market.is_same_moment_as(old @market) }
+  // Only the player takes an order, and the forecast is then to be made again.
+  claim every method except [pass, tick] {
+    @market.cook.due == old @market.cook.due or @is_forecast_stale
+  }
   // A tray that the player changes is theirs for three days, and the forecast is to be made again.
   claim every pub method except [pass] {
     every tray: Tray {
@@ -184,6 +190,28 @@ pub fn Session.throw_out(edit self, tray: Tray) {
 
   @market.throw_out(tray)
   @note_touch(tray)
+}
+
+pub fn Session.take_order(edit self) {
+  claim identical(@market.stall, old @market.stall)
+
+  if @market.take_order() { @is_forecast_stale = true }
+}
+
+// Ties or unties a ribbon, or else says why not.
+pub fn Session.set_ribbon(edit self, tray: Tray, has_ribbon: Bool) -> Refusal? {
+  claim if result is none {
+    @market.stall.trays == (old @market.stall.trays).with_item_at(
+      tray,
+      (old @market.stall.trays)[tray].map(fruit => fruit.with_ribbon(has_ribbon)),
+    ) and @market.stall.covers == old @market.stall.covers
+  } else {
+    identical(self, old self)
+  }
+
+  refusal = @market.set_ribbon(tray, has_ribbon)
+  if refusal is none { @note_touch(tray) }
+  refusal
 }
 
 fn Session.note_touch(edit self, tray: Tray) {

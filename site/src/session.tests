@@ -1,3 +1,5 @@
+import ./rules/cook { at, with_rosettes }
+
 fn pass_ticks(edit visit: Session, ticks: Int) {
   goal = visit.market.time + ticks
   while visit.market.time < goal { visit.pass(0.1) }
@@ -82,4 +84,41 @@ test "a fruit that was to ripen for a late customer loses today's date if it's h
   visit.exchange(29, 0)
   visit.pass(0.0)
   expect visit.forecast.ripe_date(banana) != 0
+}
+
+test "the stallholder leaves a ribboned banana that spoils, and its bag, until the cook has been" {
+  set_time_limit(120s)
+  var visit = session_at(with_rosettes(opening_market(), 3), true)
+  visit.take_order()
+  tray = at(2, 8)
+  for other in [tray, at(5, 12), at(3, 11), at(4, 12)] {
+    expect visit.set_ribbon(other, true) is none
+  }
+
+  visit.set_cover(tray, :bag)
+  visit.pass(0.0)
+  banana = copy visit.market.stall.trays[tray] else panic("it was just ribboned")
+  outlook = visit.forecast.outlook_for(visit.market) else panic("an order is taken")
+  expect outlook.time == 5 * calendar.day + 11 * hour
+  expect outlook.findings.size == 4 and outlook.findings.get(banana.id) == :late
+
+  pass_ticks(edit visit, 4 * calendar.day)
+  expect visit.market.stall.trays[tray]?.stage() == :spoiled
+  pass_ticks(edit visit, outlook.time - visit.market.time)
+  expect visit.market.stall.trays[tray]?.id == banana.id and visit.market.stall.covers[tray] == :bag
+  expect visit.market.cook.misses == 1
+
+  pass_ticks(edit visit, 6 * hour)
+  expect visit.market.stall.trays[tray]?.id != banana.id and visit.market.stall.covers[tray] != :bag
+  expect visit.market.cook.due is none and visit.market.stall.ribboned().is_empty()
+}
+
+test "a ribbon or an order that's refused changes nothing, and claims no tray" {
+  var visit = Session()
+  expect visit.set_ribbon(at(2, 10), true) == :no_order and visit == Session()
+  visit.take_order()
+  visit.pass(0.0)
+  before = copy visit
+  visit.take_order()
+  expect visit.set_ribbon(at(2, 7), true) == :not_green and visit == before
 }

@@ -1,7 +1,7 @@
 // The cook, who has five special orders for fruit at its best, and comes for each on a set day.
 import json { Json }
 import ./calendar { day, hour }
-import ./fruit { Fruit, Kind }
+import ./fruit { Fruit, Kind, Stage }
 import ./grid { Tray }
 import ./stall { Stall }
 
@@ -32,6 +32,20 @@ pub data Call { special: Special, time: Size, found: List<Fruit> }
 pub fn Call.is_filled(self) -> Bool {
   @found.all(fruit => fruit.stage() == :best)
     and Kind.all.all(kind => @found.count(fruit => fruit.kind == kind) == @special.wants(kind))
+}
+
+// What he finds of a fruit that was ribboned for him.
+pub table Finding | label: Str {
+  early | "not yet at its best"
+  best | "at its best"
+  late | "past its best"
+  stolen | "stolen"
+}
+
+pub table finding_at(stage: Stage) -> Finding {
+  :green or :turning or :ripe => :early
+  :best => :best
+  :freckled or :spoiled => :late
 }
 
 // Why a ribbon can't be tied or untied.

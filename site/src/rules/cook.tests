@@ -18,6 +18,11 @@ pub fn first_order(trays: [Tray]) -> Market {
   market
 }
 
+// The market with other rosettes, as though those orders had been filled.
+pub fn with_rosettes(market: Market, rosettes: Int) -> Market {
+  json.decode<Market>(json.encode(market).replace(`"rosettes":0`, `"rosettes":` + "{rosettes}"))
+}
+
 fn ids_in(market: Market, trays: [Tray]) -> List<Size> {
   trays.filter_map(tray => market.stall.trays[tray]?.id)
 }

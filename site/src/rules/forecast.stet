@@ -1,7 +1,9 @@
-// What the next mornings will bring if nobody touches the stall. The rules have no chance in them,
-// so running a copy of the market ahead gives the exact answer, monkey and all.
+// What the next mornings and the cook's visit will bring if nobody touches the stall. The rules
+// have no chance in them, so running a copy of the market ahead gives the exact answer, monkey and
+// all.
 import json { Json }
 import ./calendar
+import ./cook { Call, Finding, finding_at }
 import ./customers { Customer, closing_time, customers_on, opening_time }
 import ./fruit { Fruit, Kind }
 import ./market { Market }
@@ -12,16 +14,27 @@ const mornings_ahead = 4
 pub data Order { kind: Kind, wanted: Int, filled: Int }
 pub data Morning { date: Size, orders: List<Order> }
 
-// `ripe_dates` has the first morning on which each fruit is fit for sale, by its id.
-pub type Forecast { pub readonly mornings: List<Morning>, ripe_dates: Map<Size, Size> }
+// How the cook's visit will go. `findings` has each ribboned fruit, by its id.
+pub data Outlook { time: Size, is_filled: Bool, findings: Map<Size, Finding> }
+
+// `ripe_dates` has the first morning on which each fruit is fit for sale, and `best_times` the time
+// at which it comes to its best, both by its id.
+pub type Forecast {
+  pub readonly mornings: List<Morning>,
+  ripe_dates: Map<Size, Size>,
+  best_times: Map<Size, Size> = Map(),
+  outlook: Outlook? = none,
+}
 
 pub Forecast is Json
 
 pub fn Forecast.new(take market: Market) -> Forecast {
   var forecast = Forecast { mornings: [], ripe_dates: Map() }
+  (due, ribboned) = (copy market.cook.due, market.stall.ribboned())
   while forecast.mornings.size < mornings_ahead {
     decreases (mornings_ahead - forecast.mornings.size, ticks_to_closing(market.time))
 
+    forecast.note_best(market)
     market.tick()
     if market.time_of_day() == opening_time {
       forecast.note_ripe(market.stall.trays.filter_map(held => held), market.date())
@@ -35,7 +48,33 @@ pub fn Forecast.new(take market: Market) -> Forecast {
     }
   }
 
+  time = due else return forecast
+  while market.time < time {
+    decreases time - market.time
+
+    forecast.note_best(market)
+    market.tick()
+  }
+
+  forecast.outlook = market.cook.last_call.map(call => outlook_of(call, ribboned))
   forecast
+}
+
+// Nobody but the monkey takes a ribboned fruit before the cook comes.
+fn outlook_of(call: Call, ribboned: [Fruit]) -> Outlook {
+  var findings = Map.of(ribboned, fruit => (fruit.id, Finding.stolen))
+  for fruit in call.found { findings[fruit.id] = finding_at(fruit.stage()) }
+  Outlook { time: call.time, is_filled: call.is_filled(), findings }
+}
+
+// This looks a tick ahead, since a fruit may be taken in the very tick that it comes to its best.
+fn Forecast.note_best(edit self, market: Market) {
+  for tray, held in market.stall.trays {
+    fruit = held else continue
+    if fruit.after_tick(market.stall.air.gas[tray]).stage() == :best and fruit.stage() != :best {
+      @best_times[fruit.id] = market.time + 1
+    }
+  }
 }
 
 // Makes it again, for the same market later on. Once the stall has opened, running ahead can't find
@@ -67,6 +106,16 @@ fn order_for(kind: Kind, queue: [Customer]) -> Order {
 
 // This is none for a fruit that stays unripe too long, spoils first or is stolen first.
 pub fn Forecast.ripe_date(self, fruit: Fruit) -> Size? { @ripe_dates.get(fruit.id) }
+
+// This is none for a fruit that has come to its best already, or won't within the forecast.
+pub fn Forecast.best_time(self, fruit: Fruit) -> Size? {
+  if finding_at(fruit.stage()) == :early { @best_times.get(fruit.id) } else { none }
+}
+
+// This is none if no order is taken, or one has been since the forecast was made.
+pub fn Forecast.outlook_for(self, market: Market) -> Outlook? {
+  if @outlook?.time == market.cook.due { @outlook } else { none }
+}
 
 // Whether it has just the mornings that come next for this market, with their customers' orders.
 pub fn Forecast.suits(self, market: Market) -> Bool {
