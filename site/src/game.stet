@@ -32,8 +32,9 @@ fn find_kept() -> Find {
   text = Storage.get(:local, storage_key) else return :nothing
   var back = kept.session_in(text) else return :unreadable
 
-  // A move is kept before the forecast has caught up with it. This takes no time.
-  back.pass(0.0)
+  // A move is kept before the forecast has caught up with it, and a stall that was kept before
+  // there was a cook has no best times.
+  back.renew_forecast()
   :stall(back)
 }
 

@@ -1,7 +1,9 @@
 // A session as the text that the browser keeps. That text may have been damaged or edited since.
 import json
+import ./rules/calendar
+import ./rules/cook { Call, Cook, Special, calling_time }
 import ./rules/customers { Customer, customers_on }
-import ./rules/fruit { largest_dose }
+import ./rules/fruit { Fruit, Kind, largest_dose }
 import ./rules/market { Market }
 import ./session { Session }
 
@@ -42,7 +44,9 @@ fn decoded(text: Str) -> Session? {
 fn is_possible(visit: Session) -> Bool {
   0.0 <= visit.part_of_tick < 1.0
     and has_possible_counts(visit.market)
+    and has_possible_cook(visit.market)
     and has_possible_fruit(visit.market)
+    and has_possible_ribbons(visit.market)
     and has_todays_customers(visit.market)
     and visit.forecast.suits(visit.market)
 }
@@ -55,6 +59,49 @@ fn has_possible_counts(market: Market) -> Bool {
   )
     and market.streak <= days
     and market.monkey.thefts <= 2 * days
+    and market.cook.misses <= days
+}
+
+// A taken order was taken by today, and no sooner than the day of his last call.
+fn has_possible_cook(market: Market) -> Bool {
+  record = market.cook
+  is_past_possible = match record.last_call {
+    some(call) => call.time <= market.time and could_end_with(record, call)
+    none => record.rosettes == 0 and record.misses == 0
+  }
+
+  (some(due), some(taken)) = (record.due, date_taken(record)) else return is_past_possible
+  is_past_possible
+    and calendar.time_of_day(due) == calling_time
+    and calendar.date_of(record.last_call?.time else 0) <= taken <= market.date()
+}
+
+fn date_taken(record: Cook) -> Int? {
+  Int(calendar.date_of(try record.due)) - (try record.special()).days
+}
+
+// Each rosette took its order's days, and each miss at least two.
+fn could_end_with(record: Cook, call: Call) -> Bool {
+  least_days = Special.all[..record.rosettes].sum(special => Int(special.days)) + 2 * record.misses
+  calendar.time_of_day(call.time) == calling_time
+    and calendar.date_of(call.time) >= least_days
+    and Int(call.special) + Int(call.is_filled()) == record.rosettes
+    and (call.is_filled() or record.misses > 0)
+    and call.found.all(fruit => fruit.has_ribbon)
+    and Kind.all.all(kind => call.count_of(kind) <= call.special.wants(kind))
+}
+
+// Each ribboned fruit was green on the day that the order was taken.
+fn has_possible_ribbons(market: Market) -> Bool {
+  taken = date_taken(market.cook) else return true
+  ticks = market.time - taken * calendar.day
+  market.stall.ribboned().all(
+    fruit => Fruit {
+      ..fruit,
+      age: max(fruit.age - ticks, 0),
+      exposure: max(fruit.exposure - ticks * largest_dose, 0),
+    }.stage() == :green
+  )
 }
 
 // Each piece is in just one place, and has had at most one dose of gas for each tick of its age.
@@ -62,6 +109,7 @@ fn has_possible_fruit(market: Market) -> Bool {
   var pieces = market.stall.trays.filter_map(held => held)
   for customer in market.customers { pieces.extend(customer.basket) }
   if market.monkey.errand is :fleeing(loot) | :eating(loot, _) { pieces.push(loot) }
+  if market.cook.last_call is some(call) and call.is_filled() { pieces.extend(call.found) }
   Set.of(pieces.map(fruit => fruit.id)).size == pieces.size
     and pieces.all(
       fruit => fruit.id < market.stall.next_id

@@ -1,5 +1,6 @@
 import json
 import ./rules/calendar { day, hour }
+import ./rules/cook { at, wednesday_at_11 }
 import ./rules/drift { Cover }
 import ./rules/fruit { Kind }
 import ./rules/grid { Tray }
@@ -60,6 +61,8 @@ type Move =
   | exchange(Tray, Tray)
   | throw_out(Tray)
   | help(Bool)
+  | take_order
+  | ribbon(Tray, Bool)
   | wait(Tenths)
 
 fn make(move: Move, edit visit: Session) {
@@ -69,6 +72,8 @@ fn make(move: Move, edit visit: Session) {
     :exchange(one, other) => visit.exchange(one, other)
     :throw_out(tray) => visit.throw_out(tray)
     :help(has_help) => visit.has_help = has_help
+    :take_order => visit.take_order()
+    :ribbon(tray, has_ribbon) => _ = visit.set_ribbon(tray, has_ribbon)
     :wait(tenths) => visit.pass(F64(tenths) / 10)
   }
 }
@@ -96,6 +101,98 @@ test "a stall that's left to itself can be reloaded at every tick of two weeks" 
     play_until(edit visit, visit.market.time + 1)
     expect reloaded(visit) == visit
   }
+}
+
+// ## The cook
+
+// The opening stall with no help, order 1 taken, and these trays ribboned.
+pub fn visit_with_ribbons(trays: [Tray]) -> Session {
+  var visit = Session()
+  visit.has_help = false
+  visit.take_order()
+  for tray in trays { expect visit.set_ribbon(tray, true) is none }
+  visit
+}
+
+// The same with two bananas that will fill it, at a later time.
+pub fn first_order_at(time: Size) -> Session {
+  var visit = visit_with_ribbons([at(2, 10), at(5, 10)])
+  play_until(edit visit, time)
+  visit
+}
+
+// Noon on the fourth Wednesday, with four rosettes and two misses. Order 5 has just been taken, and
+// two green fruits of each kind are ribboned in one bag, at ages that will fill it.
+pub fn last_order_taken() -> Session {
+  var visit = Session.empty()
+  play_until(edit visit, 23 * day + 12 * hour)
+  for tray in 0..8 {
+    visit.lay(tray, Kind.all[tray % 4])
+    visit.set_cover(tray, :bag)
+  }
+
+  record = `{"rosettes":4,"misses":2,"last_call":{"special":"fifth","time":3378,"found":[]}}`
+  var text = with_value(text_of(visit), "market.cook", record)
+  for tray in 0..8 {
+    text = with_value(text, "market.stall.trays.{tray}.age", "{[380, 600, 380, 0][tray % 4]}")
+  }
+
+  visit = session_in(text) else panic("it's a possible stall")
+  visit.take_order()
+  for tray in 0..8 { expect visit.set_ribbon(tray, true) is none }
+  visit
+}
+
+pub const fourth_friday_at_11 = 25 * day + 11 * hour
+
+test "an order ends the same if it's reloaded on Tuesday, and again just after the cook has paid" {
+  var back = reloaded(first_order_at(day + 9 * hour))
+  play_until(edit back, wednesday_at_11)
+  back = reloaded(back)
+  play_until(edit back, wednesday_at_11 + 2 * hour)
+  expect back.market.coins == 189 and back.market.cook.rosettes == 1
+  expect back.market == first_order_at(wednesday_at_11 + 2 * hour).market
+}
+
+test "a stall whose orders are taken as soon as they're offered can be reloaded at every tick" {
+  set_time_limit(120s)
+  var visit = first_order_at(0)
+  visit.has_help = each(false, true)
+  while visit.market.date() < 10 {
+    play_until(edit visit, visit.market.time + 1)
+    expect reloaded(visit) == visit
+    visit.take_order()
+    for tray in 0..72 {
+      if not visit.market.stall.has_ribbon(tray) { _ = visit.set_ribbon(tray, true) }
+    }
+
+    expect reloaded(visit) == visit
+  }
+
+  expect visit.market.cook.rosettes >= 1 and visit.market.cook.misses >= 1
+}
+
+test "the fifth order pays 100, and then nothing more can be taken" {
+  set_time_limit(120s)
+  var visit = last_order_taken()
+  play_until(edit visit, fourth_friday_at_11 - 1)
+  coins = copy visit.market.coins
+  play_until(edit visit, fourth_friday_at_11)
+  visit.take_order()
+  record = reloaded(visit).market.cook
+  expect visit.market.coins == coins + 100 and visit.market.stall.trays.all(held => held is none)
+  expect record.rosettes == 5 and record.misses == 2 and record.due is none
+}
+
+// What the program kept at Tuesday 13:30 of an untouched first visit, before there was a cook.
+pub const before_the_cook: Str = embed "kept_before_the_cook.json"
+
+test "a stall from before the cook is the one that an untouched visit gives today" {
+  set_time_limit(120s)
+  var back = session_in(before_the_cook) else panic("it has been refused")
+  var visit = visit_at(day + 13 * hour + 3)
+  back.renew_forecast()
+  expect back == visit
 }
 
 // ## Stalls that are refused
@@ -186,6 +283,53 @@ test "an impossible stall is refused, though a possible one that's nearly the sa
   expect session_in(with_value(mid_raid, path, impossible)) is none
 }
 
+// Each has a time in the first order, a path, a value that's possible there, and one that isn't.
+// He's due at 354. Tray 21 has a ribbon, 59 a green banana, and 35 a green pear.
+const cook_edits: List<(Size, Text, Text, Text)> = [
+  (36, "market.stall.trays.59.has_ribbon", "false", "true"),
+  (36, "market.stall.trays.35.has_ribbon", "false", "true"),
+  (36, "market.stall.trays.21.age", "450", "900"),
+  (36, "market.cook.due", "354", "null"),
+  (36, "market.cook.due", "354", "355"),
+  (36, "market.cook.due", "354", "210"),
+  (36, "market.cook.due", "354", "498"),
+  (36, "market.cook.rosettes", "0", "3"),
+  (36, "market.cook.misses", "0", "1"),
+  (353, "market.time", "353", "354"),
+  (353, "market.customers.2.basket.0.has_ribbon", "false", "true"),
+  (354, "market.stall.trays.59.has_ribbon", "false", "true"),
+  (354, "market.cook.due", "642", "498"),
+  (354, "market.cook.rosettes", "1", "0"),
+  (354, "market.cook.rosettes", "1", "2"),
+  (354, "market.cook.rosettes", "1", "6"),
+  (354, "market.cook.misses", "0", "1"),
+  (354, "market.cook.misses", "0", "-1"),
+  (354, "market.cook.misses", "0", "{1 << 56}"),
+  (354, "market.cook.last_call.time", "354", "498"),
+  (354, "market.cook.last_call.time", "354", "353"),
+  (354, "market.cook.last_call.time", "354", "210"),
+  (354, "market.cook.last_call.special", `"first"`, `"second"`),
+  (354, "market.cook.last_call.found.0.kind", `"banana"`, `"pear"`),
+  (354, "market.cook.last_call.found.0.id", "0", "69"),
+  (354, "market.cook.last_call.found.0.has_ribbon", "true", "false"),
+]
+
+test "impossible orders, ribbons, rosettes and misses are refused" {
+  set_time_limit(120s)
+  (time, path, possible, impossible) = each(cook_edits)
+  text = text_of(first_order_at(time))
+  expect session_in(with_value(text, path, possible)) is not none
+  expect session_in(with_value(text, path, impossible)) is none
+}
+
+test "there's no sixth order to have taken" {
+  set_time_limit(120s)
+  var visit = last_order_taken()
+  play_until(edit visit, fourth_friday_at_11)
+  text = with_value(text_of(visit), "market.cook.due", "{fourth_friday_at_11 + 2 * day}")
+  expect session_in(text) is none
+}
+
 test "a stall with a list that's too short is refused" {
   path = each(
     "market.stall.trays",
@@ -234,11 +378,11 @@ test "a stall whose counts are the largest allowed plays on, and one that could 
 
 test "whichever digit is changed, the stall is refused, or else plays on and can be kept again" {
   set_time_limit(120s)
-  mid_raid = kept_in_mid_raid()
+  text = if each(false, true) { text_of(first_order_at(day)) } else { kept_in_mid_raid() }
   var played = 0
-  for at, byte in mid_raid.bytes {
+  for place, byte in text.bytes {
     digit = byte.to_digit(10) else continue
-    var visit = session_in("{mid_raid[..at]}{(digit + 1) % 10}{mid_raid[at + 1..]}") else continue
+    var visit = session_in("{text[..place]}{(digit + 1) % 10}{text[place + 1..]}") else continue
     play_until(edit visit, visit.market.time + 1)
     expect reloaded(visit) == visit
     played += 1

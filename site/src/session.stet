@@ -81,13 +81,20 @@ pub fn Session.pass(edit self, seconds: F64) {
   }
 
   // One stroke may touch many trays, so the forecast waits until now to catch up with them all.
-  if replace(edit @is_forecast_stale, false) { @forecast.renew(@market) }
+  if @is_forecast_stale { @renew_forecast() }
 
   @part_of_tick += seconds / seconds_per_tick(@market.time_of_day() / hour)
   while @part_of_tick >= 1.0 {
     @part_of_tick -= 1.0
     @tick()
   }
+}
+
+pub fn Session.renew_forecast(edit self) {
+  claim identical(@market, old @market)
+
+  @is_forecast_stale = false
+  @forecast.renew(@market)
 }
 
 fn Session.tick(edit self) {

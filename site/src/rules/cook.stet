@@ -29,23 +29,25 @@ pub fn Special.wants(self, kind: Kind) -> u8 {
 // One of his visits. `found` is the fruit that was ribboned, as it was then.
 pub data Call { special: Special, time: Size, found: List<Fruit> }
 
+pub fn Call.count_of(self, kind: Kind) -> Int { @found.count(fruit => fruit.kind == kind) }
+
 pub fn Call.is_filled(self) -> Bool {
   @found.all(fruit => fruit.stage() == :best)
-    and Kind.all.all(kind => @found.count(fruit => fruit.kind == kind) == @special.wants(kind))
+    and Kind.all.all(kind => @count_of(kind) == @special.wants(kind))
 }
 
 // What he finds of a fruit that was ribboned for him.
 pub table Finding | label: Str {
-  early | "not yet at its best"
-  best | "at its best"
-  late | "past its best"
-  stolen | "stolen"
+  early           | "not yet at its best"
+  best            | "at its best"
+  late            | "past its best"
+  stolen          | "stolen"
 }
 
 pub table finding_at(stage: Stage) -> Finding {
   :green or :turning or :ripe => :early
-  :best => :best
-  :freckled or :spoiled => :late
+  :best                       => :best
+  :freckled or :spoiled       => :late
 }
 
 // Why a ribbon can't be tied or untied.
