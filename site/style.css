@@ -6,6 +6,7 @@
   --chalk: #f6f0df;
   --faint-chalk: #b4c2b6;
   --gold: #ffcf5c;
+  --rose: #ff9d8f;
   --smudge: rgb(255 255 255 / 6%);
   --font-size: 14px;
   --font-heading: Georgia, "Times New Roman", serif;
@@ -53,11 +54,13 @@ main { display: grid; grid-template: 100dvh / minmax(0, 1fr) 330px; color: var(-
 
 .chalkboard .alert { display: flex; flex: none; justify-content: space-between; align-items: center; padding: 3px 9px; font-size: 13px; }
 
-.tools { display: grid; grid-template-columns: repeat(4, 1fr); gap: 4px; }
+.tools { display: grid; grid-template-columns: repeat(5, 1fr); gap: 4px; }
+.tools button:last-child { grid-area: 1 / 5 / 3; align-content: center; height: auto; }
 .tools button { display: grid; justify-items: center; gap: 0; padding: 5px 0 2px; border-radius: 8px; font-size: 12px; background: var(--smudge); }
 .tools button[aria-pressed=true] { box-shadow: inset 0 0 0 2px var(--gold); color: var(--gold); }
 .tools .emblem { width: 26px; height: 26px; }
 .hint { flex: none; min-height: 2lh; font: italic 13px/1.35 var(--font-sans); }
+.hint .refusal { color: var(--rose); }
 
 .orders { display: grid; gap: 4px; }
 .morning {
@@ -75,7 +78,7 @@ main { display: grid; grid-template: 100dvh / minmax(0, 1fr) 330px; color: var(-
 .morning > b { grid-column: span 2; text-align: start; }
 .morning > small { grid-column: span 2; text-align: end; }
 .order { display: flex; gap: 5px; align-items: center; }
-.order.short { font-weight: bold; color: #ff9d8f; text-decoration: underline wavy 1px; text-underline-offset: 3px; }
+.order.short { font-weight: bold; color: var(--rose); text-decoration: underline wavy 1px; text-underline-offset: 3px; }
 
 .figures { display: flex; justify-content: space-between; text-align: center; font-variant-numeric: tabular-nums; }
 .figures > div { display: flex; flex: auto; flex-direction: column-reverse; }

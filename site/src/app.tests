@@ -161,11 +161,17 @@ test "the caption says when a pear will be ripe, which is sooner with a ripe ban
   tab = open_stall()
   tab.click("Pause")
   point_at_tray(tab, 34)
-  expect tab.has_text(css(".caption"), "Pear, green · misses the next four mornings · gas 0")
+  expect tab.has_text(
+    css(".caption"),
+    "Pear, green · misses the next four mornings · at its best from Wednesday 12:50 · gas 0",
+  )
   drag(tab, 17, 22)
   wait(200ms)
   point_at_tray(tab, 34)
-  expect tab.has_text(css(".caption"), "Pear, green · ripe for Tuesday · gas 0")
+  expect tab.has_text(
+    css(".caption"),
+    "Pear, green · ripe for Tuesday · at its best from Monday 23:20 · gas 0",
+  )
 }
 
 test "the keyboard moves a fruit, bags it, and throws it out" {

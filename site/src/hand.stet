@@ -1,19 +1,29 @@
 // The player's hand: the tool that it holds, and what a press and a drag do with it.
 import shading { Vec2, floor }
+import ./rules/cook { Refusal }
 import ./rules/drift { Cover }
 import ./rules/fruit { Kind }
 import ./rules/grid { Side, Tray }
 import ./scene/camera { tray_under }
 import ./session { Session }
 
-pub type Tool = move | cover(Cover) | fruit(Kind)
+pub type Tool = move | cover(Cover) | fruit(Kind) | ribbon
 
 // The first tray of a stroke settles what the stroke does to all the others.
-type Stroke = idle | carrying(id: Size) | laying(Kind) | covering(Cover) | uncovering(Cover)
+type Stroke =
+  | idle
+  | carrying(id: Size)
+  | laying(Kind)
+  | covering(Cover)
+  | uncovering(Cover)
+  | tying
+  | untying
 
+// If the latest stroke had a ribbon refused, `refusal` says why.
 pub type Hand {
   pub readonly tool: Tool = :move,
   pub readonly at: Vec2? = none,
+  pub readonly refusal: Refusal? = none,
   stroke: Stroke = :idle,
 }
   // A stroke is always made by the tool in hand.
@@ -22,6 +32,7 @@ pub type Hand {
     :carrying(_) => @tool == :move
     :laying(kind) => @tool == :fruit(kind)
     :covering(cover) | :uncovering(cover) => @tool == :cover(cover)
+    :tying | :untying => @tool == :ribbon
   }
   // A sweep never jumps. The hand gets from one tray of it to the next only by `move_to`.
   claim every method except [move_to] { identical(@at, old @at) or not @is_sweeping() }
@@ -38,15 +49,21 @@ pub fn Hand.carried(self) -> Size? {
 }
 
 // Whether the tool acts on each tray that the hand comes to.
-fn Hand.is_sweeping(self) -> Bool { @stroke is :laying(_) | :covering(_) | :uncovering(_) }
+fn Hand.is_sweeping(self) -> Bool {
+  @stroke is :laying(_) | :covering(_) | :uncovering(_) | :tying | :untying
+}
 
-pub fn Hand.choose(edit self, tool: Tool) { (@tool, @stroke) = (tool, :idle) }
+pub fn Hand.choose(edit self, tool: Tool) { (@tool, @stroke, @refusal) = (tool, :idle, none) }
+pub fn Hand.forget_refusal(edit self) { @refusal = none }
 
 // Ends any stroke without dropping what it carries.
 pub fn Hand.withdraw(edit self) { (@at, @stroke) = (none, :idle) }
 
 pub fn Hand.press(edit self, edit visit: Session) {
   claim if spares_fruit(@tool) { visit.market.stall.trays == old visit.market.stall.trays }
+  claim if @tool == :ribbon {
+    visit.market.stall.differs_only_in_ribbons(old visit.market.stall)
+  }
 
   // It acts only on the tray that's pointed at, and Move picks up just the fruit that's there.
   claim every tray: Tray {
@@ -58,11 +75,13 @@ pub fn Hand.press(edit self, edit visit: Session) {
   }
 
   tray = @tray() else return
+  @refusal = none
   @stroke = match @tool {
     :move => if visit.market.stall.trays[tray] is some(fruit) { :carrying(fruit.id) } else { :idle }
     :cover(cover) if visit.market.stall.covers[tray] == cover => :uncovering(cover)
     :cover(cover) => :covering(cover)
     :fruit(kind) => :laying(kind)
+    :ribbon => if visit.market.stall.has_ribbon(tray) { :untying } else { :tying }
   }
 
   @touch(tray, edit visit)
@@ -71,6 +90,9 @@ pub fn Hand.press(edit self, edit visit: Session) {
 // It goes there in short steps, so that a quick drag skips no tray.
 pub fn Hand.move_to(edit self, goal: Vec2, edit visit: Session) {
   claim if spares_fruit(@tool) { visit.market.stall.trays == old visit.market.stall.trays }
+  claim if @tool == :ribbon {
+    visit.market.stall.differs_only_in_ribbons(old visit.market.stall)
+  }
 
   // Whatever the tool, only pointing at the stall changes nothing.
   claim @stroke == old @stroke
@@ -129,7 +151,12 @@ fn tray_holding(id: Size, visit: Session) -> Tray? {
   Tray(try visit.market.stall.trays.find_where(held => held?.id == id))
 }
 
-fn Hand.touch(self, tray: Tray, edit visit: Session) {
+fn Hand.touch(edit self, tray: Tray, edit visit: Session) {
+  claim identical(self, Hand { ..old self, refusal: @refusal })
+  claim if @tool == :ribbon {
+    visit.market.stall.differs_only_in_ribbons(old visit.market.stall)
+  }
+
   claim if spares_fruit(@tool) { visit.market.stall.trays == old visit.market.stall.trays }
   claim @is_sweeping() or identical(visit, old visit)
   claim every other: Tray {
@@ -141,6 +168,11 @@ fn Hand.touch(self, tray: Tray, edit visit: Session) {
     :covering(cover) => visit.set_cover(tray, cover)
     :uncovering(cover) => if visit.market.stall.covers[tray] == cover {
       visit.set_cover(tray, :bare)
+    }
+    :tying | :untying => {
+      is_tying = @stroke == :tying
+      if visit.market.stall.has_ribbon(tray) == is_tying { return }
+      if visit.set_ribbon(tray, is_tying) is some(refusal) { @refusal = refusal }
     }
     :idle | :carrying(_) => {}
   }

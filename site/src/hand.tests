@@ -1,4 +1,5 @@
 import shading { vec2 }
+import ./rules/cook { at }
 import ./rules/forecast { Forecast }
 import ./scene/camera { center_of }
 
@@ -167,7 +168,34 @@ test "an arrow key in the middle of a stroke doesn't drag the tool across the st
   expect visit.market.stall.trays.count(held => held is none) == before.count(held => held is none)
 }
 
-type Gesture = choose(Tool) | press | release | move(Tray) | leave | wait
+fn ribboned_trays(visit: Session) -> List<Tray> {
+  grid.all_trays().filter(tray => visit.market.stall.has_ribbon(tray))
+}
+
+test "a stroke ties ribbons where it may, and one that starts on a ribbon unties them" {
+  var visit = Session()
+  visit.take_order()
+  drag(edit visit, :ribbon, at(2, 6), center_of(at(2, 12)))
+  expect ribboned_trays(visit) == [at(2, 8), at(2, 9)]
+  drag(edit visit, :ribbon, at(2, 9), center_of(at(2, 12)))
+  expect ribboned_trays(visit) == [at(2, 8)]
+  drag(edit visit, :ribbon, at(2, 7), center_of(at(2, 9)))
+  expect ribboned_trays(visit) == [at(2, 8), at(2, 9)] and visit.market.coins == 30
+}
+
+test "a ribbon goes with a fruit that's moved or covered, and is freed if that's replaced" {
+  var visit = Session()
+  visit.take_order()
+  drag(edit visit, :ribbon, at(2, 9), center_of(at(2, 10)))
+  drag(edit visit, :move, at(2, 9), center_of(0))
+  drag(edit visit, :cover(:bag), 0, center_of(0))
+  expect ribboned_trays(visit) == [0, at(2, 10)]
+  drag(edit visit, each(Tool.fruit(:pear), Tool.cover(:gap), Tool.move), 0, vec2(-1, 0.5))
+  drag(edit visit, :ribbon, at(5, 12), center_of(at(5, 12)))
+  expect ribboned_trays(visit) == [at(2, 10), at(5, 12)]
+}
+
+type Gesture = choose(Tool) | press | release | move(Tray) | leave | wait | take_order
 
 test "the forecast is up to date whatever the player, the stallholder and the monkey do at once" (
   gestures: [Gesture; 12],
@@ -183,9 +211,16 @@ test "the forecast is up to date whatever the player, the stallholder and the mo
       :move(tray) => hand.move_to(center_of(tray), edit visit)
       :leave => hand.move_to(vec2(-1, 3), edit visit)
       :wait => visit.pass(0.3)
+      :take_order => visit.take_order()
     }
   }
 
   visit.pass(0.0)
-  expect visit.forecast.mornings == Forecast(visit.market).mornings
+  fresh = Forecast(visit.market)
+  expect visit.forecast.mornings == fresh.mornings
+  expect visit.forecast.outlook_for(visit.market)?.is_filled
+    == fresh.outlook_for(visit.market)?.is_filled
+  for fruit in visit.market.stall.trays.filter_map(held => held) {
+    expect visit.forecast.best_time(fruit) == fresh.best_time(fruit)
+  }
 }

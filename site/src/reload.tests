@@ -13,7 +13,7 @@ import ./session { Session }
 with test_tabs
 
 const is_back = "Your stall is as you left it, and paused."
-const is_unreadable = "The kept stall couldn't be read, so this is a new one."
+pub const is_unreadable = "The kept stall couldn't be read, so this is a new one."
 const is_refused = "This stall isn't being kept, because the browser refuses to store it."
 
 fn kept_text(tab: BrowserTab) -> Text {
@@ -24,14 +24,14 @@ fn kept_visit(tab: BrowserTab) -> Session {
   session_in(kept_text(tab)) else panic("it's unreadable")
 }
 
-fn coins(tab: BrowserTab) -> Text { tab.texts(css(".takings dd"))[0] }
+pub fn coins(tab: BrowserTab) -> Text { tab.texts(css(".takings dd"))[0] }
 fn is_at(tab: BrowserTab, pace: Str) -> Bool { tab.attribute(pace, "aria-pressed") == "true" }
 
-fn press_all(tab: BrowserTab, keys: [Str]) {
+pub fn press_all(tab: BrowserTab, keys: [Str]) {
   for key in keys { tab.press(key) }
 }
 
-fn open_with(text: Str) -> BrowserTab {
+pub fn open_with(text: Str) -> BrowserTab {
   tab = open_blank_tab()
   tab.store(:local, storage_key, text)
   tab.visit("/")
@@ -86,7 +86,7 @@ test "a stall that was kept straight after a move comes back with that move in i
   tab = open_with(text_of(visit))
   press_all(tab, ["down", "down", "down"])
   for _ in 0..10 { tab.press("right") }
-  expect tab.texts(css(".caption")) == ["Pear, green · ripe for Tuesday · gas 0"]
+  expect tab.texts(css(".caption")) == ["Pear, green · ripe for Tuesday · at its best from Monday 23:20 · gas 0"]
 }
 
 test "a line says that the stall is back, until the clock is started or the stall is replaced" {

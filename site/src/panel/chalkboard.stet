@@ -10,7 +10,7 @@ pub view Timepiece() {
   live time = game.visit.market.time
 
   <div class="timepiece">
-    <p role="timer">"{calendar.weekday(calendar.date_of(@time))} {calendar.clock_face(@time)}"</p>
+    <p role="timer">{calendar.day_and_time(@time)}</p>
     <div class="segmented" role="group" aria-label="Speed">
       for pace in Pace.all {
         <button

@@ -2,6 +2,7 @@
 import ../game
 import ../hand { Tool }
 import ../rules/calendar
+import ../rules/cook { Refusal }
 import ../rules/grid { Tray }
 import ../session { Session }
 import ./emblem { Drawing, Emblem }
@@ -15,6 +16,7 @@ pub table Choice | label: Str | tool: Tool      | drawing: Drawing {
   pear           | "Pear"     | :fruit(:pear)   | :pear
   apple          | "Apple"    | :fruit(:apple)  | :apple
   orange         | "Orange"   | :fruit(:orange) | :orange
+  ribbon | "Ribbon" | :ribbon | :ribbon
 }
 
 table hint(choice: Choice) -> Str {
@@ -26,6 +28,17 @@ table hint(choice: Choice) -> Str {
   :pear   => "Pears are slow alone and quick in gas, so bag one with a banana. 1 coin each."
   :apple  => "Apples give off plenty of gas, and are the least hurried by it. 1 coin each."
   :orange => "Oranges give off no gas, but a whiff of it colors them. 1 coin each."
+  :ribbon => "A ribbon keeps a green fruit for the cook. Drag to tie them, and again to untie them."
+}
+
+fn explain(refusal: Refusal) -> Text {
+  match refusal {
+    :no_order => "Ribbons are for the cook's fruit, so take his order first."
+    :no_fruit => "That tray has no fruit to tie a ribbon on."
+    :not_green => "That fruit isn't green any more, so a ribbon can't be tied or untied."
+    :not_wanted(kind) => "The cook's order has no {kind.plural} in it."
+    :all_tied(kind) => "All the {kind.plural} that the cook wants have ribbons already."
+  }
 }
 
 fn choice_of(tool: Tool) -> Choice {
@@ -47,6 +60,8 @@ pub view Toolbox() {
   <p class="hint">
     if @is_broke {
       "The purse is empty. The grower will help you out at midnight."
+    } else if game.hand.refusal is some(refusal) {
+      <span class="refusal" role="alert">{explain(refusal)}</span>
     } else {
       {hint(@chosen)}
     }
@@ -72,5 +87,7 @@ fn describe(tray: Tray, visit: Session) -> Text {
     none => " · misses the next four mornings"
   }
 
-  "{choice_of(:fruit(fruit.kind)).label}, {fruit.stage().label}{outlook} · {gas}"
+  best = visit.forecast.best_time(fruit).map(time => " · at its best from {calendar.day_and_time(time)}") else ""
+  ribbon = if fruit.has_ribbon { ", ribboned" } else { "" }
+  "{choice_of(:fruit(fruit.kind)).label}, {fruit.stage().label}{ribbon}{outlook}{best} · {gas}"
 }

@@ -25,6 +25,8 @@ pub fn clock_face(time: Size) -> Text {
   "{(time_of_day(time) / hour).zero_pad(2)}:{(time % hour * (60 / hour)).zero_pad(2)}"
 }
 
+pub fn day_and_time(time: Size) -> Text { "{weekday(date_of(time))} {clock_face(time)}" }
+
 // The date alone settles the breeze, so it can be forecast.
 pub fn breeze_on(date: Size) -> Breeze {
   var dice = random.stream(11, date)

@@ -99,6 +99,12 @@ pub spec fn Stall.is_alike_at(self, tray: Tray, other: Stall) -> Bool {
   @trays[tray] == other.trays[tray] and @covers[tray] == other.covers[tray]
 }
 
+pub spec fn Stall.differs_only_in_ribbons(self, other: Stall) -> Bool {
+  @covers == other.covers and every tray: Tray {
+    @trays[tray].map(fruit => fruit.with_ribbon(false)) == other.trays[tray].map(fruit => fruit.with_ribbon(false))
+  }
+}
+
 pub spec fn Stall.holds(self, fruit: Fruit) -> Bool {
   any tray: Tray { @trays[tray] == fruit }
 }
