@@ -6,6 +6,7 @@
   --chalk: #f6f0df;
   --faint-chalk: #b4c2b6;
   --gold: #ffcf5c;
+  --mint: #6ff0d2;
   --rose: #ff9d8f;
   --smudge: rgb(255 255 255 / 6%);
   --font-size: 14px;
@@ -37,9 +38,10 @@ main { display: grid; grid-template: 100dvh / minmax(0, 1fr) 330px; color: var(-
 .chalkboard {
   display: flex;
   flex-direction: column;
-  gap: 9px;
-  padding: 10px 14px;
+  gap: 6px;
+  padding: 8px 14px;
   overflow-y: auto;
+  scrollbar-width: thin;
   border: 7px solid #8d5f38;
   background: var(--slate);
 }
@@ -58,9 +60,22 @@ main { display: grid; grid-template: 100dvh / minmax(0, 1fr) 330px; color: var(-
 .tools button:last-child { grid-area: 1 / 5 / 3; align-content: center; height: auto; }
 .tools button { display: grid; justify-items: center; gap: 0; padding: 5px 0 2px; border-radius: 8px; font-size: 12px; background: var(--smudge); }
 .tools button[aria-pressed=true] { box-shadow: inset 0 0 0 2px var(--gold); color: var(--gold); }
-.tools .emblem { width: 26px; height: 26px; }
+.tools .emblem { width: 23px; height: 23px; }
 .hint { flex: none; min-height: 2lh; font: italic 13px/1.35 var(--font-sans); }
 .hint .refusal { color: var(--rose); }
+
+.special { display: grid; flex: none; padding: 3px 8px 5px; border-radius: 8px; font-size: 13px; line-height: 1.3; background: rgb(201 92 240 / 16%); }
+.special header, .offer, .verdict { display: flex; gap: 8px; justify-content: space-between; align-items: center; }
+.special header b { font-size: 14px; }
+.special .short { color: var(--rose); }
+.offer button { flex: none; }
+.verdict { font-weight: bold; color: var(--mint); }
+.findings { display: grid; grid-template-columns: 1fr 1fr; margin: 0; padding: 0; font-size: 11.5px; white-space: nowrap; }
+.findings li { position: relative; display: flex; gap: 2px; align-items: center; margin: 0; }
+.findings .emblem { flex: none; width: 14px; height: 14px; }
+.special .report { margin-top: 3px; font-size: 12px; }
+.won { display: grid; text-align: center; }
+.won b { font: italic bold 21px/1.4 var(--font-heading); color: var(--gold); }
 
 .orders { display: grid; gap: 4px; }
 .morning {
@@ -74,7 +89,7 @@ main { display: grid; grid-template: 100dvh / minmax(0, 1fr) 330px; color: var(-
   background: var(--smudge);
 }
 .morning:hover, .tools button:hover { background: rgb(255 255 255 / 12%); }
-.morning[aria-pressed=true] { box-shadow: inset 0 0 0 2px #6ff0d2; }
+.morning[aria-pressed=true] { box-shadow: inset 0 0 0 2px var(--mint); }
 .morning > b { grid-column: span 2; text-align: start; }
 .morning > small { grid-column: span 2; text-align: end; }
 .order { display: flex; gap: 5px; align-items: center; }

@@ -11,6 +11,7 @@ import ./hand { Hand }
 import ./panel/chalkboard { Accounts, Notices, OrderBook, Timepiece }
 import ./panel/keys
 import ./panel/options { Options }
+import ./panel/special { SpecialCard }
 import ./panel/toolbox { Caption, Toolbox }
 import ./rules/air { Air }
 import ./rules/cook { Cook }
@@ -153,6 +154,7 @@ view Page() {
       <Timepiece/>
       <Notices/>
       <Toolbox/>
+      <SpecialCard/>
       <OrderBook/>
       <Accounts/>
       <Options/>

@@ -209,6 +209,7 @@ test "the help opens and closes" {
   tab = open_tab("/")
   tab.click("How to play")
   expect tab.has_text(css("dialog"), "Use the tool")
+  expect tab.has_text(css("dialog"), "The cook has five special orders")
   tab.click("Back to the stall")
   expect tab.count(css("dialog")) == 0
 }

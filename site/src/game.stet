@@ -88,6 +88,11 @@ pub fn step(side: Side) { @hand.step(side) }
 pub fn tap() { @hand.tap(edit @visit) }
 pub fn throw_out() { @hand.throw_out(edit @visit) }
 
+pub fn take_order() {
+  @visit.take_order()
+  @hand.forget_refusal()
+}
+
 pub fn set_help(has_help: Bool) { @visit.has_help = has_help }
 
 pub fn start_again() {

@@ -1,8 +1,16 @@
 // The cook's orders on the page. A tab with no GPU has a clock that stands still.
-import test_tabs { BrowserTab, css, open_tab }
-import ./kept { first_order_at, text_of, visit_with_ribbons }
-import ./reload { coins, open_with, press_all }
+import test_tabs { BrowserTab, css, open_blank_tab, open_tab, wait }
+import ./game { storage_key }
+import ./kept {
+  before_the_cook, first_order_at, fourth_friday_at_11, last_order_taken, play_until, text_of,
+  visit_with_ribbons, with_value,
+}
+import ./looking { open_unseen }
+import ./reload { coins, is_unreadable, open_with, press_all }
 import ./rules/calendar { day, hour }
+import ./rules/cook { at, wednesday_at_11 }
+import ./rules/grid { Tray }
+import ./session { Session }
 
 with test_tabs
 
@@ -59,4 +67,184 @@ test "a ribbon can be untied at 23:40, but not once its banana is turning" {
   tab = open_with(text_of(first_order_at(time)))
   use_ribbon(tab, 2, 10)
   expect caption(tab).starts_with(start) and refusals(tab).size == Int(time == 23 * hour + 5)
+}
+
+// ## The card
+
+const take_it = "Take for 10 coins"
+
+fn card(tab: BrowserTab) -> List<Text> { tab.texts(css(".special header > *, .special p")) }
+fn findings(tab: BrowserTab) -> List<Text> { tab.texts(css(".findings li")) }
+
+const first_offer: List<Text> = [
+  "Cook's order 1",
+  "pays 25 · 0 rosettes",
+  "2 bananas at their best, in 2 days",
+]
+
+// The opening stall, paused and with no help, once the player has taken order 1 and tied these.
+fn open_first_order(trays: [(Int, Int)]) -> BrowserTab {
+  tab = open_unseen()
+  for button in ["Pause", "The stallholder helps", take_it] { tab.click(button) }
+  for (row, column) in trays { use_ribbon(tab, row, column) }
+  wait(250ms)
+  tab
+}
+
+// The last hours go at the ordinary pace, at which no frame is as long as a daytime tick.
+fn play_to(tab: BrowserTab, nearly: Str, time: Str) {
+  tab.click("Fast")
+  while not tab.has_text(css("[role=timer]"), nearly) { wait(250ms) }
+  tab.click("Play")
+  while not tab.has_text(css("[role=timer]"), time) { wait(250ms) }
+  tab.click("Pause")
+}
+
+// A kept stall, in a tab whose clock can run.
+fn open_running(visit: Session) -> BrowserTab {
+  tab = open_unseen()
+  tab.click("Pause")
+  tab.store(:local, storage_key, text_of(visit))
+  tab.reload()
+  tab
+}
+
+test "order 1 is taken, planned and filled, through two reloads, and then order 2 is offered" {
+  set_time_limit(5m)
+  expect card(open_tab("/", browser: "another")) == first_offer
+  tab = open_first_order([(2, 10), (5, 10)])
+  expect coins(tab) == "30" and not tab.is_visible(take_it)
+  plan = card(tab)
+  expect plan[2..4] == ["2 bananas for Wednesday 11:00", "Ribbons still to tie: none"]
+  expect plan[4].starts_with("It will be filled.")
+  expect findings(tab) == ["banana 2,10 at its best", "banana 5,10 at its best"]
+
+  play_to(tab, "Tuesday 08", "Tuesday 09:00")
+  tab.reload()
+  expect card(tab) == plan and findings(tab).size == 2
+  play_to(tab, "Wednesday 09", "Wednesday 10:50")
+  expect coins(tab) == "164"
+  play_to(tab, "Wednesday 10", "Wednesday 11:00")
+  for _ in 0..2 {
+    expect coins(tab) == "189"
+      and card(tab) == [
+        "Cook's order 2",
+        "pays 35 · 1 rosette",
+        "3 pears at their best, in 2 days",
+        "On Wednesday the cook took 2 bananas, all at their best, and paid 25 coins.",
+      ]
+    tab.reload()
+  }
+
+  tab.click(take_it)
+  expect card(tab)[2..4] == ["3 pears for Friday 11:00", "Ribbons still to tie: 3 pears"]
+  expect tab.count(css(".report")) == 0 and coins(tab) == "179"
+}
+
+test "the card says that a bagged banana will be late, until a gap is opened beside it" {
+  set_time_limit(5m)
+  tab = open_first_order([(2, 10), (2, 11)])
+  expect card(tab)[4].starts_with("It won't be filled.")
+  expect findings(tab) == ["banana 2,10 at its best", "banana 2,11 not yet at its best"]
+  go_to(tab, 3, 11)
+  press_all(tab, ["4", "x"])
+  wait(250ms)
+  expect card(tab)[4].starts_with("It will be filled.")
+  expect findings(tab) == ["banana 2,10 at its best", "banana 2,11 at its best"]
+}
+
+test "the card foresees a theft, and afterward has that ribbon still to tie" {
+  set_time_limit(5m)
+  var visit = visit_with_ribbons([at(2, 8), at(2, 9)])
+  foreseen: List<Text> = ["banana 2,8 past its best", "banana 2,9 stolen"]
+  expect findings(open_first_order([(2, 8), (2, 9)])) == foreseen
+
+  play_until(edit visit, day + 21 * hour + 4)
+  tab = open_running(visit)
+  expect findings(tab) == foreseen and card(tab)[3] == "Ribbons still to tie: none"
+  play_to(tab, "Tuesday", "Tuesday 21:50")
+  expect findings(tab) == [foreseen[0]] and card(tab)[3] == "Ribbons still to tie: 1 banana"
+}
+
+test "after a miss the same order is offered, and the card says why until it's taken" {
+  (trays, purse, why) = each<(List<Tray>, Text, Text)>(
+    ([at(2, 10), at(2, 11)], "166", "Not yet at its best: 1 banana."),
+    ([at(2, 8), at(2, 9)], "168", "Not there with a ribbon: 1 banana. Past its best: 1 banana."),
+  )
+  var visit = visit_with_ribbons(trays)
+  play_until(edit visit, wednesday_at_11 + 12 * hour)
+  tab = open_with(text_of(visit))
+  expect card(tab) == first_offer + ["On Wednesday the cook took nothing. {why}"]
+  expect coins(tab) == purse
+  tab.click(take_it)
+  expect tab.count(css(".report")) == 0
+}
+
+test "an order can't be taken with 9 coins, and with 10 it leaves none" {
+  tab = open_with(with_value(text_of(Session()), "market.coins", "9"))
+  expect tab.is_disabled(take_it) and card(tab)[3] == "It can't be taken with fewer than 10 coins."
+  tab.store(:local, storage_key, with_value(text_of(Session()), "market.coins", "10"))
+  tab.reload()
+  expect card(tab) == first_offer
+  tab.click(take_it)
+  expect coins(tab) == "0"
+}
+
+test "a kept stall with three ribbons for order 1 can't be read" {
+  tab = open_with(
+    with_value(text_of(first_order_at(0)), "market.stall.trays.59.has_ribbon", "true")
+  )
+  expect tab.is_visible(is_unreadable) and card(tab) == first_offer
+}
+
+test "a stall from before the cook opens as it was, with its fruit's times and order 1 on offer" {
+  tab = open_with(before_the_cook)
+  expect tab.is_visible("Tuesday 13:30") and not tab.is_visible(is_unreadable)
+  expect tab.texts(css(".takings dd")) == ["120", "2", "3"] and card(tab) == first_offer
+  go_to(tab, 2, 10)
+  expect caption(tab).contains("ripe for Wednesday · at its best from Wednesday")
+}
+
+test "the fifth rosette wins, the stall plays on with no offer, and a fresh start clears it all" {
+  set_time_limit(5m)
+  var visit = last_order_taken()
+  play_until(edit visit, fourth_friday_at_11 - 1)
+  tab = open_running(visit)
+  expect coins(tab) == "34"
+  play_to(tab, "Friday", "Friday 11:00")
+  won = card(tab)
+  expect coins(tab) == "134" and won[0].ends_with("Won on day 26, with 2 missed.")
+  tab.reload()
+  expect card(tab) == won and not tab.is_visible(take_it)
+  expect tab.texts(css(".morning b"))[0] == "Friday"
+  play_to(tab, "Friday 13", "Friday 14:00")
+  expect card(tab) == won and tab.texts(css(".morning b"))[0] == "Saturday feast"
+
+  for button in each(["Start again", "Reset it"], ["Start empty", "Empty it"]) { tab.click(button) }
+  expect card(tab) == first_offer
+}
+
+test "at 1280 by 760, the fullest card and the four mornings show without scrolling" {
+  set_time_limit(5m)
+  var visit = last_order_taken()
+
+  // Bagged apart, the pears and oranges get the longest finding, and these columns have the longest
+  // numbers.
+  for tray, apart in [9, 11, 22, 33, 35, 46, 57, 59] {
+    visit.exchange(tray, apart)
+    visit.set_cover(apart, :bag)
+  }
+
+  tab = open_blank_tab()
+  tab.resize(1280, 760)
+  tab.store(:local, storage_key, text_of(visit))
+  tab.visit("/")
+  tab.set_storage_full(true)
+  tab.click("The stallholder helps")
+  tab.scroll_by(css(".chalkboard"), 0.0, -1000.0)
+  expect tab.count(css(".alert")) == 2 and findings(tab).size == 8
+  expect findings(tab).count(text => text.ends_with("not yet at its best")) == 4
+  (top, last) = (tab.bounding_box(css("h1")), tab.bounding_box(css(".morning:last-of-type")))
+  expect top.y > 0.0 and last.y + last.height < 753.0
+  expect not tab.overflows_horizontally(css(".chalkboard"))
 }

@@ -7,7 +7,7 @@ import ./keys
 action ask_to_start_again() {
   skip if running
 
-  detail = "The fruit and the takings go. You get the opening stall and 40 coins, early on Monday."
+  detail = "The fruit, the takings and the rosettes go. You get the opening stall and 40 coins, early on Monday."
   if await dialog.confirm(
     "Start again with the opening stall?",
     detail: detail,
@@ -21,7 +21,7 @@ action ask_to_start_empty() {
   skip if running
 
   detail =
-    "The fruit and the takings go. You get 60 coins, and the clock waits until you press Play."
+    "The fruit, the takings and the rosettes go. You get 60 coins, and the clock waits until you press Play."
   if await dialog.confirm("Start with an empty stall?", detail: detail, accept: "Empty it") {
     game.start_empty()
   }
@@ -66,6 +66,18 @@ view Help(on.close) {
     <p>
       "At noon and at nine, the monkey takes the fruit that lies in the thickest gas, out of those "
       "that he can reach without crossing a bag or a gap."
+    </p>
+    <p>
+      "The cook has five special orders, and you win by filling them all. Taking one costs 10 coins, "
+      "and he comes for it at 11:00 on the day that its card gives. Mark his fruit with the Ribbon "
+      "tool, which ties and unties only on green fruit, and on no more than he wants. Customers and "
+      "the stallholder leave ribboned fruit alone, but the monkey doesn't."
+    </p>
+    <p>
+      "If it's all ribboned and at its best when he comes, he pays, and you get a rosette. If not, "
+      "he takes nothing, the ribbons come off, and the order is offered again. The card says what "
+      "he'll find if nobody touches the stall, by row and column from the top left. Point at a "
+      "fruit to see when it will come to its best."
     </p>
     <p>"The stallholder leaves any tray that you've touched alone for three days."</p>
     <p>"Your stall is kept in this browser. With two tabs open, it's the one that changed last."</p>
