@@ -1,15 +1,19 @@
 // The cook's orders on the page. A tab with no GPU has a clock that stands still.
-import test_tabs { BrowserTab, css, open_blank_tab, open_tab, wait }
+import shading { vec2 }
+import test_tabs { BrowserTab, TestColor, css, open_blank_tab, open_tab, wait }
 import ./game { storage_key }
 import ./kept {
   before_the_cook, first_order_at, fourth_friday_at_11, last_order_taken, play_until, text_of,
   visit_with_ribbons, with_value,
 }
-import ./looking { open_unseen }
+import ./looking {
+  brightness, color, colors_along, drag, is_yellow, look_after, open_stall, open_unseen, shows_near,
+}
 import ./reload { coins, is_unreadable, open_with, press_all }
 import ./rules/calendar { day, hour }
 import ./rules/cook { at, wednesday_at_11 }
 import ./rules/grid { Tray }
+import ./scene/camera { center_of }
 import ./session { Session }
 
 with test_tabs
@@ -247,4 +251,74 @@ test "at 1280 by 760, the fullest card and the four mornings show without scroll
   (top, last) = (tab.bounding_box(css("h1")), tab.bounding_box(css(".morning:last-of-type")))
   expect top.y > 0.0 and last.y + last.height < 753.0
   expect not tab.overflows_horizontally(css(".chalkboard"))
+}
+
+// ## The picture
+
+fn is_violet(seen: TestColor) -> Bool { seen.b > seen.g + 60 and seen.r > seen.g + 40 }
+
+fn shows_ribbon(tab: BrowserTab, tray: Tray) -> Bool {
+  shows_near(tab, center_of(tray) - vec2(0.18, 0.2), 0.07, is_violet)
+}
+
+fn rosettes_shown(tab: BrowserTab) -> Int {
+  [3.1, 4.55, 6, 7.45, 8.9].count(x => shows_near(tab, vec2(F32(x), -2.26), 0.25, is_violet))
+}
+
+fn shows_cook(tab: BrowserTab) -> Bool { brightness(color(tab, 12.4, 6.2)) > 220 }
+
+fn look_at(tab: BrowserTab, visit: Session) {
+  tab.store(:local, storage_key, text_of(visit))
+  tab.reload()
+  look_after(tab, 0s)
+}
+
+test "a ribbon that's tied with the pointer shows under any cover, and goes with its fruit" {
+  set_time_limit(5m)
+  tab = open_stall()
+  for button in ["Pause", take_it, "Ribbon"] { tab.click(button) }
+  drag(tab, at(2, 10), at(2, 12))
+  tab.click("Cloth")
+  drag(tab, at(2, 10), at(2, 10))
+  look_after(tab, 1s)
+  expect [9, 10, 11, 12].map(column => shows_ribbon(tab, at(2, column)))
+    == [false, true, true, false]
+
+  tab.click("Move")
+  drag(tab, at(2, 10), at(5, 12))
+  look_after(tab, 1s)
+  expect shows_ribbon(tab, at(5, 12)) and not shows_ribbon(tab, at(2, 10))
+}
+
+test "the cook is seen at the stall, and leaves with the bananas and a rosette on the awning" {
+  set_time_limit(5m)
+  (tab, basket) = (open_stall(), vec2(12.4, 7.48))
+  tab.click("Pause")
+  expect not shows_cook(tab)
+  look_at(tab, first_order_at(wednesday_at_11 - 1))
+  expect shows_cook(tab) and rosettes_shown(tab) == 0 and shows_ribbon(tab, at(5, 10))
+  tab.click("Play")
+  wait(600ms)
+  tab.click("Pause")
+  look_after(tab, 2s)
+  expect shows_cook(tab) and rosettes_shown(tab) == 1 and not shows_ribbon(tab, at(5, 10))
+  expect shows_near(tab, basket, 0.1, is_yellow)
+}
+
+test "a win has five rosettes and confetti, and a fresh start has neither" {
+  set_time_limit(5m)
+  var visit = last_order_taken()
+  play_until(edit visit, fourth_friday_at_11)
+  tab = open_stall()
+  tab.click("Pause")
+  look_at(tab, visit)
+  expect rosettes_shown(tab) == 5 and shows_confetti(tab)
+  for button in ["Start empty", "Empty it"] { tab.click(button) }
+  look_after(tab, 1s)
+  expect rosettes_shown(tab) == 0 and not shows_confetti(tab)
+}
+
+// The lower trays are empty, and so dark.
+fn shows_confetti(tab: BrowserTab) -> Bool {
+  colors_along(tab, vec2(0.2, 2.5), vec2(11.8, 5.5), 200).any(seen => brightness(seen) > 170)
 }

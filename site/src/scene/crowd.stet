@@ -1,9 +1,12 @@
-// The customers in the picture. They have no state, since the time alone says where each one is.
+// The customers and the cook in the picture. They have no state, since the time alone says where
+// each one is.
 import shading { mix, saturate, sin, smoothstep, vec2 }
+import ../rules/calendar
 import ../rules/customers { Customer }
+import ../rules/fruit { Fruit }
 import ../rules/market { Market }
 import ./bubble { Bubble }
-import ./person { Outfit, Person }
+import ./person { Outfit, Person, cooks_whites }
 import ./produce { Place }
 
 // Each one stands at the counter from this many ticks before their turn until this many after it.
@@ -23,25 +26,40 @@ pub fn Crowd.new(market: Market, part_of_tick: F32) -> Crowd {
   var crowd = Crowd {}
   for place, customer in market.customers {
     since_turn = F32(market.time - customer.turn) + part_of_tick
-    person = figure_of(customer, place, Outfit(market.date() * 7 + place), since_turn)
+    is_pleased = customer.basket.size == customer.wanted
+    person = figure_of(place % 4, Outfit(market.date() * 7 + place), since_turn, is_pleased)
     crowd.people.push(person)
-    crowd.purchases.extend(in_basket(customer, person))
+    crowd.purchases.extend(in_basket(customer.basket, person))
     if -early < since_turn < lingering {
       crowd.bubbles.push(bubble_for(customer, person, since_turn))
     }
   }
 
+  // The cook may still be leaving when his next order is taken.
+  if market.cook.last_call is some(call) {
+    crowd.add_cook(market, part_of_tick, call.time, if call.is_filled() { call.found } else { [] })
+  }
+
+  if market.cook.due is some(due) { crowd.add_cook(market, part_of_tick, due, []) }
   crowd
 }
 
-// They come from the right, stop at one of four places, and go on to the left.
-fn figure_of(customer: Customer, place: Int, outfit: Outfit, since_turn: F32) -> Person {
+fn Crowd.add_cook(edit self, market: Market, part_of_tick: F32, turn: Size, basket: [Fruit]) {
+  if calendar.date_of(turn) != market.date() { return }
+  since_turn = F32(market.time - turn) + part_of_tick
+  person = figure_of(4, cooks_whites, since_turn, not basket.is_empty())
+  @people.push(person)
+  @purchases.extend(in_basket(basket, person))
+}
+
+// They come from the right, stop at one of five places, of which the last is the cook's, and go on
+// to the left.
+fn figure_of(place: Int, outfit: Outfit, since_turn: F32, is_pleased: Bool) -> Person {
   walked = (min(since_turn + early, 0) + max(since_turn - lingering, 0)) * distance_per_tick
   walking = saturate(walked.abs() * 2)
   served = smoothstep(0, 0.6, since_turn)
-  is_pleased = customer.basket.size == customer.wanted
   Person {
-    at: vec2(0.8 + F32(place % 4) * 2.9 - walked, 8.3 + walking * 0.12),
+    at: vec2(0.8 + F32(place) * 2.9 - walked, 8.3 + walking * 0.12),
     outfit,
     stride: sin(walked * 4.5) * walking,
     gaze: mix(0.5, -1, walking),
@@ -50,11 +68,12 @@ fn figure_of(customer: Customer, place: Int, outfit: Outfit, since_turn: F32) ->
   }
 }
 
-fn in_basket(customer: Customer, person: Person) -> List<Place> {
-  middle = F32(customer.basket.size - 1) / 2
-  List.filled_by(customer.basket.size, k => Place {
-    fruit: customer.basket[k],
-    at: person.basket() + vec2((F32(k) - middle) * 0.23, -0.08),
+fn in_basket(basket: [Fruit], person: Person) -> List<Place> {
+  middle = F32(basket.size - 1) / 2
+  spacing = min(0.23, 0.8 / F32(basket.size))
+  List.filled_by(basket.size, k => Place {
+    fruit: basket[k],
+    at: person.basket() + vec2((F32(k) - middle) * spacing, -0.08),
     size: 0.52,
   })
 }

@@ -16,10 +16,18 @@ const linen = srgb(0xfff4e0)
 const dark = srgb(0x35242c)
 const rosy = srgb(0xf0605a)
 
-pub type Headwear = nothing | bun | curls | straw_hat | beret
+pub type Headwear = nothing | bun | curls | straw_hat | beret | toque
 pub data Outfit { skin: Rgb, hair: Rgb, coat: Rgb, trim: Rgb, headwear: Headwear }
 
-// Numbers that are next to each other give different coats and hats.
+pub const cooks_whites = Outfit {
+  skin: skins[1],
+  hair: hairs[0],
+  coat: linen,
+  trim: srgb(0xc95cf0),
+  headwear: :toque,
+}
+
+// Numbers that are next to each other give different coats and hats, but never the cook's.
 pub fn Outfit.new(number: Size) -> Outfit {
   Outfit {
     skin: skins[(random(number) * 4).to_int_clamped(0, 3)],
@@ -108,6 +116,7 @@ fn Person.paint_head(self, edit paint: Paint, at: Vec2) {
   @paint_face(edit paint, mirrored(at - vec2(@gaze * 0.07, 0.03)))
   if @outfit.headwear == :straw_hat { paint_hat(edit paint, at, @outfit.trim) }
   if @outfit.headwear == :beret { paint_beret(edit paint, at, @outfit.trim) }
+  if @outfit.headwear == :toque { paint_toque(edit paint, mirrored(at)) }
 }
 
 fn Person.paint_face(self, edit paint: Paint, at: Vec2) {
@@ -132,4 +141,9 @@ fn paint_beret(edit paint: Paint, at: Vec2, dye: Rgb) {
   tilted = turned(at - vec2(0.05, -0.25), 0.2)
   stalk = stroke(tilted, Vec2.zero(), vec2(0, -0.17), 0.02)
   paint.outline(melt(oval(tilted, Vec2.zero(), vec2(0.35, 0.13)), stalk, 0.03), dye)
+}
+
+fn paint_toque(edit paint: Paint, at: Vec2) {
+  paint.outline(min(circle(at, 0, -0.53, 0.17), circle(at, 0.2, -0.47, 0.15)), linen)
+  paint.outline(box(at, vec2(0, -0.28), vec2(0.26, 0.1), 0.03), linen * 0.9)
 }

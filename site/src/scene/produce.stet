@@ -7,6 +7,7 @@ import ./fruit_art { Look }
 import ./paint { Paint }
 import ./setting { Figure, Setting }
 import ./shapes { turned }
+import ./trimmings { Trimming, bow_on }
 
 // Green fruit comes from here, and fruit that's thrown out goes back.
 const basket = vec2(-1.4, 7.2)
@@ -88,6 +89,11 @@ fn Piece.fly_toward(edit self, goal: Vec2, size: F32, share: F32) {
   @at = @at.mix(goal - vec2(0, distance * 0.3), share)
   @size = mix(@size, size, share)
   @tilt = (@look.seed - 50) * 0.005 + (goal.x - @at.x) * 0.5
+}
+
+// The ribbons on these fruits, wherever each has got to.
+pub fn Produce.bows_on(self, ribboned: [Fruit]) -> List<Trimming> {
+  ribboned.filter_map(fruit => @pieces.get(fruit.id).map(piece => bow_on(piece.at, piece.size)))
 }
 
 pub fn Produce.settled(self) -> List<Piece> { @pieces.values().filter(piece => piece.is_settled) }

@@ -19,6 +19,7 @@ import ./setting { Figure, Setting }
 import ./street
 import ./thief { Thief }
 import ./trays
+import ./trimmings { Trimming }
 
 pub type Scene {
   setting: Setting,
@@ -29,6 +30,7 @@ pub type Scene {
   thief: Thief,
   crowd: Crowd,
   rings: List<Ring> = [],
+  trimmings: List<Trimming> = [],
 }
 
 pub fn Scene.new(visit: Session) -> Scene {
@@ -60,6 +62,9 @@ pub fn Scene.follow(edit self, visit: Session, hand: Hand, marked_date: Size?, s
   @crowd.people.insert(0, keeper.figure_in(visit))
   @fruit.follow(@places(visit, hand), seconds)
   @rings = ring.all_for(visit, hand.tray(), marked_date)
+  @trimmings = trimmings.rosettes(market)
+    + @fruit.bows_on(market.stall.ribboned())
+    + trimmings.confetti(market, @setting.seconds)
 }
 
 // Where each fruit belongs at this moment.
@@ -90,6 +95,7 @@ pub fn Scene.draw(self, canvas: HTMLCanvasElement) {
     draw_all(edit pass, @crowd.people.sorted_by(person => person.at.y), setting)
     draw_all(edit pass, @crowd.bubbles, setting)
     draw_all(edit pass, @fruit.loose(), setting)
+    draw_all(edit pass, @trimmings, setting)
   })
 }
 
