@@ -39,6 +39,11 @@ claim never uses Stall.tick except [Market.tick, opening_market]
 claim never uses Air.release except [Stall.tick]
 claim never uses Air.carry except [drift.drift]
 
+// Nothing goes round the rules for ribbons, and only the player ties one or takes an order.
+claim never uses Stall.set_ribbon except [Market.set_ribbon, Cook.tick]
+claim never uses Market.set_ribbon except [Hand.touch]
+claim never uses Market.take_order except [game.take_order]
+
 // The player throws fruit out only through the hand, whose claims say which.
 claim never uses Session.throw_out except [Hand.release, Hand.throw_out, Hand.touch]
 

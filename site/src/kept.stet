@@ -62,7 +62,7 @@ fn has_possible_counts(market: Market) -> Bool {
     and market.cook.misses <= days
 }
 
-// A taken order was taken by today, and no sooner than the day of his last call.
+// A taken order isn't overdue. It was taken by today, and no sooner than the day of his last call.
 fn has_possible_cook(market: Market) -> Bool {
   record = market.cook
   is_past_possible = match record.last_call {
@@ -72,6 +72,7 @@ fn has_possible_cook(market: Market) -> Bool {
 
   (some(due), some(taken)) = (record.due, date_taken(record)) else return is_past_possible
   is_past_possible
+    and market.time < due
     and calendar.time_of_day(due) == calling_time
     and calendar.date_of(record.last_call?.time else 0) <= taken <= market.date()
 }

@@ -86,7 +86,8 @@ test "a stall that was kept straight after a move comes back with that move in i
   tab = open_with(text_of(visit))
   press_all(tab, ["down", "down", "down"])
   for _ in 0..10 { tab.press("right") }
-  expect tab.texts(css(".caption")) == ["Pear, green · ripe for Tuesday · at its best from Monday 23:20 · gas 0"]
+  expect tab.texts(css(".caption"))
+    == ["Pear, green · ripe for Tuesday · at its best from Monday 23:20 · gas 0"]
 }
 
 test "a line says that the stall is back, until the clock is started or the stall is replaced" {

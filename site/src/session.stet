@@ -124,6 +124,15 @@ fn Session.tick(edit self) {
     }
   }
 
+  // A ribboned fruit stays in its tray, under the same cover, and no other gets a ribbon.
+  claim every tray: Tray {
+    if @market.stall.has_ribbon(tray) {
+      earlier.has_ribbon(tray)
+        and @market.stall.trays[tray]?.id == earlier.trays[tray]?.id
+        and @market.stall.covers[tray] == earlier.covers[tray]
+    }
+  }
+
   @market.tick()
   @is_stallholder_busy = @has_help and @stallholder.work(edit @market, @forecast) is not none
 

@@ -9,7 +9,7 @@ pub table Drawing | color: Literal | body: Str                                  
   cloth           | "#9cc2f2"      | "M3 4Q12 6 21 4Q20 12 22 20Q12 18 2 20Q4 12 3 4Z" | "M9 6V18M15 6V18M4 10H20M4 15H20"
   bag             | "#d9a866"      | "M5 2L8.5 4L12 2L15.5 4L19 2L20 22H4Z"            | "M6 8H18M9 13H15V18H9Z"
   gap             | "#8fd8f0"      | "M3 3H21V21H3Z"                                   | "M3 7.5H21M3 12H21M3 16.5H21"
-  ribbon | "#c95cf0" | "M12 9L4 3Q0 9 4 14L10 12L5 21L9 20L10 23L12 14L14 23L15 20L19 21L14 12L20 14Q24 9 20 3Z" | "M10 8H14V12H10Z"
+  ribbon          | "#c95cf0"      | "M12 9L4 3Q0 9 4 14L10 12L5 21L9 20L10 23L12 14L14 23L15 20L19 21L14 12L20 14Q24 9 20 3Z" | "M10 8H14V12H10Z"
   arrows          | "#f6f0df"      | "M12 1L16 6H13V11H18V8L23 12L18 16V13H13V18H16L12 23L8 18H11V13H6V16L1 12L6 8V11H11V6H8Z" | ""
 }
 

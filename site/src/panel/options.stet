@@ -20,8 +20,7 @@ action ask_to_start_again() {
 action ask_to_start_empty() {
   skip if running
 
-  detail =
-    "The fruit, the takings and the rosettes go. You get 60 coins, and the clock waits until you press Play."
+  detail = "The fruit, the takings and the rosettes go. You get 60 coins, and the clock waits until you press Play."
   if await dialog.confirm("Start with an empty stall?", detail: detail, accept: "Empty it") {
     game.start_empty()
   }

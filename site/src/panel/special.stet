@@ -16,7 +16,11 @@ pub view SpecialCard() {
         <b>"Cook's order {Int(special) + 1}"</b>
         <small>"pays {special.pay} · {@record.rosettes.with_noun("rosette", "rosettes")}"</small>
       </header>
-      if @record.due is some(due) { <Plan special={special} due={due}/> } else { <Offer special={special}/> }
+      if @record.due is some(due) {
+        <Plan special={special} due={due}/>
+      } else {
+        <Offer special={special}/>
+      }
     } else if @record.last_call is some(call) {
       <p class="won" role="status">
         <b>"All five rosettes!"</b>
@@ -38,7 +42,9 @@ view Offer(special: Special) {
       "Take for {cook.fee} coins"
     </button>
   </div>
-  if @is_too_dear { <p class="short">"It can't be taken with fewer than {cook.fee} coins."</p> }
+  if @is_too_dear {
+    <p class="short">"It can't be taken with fewer than {cook.fee} coins."</p>
+  }
 }
 
 view Plan(special: Special, due: Size) {
@@ -89,7 +95,10 @@ fn report_of(call: Call) -> Text {
   }
 
   faults = [
-    ("Not there with a ribbon", amounts(kind => Int(call.special.wants(kind)) - call.count_of(kind))),
+    (
+      "Not there with a ribbon",
+      amounts(kind => Int(call.special.wants(kind)) - call.count_of(kind)),
+    ),
     ("Not yet at its best", amounts_found(call, :early)),
     ("Past its best", amounts_found(call, :late)),
   ].filter_map(((fault, which)) => " {fault}: {try which}.")
@@ -97,5 +106,7 @@ fn report_of(call: Call) -> Text {
 }
 
 fn amounts_found(call: Call, finding: Finding) -> Text? {
-  amounts(kind => call.found.count(fruit => fruit.kind == kind and finding_at(fruit.stage()) == finding))
+  amounts(
+    kind => call.found.count(fruit => fruit.kind == kind and finding_at(fruit.stage()) == finding)
+  )
 }

@@ -16,7 +16,7 @@ pub table Choice | label: Str | tool: Tool      | drawing: Drawing {
   pear           | "Pear"     | :fruit(:pear)   | :pear
   apple          | "Apple"    | :fruit(:apple)  | :apple
   orange         | "Orange"   | :fruit(:orange) | :orange
-  ribbon | "Ribbon" | :ribbon | :ribbon
+  ribbon         | "Ribbon"   | :ribbon         | :ribbon
 }
 
 table hint(choice: Choice) -> Str {
@@ -87,7 +87,9 @@ fn describe(tray: Tray, visit: Session) -> Text {
     none => " · misses the next four mornings"
   }
 
-  best = visit.forecast.best_time(fruit).map(time => " · at its best from {calendar.day_and_time(time)}") else ""
+  best = visit.forecast.best_time(fruit)
+      .map(time => " · at its best from {calendar.day_and_time(time)}")
+    else ""
   ribbon = if fruit.has_ribbon { ", ribboned" } else { "" }
   "{choice_of(:fruit(fruit.kind)).label}, {fruit.stage().label}{ribbon}{outlook}{best} · {gas}"
 }

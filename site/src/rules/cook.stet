@@ -115,6 +115,23 @@ pub fn Cook.tick(edit self, edit stall: Stall, time: Size) -> Size {
     }
   }
 
+  claim identical(stall.air, old stall.air)
+    and stall.covers == old stall.covers
+    and stall.next_id == old stall.next_id
+  claim if comes {
+    every kind: Kind { stall.ribbons_on(kind) == 0 }
+  } else {
+    identical(stall, old stall) and self == old self
+  }
+
+  // What leaves the stall is in his basket.
+  claim stall.fruit_count() + @bought() == old stall.fruit_count() + old @bought()
+  claim every tray: Tray {
+    if (old stall).trays[tray] is some(fruit) and stall.trays[tray] is none {
+      @basket_at(time).has(fruit)
+    }
+  }
+
   claim @rosettes == old @rosettes + Int(is_filled) and result == @paid() - old @paid()
   claim @misses == old @misses + Int(comes and not is_filled)
   claim @due == if comes { none } else { old @due }
@@ -123,17 +140,57 @@ pub fn Cook.tick(edit self, edit stall: Stall, time: Size) -> Size {
   if @due != time { return 0 }
   call = Call { special, time, found: stall.ribboned() }
   is_sold = call.is_filled()
-  for tray in 0..grid.tray_count {
-    if not stall.has_ribbon(tray) { continue }
-    if is_sold { _ = stall.remove(tray) } else { stall.set_ribbon(tray, false) }
-  }
-
+  prove is_sold == is_filled
+  clear_ribbons(edit stall, is_sold)
   (@due, @last_call) = (none, call)
   if is_sold { @rosettes += 1 } else { @misses += 1 }
   if is_sold { special.pay } else { 0 }
 }
 
+// The ribbons go with their fruit if that's sold, and otherwise come off it.
+fn clear_ribbons(edit stall: Stall, is_sold: Bool) {
+  claim identical(stall.air, old stall.air)
+    and stall.covers == old stall.covers
+    and stall.next_id == old stall.next_id
+  claim every tray: Tray {
+    stall.trays[tray] == cleared((old stall).trays[tray], is_sold)
+  }
+
+  claim every kind: Kind { stall.ribbons_on(kind) == 0 }
+  claim stall.fruit_count()
+    == old stall.fruit_count() - (if is_sold { old stall.ribbon_count() } else { 0 })
+
+  for tray in 0..grid.tray_count {
+    invariant identical(stall.air, old stall.air)
+      and stall.covers == old stall.covers
+      and stall.next_id == old stall.next_id
+    invariant every other: Tray {
+      stall.trays[other]
+        == if other < tray {
+          cleared((old stall).trays[other], is_sold)
+        } else {
+          (old stall).trays[other]
+        }
+    }
+
+    invariant if is_sold {
+      stall.fruit_count() - stall.ribbon_count()
+        == old stall.fruit_count() - old stall.ribbon_count()
+    } else {
+      stall.fruit_count() == old stall.fruit_count()
+    }
+
+    if not stall.has_ribbon(tray) { continue }
+    if is_sold { _ = stall.remove(tray) } else { stall.set_ribbon(tray, false) }
+  }
+}
+
 // ## What the claims mean
+
+spec fn cleared(held: Fruit?, is_sold: Bool) -> Fruit? {
+  fruit = try held
+  if fruit.has_ribbon and is_sold { none } else { fruit.with_ribbon(false) }
+}
 
 // All that he has ever paid, which is each filled order's price, once.
 pub spec fn Cook.paid(self) -> Int {

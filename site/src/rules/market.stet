@@ -26,8 +26,7 @@ pub type Market {
 }
   // There are ribbons only while an order is taken, and on no more of a kind than it wants.
   claim every kind in Kind.all { @stall.ribbons_on(kind) <= @cook.wants(kind) }
-  // The cook's time never goes by without him.
-  claim if @cook.due is some(due) { @time < due }
+  // Only `take_order` sets the cook a time, and only a tick brings it.
   claim every pub method except [tick, take_order] { @cook.due == old @cook.due }
   claim every customer in @customers { customer.is_fairly_served() }
   // Only a tick moves the clock, the gas, the monkey or the customers, or brings the cook.
@@ -38,6 +37,8 @@ pub type Market {
 pub Market is Json
 
 pub fn Market.new(take stall: Stall, time: Size = 0, coins: Size = 40) -> Market {
+  require every kind in Kind.all { stall.ribbons_on(kind) == 0 }
+
   Market { stall, monkey: Monkey(), customers: customers_on(calendar.date_of(time)), time, coins }
 }
 
@@ -75,6 +76,33 @@ pub fn Market.tick(edit self) {
       + (if is_midnight { 0 } else { old @sold() })
   claim @coins - @takings() - (@cook.paid() - old @cook.paid())
     == if is_midnight { max(old @coins, least_coins) } else { old @coins - old @takings() }
+
+  // An order is filled just when it's due, with all that it wants ribboned and at its best.
+  spec is_due = old @cook.due == old @time + 1
+  spec is_filled = is_due
+    and (every kind: Kind { earlier.ribbons_on(kind) == old @cook.wants(kind) })
+    and every tray: Tray {
+      if earlier.trays[tray] is some(was) and was.has_ribbon {
+        560 <= was.after_tick(earlier.air.gas[tray]).ripeness() < 740
+      }
+    }
+
+  claim @cook.rosettes == old @cook.rosettes + Int(is_filled)
+  claim @cook.misses == old @cook.misses + Int(is_due and not is_filled)
+  claim @cook.due == if is_due { none } else { old @cook.due }
+
+  // He then takes every ribboned fruit. Until he comes, only the monkey gets one, and none is
+  // untied.
+  claim every tray: Tray {
+    if is_filled and earlier.has_ribbon(tray) { @stall.trays[tray] is none }
+  }
+
+  claim every tray: Tray {
+    if earlier.trays[tray] is some(was) and not is_due {
+      @stall.has_ribbon(tray) == was.has_ribbon
+        or (@monkey.errand is :fleeing(loot) and loot.id == was.id)
+    }
+  }
 
   // The day's orders come at midnight, and stand until the next.
   claim have_same_orders(

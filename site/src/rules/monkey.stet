@@ -1,7 +1,7 @@
 // The monkey, who comes down from the beam twice a day and follows his nose.
 import json { Json }
 import ./calendar { hour }
-import ./fruit { Fruit }
+import ./fruit { Fruit, Kind }
 import ./grid { Tray }
 import ./routes { Spot, is_reachable, routes_from, spot_of }
 import ./stall { Stall }
@@ -123,6 +123,7 @@ pub fn Monkey.tick(edit self, edit stall: Stall, time: Size) {
   // The fruit that leaves the stall is the one in his paws, and is counted as stolen.
   claim stall.is_remainder_of(old stall)
   claim stall.fruit_count() + @thefts == old stall.fruit_count() + old @thefts
+  claim every kind: Kind { stall.ribbons_on(kind) <= old stall.ribbons_on(kind) }
   claim every tray: Tray {
     if (old stall).trays[tray] is some(fruit) and stall.trays[tray] is none {
       @errand == :fleeing(fruit) and @spot == spot_of(tray) and @thefts == old @thefts + 1

@@ -101,7 +101,8 @@ pub spec fn Stall.is_alike_at(self, tray: Tray, other: Stall) -> Bool {
 
 pub spec fn Stall.differs_only_in_ribbons(self, other: Stall) -> Bool {
   @covers == other.covers and every tray: Tray {
-    @trays[tray].map(fruit => fruit.with_ribbon(false)) == other.trays[tray].map(fruit => fruit.with_ribbon(false))
+    @trays[tray].map(fruit => fruit.with_ribbon(false))
+      == other.trays[tray].map(fruit => fruit.with_ribbon(false))
   }
 }
 
@@ -110,6 +111,10 @@ pub spec fn Stall.holds(self, fruit: Fruit) -> Bool {
 }
 
 pub spec fn Stall.fruit_count(self) -> Int { @trays.count(held => held is not none) }
+
+pub spec fn Stall.ribbon_count(self) -> Int {
+  @ribbons_on(:banana) + @ribbons_on(:pear) + @ribbons_on(:apple) + @ribbons_on(:orange)
+}
 
 pub fn Stall.new() -> Stall {
   Stall {
@@ -127,11 +132,25 @@ pub fn Stall.has_ribbon(self, tray: Tray) -> Bool { is_ribboned(@trays[tray]) }
 fn is_ribboned(held: Fruit?) -> Bool { held is some(fruit) and fruit.has_ribbon }
 
 pub fn Stall.ribboned(self) -> List<Fruit> {
-  @trays.filter_map(held => held).filter(fruit => fruit.has_ribbon)
+  claim every kind: Kind {
+    result.count(fruit => fruit.kind == kind) == @ribbons_on(kind)
+  }
+
+  claim every fruit in result { fruit.has_ribbon and @holds(fruit) }
+  claim every tray: Tray {
+    if @trays[tray] is some(fruit) and fruit.has_ribbon { result.has(fruit) }
+  }
+
+  var pieces = List<Fruit>()
+  for held in @trays {
+    if held is some(fruit) and fruit.has_ribbon { pieces.push(fruit) }
+  }
+
+  pieces
 }
 
 pub fn Stall.ribbons_on(self, kind: Kind) -> Int {
-  @trays.count(held => held is some(fruit) and fruit.has_ribbon and fruit.kind == kind)
+  @trays.count(held => is_ribboned(held) and held?.kind == kind)
 }
 
 // Lays out a green fruit, and returns false if the tray has no room for one.
@@ -199,6 +218,8 @@ pub fn Stall.tick(edit self, breeze: Breeze) {
   claim every tray: Tray {
     @trays[tray] == (old @trays)[tray].map(fruit => fruit.after_tick((old @air.gas)[tray]))
   }
+
+  claim every kind: Kind { @ribbons_on(kind) == old @ribbons_on(kind) }
 
   // The gas that's counted as released is exactly what the fruit gave off.
   claim @air.released == old @air.released + @trays.sum(gas_from)

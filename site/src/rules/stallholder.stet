@@ -49,6 +49,9 @@ pub fn Stallholder.work(edit self, edit market: Market, forecast: Forecast) -> C
   claim market.stall.has_aged_from(old market.stall, 0)
   claim keeps_sound_fruit(old market.stall, market.stall)
 
+  // She takes none of the cook's orders.
+  claim market.cook == old market.cook
+
   // She doesn't touch a tray that's the player's, or move fruit into one.
   claim every tray: Tray {
     if @hands_off_until[tray] > market.time { market.stall.is_alike_at(tray, old market.stall) }
@@ -66,6 +69,11 @@ pub fn Stallholder.work(edit self, edit market: Market, forecast: Forecast) -> C
     .filter(tray => @hands_off_until[tray] <= market.time and not market.stall.has_ribbon(tray))
   var chores = hers.filter_map(tray => Chore { tray, job: try tend(tray, market.stall, forecast) })
   if chores.is_empty() { chores = @restock(hers, market.stall) }
+  prove every chore in chores {
+    every tray: Tray {
+      if touches(chore, tray) { not market.stall.has_ribbon(tray) }
+    }
+  }
 
   for chore in chores {
     invariant identical(market, old market)
@@ -78,6 +86,15 @@ pub fn Stallholder.work(edit self, edit market: Market, forecast: Forecast) -> C
 
 fn carry_out(chore: Chore, edit market: Market) -> Bool {
   claim result or identical(market, old market)
+  claim market.cook == old market.cook
+  claim if every tray: Tray {
+    not touches(chore, tray) or not old market.stall.has_ribbon(tray)
+  } {
+    every tray: Tray {
+      market.stall.has_ribbon(tray) == old market.stall.has_ribbon(tray)
+    }
+  }
+
   claim market.is_same_moment_as(old market)
   claim market.stall.has_aged_from(old market.stall, 0)
   claim if wastes_nothing(chore, old market.stall) {

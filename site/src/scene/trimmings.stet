@@ -57,7 +57,8 @@ pub Trimming is Figure {
     match @shape {
       :bow => paint_bow(edit paint, mirrored(local), @color)
       :rosette => paint_rosette(edit paint, mirrored(local), @color)
-      :confetto => paint.fill(oval(local, Vec2.zero(), vec2(1, 0.45 + 0.3 * sin(@tilt * 2))), @color)
+      :confetto =>
+        paint.fill(oval(local, Vec2.zero(), vec2(1, 0.45 + 0.3 * sin(@tilt * 2))), @color)
     }
 
     setting.lit(paint, at)
