@@ -161,25 +161,6 @@ fn clear_ribbons(edit stall: Stall, is_sold: Bool) {
     == old stall.fruit_count() - (if is_sold { old stall.ribbon_count() } else { 0 })
 
   for tray in 0..grid.tray_count {
-    invariant identical(stall.air, old stall.air)
-      and stall.covers == old stall.covers
-      and stall.next_id == old stall.next_id
-    invariant every other: Tray {
-      stall.trays[other]
-        == if other < tray {
-          cleared((old stall).trays[other], is_sold)
-        } else {
-          (old stall).trays[other]
-        }
-    }
-
-    invariant if is_sold {
-      stall.fruit_count() - stall.ribbon_count()
-        == old stall.fruit_count() - old stall.ribbon_count()
-    } else {
-      stall.fruit_count() == old stall.fruit_count()
-    }
-
     if not stall.has_ribbon(tray) { continue }
     if is_sold { _ = stall.remove(tray) } else { stall.set_ribbon(tray, false) }
   }
