@@ -369,8 +369,10 @@ pub fn stall_with_counts(count: Int) -> Text {
 
 test "a stall whose counts are the largest allowed plays on, and one that could overflow is refused" {
   var visit = session_in(stall_with_counts(largest_count)) else panic("it's in range")
-  play_until(edit visit, 2 * day)
-  expect visit.market.coins > largest_count
+  visit.take_order()
+  expect visit.set_ribbon(at(2, 10), true) is none
+  play_until(edit visit, wednesday_at_11)
+  expect visit.market.coins > largest_count and visit.market.cook.misses == 1
 
   expect session_in(stall_with_counts(1 << 56)) is none
   expect session_in(with_value(text_of(Session()), "market.time", "{1 << 56}")) is none
