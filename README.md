@@ -56,7 +56,7 @@ These are **proved**, of site/src/rules, of the session and the hand that run th
 - **Every unit of gas released is in the stall or has blown away.** What's counted as released is exactly what the fruit gave off, each in its own tray, and arranging the stall changes no gas.
 - **Gas goes only to the next tray or out of the stall,** once a tick, in that day's breeze. No tray is asked for more than it holds. The breeze pushes gas only downwind, and never into a bag or out from under a bag or a cloth. The harder it blows, the larger the share that it takes from a gap or a bare tray.
 - **Fruit never becomes less ripe,** whether time passes or it's moved or covered. Each tick of the clock ages every fruit exactly once.
-- **Each piece responds only to its own age and exposure.** Two of a kind that match in both are equally ripe, and give off the same gas. A tick changes a fruit according to the gas in its own tray, and nothing else changes it, but for its ribbon. So ribbons make no difference to the ripening, the gas or the monkey's pick.
+- **Each piece responds only to its own age and exposure.** Two of a kind that match in both are equally ripe, and give off the same gas. A tick changes a fruit according to the gas in its own tray, and nothing else changes it, but for its ribbon. A ribbon makes no difference to its ripeness or its gas.
 - **A fruit leaves only by being sold, stolen or thrown out.** The customers, the cook and the monkey gain just as many as the stall loses to them. Moving fruit between trays, setting a cloth or a bag, or tying a ribbon, loses and replaces none. The Move tool loses only a fruit that's dropped off the display, and Backspace only the one in hand, or with an empty hand the one that's pointed at. A press acts only on the tray that's pointed at, a gap or a new fruit clears only its own tray, and pointing without a stroke changes nothing.
 - **The monkey picks the reachable fruit with the strongest scent,** and takes no other. A fruit's scent is the gas in its tray. It's reachable if it isn't in a bag, and any route of hops leads there from where he is without crossing a bag or a gap. His search misses no such route, and he makes only such hops. On the way, he's after a fruit that was the strongest within the last hour, and he gives up only when nothing is in reach. He sets out at noon and at nine, or as soon after as he has finished the last raid. Only one raid can be kept waiting.
 - **Customers are sold only ripe fruit** of the kind that they asked for, and no more than they asked for. They pay its price for each. None ever gets a ribboned fruit, and nobody is refused at their turn while the stall has what they want without a ribbon.

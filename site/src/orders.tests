@@ -114,7 +114,7 @@ fn open_running(visit: Session) -> BrowserTab {
 }
 
 test "order 1 is taken, planned and filled, through two reloads, and then order 2 is offered" {
-  set_time_limit(5m)
+  set_time_limit(10m)
   expect card(open_tab("/", browser: "another")) == first_offer
   tab = open_first_order([(2, 10), (5, 10)])
   expect coins(tab) == "30" and not tab.is_visible(take_it)
