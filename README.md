@@ -39,6 +39,23 @@ The cook has five special orders, which the chalkboard offers one at a time. Fil
 - **A fruit's best time** is given if it's still to come, by the fourth morning's noon or by his visit if that's later.
 - **After the fifth rosette,** confetti falls for the rest of the day, and the chalkboard says on which day it was won and how many orders were missed. The first Monday is day 1. The stall plays on, with no more offers.
 
+## Undo
+
+**Undo**, beside the tools, takes back your last move, and so do Z, Ctrl+Z and Cmd+Z. It's free, and returns any coins that the move cost. Pressing again goes further back, up to the last 20 moves. A held key undoes only one, and there's no redo.
+
+- **A move** is one whole stroke from press to lift, one drop of a fruit, one use of a tool by X, or one Backspace. One that changed nothing isn't counted. The tool, the pace and the stallholder's switch aren't moves.
+- **With a fruit in hand,** Undo only puts that back in its tray. In the middle of a stroke, it ends the stroke and takes back all of it so far.
+- **The mornings, the cook's card and the captions follow.** The stallholder keeps off the move's trays only for as long as she would have without it.
+- **Taking the cook's order can't be undone,** nor can any move before it.
+- **Undo never turns the clock back.** It works while the clock runs, but the gas, the sales and the thefts stand, and no fruit becomes less ripe. One that was thrown out comes back older by the time that it was away, in which it took in no gas and gave off none.
+- **A move is taken back whole, or not at all.** So it can't be, and nor can those before it, if:
+  - a fruit that it laid, moved or ribboned has since left that tray, or the stallholder has changed what it would put back;
+  - it tied or untied a ribbon on a fruit that's no longer green, or it would tie, untie or bring back a ribbon after the cook has been;
+  - it cost coins, and the purse has since been made up at midnight, so that a refund would be a gain.
+- **When there's nothing that it can take back,** the button is disabled and the keys do nothing. An undo is kept like any move, but the list of moves isn't, so a reload or a fresh start begins with nothing to undo.
+
+**An open question for the owner:** should a move stay undoable for as long as it does here? The request for Undo doesn't say what happens once the clock has moved, and a slip is most often made while it runs, so there's no time limit. But a player can then get back the coin for a bag that has done its work, or throw a fruit out until the monkey has gone. That never gives back more than the move took.
+
 ## Coming back
 
 - **The stall is kept in the browser,** with no Save button. A reload or a later visit finds it at the tick where it was left, with every move made, and it goes on exactly as it would have. No time passes while the page is closed. A fruit that was being dragged is in its old tray. The tool and the marked morning aren't kept.
