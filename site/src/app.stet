@@ -33,6 +33,7 @@ claim never uses Stall.remove except [
   Monkey.tick,
   Stallholder.work,
   Session.throw_out,
+  Market.take_back,
 ]
 
 claim never uses Stall.tick except [Market.tick, opening_market]
@@ -41,7 +42,7 @@ claim never uses Air.carry except [drift.drift]
 
 // Nothing goes round the rules for ribbons, and only the player ties one or takes an order.
 claim never uses Stall.set_ribbon except [Market.set_ribbon, Cook.tick]
-claim never uses Market.set_ribbon except [Hand.touch]
+claim never uses Market.set_ribbon except [Hand.touch, Market.take_back]
 claim never uses Market.take_order except [game.take_order]
 
 // The player throws fruit out only through the hand, whose claims say which.

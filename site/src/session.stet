@@ -11,6 +11,7 @@ import ./rules/market { Market }
 import ./rules/opening { opening_market }
 import ./rules/stall { Stall }
 import ./rules/stallholder { Stallholder }
+import ./rules/step { Glimpse, Step }
 
 // `part_of_tick` runs from 0 to 1 between one tick and the next.
 pub type Session {
@@ -22,8 +23,9 @@ pub type Session {
   pub readonly stallholder: Stallholder,
   is_forecast_stale: Bool = false,
 }
-  // Whatever happens, every fruit ages with the clock, and none becomes less ripe.
-  claim every method {
+  // Whatever happens, every fruit ages with the clock, and none becomes less ripe. `take_back`
+  // has its own claim, since it may bring one back.
+  claim every method except [take_back] {
     @market.stall.has_aged_from(old @market.stall, @market.time - old @market.time)
   }
   // The player's moves take no time, and leave the gas, the monkey, the customers and the cook's
@@ -34,15 +36,15 @@ pub type Session {
     @market.cook.due == old @market.cook.due or @is_forecast_stale
   }
   // A tray that the player changes is theirs for three days, and the forecast is to be made again.
-  claim every pub method except [pass] {
+  claim every pub method except [pass, take_back] {
     every tray: Tray {
       @market.stall.is_alike_at(tray, old @market.stall)
         or (@stallholder.hands_off_until[tray] == @market.time + 3 * calendar.day
           and @is_forecast_stale)
     }
   }
-  // Nothing gives one back to the stallholder any sooner.
-  claim every method {
+  // Nothing but an undo gives one back to the stallholder any sooner.
+  claim every method except [take_back] {
     every tray: Tray {
       @stallholder.hands_off_until[tray] >= (old @stallholder.hands_off_until)[tray]
     }
@@ -233,4 +235,46 @@ pub fn Session.set_ribbon(edit self, tray: Tray, has_ribbon: Bool) -> Refusal? {
 fn Session.note_touch(edit self, tray: Tray) {
   @stallholder.leave_alone(tray, @market.time)
   @is_forecast_stale = true
+}
+
+// ## Taking a move back
+
+pub fn Session.glimpse(self, tray: Tray) -> Glimpse {
+  Glimpse {
+    tray,
+    fruit: @market.stall.trays[tray],
+    cover: @market.stall.covers[tray],
+    hands_off_until: @stallholder.hands_off_until[tray],
+    coins: @market.coins,
+    time: @market.time,
+  }
+}
+
+pub fn Session.can_take_back(self, steps: [Step]) -> Bool { rewound(@market, steps) is not none }
+
+// Takes back all the steps of a move, or else none of them and returns false.
+pub fn Session.take_back(edit self, steps: [Step]) -> Bool {
+  claim result or identical(self, old self)
+
+  @market = rewound(copy @market, steps) else return false
+  for step in reverse steps {
+    match step {
+      :changed(was, _) => @stallholder.shorten_wait(was.tray, was.hands_off_until)
+      :exchanged(one, other) => {
+        @stallholder.shorten_wait(one.tray, one.hands_off_until)
+        @stallholder.shorten_wait(other.tray, other.hands_off_until)
+      }
+    }
+  }
+
+  @is_forecast_stale = true
+  true
+}
+
+fn rewound(take market: Market, steps: [Step]) -> Market? {
+  for step in reverse steps {
+    if not market.take_back(step) { return none }
+  }
+
+  market
 }

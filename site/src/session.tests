@@ -122,3 +122,46 @@ test "a ribbon or an order that's refused changes nothing, and claims no tray" {
   visit.take_order()
   expect visit.set_ribbon(at(2, 7), true) == :not_green and visit == before
 }
+
+// ## Taking a move back
+
+fn step_of(edit visit: Session, tray: Tray, act: fn(edit Session)) -> Step {
+  was = visit.glimpse(tray)
+  act(edit visit)
+  :changed(was, visit.glimpse(tray))
+}
+
+test "a gap that's taken back leaves the session as it was" {
+  var visit = Session()
+  step = step_of(edit visit, at(2, 11), (edit it) => it.set_cover(at(2, 11), :gap))
+  expect visit.take_back([step])
+  visit.pass(0.0)
+  expect visit == Session()
+}
+
+test "a fruit comes back older by the time that it was away, and the gas stays as it is" {
+  var visit = Session()
+  banana = copy visit.market.stall.trays[at(2, 7)] else panic("the row is full")
+  step = step_of(edit visit, at(2, 7), (edit it) => it.throw_out(at(2, 7)))
+  pass_ticks(edit visit, 50)
+  before = copy visit.market
+  expect visit.take_back([step])
+  var trays = copy before.stall.trays
+  trays[at(2, 7)] = Fruit { ..banana, age: banana.age + 50 }
+  expect visit.market.stall.trays == trays
+  expect visit.market.stall.air == before.stall.air and visit.market.coins == before.coins
+}
+
+test "no step of a move is taken back if one of them can't be" {
+  var visit = Session()
+  exchange = Step.exchanged(visit.glimpse(1), visit.glimpse(2))
+  visit.exchange(1, 2)
+  bag = step_of(edit visit, 71, (edit it) => it.set_cover(71, :bag))
+  pass_ticks(edit visit, 2 * hour)
+
+  // One of the two apples has been sold.
+  expect visit.market.stall.trays[2] is none and visit.can_take_back([bag])
+  before = copy visit
+  expect not visit.can_take_back([exchange, bag])
+  expect not visit.take_back([exchange, bag]) and visit == before
+}

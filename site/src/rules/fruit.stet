@@ -64,6 +64,13 @@ pub fn Fruit.after_tick(self, gas: Size) -> Fruit {
   Fruit { ..self, age: @age + 1, exposure: @exposure + min(gas, largest_dose) }
 }
 
+// The same fruit after some ticks out of the stall, where there's no gas.
+pub fn Fruit.after_absence(self, ticks: Size) -> Fruit {
+  claim result.has_aged_from(self, ticks) and result.has_ribbon == @has_ribbon
+
+  Fruit { ..self, age: @age + ticks }
+}
+
 // Whether this is the `earlier` fruit, one tick older, with one dose of this much gas.
 pub spec fn Fruit.is_tick_after(self, earlier: Fruit, gas: Size) -> Bool {
   @id == earlier.id

@@ -10,6 +10,7 @@ import ./grid { Tray }
 import ./monkey { Monkey, is_within_reach }
 import ./routes { can_hop, spot_of }
 import ./stall { Stall }
+import ./step { Glimpse, Step }
 
 // The grower makes the purse up to this at midnight, so nobody is left with no way to go on.
 const least_coins = 8
@@ -31,8 +32,9 @@ pub type Market {
   claim every customer in @customers { customer.is_fairly_served() }
   // Only a tick moves the clock, the gas, the monkey or the customers, or brings the cook.
   claim every pub method except [tick] { @is_same_moment_as(old self) }
-  // Every fruit ages with the clock, and none becomes less ripe.
-  claim every pub method { @stall.has_aged_from(old @stall, @time - old @time) }
+  // Every fruit ages with the clock, and none becomes less ripe. `take_back` has its own claim,
+  // since it may bring one back.
+  claim every pub method except [take_back] { @stall.has_aged_from(old @stall, @time - old @time) }
 
 pub Market is Json
 
@@ -255,6 +257,42 @@ pub fn Market.set_ribbon(edit self, tray: Tray, has_ribbon: Bool) -> Refusal? {
 
 pub fn Market.exchange(edit self, one: Tray, other: Tray) { @stall.exchange(one, other) }
 pub fn Market.throw_out(edit self, tray: Tray) { _ = @stall.remove(tray) }
+
+// Takes back one of the player's steps, and returns what it cost. If too much has happened since,
+// this returns false and may have done part of it, so it's for a copy of the market.
+pub fn Market.take_back(edit self, step: Step) -> Bool {
+  @coins += step.cost()
+  match step {
+    :changed(was, now) => @change_back(was, now)
+    :exchanged(one, other) => {
+      if not (@holds_at(one.tray, other.fruit) and @holds_at(other.tray, one.fruit)) { return false }
+      if @stall.covers[one.tray] == :gap or @stall.covers[other.tray] == :gap { return false }
+      @exchange(one.tray, other.tray)
+      true
+    }
+  }
+}
+
+fn Market.change_back(edit self, was: Glimpse, now: Glimpse) -> Bool {
+  tray = was.tray
+  if @stall.covers[tray] != now.cover { return false }
+
+  // A cover comes off whatever has become of the fruit under it.
+  if was.fruit == now.fruit { return was.cover == now.cover or @stall.set_cover(tray, was.cover) }
+  if not @holds_at(tray, now.fruit) { return false }
+  if was.fruit is some(fruit) and fruit.id == now.fruit?.id {
+    return @set_ribbon(tray, fruit.has_ribbon) is none
+  }
+
+  @throw_out(tray)
+  _ = @stall.set_cover(tray, was.cover)
+  fruit = was.fruit else return true
+  if fruit.has_ribbon and @stall.ribbons_on(fruit.kind) >= @cook.wants(fruit.kind) { return false }
+  @stall.put_back(tray, fruit.after_absence(@time - was.time))
+}
+
+// Whether the tray has that very fruit, however it has ripened since, or is empty as it was.
+fn Market.holds_at(self, tray: Tray, held: Fruit?) -> Bool { @stall.trays[tray]?.id == held?.id }
 
 // ## What the claims mean
 

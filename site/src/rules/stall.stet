@@ -28,9 +28,11 @@ pub type Stall {
   // with its fruit. What `set_ribbon` changes is in its own claim.
   claim every method except [tick, set_ribbon] { none_has_changed(old @trays, @trays) }
   claim every method except [tick] { identical(@air, old @air) }
-  // A fruit leaves only by `remove`, which hands it to the caller, and comes only by `lay`.
+  // A fruit leaves only by `remove`, which hands it to the caller, and comes only by `lay` or
+  // `put_back`.
   claim every method except [remove] { has_all_of(@trays, old @trays) }
-  claim every method except [lay] { has_all_of(old @trays, @trays) and @next_id == old @next_id }
+  claim every method except [lay, put_back] { has_all_of(old @trays, @trays) }
+  claim every method except [lay] { @next_id == old @next_id }
   claim every method except [set_cover] { @covers == old @covers }
 
 pub Stall is Json
@@ -179,6 +181,20 @@ pub fn Stall.remove(edit self, tray: Tray) -> Fruit? {
   claim @fruit_count() == old @fruit_count() - Int(result is not none)
 
   @trays[tray].take()
+}
+
+// Puts in a fruit that was removed. This returns false if there's no room, or it's here already.
+pub fn Stall.put_back(edit self, tray: Tray, fruit: Fruit) -> Bool {
+  require fruit.id < @next_id
+  claim if result {
+    (old @trays)[tray] is none and @trays == (old @trays).with_item_at(tray, fruit)
+  } else {
+    identical(self, old self)
+  }
+
+  if not @has_room(tray) or @trays.any(held => held?.id == fruit.id) { return false }
+  @trays[tray] = fruit
+  true
 }
 
 // Exchanges what two trays hold, unless one of them is a gap.

@@ -42,6 +42,14 @@ pub fn Stallholder.leave_alone(edit self, tray: Tray, now: Size) {
   @hands_off_until[tray] = now + 3 * calendar.day
 }
 
+// When a move is undone, she keeps off its tray only for as long as she would have without it.
+pub fn Stallholder.shorten_wait(edit self, tray: Tray, until: Size) {
+  require until <= @hands_off_until[tray]
+  claim @hands_off_until == (old @hands_off_until).with_item_at(tray, until)
+
+  @hands_off_until[tray] = until
+}
+
 // Does her most pressing chore, if she has one. She works from closing time until late evening.
 pub fn Stallholder.work(edit self, edit market: Market, forecast: Forecast) -> Chore? {
   claim @hands_off_until == old @hands_off_until
