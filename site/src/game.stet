@@ -53,18 +53,18 @@ fn keep() {
 
 pub fn dismiss_find() { @found = :nothing }
 
-fn run_clock(edit running: Session, at: Pace, seconds: F64) {
+fn run_clock(edit running: Session, edit player: Hand, at: Pace, seconds: F64) {
   // Pause stops the clock, however long the frame was.
   claim if at == :paused and seconds.is_finite() and old running.part_of_tick < 1.0 {
     identical(running.market, old running.market)
       and running.part_of_tick == old running.part_of_tick
   }
 
-  running.pass(seconds * at.factor)
+  player.wait(edit running, seconds * at.factor)
 }
 
 pub fn pass(seconds: F64) {
-  run_clock(edit @visit, @pace, seconds)
+  run_clock(edit @visit, edit @hand, @pace, seconds)
   if not @visit.forecast.mornings.any(morning => morning.date == @marked_date) {
     @marked_date = none
   }
@@ -87,12 +87,7 @@ pub fn withdraw() { @hand.withdraw() }
 pub fn step(side: Side) { @hand.step(side) }
 pub fn tap() { @hand.tap(edit @visit) }
 pub fn throw_out() { @hand.throw_out(edit @visit) }
-
-pub fn take_order() {
-  @visit.take_order()
-  @hand.forget_refusal()
-}
-
+pub fn take_order() { @hand.take_order(edit @visit) }
 pub fn set_help(has_help: Bool) { @visit.has_help = has_help }
 
 pub fn start_again() {
@@ -102,6 +97,7 @@ pub fn start_again() {
 
 pub fn start_empty() {
   @hand.choose(:fruit(:banana))
+  @hand.forget_moves()
   start(Session.empty(), :paused)
 }
 

@@ -1,9 +1,12 @@
 // The player's hand: the tool that it holds, and what a press and a drag do with it.
 import shading { Vec2, floor }
+import ./history { History }
 import ./rules/cook { Refusal }
 import ./rules/drift { Cover }
 import ./rules/fruit { Kind }
 import ./rules/grid { Side, Tray }
+import ./rules/market { least_coins }
+import ./rules/step { Step }
 import ./scene/camera { tray_under }
 import ./session { Session }
 
@@ -25,6 +28,7 @@ pub type Hand {
   pub readonly at: Vec2? = none,
   pub readonly refusal: Refusal? = none,
   stroke: Stroke = :idle,
+  history: History = History(),
 }
   // A stroke is always made by the tool in hand.
   claim match @stroke {
@@ -54,7 +58,7 @@ fn Hand.is_sweeping(self) -> Bool {
 }
 
 pub fn Hand.choose(edit self, tool: Tool) { (@tool, @stroke, @refusal) = (tool, :idle, none) }
-pub fn Hand.forget_refusal(edit self) { @refusal = none }
+pub fn Hand.forget_moves(edit self) { @history = History() }
 
 // Ends any stroke without dropping what it carries.
 pub fn Hand.withdraw(edit self) { (@at, @stroke) = (none, :idle) }
@@ -76,6 +80,7 @@ pub fn Hand.press(edit self, edit visit: Session) {
 
   tray = @tray() else return
   @refusal = none
+  @history.begin_move()
   @stroke = match @tool {
     :move => if visit.market.stall.trays[tray] is some(fruit) { :carrying(fruit.id) } else { :idle }
     :cover(cover) if visit.market.stall.covers[tray] == cover => :uncovering(cover)
@@ -143,7 +148,17 @@ pub fn Hand.release(edit self, edit visit: Session) {
 
   :carrying(id) = replace(edit @stroke, :idle) else return
   from = tray_holding(id, visit) else return
-  if @tray() is some(to) { visit.exchange(from, to) } else { visit.throw_out(from) }
+  to = @tray() else return @discard(from, edit visit)
+  @history.begin_move()
+  @history.note(:exchanged(visit.glimpse(from), visit.glimpse(to)))
+  visit.exchange(from, to)
+}
+
+fn Hand.discard(edit self, tray: Tray, edit visit: Session) {
+  was = visit.glimpse(tray)
+  visit.throw_out(tray)
+  @history.begin_move()
+  @history.note(:changed(was, visit.glimpse(tray)))
 }
 
 // A fruit may have been moved, sold or stolen since it was picked up.
@@ -152,7 +167,7 @@ fn tray_holding(id: Size, visit: Session) -> Tray? {
 }
 
 fn Hand.touch(edit self, tray: Tray, edit visit: Session) {
-  claim identical(self, Hand { ..old self, refusal: @refusal })
+  claim identical(self, Hand { ..old self, refusal: @refusal, history: @history })
   claim if @tool == :ribbon {
     visit.market.stall.differs_only_in_ribbons(old visit.market.stall)
   }
@@ -163,6 +178,7 @@ fn Hand.touch(edit self, tray: Tray, edit visit: Session) {
     other == tray or visit.market.stall.is_alike_at(other, old visit.market.stall)
   }
 
+  was = visit.glimpse(tray)
   match @stroke {
     :laying(kind) => visit.lay(tray, kind)
     :covering(cover) => visit.set_cover(tray, cover)
@@ -176,6 +192,9 @@ fn Hand.touch(edit self, tray: Tray, edit visit: Session) {
     }
     :idle | :carrying(_) => {}
   }
+
+  now = visit.glimpse(tray)
+  if now != was { @history.note(:changed(was, now)) }
 }
 
 // ## The keyboard
@@ -206,5 +225,33 @@ pub fn Hand.throw_out(edit self, edit visit: Session) {
 
   target = if @carried() is some(id) { tray_holding(id, visit) } else { @tray() }
   @stroke = :idle
-  if target is some(tray) { visit.throw_out(tray) }
+  if target is some(tray) { @discard(tray, edit visit) }
+}
+
+// ## Undo, and what puts a move beyond it
+
+fn Hand.has_fruit(self, visit: Session) -> Bool {
+  @carried() is some(id) and tray_holding(id, visit) is not none
+}
+
+pub fn Hand.can_undo(self, visit: Session) -> Bool { @has_fruit(visit) or @history.can_undo(visit) }
+
+// A fruit in hand is in its tray already, for the rules, so ending the stroke puts it back.
+pub fn Hand.undo(edit self, edit visit: Session) {
+  if @has_fruit(visit) or @history.undo(edit visit) { (@stroke, @refusal) = (:idle, none) }
+}
+
+pub fn Hand.take_order(edit self, edit visit: Session) {
+  due = copy visit.market.cook.due
+  visit.take_order()
+  if visit.market.cook.due != due { @history.note_order() }
+  @refusal = none
+}
+
+// Lets a frame's time pass. No coin changes hands in the hour before midnight, which is longer than
+// any frame, so the purse that the grower finds is the one that the frame began with.
+pub fn Hand.wait(edit self, edit visit: Session, seconds: F64) {
+  (date, is_poor) = (visit.market.date(), visit.market.coins < least_coins)
+  visit.pass(seconds)
+  if is_poor and visit.market.date() > date { @history.note_top_up() }
 }

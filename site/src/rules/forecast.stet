@@ -78,14 +78,15 @@ fn Forecast.note_best(edit self, market: Market) {
 }
 
 // Makes it again, for the same market later on. Once the stall has opened, running ahead can't find
-// what has ripened for this morning already, so that's kept.
+// what has ripened for this morning already, so that's kept, even for a fruit that has been thrown
+// out, since Undo may bring it back.
 pub fn Forecast.renew(edit self, market: Market) {
   earlier = replace(edit self, Forecast(market))
   if not (opening_time <= market.time_of_day() < closing_time) { return }
-  for fruit in market.stall.trays.filter_map(held => held) {
-    if fruit.stage() is not :green | :turning and earlier.ripe_date(fruit) == market.date() {
-      @ripe_dates[fruit.id] = market.date()
-    }
+  for id, date in earlier.ripe_dates {
+    is_unripe =
+      market.stall.trays.any(held => held?.id == id and held?.stage() is :green | :turning)
+    if date == market.date() and not is_unripe { @ripe_dates[id] = date }
   }
 }
 

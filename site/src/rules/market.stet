@@ -13,7 +13,7 @@ import ./stall { Stall }
 import ./step { Glimpse, Step }
 
 // The grower makes the purse up to this at midnight, so nobody is left with no way to go on.
-const least_coins = 8
+pub const least_coins = 8
 
 // `streak` counts the mornings in a row on which every order was filled.
 pub type Market {
