@@ -57,9 +57,11 @@ main { display: grid; grid-template: 100dvh / minmax(0, 1fr) 330px; color: var(-
 .chalkboard .alert { display: flex; flex: none; justify-content: space-between; align-items: center; padding: 3px 9px; font-size: 13px; }
 
 .tools { display: grid; grid-template-columns: repeat(5, 1fr); gap: 4px; }
-.tools button:last-child { grid-area: 1 / 5 / 3; align-content: center; height: auto; }
+.tools button:nth-last-child(2) { grid-area: 1 / 5; }
 .tools button { display: grid; justify-items: center; gap: 0; padding: 5px 0 2px; border-radius: 8px; font-size: 12px; background: var(--smudge); }
 .tools button[aria-pressed=true] { box-shadow: inset 0 0 0 2px var(--gold); color: var(--gold); }
+.tools .undo { background: none; box-shadow: inset 0 0 0 1px var(--faint-chalk); }
+.tools .undo:disabled { opacity: 0.4; }
 .tools .emblem { width: 23px; height: 23px; }
 .hint { flex: none; min-height: 2lh; font: italic 13px/1.35 var(--font-sans); }
 .hint .refusal { color: var(--rose); }
@@ -88,7 +90,7 @@ main { display: grid; grid-template: 100dvh / minmax(0, 1fr) 330px; color: var(-
   border-radius: 8px;
   background: var(--smudge);
 }
-.morning:hover, .tools button:hover { background: rgb(255 255 255 / 12%); }
+.morning:hover, .tools button:enabled:hover { background: rgb(255 255 255 / 12%); }
 .morning[aria-pressed=true] { box-shadow: inset 0 0 0 2px var(--mint); }
 .morning > b { grid-column: span 2; text-align: start; }
 .morning > small { grid-column: span 2; text-align: end; }

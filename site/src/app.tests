@@ -210,6 +210,7 @@ test "the help opens and closes" {
   tab.click("How to play")
   expect tab.has_text(css("dialog"), "Use the tool")
   expect tab.has_text(css("dialog"), "The cook has five special orders")
+  expect tab.has_text(css("dialog"), "Undo takes back your last move")
   tab.click("Back to the stall")
   expect tab.count(css("dialog")) == 0
 }

@@ -5,10 +5,13 @@ import ./panel/keys
 
 with test_tabs
 
-fn hold(tab: BrowserTab, key: Str, repeats: Int) {
-  tab.key_down(key)
-  for _ in 0..repeats { tab.key_repeat(key) }
-  tab.key_up(key)
+// In a chord such as "mod+z", it's the last key that repeats.
+fn hold(tab: BrowserTab, chord: Str, repeats: Int) {
+  spelled = chord.replace("mod", "ctrl")
+  held = spelled.split('+').list()
+  for key in held { tab.key_down(key) }
+  for _ in 0..repeats { tab.key_repeat(held[held.size - 1]) }
+  for key in reverse held { tab.key_up(key) }
 }
 
 test "holding X for a second buys one bag" {
@@ -46,4 +49,17 @@ test "a held arrow goes on from tray to tray" {
   tab = open_tab("/")
   hold(tab, "right", 6)
   expect tab.has_text(css(".caption"), "Open gap")
+}
+
+test "Z, Ctrl+Z and Cmd+Z each undo one move, even if held, and the usual keys for redo do nothing" {
+  tab = open_tab("/")
+  tab.press("3")
+  for _ in 0..5 {
+    for key in ["right", "x"] { tab.press(key) }
+  }
+
+  for key in ["ctrl+shift+z", "ctrl+y"] { tab.press(key) }
+  expect tab.texts(css(".takings dd"))[0] == "35"
+  hold(tab, each("z", "ctrl+z", "meta+z"), 30)
+  expect tab.texts(css(".takings dd"))[0] == "36"
 }

@@ -19,7 +19,7 @@ import ./session { Session }
 with test_tabs
 
 // Points at a tray with the arrow keys, counting from 1 at the top left.
-fn go_to(tab: BrowserTab, row: Int, column: Int) {
+pub fn go_to(tab: BrowserTab, row: Int, column: Int) {
   for (key, count) in [("up", 6), ("left", 11), ("down", row - 1), ("right", column - 1)] {
     for _ in 0..count { tab.press(key) }
   }
@@ -30,8 +30,8 @@ fn use_ribbon(tab: BrowserTab, row: Int, column: Int) {
   press_all(tab, ["9", "x"])
 }
 
-fn caption(tab: BrowserTab) -> Text { tab.texts(css(".caption"))[0] }
-fn refusals(tab: BrowserTab) -> List<Text> { tab.texts(css(".refusal")) }
+pub fn caption(tab: BrowserTab) -> Text { tab.texts(css(".caption"))[0] }
+pub fn refusals(tab: BrowserTab) -> List<Text> { tab.texts(css(".refusal")) }
 
 test "pointing at a fruit says when it will be at its best, unless the monkey takes it first" {
   tab = open_tab("/")
@@ -75,10 +75,10 @@ test "a ribbon can be untied at 23:40, but not once its banana is turning" {
 
 // ## The card
 
-const take_it = "Take for 10 coins"
+pub const take_it = "Take for 10 coins"
 
-fn card(tab: BrowserTab) -> List<Text> { tab.texts(css(".special header > *, .special p")) }
-fn findings(tab: BrowserTab) -> List<Text> { tab.texts(css(".findings li")) }
+pub fn card(tab: BrowserTab) -> List<Text> { tab.texts(css(".special header > *, .special p")) }
+pub fn findings(tab: BrowserTab) -> List<Text> { tab.texts(css(".findings li")) }
 
 const first_offer: List<Text> = [
   "Cook's order 1",
@@ -96,7 +96,7 @@ fn open_first_order(trays: [(Int, Int)]) -> BrowserTab {
 }
 
 // The last hours go at the ordinary pace, at which no frame is as long as a daytime tick.
-fn play_to(tab: BrowserTab, nearly: Str, time: Str) {
+pub fn play_to(tab: BrowserTab, nearly: Str, time: Str) {
   tab.click("Fast")
   while not tab.has_text(css("[role=timer]"), nearly) { wait(250ms) }
   tab.click("Play")
@@ -250,6 +250,7 @@ test "at 1280 by 760, the fullest card and the four mornings show without scroll
   expect findings(tab).count(text => text.ends_with("not yet at its best")) == 4
   (top, last) = (tab.bounding_box(css("h1")), tab.bounding_box(css(".morning:last-of-type")))
   expect top.y > 0.0 and last.y + last.height < 753.0
+  expect top.y < tab.bounding_box("Undo").y < last.y
   expect not tab.overflows_horizontally(css(".chalkboard"))
 }
 

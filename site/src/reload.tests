@@ -20,12 +20,12 @@ fn kept_text(tab: BrowserTab) -> Text {
   tab.stored(:local, storage_key) else panic("nothing is kept")
 }
 
-fn kept_visit(tab: BrowserTab) -> Session {
+pub fn kept_visit(tab: BrowserTab) -> Session {
   session_in(kept_text(tab)) else panic("it's unreadable")
 }
 
 pub fn coins(tab: BrowserTab) -> Text { tab.texts(css(".takings dd"))[0] }
-fn is_at(tab: BrowserTab, pace: Str) -> Bool { tab.attribute(pace, "aria-pressed") == "true" }
+pub fn is_at(tab: BrowserTab, pace: Str) -> Bool { tab.attribute(pace, "aria-pressed") == "true" }
 
 pub fn press_all(tab: BrowserTab, keys: [Str]) {
   for key in keys { tab.press(key) }

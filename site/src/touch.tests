@@ -106,3 +106,17 @@ test "a thumb that rests on the street doesn't throw out the fruit that a finger
   tab.finger_up()
   expect contents(tab, [2, 62]) == ["Orange", "Apple"]
 }
+
+test "Undo is among the tools, and takes back a finger's whole stroke" {
+  set_time_limit(5m)
+  tab = open_phone()
+  (undo, orange) = (tab.bounding_box("Undo"), tab.bounding_box("Orange"))
+  expect undo.y == orange.y and undo.y + undo.height < 800.0
+  tab.tap("Gap")
+  land(tab, center_of(48))
+  slide(tab, center_of(49))
+  tab.finger_up()
+  expect contents(tab, [48, 49]) == ["Open", "Open"]
+  tab.tap("Undo")
+  expect contents(tab, [48, 49]) == ["Banana", "Banana"] and tab.is_disabled("Undo")
+}

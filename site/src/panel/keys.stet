@@ -5,7 +5,7 @@ import ../hand { Tool }
 import ../rules/grid { Side }
 import ./toolbox { Choice }
 
-pub type Action = choose(Tool) | step(Side) | use_tool | throw_out | pause | hurry
+pub type Action = choose(Tool) | step(Side) | use_tool | throw_out | undo | pause | hurry
 
 pub fn commands() -> List<Command<Action>> {
   tools = Choice.all.map(choice => Command {
@@ -21,12 +21,15 @@ pub fn commands() -> List<Command<Action>> {
     Command { id: Action.step(:below), label: "Point down", keys: "down" },
     Command { id: Action.use_tool, label: "Use the tool", keys: "x" },
     Command { id: Action.throw_out, label: "Throw out", keys: "backspace" },
+    Command { id: Action.undo, label: "Undo", keys: "z" },
+    Command { id: Action.undo, label: "Undo", keys: "mod+z" },
     Command { id: Action.pause, label: "Pause or play", keys: "p" },
     Command { id: Action.hurry, label: "Fast or slow", keys: "f" },
   ]
 }
 
-// Only an arrow goes on acting while its key is held, since the others would undo their own work.
+// Only an arrow goes on acting while its key is held, since the others would undo their own work,
+// or too much of the player's.
 pub fn perform(chosen: Action, is_repeat: Bool) {
   if is_repeat and chosen is not :step(_) { return }
   match chosen {
@@ -34,6 +37,7 @@ pub fn perform(chosen: Action, is_repeat: Bool) {
     :step(side) => game.step(side)
     :use_tool => game.tap()
     :throw_out => game.throw_out()
+    :undo => game.undo()
     :pause => game.set_pace(if game.pace == :paused { :normal } else { :paused })
     :hurry => game.set_pace(if game.pace == :fast { :normal } else { :fast })
   }

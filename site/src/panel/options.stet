@@ -78,6 +78,12 @@ view Help(on.close) {
       "he'll find if nobody touches the stall, by row and column from the top left. Point at a "
       "fruit to see when it will come to its best."
     </p>
+    <p>
+      "Undo takes back your last move, such as a whole stroke, and returns its coins. It goes back "
+      "up to 20 moves, but not past taking an order or a reload. With a fruit in hand, it only puts "
+      "that back. It never turns back the clock, so fruit goes on ripening, and it can be too late, "
+      "as when a fruit that you moved has been sold or stolen."
+    </p>
     <p>"The stallholder leaves any tray that you've touched alone for three days."</p>
     <p>"Your stall is kept in this browser. With two tabs open, it's the one that changed last."</p>
     <shortcuts.Sheet commands={keys.commands()}/>

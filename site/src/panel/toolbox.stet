@@ -1,4 +1,5 @@
-// The buttons that choose a tool, and a line about the tray or the tool in hand.
+// The buttons that choose a tool or undo a move, and a line about the tray or the tool in hand.
+import icons { Icon }
 import ../game
 import ../hand { Tool }
 import ../rules/calendar
@@ -47,6 +48,7 @@ fn choice_of(tool: Tool) -> Choice {
 
 pub view Toolbox() {
   live chosen = choice_of(game.hand.tool)
+  live can_undo = game.hand.can_undo(game.visit)
   live is_broke = game.visit.market.coins == 0 and game.hand.tool is :fruit(_) | :cover(:bag)
 
   <div class="tools" role="group" aria-label="Tools">
@@ -56,6 +58,10 @@ pub view Toolbox() {
         {choice.label}
       </button>
     }
+    <button class="plain undo" disabled={not @can_undo} on.click={game.undo()}>
+      <Icon class="emblem" name={icons.undo_2}/>
+      "Undo"
+    </button>
   </div>
   <p class="hint">
     if @is_broke {

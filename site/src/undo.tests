@@ -1,0 +1,201 @@
+// Undo on the page. Each test begins with the opening stall, paused at Monday 06:00.
+import shading { vec2 }
+import test_tabs { BrowserTab, css, wait }
+import ./kept { visit_at }
+import ./looking {
+  drag, is_yellow, look_after, on_canvas, open_stall, open_unseen, point_at_tray, shows_bag,
+  shows_gap, tray_shows,
+}
+import ./orders { caption, card, findings, go_to, play_to, refusals, take_it }
+import ./reload { coins, is_at, kept_visit, press_all }
+import ./rules/calendar { day, hour }
+import ./rules/cook { at }
+import ./rules/grid { Tray }
+import ./rules/stall { Stall }
+import ./session { Session }
+
+with test_tabs
+
+const opening = Session().market.stall
+
+fn open_paused() -> BrowserTab {
+  tab = open_unseen()
+  tab.click("Pause")
+  tab
+}
+
+fn stall_in(tab: BrowserTab) -> Stall { kept_visit(tab).market.stall }
+
+fn press_each(tab: BrowserTab, tool: Str, trays: [Tray]) {
+  tab.click(tool)
+  for tray in trays { drag(tab, tray, tray) }
+}
+
+// The forecast catches up with the next frame.
+fn undo(tab: BrowserTab) {
+  tab.click("Undo")
+  wait(250ms)
+}
+
+// Monday's and Thursday's.
+fn banana_counts(tab: BrowserTab) -> List<Text> {
+  counts = tab.texts(css(".count"))
+  [counts[0], counts[12]]
+}
+
+test "one Undo brings back a row of bananas, and the stall then plays as if it were untouched" {
+  set_time_limit(5m)
+  tab = open_paused()
+  expect tab.is_disabled("Undo") and banana_counts(tab) == ["6/6", "2/6"]
+  tab.click("Gap")
+  drag(tab, at(2, 1), at(2, 12))
+  wait(250ms)
+  expect banana_counts(tab) == ["5/6", "0/6"]
+  undo(tab)
+  expect stall_in(tab) == opening and stall_in(tab).covers[at(2, 11)] == :bag
+  expect banana_counts(tab) == ["6/6", "2/6"] and coins(tab) == "40"
+  expect is_at(tab, "Gap") and is_at(tab, "Pause") and tab.is_disabled("Undo")
+
+  play_to(tab, "Tuesday 11", "Tuesday 13:30")
+  expect tab.texts(css(".takings dd")) == ["120", "2", "3"]
+  (played, untouched) = (kept_visit(tab), visit_at(day + 13 * hour + 3))
+  expect played.market == untouched.market and played.stallholder == untouched.stallholder
+}
+
+test "Z takes off a bag, and Ctrl+Z then takes back a stroke of pears, each with its coins" {
+  set_time_limit(5m)
+  tab = open_paused()
+  tab.click("Pear")
+  drag(tab, at(2, 1), at(2, 4))
+  expect coins(tab) == "36"
+  press_each(tab, "Bag", [at(1, 1)])
+  expect coins(tab) == "35"
+  tab.press("z")
+  expect coins(tab) == "36" and stall_in(tab).covers == opening.covers
+  tab.press("ctrl+z")
+  expect coins(tab) == "40" and stall_in(tab).trays == opening.trays
+  for column in 1..=4 {
+    point_at_tray(tab, at(2, column))
+    expect caption(tab).starts_with("Banana, at its best")
+  }
+}
+
+test "the cook's card follows each Undo, which stops at the taking of his order" {
+  set_time_limit(5m)
+  tab = open_paused()
+  press_each(tab, "Cloth", [at(6, 1)])
+  expect not tab.is_disabled("Undo")
+  tab.click(take_it)
+  expect tab.is_disabled("Undo")
+  press_each(tab, "Ribbon", [at(2, 10), at(2, 11)])
+  press_each(tab, "Gap", [at(3, 11)])
+  wait(250ms)
+  expect card(tab)[4].starts_with("It will be filled.")
+  undo(tab)
+  expect stall_in(tab).trays[at(3, 11)] == opening.trays[at(3, 11)]
+  expect stall_in(tab).covers[at(3, 11)] == :bag
+  expect findings(tab) == ["banana 2,10 at its best", "banana 2,11 not yet at its best"]
+  undo(tab)
+  expect findings(tab) == ["banana 2,10 at its best"]
+  undo(tab)
+  tab.press("z")
+  expect tab.is_disabled("Undo") and stall_in(tab).trays == opening.trays
+  expect card(tab)[2..4] == ["2 bananas for Wednesday 11:00", "Ribbons still to tie: 2 bananas"]
+  expect stall_in(tab).covers[at(6, 1)] == :cloth and coins(tab) == "30"
+}
+
+test "a dropped fruit goes back with its ribbon, and one in hand is only put back" {
+  set_time_limit(5m)
+  tab = open_paused()
+  tab.click(take_it)
+  press_each(tab, "Ribbon", [at(2, 10)])
+  ribboned = stall_in(tab)
+  expect ribboned.has_ribbon(at(2, 10))
+  tab.click("Move")
+  point_at_tray(tab, at(2, 10))
+  tab.pointer_down()
+  (left, top) = on_canvas(tab, vec2(6, 7.5))
+  tab.point_at(css("canvas"), left, top)
+  tab.pointer_up()
+  expect stall_in(tab).trays[at(2, 10)] is none
+  undo(tab)
+  expect stall_in(tab) == ribboned
+  drag(tab, at(2, 10), at(1, 1))
+  expect stall_in(tab).has_ribbon(at(1, 1))
+  undo(tab)
+  expect stall_in(tab) == ribboned
+
+  // If the banana were still in hand, the last X would put it down at (5, 2).
+  go_to(tab, 5, 1)
+  press_all(tab, ["x", "right", "z", "x"])
+  expect stall_in(tab) == ribboned
+}
+
+test "a fruit in hand can be put back by the button, though there's no move to undo" {
+  set_time_limit(5m)
+  tab = open_paused()
+  press_all(tab, ["down", "x", "down"])
+  undo(tab)
+  expect tab.is_disabled("Undo")
+
+  // The keys still work, though the button that had the focus is disabled.
+  press_all(tab, ["3", "x"])
+  expect coins(tab) == "39" and stall_in(tab).trays == opening.trays
+}
+
+test "presses that change nothing aren't counted" {
+  set_time_limit(5m)
+  tab = open_paused()
+  go_to(tab, 1, 2)
+  tab.press("backspace")
+  expect stall_in(tab).trays[at(1, 2)] is none
+  for tool in ["Banana", "Ribbon"] { press_each(tab, tool, [at(2, 10)]) }
+  expect refusals(tab).size == 1
+  press_each(tab, "Move", [at(3, 1)])
+  undo(tab)
+  expect stall_in(tab) == opening and coins(tab) == "40" and tab.is_disabled("Undo")
+}
+
+test "only the last 20 moves can be undone" {
+  set_time_limit(5m)
+  tab = open_paused()
+  trays = List.filled_by(12, k => at(5, k + 1))
+    + [1, 2, 3, 4, 5, 9, 10, 11, 12].map(column => at(4, column))
+  press_each(tab, "Cloth", trays)
+  expect trays.count(tray => stall_in(tab).covers[tray] == :cloth) == 21
+  for _ in 0..20 { tab.click("Undo") }
+  expect trays.filter(tray => stall_in(tab).covers[tray] == :cloth) == [at(5, 1)]
+  expect tab.is_disabled("Undo")
+}
+
+test "an undo is kept, but a reload or a fresh start begins with nothing to undo" {
+  set_time_limit(5m)
+  tab = open_paused()
+  press_each(tab, "Bag", [at(1, 1), at(1, 3)])
+  tab.click("Undo")
+  tab.reload()
+  expect stall_in(tab).covers[..3] == [:bag, :bare, :bare]
+  expect coins(tab) == "39" and tab.is_disabled("Undo")
+
+  // Taking off the bag that's on (2, 11) is a move that could be undone on an empty stall too.
+  press_each(tab, "Bag", [at(1, 3), at(2, 11)])
+  (buttons, purse) = each((["Start empty", "Empty it"], "60"), (["Start again", "Reset it"], "40"))
+  for button in buttons { tab.click(button) }
+  expect coins(tab) == purse and tab.is_disabled("Undo")
+}
+
+test "a slip is undone in the picture while the clock runs, and the pace and the switch stay" {
+  set_time_limit(5m)
+  tab = open_stall()
+  tab.click("Gap")
+  drag(tab, at(2, 1), at(2, 12))
+  tab.click("The stallholder helps")
+  look_after(tab, 1s)
+  expect shows_gap(tab, at(2, 4)) and shows_gap(tab, at(2, 11))
+  tab.click("Undo")
+  expect not tab.is_visible("Monday 06:00") and is_at(tab, "Play")
+  expect not tab.is_checked("The stallholder helps")
+  tab.click("Pause")
+  look_after(tab, 1s)
+  expect tray_shows(tab, at(2, 4), is_yellow) and shows_bag(tab, at(2, 11))
+}
