@@ -4,6 +4,8 @@ import ./hand { Hand, Tool }
 import ./kept { session_in, text_of, with_value }
 import ./rules/calendar { day, hour }
 import ./rules/cook { at, wednesday_at_11 }
+import ./rules/drift { Cover }
+import ./rules/fruit { Fruit }
 import ./rules/grid { Tray }
 import ./scene/camera { center_of }
 
@@ -213,4 +215,146 @@ test "a ripe fruit that's thrown out and brought back in the morning is still do
   player.undo()
   apple = player.visit.market.stall.trays[3] else panic("it has come back")
   expect before.forecast.ripe_date(apple) == 0 and player.visit.forecast.ripe_date(apple) == 0
+}
+
+// ## Any mix of moves and undos
+
+// These few trays have ripe and green fruit, a gap, cloths and bags, so moves often meet there.
+type Row = Int where 1 <= it <= 3
+type Column = Int where 6 <= it <= 11
+data Place { row: Row, column: Column }
+
+fn Place.tray(self) -> Tray { at(@row, @column) }
+
+type Turn =
+  | stroke(Tool, Place, Place)
+  | drop_outside(Place)
+  | use_tool(Tool, Place)
+  | backspace(Place)
+  | take_order
+
+fn Player.play(edit self, turn: Turn) {
+  match turn {
+    :stroke(tool, from, to) => @drag(tool, from.tray(), center_of(to.tray()))
+    :drop_outside(from) => @drag(:move, from.tray(), street)
+    :use_tool(tool, place) => {
+      @hand.choose(tool)
+      @move_to(center_of(place.tray()))
+      @hand.tap(edit @visit)
+      @hand.withdraw()
+    }
+    :backspace(place) => {
+      @move_to(center_of(place.tray()))
+      @hand.throw_out(edit @visit)
+    }
+    :take_order => @take_order()
+  }
+}
+
+fn arrangement(visit: Session) -> (List<Fruit?>, List<Cover>, Size) {
+  (visit.market.stall.trays, visit.market.stall.covers, visit.market.coins)
+}
+
+// The model is a stack of whole sessions. Each turn is followed by some presses of Undo.
+type Presses = Int where 0 <= it <= 2
+
+test "while paused, Undo gives back the session from before the last move" (
+  has_order: Bool,
+  turns: [(Turn, Presses); 12],
+) {
+  set_time_limit(120s)
+  var player = Player {}, earlier = List<Session>()
+  if has_order { player.take_order() }
+  for (turn, presses) in turns {
+    before = copy player.visit
+    player.play(turn)
+    if player.visit.market.cook != before.market.cook {
+      earlier.clear()
+    } else if arrangement(player.visit) != arrangement(before) {
+      earlier.push(before)
+      var undone = copy player
+      undone.hand.undo(edit undone.visit)
+      expect undone.visit.stallholder == before.stallholder
+    }
+
+    for _ in 0..presses {
+      expect player.hand.can_undo(player.visit) == not earlier.is_empty()
+      expected = earlier.pop() else copy player.visit
+      player.hand.undo(edit player.visit)
+      expect arrangement(player.visit) == arrangement(expected)
+    }
+  }
+}
+
+type Hours = Int where 0 <= it <= 9
+
+fn fruit_in(visit: Session) -> List<Fruit> { visit.market.stall.trays.filter_map(held => held) }
+
+test "with the clock, the stallholder and the monkey at work, Undo returns only what its move took" (
+  has_order: Bool,
+  is_poor: Bool,
+  turns: [(Turn, Hours); 5],
+) {
+  set_time_limit(120s)
+  var player = Player {}
+  player.wait_until(12 * hour)
+  if has_order { player.take_order() }
+  if is_poor {
+    text = with_value(text_of(player.visit), "market.coins", "9")
+    player.visit = session_in(text) else panic("it's a possible stall")
+  }
+
+  var moves = List<(Session, Session)>()
+  for (turn, hours) in turns {
+    before = copy player.visit
+    player.play(turn)
+    if turn != :take_order and arrangement(player.visit) != arrangement(before) {
+      moves.push((before, player.visit))
+    }
+
+    player.wait_until(player.visit.market.time + hours * hour)
+  }
+
+  while player.hand.can_undo(player.visit) {
+    (before, after) = moves.pop() else panic("there were fewer moves than undos")
+    late = copy player.visit
+    player.undo()
+    expect_only_move_returned(before, after, late, player.visit)
+  }
+
+  player.expect_no_undo()
+}
+
+// The move led from `before` to `after`, and its undo from `late` to `undone`.
+fn expect_only_move_returned(before: Session, after: Session, late: Session, undone: Session) {
+  expect undone.market.coins - late.market.coins == before.market.coins - after.market.coins
+  expect fruit_in(undone).size - fruit_in(late).size == fruit_in(before).size - fruit_in(after).size
+  expect undone.market.time == late.market.time and undone.market.stall.air == late.market.stall.air
+  for tray, held in undone.market.stall.trays {
+    (was, now) = (before.market.stall, after.market.stall)
+    cover = if was.covers[tray] == now.covers[tray] { late.market.stall.covers } else { was.covers }
+    source = if was.trays[tray] == now.trays[tray] { late } else { before }
+    expected = source.market.stall.trays[tray]
+    expect undone.market.stall.covers[tray] == cover[tray]
+    expect held?.id == expected?.id
+    (some(fruit), some(earlier)) = (held, expected) else continue
+    expect fruit.age == earlier.age + undone.market.time - source.market.time
+    expect fruit.ripeness() >= earlier.ripeness()
+  }
+}
+
+test "twenty strokes over the whole stall, each there and back many times, are all undone" {
+  set_time_limit(120s)
+  var player = Player {}
+  for stroke in 0..20 {
+    player.press_on(:cover(if stroke % 2 == 0 { :gap } else { :cloth }), 0)
+    for _ in 0..10 {
+      for tray in 0..72 { player.move_to(center_of(tray)) }
+    }
+
+    player.lift()
+  }
+
+  for _ in 0..20 { player.undo() }
+  expect player.visit == Session()
 }
