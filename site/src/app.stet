@@ -8,6 +8,7 @@ import widgets/shortcuts
 import widgets/tooltips { Tooltips }
 import ./game
 import ./hand { Hand }
+import ./history { History }
 import ./panel/chalkboard { Accounts, Notices, OrderBook, Timepiece }
 import ./panel/keys
 import ./panel/options { Options }
@@ -47,6 +48,12 @@ claim never uses Market.take_order except [game.take_order]
 
 // The player throws fruit out only through the hand, whose claims say which.
 claim never uses Session.throw_out except [Hand.release, Hand.throw_out, Hand.touch]
+
+// A move is taken back only through the history, which forgets it and so can't do it twice.
+claim never uses Session.take_back except [History.undo]
+claim never uses Market.take_back except [Session.take_back, Session.can_take_back]
+claim never uses Stall.put_back except [Market.take_back]
+claim never uses Stallholder.shorten_wait except [Session.take_back]
 
 // A fresh start replaces the kept stall for good, so the player is always asked first.
 claim before game.start_again() { dialog.confirm returned true }

@@ -6,7 +6,7 @@ import ./rules/drift { Cover }
 import ./rules/fruit { Kind }
 import ./rules/grid { Side, Tray }
 import ./rules/market { least_coins }
-import ./rules/step { Step }
+import ./rules/step { Layout }
 import ./scene/camera { tray_under }
 import ./session { Session }
 
@@ -64,6 +64,8 @@ pub fn Hand.forget_moves(edit self) { @history = History() }
 pub fn Hand.withdraw(edit self) { (@at, @stroke) = (none, :idle) }
 
 pub fn Hand.press(edit self, edit visit: Session) {
+  claim @has_gained_nothing(visit, old self, old visit)
+  claim @has_noted_move(visit, old visit)
   claim if spares_fruit(@tool) { visit.market.stall.trays == old visit.market.stall.trays }
   claim if @tool == :ribbon {
     visit.market.stall.differs_only_in_ribbons(old visit.market.stall)
@@ -94,6 +96,8 @@ pub fn Hand.press(edit self, edit visit: Session) {
 
 // It goes there in short steps, so that a quick drag skips no tray.
 pub fn Hand.move_to(edit self, goal: Vec2, edit visit: Session) {
+  claim @has_gained_nothing(visit, old self, old visit)
+  claim @start_of_move(visit) == old @start_of_move(visit)
   claim if spares_fruit(@tool) { visit.market.stall.trays == old visit.market.stall.trays }
   claim if @tool == :ribbon {
     visit.market.stall.differs_only_in_ribbons(old visit.market.stall)
@@ -127,6 +131,9 @@ fn stops_in_step(from: Vec2, to: Vec2) -> List<Vec2> {
 }
 
 pub fn Hand.release(edit self, edit visit: Session) {
+  claim @has_gained_nothing(visit, old self, old visit)
+  claim @has_noted_move(visit, old visit)
+
   // The only fruit that can be lost is the one that's carried, if it's dropped off the display.
   claim every tray: Tray {
     if (old visit.market.stall.trays)[tray] is some(fruit) {
@@ -167,6 +174,8 @@ fn tray_holding(id: Size, visit: Session) -> Tray? {
 }
 
 fn Hand.touch(edit self, tray: Tray, edit visit: Session) {
+  claim @has_gained_nothing(visit, old self, old visit)
+  claim @start_of_move(visit) == old @start_of_move(visit)
   claim identical(self, Hand { ..old self, refusal: @refusal, history: @history })
   claim if @tool == :ribbon {
     visit.market.stall.differs_only_in_ribbons(old visit.market.stall)
@@ -206,6 +215,8 @@ pub fn Hand.step(edit self, side: Side) {
 
 // A key isn't held down to drag, so one tap picks a fruit up and the next puts it down.
 pub fn Hand.tap(edit self, edit visit: Session) {
+  claim @has_gained_nothing(visit, old self, old visit)
+  claim @has_noted_move(visit, old visit)
   claim not @is_sweeping()
 
   was_carrying = @carried() is not none
@@ -214,6 +225,9 @@ pub fn Hand.tap(edit self, edit visit: Session) {
 }
 
 pub fn Hand.throw_out(edit self, edit visit: Session) {
+  claim @has_gained_nothing(visit, old self, old visit)
+  claim @has_noted_move(visit, old visit)
+
   // What goes is the fruit in hand, or with an empty hand the one that's pointed at, and no other.
   claim every tray: Tray {
     visit.market.stall.trays[tray] == match (old visit.market.stall.trays)[tray] {
@@ -238,10 +252,20 @@ pub fn Hand.can_undo(self, visit: Session) -> Bool { @has_fruit(visit) or @histo
 
 // A fruit in hand is in its tray already, for the rules, so ending the stroke puts it back.
 pub fn Hand.undo(edit self, edit visit: Session) {
+  claim @has_gained_nothing(visit, old self, old visit)
+  claim if old @has_fruit(visit) {
+    identical(visit, old visit) and @history == old @history and @carried() is none
+  }
+
+  claim @tool == old @tool and visit.has_help == old visit.has_help
+
   if @has_fruit(visit) or @history.undo(edit visit) { (@stroke, @refusal) = (:idle, none) }
 }
 
 pub fn Hand.take_order(edit self, edit visit: Session) {
+  claim @has_gained_nothing(visit, old self, old visit)
+  claim visit.market.cook.due == old visit.market.cook.due or not @history.can_undo(visit)
+
   due = copy visit.market.cook.due
   visit.take_order()
   if visit.market.cook.due != due { @history.note_order() }
@@ -254,4 +278,22 @@ pub fn Hand.wait(edit self, edit visit: Session, seconds: F64) {
   (date, is_poor) = (visit.market.date(), visit.market.coins < least_coins)
   visit.pass(seconds)
   if is_poor and visit.market.date() > date { @history.note_top_up() }
+}
+
+// ## What the claims mean
+
+// Even if every move were undone, there would be no more coins or fruit than before.
+spec fn Hand.has_gained_nothing(self, visit: Session, earlier: Hand, before: Session) -> Bool {
+  (now, was) = (@history.worth(visit), earlier.history.worth(before))
+  now.0 <= was.0 and now.1 <= was.1
+}
+
+// What undoing the move that's being made would give.
+spec fn Hand.start_of_move(self, visit: Session) -> Layout {
+  visit.market.layout().without(@history.steps_so_far(), visit.market.time)
+}
+
+// If anything has changed, it's a new move, and undoing that would give just what there was before.
+spec fn Hand.has_noted_move(self, visit: Session, before: Session) -> Bool {
+  visit.market.layout() == before.market.layout() or @start_of_move(visit) == before.market.layout()
 }

@@ -1,5 +1,5 @@
 // The player's latest moves, for Undo. They aren't part of the session, and so aren't kept.
-import ./rules/step { Step }
+import ./rules/step { Step, waits_without }
 import ./session { Session }
 
 const most_moves = 20
@@ -11,6 +11,10 @@ data Move { steps: List<Step>, is_final: Bool = false }
 pub type History { moves: List<Move> = [], is_open: Bool = false }
   claim @moves.size <= 20
   claim not (@is_open and @moves.is_empty())
+  // Every fruit that a move laid was paid for.
+  claim every move in @moves {
+    every step in move.steps { step.stake() >= 0 }
+  }
 
 pub fn History.new() -> History { History {} }
 
@@ -19,6 +23,12 @@ pub fn History.begin_move(edit self) { @is_open = false }
 // A move counts from its first step that changes something. Its later steps are all noted, since
 // even a gap that's opened where there was one keeps the stallholder off.
 pub fn History.note(edit self, step: Step) {
+  proved require step.stake() >= 0
+  claim @steps_so_far()
+    == if old @is_open or step.is_a_change() { old @steps_so_far() + [step] } else { [] }
+  claim @refunds() <= old @refunds() + step.cost()
+  claim @stakes() <= old @stakes() + step.stake()
+
   if @is_open {
     @moves[@moves.size - 1].steps.push(step)
   } else if step.is_a_change() {
@@ -46,10 +56,45 @@ pub fn History.can_undo(self, visit: Session) -> Bool {
 // Returns false if there's nothing that it can take back.
 pub fn History.undo(edit self, edit visit: Session) -> Bool {
   claim result or (identical(self, old self) and identical(visit, old visit))
+  claim if result {
+    (old @moves).last() is some(move)
+      and not move.is_final
+      and visit.market.is_rewound_from(old visit.market, move.steps)
+      and visit.stallholder.hands_off_until
+        == waits_without(old visit.stallholder.hands_off_until, move.steps)
+      and @moves + [move] == old @moves
+  }
+
+  claim @worth(visit) == old @worth(visit)
 
   move = @moves.last() else return false
   if move.is_final or not visit.take_back(move.steps) { return false }
   _ = @moves.pop()
   @is_open = false
   true
+}
+
+// ## What the claims mean
+
+// The steps of the move that's being made, or has just been.
+pub spec fn History.steps_so_far(self) -> [Step] {
+  if @is_open and @moves.last() is some(move) { move.steps } else { [] }
+}
+
+spec fn History.refunds(self) -> Int { @moves.sum(move => move.steps.sum(step => step.cost())) }
+spec fn History.stakes(self) -> Int { @moves.sum(move => move.steps.sum(step => step.stake())) }
+
+// What the player would have if every move were undone: the coins, and the coins and fruit
+// together.
+pub spec fn History.worth(self, visit: Session) -> (Int, Int) {
+  market = visit.market
+  (market.coins + @refunds(), market.coins + market.stall.fruit_count() + @stakes())
+}
+
+// With no moves that's just what they have, and it's never less. So since no move or undo raises
+// it, no mix of them leaves the player with more than they began with.
+pub proof fn worth_covers_what_is_held(history: History, visit: Session) {
+  spec held = (Int(visit.market.coins), visit.market.coins + visit.market.stall.fruit_count())
+  claim history.worth(visit).0 >= held.0 and history.worth(visit).1 >= held.1
+  claim if history.moves.is_empty() { history.worth(visit) == held }
 }

@@ -11,7 +11,7 @@ import ./rules/market { Market }
 import ./rules/opening { opening_market }
 import ./rules/stall { Stall }
 import ./rules/stallholder { Stallholder }
-import ./rules/step { Glimpse, Step }
+import ./rules/step { Glimpse, Step, waits_without }
 
 // `part_of_tick` runs from 0 to 1 between one tick and the next.
 pub type Session {
@@ -255,10 +255,21 @@ pub fn Session.can_take_back(self, steps: [Step]) -> Bool { rewound(@market, ste
 // Takes back all the steps of a move, or else none of them and returns false.
 pub fn Session.take_back(edit self, steps: [Step]) -> Bool {
   claim result or identical(self, old self)
+  claim if result {
+    @market.is_rewound_from(old @market, steps) and @is_forecast_stale
+  }
+
+  // The stallholder keeps off each tray until when she would have before the first step on it.
+  claim if result {
+    @stallholder.hands_off_until == waits_without(old @stallholder.hands_off_until, steps)
+  }
 
   @market = rewound(copy @market, steps) else return false
-  for step in reverse steps {
-    match step {
+  for place in reverse 0..steps.size {
+    invariant waits_without(@stallholder.hands_off_until, steps[..place])
+      == waits_without(old @stallholder.hands_off_until, steps)
+
+    match steps[place] {
       :changed(was, _) => @stallholder.shorten_wait(was.tray, was.hands_off_until)
       :exchanged(one, other) => {
         @stallholder.shorten_wait(one.tray, one.hands_off_until)
@@ -272,8 +283,15 @@ pub fn Session.take_back(edit self, steps: [Step]) -> Bool {
 }
 
 fn rewound(take market: Market, steps: [Step]) -> Market? {
-  for step in reverse steps {
-    if not market.take_back(step) { return none }
+  claim if result is some(back) { back.is_rewound_from(old market, steps) }
+
+  for place in reverse 0..steps.size {
+    invariant market.is_same_moment_as(old market) and market.cook.due == old market.cook.due
+    invariant market.layout().without(steps[..place], market.time)
+      == (old market).layout().without(steps, market.time)
+    invariant market.has_regained(old market, steps[place..])
+
+    if not market.take_back(steps[place]) { return none }
   }
 
   market

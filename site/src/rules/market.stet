@@ -10,7 +10,7 @@ import ./grid { Tray }
 import ./monkey { Monkey, is_within_reach }
 import ./routes { can_hop, spot_of }
 import ./stall { Stall }
-import ./step { Glimpse, Step }
+import ./step { Glimpse, Layout, Step, restored }
 
 // The grower makes the purse up to this at midnight, so nobody is left with no way to go on.
 pub const least_coins = 8
@@ -261,11 +261,26 @@ pub fn Market.throw_out(edit self, tray: Tray) { _ = @stall.remove(tray) }
 // Takes back one of the player's steps, and returns what it cost. If too much has happened since,
 // this returns false and may have done part of it, so it's for a copy of the market.
 pub fn Market.take_back(edit self, step: Step) -> Bool {
+  claim if result { @layout() == (old @layout()).without_one(step, @time) }
+  claim @coins == old @coins + step.cost()
+  claim if result {
+    @stall.fruit_count() == old @stall.fruit_count() + step.fruit_lost()
+  }
+
+  claim every tray: Tray {
+    if @stall.trays[tray] is some(fruit) {
+      (old @stall).holds_as_ripe(fruit) or step.has_lost(fruit, @time)
+    }
+  }
+
   @coins += step.cost()
   match step {
     :changed(was, now) => @change_back(was, now)
     :exchanged(one, other) => {
-      if not (@holds_at(one.tray, other.fruit) and @holds_at(other.tray, one.fruit)) { return false }
+      if not (@holds_at(one.tray, other.fruit) and @holds_at(other.tray, one.fruit)) {
+        return false
+      }
+
       if @stall.covers[one.tray] == :gap or @stall.covers[other.tray] == :gap { return false }
       @exchange(one.tray, other.tray)
       true
@@ -274,19 +289,26 @@ pub fn Market.take_back(edit self, step: Step) -> Bool {
 }
 
 fn Market.change_back(edit self, was: Glimpse, now: Glimpse) -> Bool {
+  spec held = (old @stall.trays)[was.tray]
+  claim if result {
+    @stall.trays == (old @stall.trays).with_item_at(was.tray, restored(held, was, now, @time))
+      and @stall.covers == (old @stall.covers).with_item_at(was.tray, was.cover)
+  }
+
   tray = was.tray
   if @stall.covers[tray] != now.cover { return false }
 
   // A cover comes off whatever has become of the fruit under it.
-  if was.fruit == now.fruit { return was.cover == now.cover or @stall.set_cover(tray, was.cover) }
-  if not @holds_at(tray, now.fruit) { return false }
-  if was.fruit is some(fruit) and fruit.id == now.fruit?.id {
-    return @set_ribbon(tray, fruit.has_ribbon) is none
+  if was.fruit != now.fruit and not @holds_at(tray, now.fruit) { return false }
+  is_replaced = was.fruit?.id != now.fruit?.id
+  if is_replaced { @throw_out(tray) }
+  if was.cover != now.cover and not @stall.set_cover(tray, was.cover) { return false }
+  fruit = was.fruit else return true
+  if not is_replaced {
+    return fruit == now.fruit or @set_ribbon(tray, fruit.has_ribbon) is none
   }
 
-  @throw_out(tray)
-  _ = @stall.set_cover(tray, was.cover)
-  fruit = was.fruit else return true
+  // The order that its ribbon was for may be over.
   if fruit.has_ribbon and @stall.ribbons_on(fruit.kind) >= @cook.wants(fruit.kind) { return false }
   @stall.put_back(tray, fruit.after_absence(@time - was.time))
 }
@@ -295,6 +317,10 @@ fn Market.change_back(edit self, was: Glimpse, now: Glimpse) -> Bool {
 fn Market.holds_at(self, tray: Tray, held: Fruit?) -> Bool { @stall.trays[tray]?.id == held?.id }
 
 // ## What the claims mean
+
+pub spec fn Market.layout(self) -> Layout {
+  Layout { trays: @stall.trays, covers: @stall.covers, coins: @coins }
+}
 
 pub spec fn Market.is_same_moment_as(self, other: Market) -> Bool {
   @time == other.time
@@ -331,6 +357,25 @@ spec fn Market.has_traded_since(self, earlier: Market) -> Bool {
     and every tray: Tray {
       if earlier.stall.trays[tray] is some(fruit) and @stall.trays[tray] is none {
         any customer in @customers { customer.turn == @time and customer.basket.has(fruit) }
+      }
+    }
+}
+
+// Whether this is the `late` market with all these steps taken back.
+pub spec fn Market.is_rewound_from(self, late: Market, steps: [Step]) -> Bool {
+  @is_same_moment_as(late)
+    and @cook.due == late.cook.due
+    and @layout() == late.layout().without(steps, @time)
+    and @has_regained(late, steps)
+}
+
+// It has only the coins and the fruit that these steps took, and no fruit has become less ripe.
+pub spec fn Market.has_regained(self, late: Market, steps: [Step]) -> Bool {
+  @coins == late.coins + steps.sum(step => step.cost())
+    and @stall.fruit_count() == late.stall.fruit_count() + steps.sum(step => step.fruit_lost())
+    and every tray: Tray {
+      if @stall.trays[tray] is some(fruit) {
+        late.stall.holds_as_ripe(fruit) or any step in steps { step.has_lost(fruit, @time) }
       }
     }
 }

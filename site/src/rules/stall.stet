@@ -112,6 +112,11 @@ pub spec fn Stall.holds(self, fruit: Fruit) -> Bool {
   any tray: Tray { @trays[tray] == fruit }
 }
 
+// Whether it holds that fruit with the same age and exposure, with or without a ribbon.
+pub spec fn Stall.holds_as_ripe(self, fruit: Fruit) -> Bool {
+  any tray: Tray { @trays[tray] is some(held) and fruit.has_aged_from(held, 0) }
+}
+
 pub spec fn Stall.fruit_count(self) -> Int { @trays.count(held => held is not none) }
 
 pub spec fn Stall.ribbon_count(self) -> Int {
