@@ -152,6 +152,7 @@ pub fn Hand.release(edit self, edit visit: Session) {
   }
 
   claim @stroke == :idle
+  claim old @carried() is not none or @history == old @history
 
   :carrying(id) = replace(edit @stroke, :idle) else return
   from = tray_holding(id, visit) else return

@@ -273,6 +273,14 @@ pub fn Market.take_back(edit self, step: Step) -> Bool {
     }
   }
 
+  // The only fruit that can leave is the one that the step laid.
+  claim every tray: Tray {
+    if (old @stall.trays)[tray] is some(fruit) {
+      (any held in @stall.trays { held?.id == fruit.id })
+        or (step is :changed(was, now) and was.fruit?.id != fruit.id and now.fruit?.id == fruit.id)
+    }
+  }
+
   @coins += step.cost()
   match step {
     :changed(was, now) => @change_back(was, now)
