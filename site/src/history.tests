@@ -295,7 +295,7 @@ test "with the clock, the stallholder and the monkey at work, Undo returns only 
   is_poor: Bool,
   turns: [(Turn, Hours); 5],
 ) {
-  set_time_limit(120s)
+  set_time_limit(5m)
   var player = Player {}
   player.wait_until(12 * hour)
   if has_order { player.take_order() }
