@@ -69,26 +69,29 @@ The cook has five special orders, which the chalkboard offers one at a time. Fil
 
 ## The rules
 
-These are **proved**, of site/src/rules, of the session, the hand and its history that run them, and of the kept text:
+These are **proved**:
 
 - **Every unit of gas released is in the stall or has blown away.** What's counted as released is exactly what the fruit gave off, each in its own tray, and arranging the stall changes no gas.
 - **Gas goes only to the next tray or out of the stall,** once a tick, in that day's breeze. No tray is asked for more than it holds. The breeze pushes gas only downwind, and never into a bag or out from under a bag or a cloth. The harder it blows, the larger the share that it takes from a gap or a bare tray.
 - **Fruit never becomes less ripe,** whether time passes, it's moved or covered, or a move is undone. Each tick of the clock ages every fruit in the stall exactly once, and one that Undo brings back is older by just the ticks that it missed.
-- **Each piece responds only to its own age and exposure.** Two of a kind that match in both are equally ripe, and give off the same gas. A tick changes a fruit according to the gas in its own tray, and nothing else changes it, but for its ribbon. A ribbon makes no difference to its ripeness or its gas.
-- **A fruit leaves only by being sold, stolen or thrown out,** or by undoing the move that laid it. The customers, the cook and the monkey gain just as many as the stall loses to them. Moving fruit between trays, setting a cloth or a bag, or tying a ribbon, loses and replaces none. The Move tool loses only a fruit that's dropped off the display, and Backspace only the one in hand, or with an empty hand the one that's pointed at. A press acts only on the tray that's pointed at, a gap or a new fruit clears only its own tray, and pointing without a stroke changes nothing.
+- **Each piece responds only to its own age and exposure.** Two of a kind that match in both are equally ripe, and give off the same gas. A tick changes a fruit according to the gas in its own tray, and by nothing else. Moving or covering it changes neither its age nor its exposure, and a ribbon makes no difference to its ripeness or its gas.
+- **A fruit leaves only by being sold, stolen or thrown out,** or by undoing the move that laid it. The customers, the cook and the monkey gain just as many as the stall loses to them.
+- **A press takes only the fruit that you aim it at.** It acts only on the tray that's pointed at, and pointing alone changes nothing. A gap or a new fruit clears only its own tray. Cloths, bags and ribbons lose no fruit, and Move loses only one that's dropped off the display. Backspace throws out the fruit in hand, or with an empty hand the one that's pointed at.
 - **The monkey picks the reachable fruit with the strongest scent,** and takes no other. A fruit's scent is the gas in its tray. It's reachable if it isn't in a bag, and any route of hops leads there from where he is without crossing a bag or a gap. His search misses no such route, and he makes only such hops. On the way, he's after a fruit that was the strongest within the last hour, and he gives up only when nothing is in reach. He sets out at noon and at nine, or as soon after as he has finished the last raid. Only one raid can be kept waiting.
 - **Customers are sold only ripe fruit** of the kind that they asked for, and no more than they asked for. They pay its price for each. None ever gets a ribboned fruit, and nobody is refused at their turn while the stall has what they want without a ribbon.
-- **An order is filled whole or not at all, and is paid once.** At his time, and at no other, the cook takes the ribboned fruit and pays that order's price, exactly if as many of each kind as he wants are ribboned and all are at their best. That gives one rosette. Otherwise he takes and pays nothing, the ribbons come off, and it counts as one miss. He never takes other fruit. How many of each kind an order wants comes from the code's own table, which is only tested against the one above.
+- **An order is filled whole or not at all, and is paid once.** At his time, and at no other, the cook takes the ribboned fruit and pays that order's price, if all that he wants is ribboned and at its best. That gives one rosette. Otherwise he takes and pays nothing, the ribbons come off, and it counts as one miss. He never takes other fruit. How many of each kind an order wants comes from the code's own table, which is only tested against the one above.
 - **Taking an order costs 10 coins,** and is refused just when there are fewer, one is taken already, or all five are filled. He's then due at 11:00, after that order's days.
 - **A ribbon is tied or untied just when the rules above allow it,** and costs nothing. There are never more on a kind than the taken order wants, and none without one. It goes with a fruit that's moved or covered, and time takes none off before he comes, though the monkey may take the fruit. Only the player ties one or takes an order.
-- **The stallholder throws out only spoiled fruit.** She keeps off any tray that you've changed for three days, unless you undo that, and off a ribboned fruit's however long it's been, and touches nothing while her help is switched off.
-- **A move is taken back whole, or not at all.** Undo either changes nothing, or takes back every step noted for the last move, returns just what they cost, and forgets that move. The steps noted as a move is made are all that it changed, so with no tick between, taking them back leaves the fruit, covers, ribbons and purse just as before it. It never changes the clock, the gas, the monkey, the customers or the cook. With a fruit in hand it only empties the hand. At most 20 moves are remembered, and as an order is taken, none can be undone. That Undo does act when it should is only tested.
-- **No mix of moves and undos gains a coin or a fruit.** Neither the purse, nor the purse and the count of fruit together, can end up above where it stood with nothing to undo. That leaves out what the clock brings in between, such as sales and the grower's coins, which is only tested.
+- **The stallholder throws out only spoiled fruit.** She never touches a ribboned fruit's tray, and touches nothing while her help is switched off. She keeps off a tray that you've changed for three days, and only Undo can shorten that. Whether it shortens it rightly is only tested.
+- **A move is taken back whole, or not at all.** If the clock hasn't moved since, that leaves the fruit, covers, ribbons and purse just as they were before the move. It never changes the clock, the gas, the monkey, the customers or the cook. With a fruit in hand, Undo only puts that back. At most 20 moves are remembered, and straight after an order is taken, none can be undone. That each press takes back one move when it should, and does nothing more, is only tested.
+- **Undo returns just the coins and the fruit that the move took,** so moves and undos alone can't make a coin or a fruit. If the clock runs in between, a player can still come out ahead, as the open question above says.
 - **Eight customers come on a Saturday, and six on any other day.** The calendar's feast is that Saturday.
 - **Pause stops the clock.** A frame at the paused pace changes nothing in the market, and brings the next tick no nearer.
-- **A kept stall that's read back is the very one that was written,** in every part. (The page then makes its forecast again, so a kept card or best time is never shown, and isn't checked.) Whatever text is kept, a stall that's read from it keeps the rules above: its gas adds up, no fruit lies on a gap or in two trays, no basket holds what its customer wouldn't buy, and there's no ribbon that the order doesn't allow. That, the counts' ranges, and that the cook's day, rosettes and misses fit the calendar, are **checked on every load**. Neither fresh start happens without a yes.
+- **A kept stall that's read back is the very one that was written,** in every part. The page then works out the forecast afresh.
+- **A stall that breaks the rules is never loaded,** whatever text is kept. This is **checked on every load**: its gas adds up, no fruit lies on a gap or in two trays, no basket holds what its customer wouldn't buy, there's no ribbon that the order doesn't allow, the counts are in range, and the cook's day, rosettes and misses fit the calendar.
+- **Neither fresh start happens without a yes.**
 
-**The proofs stop** at `Session`, `Hand`, `History` and the kept text. No handler can go round them to the functions that take a fruit or put one back, age the stall or change the gas, but which gesture a handler passes on is only tested. "Start again" and "Start empty" replace the whole session. A kept stall that has been edited into another possible one is played as it stands. The claims use the code's own rates, calendar and formula for the gas that a fruit gives off, so those numbers are only tested too. A claim is about calls that return. Each tick is proved to end, but not the loop that turns a frame's seconds into ticks, and that no count overflows is **checked at run time**.
+**The proofs stop** short of the page. They cover site/src/rules, `Session`, `Hand`, `History` and the kept text. The page can't go round those to take a fruit or put one back, age the stall or change the gas, but that it passes on the right gesture for each click or key is only tested. "Start again" and "Start empty" replace the whole session. A kept stall that has been edited into another possible one is played as it stands. The claims use the code's own rates, calendar and formula for the gas that a fruit gives off, so those numbers are only tested too. The proofs don't rule out a hang or a crash. Each tick is proved to end, but the loop that runs a frame's ticks isn't, and that no count overflows is **checked at run time**.
 
 These are **only tested**:
 
@@ -99,7 +102,7 @@ These are **only tested**:
 - That what the cook's card says comes true, as do the best times, against the market itself run a tick at a time. So are the words for a refused ribbon, a miss and the win.
 - That a stall which takes no order plays as it did before there was a cook, and that one kept from then opens. site/src/kept_before_the_cook.json is such a stall, as that program wrote it.
 - That the stallholder keeps the stall stocked, and takes your trays back after the three days.
-- That Undo goes back through the moves in order, and skips those that changed nothing, against a stack of whole sessions. So are when it's too late for a move, that there's no refund once the purse has been made up, that the stallholder gets the move's trays back, and that the chalkboard follows.
+- That Undo goes back through the moves in order, and skips those that changed nothing, against a stack of whole sessions. So are when it's too late for a move, that moves from before an order stay beyond it, that there's no refund once the purse has been made up, that the stallholder gets back the move's trays and no others, and that the chalkboard follows.
 - That every tick, move and undo is kept, that a stall which came from play is never refused as impossible, the notices, and what two tabs do.
 - That each frame runs at the pace that the buttons and keys set, how fast Play and Fast are, and that the chalkboard's feast is the day of the crowd.
 - That a stroke acts on every tray that it passes over, even by a corner, and on no other. It's compared with exact geometry, to a hundredth of a tray.
