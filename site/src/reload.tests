@@ -12,11 +12,11 @@ import ./session { Session }
 
 with test_tabs
 
-const is_back = "Your stall is as you left it, and paused."
+pub const is_back = "Your stall is as you left it, and paused."
 pub const is_unreadable = "The kept stall couldn't be read, so this is a new one."
-const is_refused = "This stall isn't being kept, because the browser refuses to store it."
+pub const is_refused = "This stall isn't being kept, because the browser refuses to store it."
 
-fn kept_text(tab: BrowserTab) -> Text {
+pub fn kept_text(tab: BrowserTab) -> Text {
   tab.stored(:local, storage_key) else panic("nothing is kept")
 }
 
