@@ -1,9 +1,11 @@
 // The browser's Back and Forward. Chromium holds on to a page that has been left, and wakes it with
 // its vars as they were. The simulated browser only loads it again, so these all run in Chromium.
+import random
 import test_tabs { BrowserTab, css, wait }
 import ./looking { drag, open_unseen }
 import ./orders { card, take_it }
-import ./reload { coins, is_at, is_back, kept_text, kept_visit }
+import ./reload { coins, is_at, is_back, is_refused, kept_text, kept_visit, press_all }
+import ./rules/calendar
 import ./rules/cook { at }
 
 with test_tabs
@@ -48,4 +50,62 @@ test "Back and Forward find the order and the bags of a later visit, paused, and
   expect_as_reloaded(tab)
   wait(1s)
   expect kept_visit(tab).market.stall.covers[..5] == [:bag, :bare, :bag, :bare, :bag]
+}
+
+type Doing =
+  | nothing
+  | running_clock
+  | bagging
+  | holding_fruit
+  | reading_help
+  | being_asked
+  | playing_unkept
+
+// Does it, and leaves the page so.
+fn be_busy(tab: BrowserTab, doing: Doing) {
+  match doing {
+    :nothing => {}
+    :running_clock => tab.click("Play")
+    :bagging => press_all(tab, ["right", "3", "x"])
+    :holding_fruit => press_all(tab, ["down", "1", "x"])
+    :reading_help => tab.click("How to play")
+    :being_asked => tab.click("Start again")
+    :playing_unkept => {
+      tab.set_storage_full(true)
+      tab.click("Play")
+    }
+  }
+
+  // This ends between two ticks, so a running stall is a little ahead of what was last kept.
+  wait(750ms)
+}
+
+fn time_and_purse(tab: BrowserTab) -> (Text, Text) {
+  (tab.texts(css("[role=timer]"))[0], coins(tab))
+}
+
+// One tab has three visits in its history, and wanders among them.
+test "however a page was left, returning to it writes nothing, and finds the kept stall or its unkept one" {
+  set_time_limit(10m)
+  tab = open_unseen()
+  for address in ["/?second", "/?third"] { tab.visit(address) }
+  var dice = random.new(1), here = 2, unkept: List<(Text, Text)?> = [none, none, none]
+  for _ in 0..40 {
+    be_busy(tab, Doing.all[dice.below(Doing.all.size)])
+    unkept[here] = if tab.is_visible(is_refused) { time_and_purse(tab) } else { none }
+    tab.set_storage_full(false)
+    (text, market) = (kept_text(tab), kept_visit(tab).market)
+
+    is_going_back = here == 2 or (here == 1 and dice.below(2) == 0)
+    if is_going_back { tab.back() } else { tab.forward() }
+    here += if is_going_back { -1 } else { 1 }
+    wait(1s)
+    expect kept_text(tab) == text and tab.count(css("dialog")) == 0
+    if unkept[here] is some(own) {
+      expect time_and_purse(tab) == own and is_at(tab, "Pause") and tab.is_visible(is_refused)
+    } else {
+      expect time_and_purse(tab) == (calendar.day_and_time(market.time), "{market.coins}")
+      expect_as_reloaded(tab)
+    }
+  }
 }
