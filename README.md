@@ -62,6 +62,7 @@ The cook has five special orders, which the chalkboard offers one at a time. Fil
 - **The stall is kept in the browser,** with no Save button. A reload or a later visit finds it at the tick where it was left, with every move made, and it goes on exactly as it would have. No time passes while the page is closed. A fruit that was being dragged is in its old tray. The tool and the marked morning aren't kept.
 - **Orders, ribbons, rosettes and misses are kept too,** and both fresh starts clear them. A stall that was kept before there was a cook opens as it was, with order 1 on offer.
 - **It comes back paused,** with a line that says so until the clock is started.
+- **A page that Back or Forward returns to is as after a reload:** the kept stall, paused, with its line and nothing to undo. Returning never replaces the kept stall with an older one. If the browser was refusing to keep that page's stall, and has held on to the page, it goes on with its own, paused, and with its moves still to undo.
 - **"Start again"** gives just what a first visit does, and **"Start empty"** a bare stall. Each asks first, and replaces the kept stall.
 - **If what's kept can't be read,** or is an impossible stall, the page opens as on a first visit, says so, and keeps the new stall in its place.
 - **If the browser refuses to keep the stall,** you can play on, and the page says that it isn't being kept. A reload then finds the last one that was. So does a visit after the browser has crashed, which can lose it a minute of saves.
@@ -103,7 +104,7 @@ These are **only tested**:
 - That a stall which takes no order plays as it did before there was a cook, and that one kept from then opens. site/src/kept_before_the_cook.json is such a stall, as that program wrote it.
 - That the stallholder keeps the stall stocked, and takes your trays back after the three days.
 - That Undo goes back through the moves in order, and skips those that changed nothing, against a stack of whole sessions. So are when it's too late for a move, that moves from before an order stay beyond it, that there's no refund once the purse has been made up, that the stallholder gets back the move's trays and no others, and that the chalkboard follows.
-- That every tick, move and undo is kept, that a stall which came from play is never refused as impossible, the notices, and what two tabs do.
+- That every tick, move and undo is kept, that a stall which came from play is never refused as impossible, the notices, what two tabs do, and what Back and Forward do.
 - That each frame runs at the pace that the buttons and keys set, how fast Play and Fast are, and that the chalkboard's feast is the day of the crowd.
 - That a stroke acts on every tray that it passes over, even by a corner, and on no other. It's compared with exact geometry, to a hundredth of a tray.
 - The mouse, the keys and touch. If several fingers are down, only the last to land counts. Only the arrow keys repeat when they're held. The browser's menu ends a stroke, and so does an arrow key unless a fruit is in hand.

@@ -65,6 +65,16 @@ var has_gpu: Bool? = none
 // There's one hand, so the pointer that pressed last has it to itself until it lifts.
 var pressing: Int? = none
 
+// A page that's shown again after it was left hasn't been loaded again, and has all its old vars.
+task watch_for_returns {
+  loop {
+    await Window.wait_for(["pagehide"])
+    await Window.wait_for(["pageshow"])
+    let_go()
+    game.come_back()
+  }
+}
+
 // A browser may take its GPU away, as after a long sleep, and then have none for a while.
 task find_gpu {
   loop {
@@ -80,6 +90,7 @@ task find_gpu {
 
 task play {
   run while @has_gpu == true and @screen is some(canvas)
+  restart on game.returns
 
   var scene = Scene(game.visit)
   var last_frame = await Window.next_frame()

@@ -16,17 +16,28 @@ pub const storage_key = "stall"
 // What the page found in the browser as it opened. It's `nothing` again once that's no longer news.
 pub type Find = nothing | unreadable | stall(Session)
 
+fn Find.kept(self) -> Session? {
+  if self is :stall(back) { back } else { none }
+}
+
+fn Find.first_pace(self) -> Pace {
+  if self is :stall(_) { :paused } else { :normal }
+}
+
 pub var found = find_kept()
-pub var visit = if @found is :stall(back) { back } else { Session() }
+pub var visit = @found.kept() else Session()
 pub var hand = Hand()
-pub var pace = if @found is :stall(_) { Pace.paused } else { Pace.normal }
+pub var pace = @found.first_pace()
 
 // The stall as this tab found it, or last asked the browser to keep it.
-var last_kept: Session? = if @found is :stall(back) { back } else { none }
+var last_kept = @found.kept()
 pub var is_keeping_refused = false
 
 // The morning whose newly ripe fruit is marked on the display.
 pub var marked_date: Size? = none
+
+// How often Back or Forward has woken the page. The picture and the dialogs start afresh each time.
+pub var returns = 0
 
 fn find_kept() -> Find {
   text = Storage.get(:local, storage_key) else return :nothing
@@ -49,6 +60,20 @@ task keep_changes {
 fn keep() {
   @last_kept = @visit
   @is_keeping_refused = not Storage.set(:local, storage_key, kept.text_of(@visit))
+}
+
+// Back or Forward has woken the page as it was left, and a later visit may have been kept since.
+pub fn come_back() {
+  @returns += 1
+  if @is_keeping_refused {
+    // There's no other copy of this stall. Pausing it mustn't count as a change to be kept.
+    (@last_kept, @pace) = (@visit, :paused)
+    return
+  }
+
+  @found = find_kept()
+  (@visit, @last_kept) = (@found.kept() else Session(), @found.kept())
+  (@hand, @pace, @marked_date) = (Hand(), @found.first_pace(), none)
 }
 
 pub fn dismiss_find() { @found = :nothing }

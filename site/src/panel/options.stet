@@ -29,6 +29,14 @@ action ask_to_start_empty() {
 pub view Options() {
   var shows_help = false
 
+  task close_dialogs {
+    restart on game.returns
+
+    @shows_help = false
+    ask_to_start_again.stop()
+    ask_to_start_empty.stop()
+  }
+
   <footer class="options">
     <label>
       <input
