@@ -7,6 +7,7 @@ There's no GPU, so the clock stands still, and only the mouse changes the stall.
 import fcntl
 import functools
 import http.server
+import itertools
 import json
 import os
 import shutil
@@ -143,6 +144,36 @@ def a_fruit_drops_though_the_middle_button_is_down(tab):
     expect("The two trays", [kind_at(tab.stall(), row, 2) for row in (1, 2)], ["banana", "apple"])
 
 
+# A drag from (2, 1) to (2, 4), on which each of `others` is pressed, or lifted if it's down.
+def stall_after_drag(tab, tool, others):
+    tab.open_stall(tool)
+
+    # The menu would end the stroke. On Windows it doesn't open until the right button is lifted.
+    tab.ask("addEventListener('contextmenu', it => { it.preventDefault(); it.stopPropagation() }, true)")
+    tab.move_to((2, 1))
+    tab.press("left")
+    for column, button in enumerate(others, 2):
+        tab.move_to((2, column))
+        (tab.lift if button in tab.down else tab.press)(button)
+    tab.move_to((2, 4))
+    tab.lift("left")
+    at_lift = tab.stall()
+    for place in [(4, 6), STREET]:
+        tab.move_to(place)
+    for button in sorted(tab.down):
+        tab.lift(button)
+    return at_lift, tab.stall()
+
+
+def other_buttons_make_no_difference_to_a_drag(tab):
+    for tool in ["Move", "Bag", "Pear"]:
+        plain, _ = stall_after_drag(tab, tool, [])
+        for count in [1, 2]:
+            for others in itertools.product(["middle", "right"], repeat=count):
+                is_alike = [stall == plain for stall in stall_after_drag(tab, tool, others)]
+                expect(f"{tool} with {others} is as with neither, at the lift and later", is_alike, [True, True])
+
+
 def main():
     chromium = os.environ.get("CHROME_PATH") or shutil.which("chromium") or shutil.which("google-chrome")
     if not chromium:
@@ -157,6 +188,7 @@ def main():
     with tempfile.TemporaryDirectory(ignore_cleanup_errors=True) as profile:
         tab = Tab(chromium, profile, f"http://127.0.0.1:{server.server_port}/")
         try:
+            other_buttons_make_no_difference_to_a_drag(tab)
             a_stroke_ends_though_the_middle_button_is_down(tab)
             a_fruit_drops_though_the_middle_button_is_down(tab)
         finally:
