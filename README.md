@@ -2,9 +2,9 @@
 
 A market stall in the browser, written in Stet and drawn by WebGPU. As bananas, pears and apples turn, they give off a golden gas that ripens their neighbors, so waves of color and freckles cross the display. Customers come each morning for ripe fruit, twice a day a monkey follows his nose, and a cook has five special orders to be won. A day lasts about 45 seconds.
 
-    stet run     # serves it at http://127.0.0.1:8080
-    stet prove   # proves the claims
-    stet test    # runs the tests, some of them in Chromium
+    stet run             # serves it at http://127.0.0.1:8080
+    stet prove           # proves the claims
+    stet test --scripts  # runs the tests, some of them in Chromium, and test/, which needs Python
 
 ## What you can do
 
@@ -107,7 +107,7 @@ These are **only tested**:
 - That every tick, move and undo is kept, that a stall which came from play is never refused as impossible, the notices, what two tabs do, and what Back and Forward do.
 - That each frame runs at the pace that the buttons and keys set, how fast Play and Fast are, and that the chalkboard's feast is the day of the crowd.
 - That a stroke acts on every tray that it passes over, even by a corner, and on no other. It's compared with exact geometry, to a hundredth of a tray.
-- The mouse, the keys and touch. If several fingers are down, only the last to land counts. Only the arrow keys repeat when they're held. The browser's menu ends a stroke, and so does an arrow key unless a fruit is in hand.
+- The mouse, the keys and touch. If several fingers are down, only the last to land counts. Only the arrow keys repeat when they're held. Lifting the left button ends a stroke or drops a fruit there and then, whatever other buttons are down. The browser's menu ends a stroke, and so does an arrow key unless a fruit is in hand.
 - The chalkboard and the picture. The page's tests read pixels for the fruit, the covers, the haze with its wisps and motes, the people and the monkey, and the ribbons, rosettes and confetti. They use a software GPU, simulated fingers and a simulated menu, and it hasn't been run on a real GPU or phone.
 
 ## The code

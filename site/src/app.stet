@@ -128,6 +128,17 @@ fn press(event: PointerEvent) {
   game.press()
 }
 
+// A pointer is only reported as up with its last button. An earlier lift comes as a move, whose
+// `button` is the one that changed.
+fn move(event: PointerEvent) {
+  if event.button == 0 and not is_main_button_down(event) { lift(event) }
+  follow(event)
+}
+
+fn is_main_button_down(event: PointerEvent) -> Bool {
+  browser.event_of(event.handle)?.as<MouseEvent>() is some(mouse) and (mouse.buttons & 1) != 0
+}
+
 fn lift(event: PointerEvent) {
   if @pressing != event.id { return }
   @pressing = none
@@ -160,7 +171,7 @@ view Page() {
         aria-label="Trays of fruit in a golden haze. The arrow keys point at a tray, and X uses the tool on it."
         on.mount={@screen = element}
         on.pointerdown={press(event)}
-        on.pointermove={follow(event)}
+        on.pointermove={move(event)}
         on.pointerup={lift(event)}
         on.pointercancel={withdraw(event)}
         on.pointerleave={if not event.touch { withdraw(event) }}
