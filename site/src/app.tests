@@ -137,6 +137,12 @@ test "choosing a morning marks the fruit that comes ripe for it" {
   look_after(tab, 0s)
   expect color(tab, 7.5, 4.99).b > 170
   expect color(tab, 1.5, 4.99).b < 100 and color(tab, 11.5, 4.99).b < 100
+
+  // The pear at (3, 11) is ripe from Wednesday 08:30, though nobody buys it.
+  expect color(tab, 10.5, 2.99).b < 170
+  tab.click(css(".morning:nth-of-type(3)"))
+  look_after(tab, 0s)
+  expect color(tab, 10.5, 2.99).b > 170
 }
 
 test "each tool acts on the trays under the pointer" {
@@ -163,7 +169,7 @@ test "the caption says when a pear will be ripe, which is sooner with a ripe ban
   point_at_tray(tab, 34)
   expect tab.has_text(
     css(".caption"),
-    "Pear, green · misses the next four mornings · at its best from Wednesday 12:50 · gas 0",
+    "Pear, green · ripe for Wednesday · at its best from Wednesday 12:50 · gas 0",
   )
   drag(tab, 17, 22)
   wait(200ms)

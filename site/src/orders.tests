@@ -42,6 +42,20 @@ test "pointing at a fruit says when it will be at its best, unless the monkey ta
   expect caption(tab).starts_with("Banana, green") and not caption(tab).contains("best")
 }
 
+test "a fruit is ripe for a morning if it's ripe for one of its kind's customers, whatever they buy" {
+  tab = open_tab("/")
+  for (row, column, outlook) in [
+    (3, 11, "ripe for Wednesday"),
+    (3, 4, "ripe for Monday"),
+    (4, 4, "ripe for Monday"),   // From 08:10, between the pear customers at 08:00 and 09:30.
+    (6, 5, "ripe for Tuesday"),  // From Monday 10:00, and that day's orange customer came at 07:30.
+    (2, 9, "misses the next four mornings"),
+  ] {
+    go_to(tab, row, column)
+    expect caption(tab).split_text(" · ").list()[1] == outlook
+  }
+}
+
 test "a ribbon that's refused says why" {
   first = open_tab("/", browser: "another")
   use_ribbon(first, 2, 10)
