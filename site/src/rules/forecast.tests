@@ -39,24 +39,46 @@ test "a bag brings a banana's morning forward" {
   expect Forecast(Market(stall, time: closing_time)).ripe_date(banana) == 1
 }
 
-test "a fruit's date is the first morning on which a customer could have it" {
-  var market = opening_market()
-  for _ in 0..each(0, 2, 5) * calendar.day { market.tick() }
+// This watches the market itself, a tick at a time.
+fn expect_true_dates(take market: Market) {
   (forecast, pieces) = (Forecast(market), market.stall.trays.filter_map(held => held))
   var first_dates = Map<Size, Size>()
-  for morning in forecast.mornings {
-    while market.time < morning.date * calendar.day + opening_time { market.tick() }
-    var offered = market.stall.trays.filter_map(held => held)
-    while market.time_of_day() < closing_time { market.tick() }
-    for customer in market.customers { offered.extend(customer.basket) }
-    for fruit in offered {
-      if 450 <= fruit.ripeness() < 880 { _ = first_dates.get_or_insert(fruit.id, morning.date) }
+  while market.time < forecast.mornings[3].date * calendar.day + closing_time {
+    on_show = Set.of(market.stall.trays.filter_map(held => held?.id))
+    market.tick()
+    for fruit in pieces_in(market) {
+      is_looked_at = market.time_of_day() == 7 * calendar.hour
+        or market.customers.any(buyer => buyer.turn == market.time and buyer.kind == fruit.kind)
+      if on_show.has(fruit.id) and is_looked_at and 450 <= fruit.ripeness() < 880 {
+        _ = first_dates.get_or_insert(fruit.id, market.date())
+      }
     }
   }
 
   for fruit in pieces {
     expect forecast.ripe_date(fruit) == first_dates.get(fruit.id)
   }
+}
+
+test "a fruit's date is the first morning on which a customer could have it" {
+  var market = opening_market()
+  for _ in 0..each(0, 2, 5) * calendar.day { market.tick() }
+  expect_true_dates(market)
+}
+
+test "however the stall is arranged, and whenever, a fruit's date is its first ripe morning" (
+  start: u8,
+  changes: List<(Tray, Tray, Cover)>,
+) {
+  set_time_limit(120s)
+  var market = opening_market()
+  run_until(edit market, start)
+  for (one, other, cover) in changes {
+    market.exchange(one, other)
+    _ = market.set_cover(one, cover)
+  }
+
+  expect_true_dates(market)
 }
 
 fn findings_at(market: Market, trays: [Tray]) -> (Bool, List<Finding?>) {
