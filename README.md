@@ -18,7 +18,7 @@ You can just watch, since the stallholder restocks and covers the fruit herself.
 - Tie a **ribbon**, which is free, to keep a fruit for the cook.
 - **Undo** a slip, or a try that didn't help.
 
-Point at a fruit to see when it will be ripe and when it will come to its best, or choose a morning to mark the fruit that comes ripe for it. Customers buy from under covers too. They pay 2 coins for ripe fruit and 4 for fruit at its best, which twinkles. A purse with less than 8 coins is made up at midnight. You can pause or hurry the clock, let the stallholder sleep, or start over. "How to play" lists the keys. Every stall has the same orders and weather, with six customers a day and eight on Saturday, the feast.
+Point at a fruit to see when it will be ripe and when it will come to its best, or choose a morning to mark the fruit that comes ripe for it. A fruit counts for a morning if it's ripe as the stall opens at 07:00, or when any customer for its kind has their turn, whichever fruit they choose. Its caption and its mark are for the first such morning, and the stallholder goes by that too. Customers buy from under covers too. They pay 2 coins for ripe fruit and 4 for fruit at its best, which twinkles. A purse with less than 8 coins is made up at midnight. You can pause or hurry the clock, let the stallholder sleep, or start over. "How to play" lists the keys. Every stall has the same orders and weather, with six customers a day and eight on Saturday, the feast.
 
 ## The cook's orders
 

@@ -35,14 +35,9 @@ pub fn Forecast.new(take market: Market) -> Forecast {
     decreases (mornings_ahead - forecast.mornings.size, ticks_to_closing(market.time))
 
     forecast.note_best(market)
+    forecast.note_ripe(market)
     market.tick()
-    if market.time_of_day() == opening_time {
-      forecast.note_ripe(market.stall.trays.filter_map(held => held), market.date())
-    }
-
     if market.time_of_day() == closing_time {
-      // A fruit may become ripe just in time for a late customer.
-      for customer in market.customers { forecast.note_ripe(customer.basket, market.date()) }
       orders = Kind.all.map(kind => order_for(kind, market.customers))
       forecast.mornings.push(Morning { date: market.date(), orders })
     }
@@ -77,6 +72,22 @@ fn Forecast.note_best(edit self, market: Market) {
   }
 }
 
+// A fruit counts for a morning if it's ripe as the stall opens, or when a customer for its kind has
+// their turn. This looks a tick ahead too, since they may take it.
+fn Forecast.note_ripe(edit self, market: Market) {
+  next = market.time + 1
+  is_opening = calendar.time_of_day(next) == opening_time
+  asked_for = market.customers.first_where(customer => customer.turn == next)?.kind
+  for tray, held in market.stall.trays {
+    fruit = held else continue
+    if (is_opening or asked_for == fruit.kind)
+        and fruit.after_tick(market.stall.air.gas[tray]).stage().is_for_sale
+        and not @ripe_dates.has(fruit.id) {
+      @ripe_dates[fruit.id] = market.date()
+    }
+  }
+}
+
 // Makes it again, for the same market later on. Once the stall has opened, running ahead can't find
 // what has ripened for this morning already, so that's kept, even for a fruit that has been thrown
 // out, since Undo may bring it back.
@@ -87,12 +98,6 @@ pub fn Forecast.renew(edit self, market: Market) {
     is_unripe =
       market.stall.trays.any(held => held?.id == id and held?.stage() is :green | :turning)
     if date == market.date() and not is_unripe { @ripe_dates[id] = date }
-  }
-}
-
-fn Forecast.note_ripe(edit self, pieces: [Fruit], date: Size) {
-  for fruit in pieces {
-    if fruit.stage().is_for_sale and not @ripe_dates.has(fruit.id) { @ripe_dates[fruit.id] = date }
   }
 }
 
