@@ -171,6 +171,30 @@ test "the card says that a bagged banana will be late, until a gap is opened bes
   expect findings(tab) == ["banana 2,10 at its best", "banana 2,11 at its best"]
 }
 
+const is_sure = "It will be filled."
+const is_likely = "It will be filled, unless the stallholder upsets it."
+
+// The card's verdict, without the heading of its list.
+fn verdict(tab: BrowserTab) -> Text { tab.texts(css(".verdict"))[0].cut_text("He'll").0.trim() }
+
+test "the card warns of the stallholder while she helps, and its plain promise is kept" {
+  set_time_limit(10m)
+  tab = open_unseen()
+  for button in ["Pause", take_it] { tab.click(button) }
+  wait(250ms)
+  expect verdict(tab) == "It won't be filled."
+  for column in [9, 10] { use_ribbon(tab, 5, column) }
+  wait(250ms)
+  for words in [is_likely, is_sure, is_likely] {
+    expect verdict(tab) == words
+    tab.click("The stallholder helps")
+  }
+
+  expect verdict(tab) == is_sure
+  play_to(tab, "Wednesday 09", "Wednesday 11:00")
+  expect card(tab)[1] == "pays 35 · 1 rosette"
+}
+
 test "the card foresees a theft, and afterward has that ribbon still to tie" {
   set_time_limit(5m)
   var visit = visit_with_ribbons([at(2, 8), at(2, 9)])
