@@ -195,6 +195,37 @@ test "the card warns of the stallholder while she helps, and its plain promise i
   expect card(tab)[1] == "pays 35 · 1 rosette"
 }
 
+// Of the opening stall's green bananas, these are the nearest to being right for order 1.
+const green_bananas = [at(2, 9), at(2, 10), at(2, 11), at(5, 9), at(5, 10), at(5, 11)]
+
+// The page reads each stall from its storage, and the same stall is then played out by the rules.
+test "whichever bananas are ribboned, and whenever the card is read, a plain promise is kept" {
+  set_time_limit(10m)
+  tab = open_tab("/")
+  var promises = 0
+  for place, one in green_bananas {
+    for other in green_bananas[..place] {
+      var visit = visit_with_ribbons([one, other])
+      visit.has_help = true
+      for time in [0, day + 18 * hour] {
+        play_until(edit visit, time)
+        for has_help in [true, false] {
+          var played = copy visit
+          played.has_help = has_help
+          tab.store(:local, storage_key, text_of(played))
+          tab.reload()
+          if verdict(tab) != is_sure { continue }
+          play_until(edit played, wednesday_at_11)
+          expect played.market.cook.rosettes == 1
+          promises += 1
+        }
+      }
+    }
+  }
+
+  expect promises > 0
+}
+
 test "the card foresees a theft, and afterward has that ribbon still to tie" {
   set_time_limit(5m)
   var visit = visit_with_ribbons([at(2, 8), at(2, 9)])
