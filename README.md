@@ -36,7 +36,7 @@ The cook has five special orders, which the chalkboard offers one at a time. Fil
 - **Ribbons** are tied and untied as a cloth is spread and lifted, but only on green fruit, while an order is taken, and on no more of a kind than it wants. The line under the tools says why one was refused. Tying or untying one counts as changing that tray.
 - **A ribbon goes with its fruit,** and is free again if that's stolen or thrown out. Customers pass over ribboned fruit, even if they go short. The stallholder leaves its tray alone for as long as the ribbon is on, and doesn't count on it for a morning's orders. The gas, the ripening and the monkey take no notice.
 - **When he comes,** he takes the fruit and pays only if all that he wants is ribboned and at its best, covered or not. A rosette then goes on the awning, and the next order is offered. Otherwise the ribbons come off, and the same order is offered again. The chalkboard says what happened, and why, until an order is next taken. "Full mornings" doesn't count him.
-- **A taken order's card** gives his day, the ribbons still to tie, whether it will be filled, and what he'll find of each ribboned fruit, which it names by (row, column) from the top left. Like the mornings, that's how it will go if neither you nor the stallholder touches the stall, so it can change when she does.
+- **A taken order's card** gives his day, the ribbons still to tie, whether it will be filled, and what he'll find of each ribboned fruit, which it names by (row, column) from the top left. Like the mornings, that's how it will go if neither you nor the stallholder touches the stall, so it can change when she does. While her help is on, it says "It will be filled, unless the stallholder upsets it." With her off it says just "It will be filled.", and if you then touch nothing, it is.
 - **A fruit's best time** is given if it's still to come, by the fourth morning's noon or by his visit if that's later.
 - **After the fifth rosette,** confetti falls for the rest of the day, and the chalkboard says on which day it was won and how many orders were missed. The first Monday is day 1. The stall plays on, with no more offers.
 
@@ -100,7 +100,7 @@ These are **only tested**:
 - That fruit does ripen, sooner in gas, and in waves, and how much gas each kind gives off.
 - That the monkey gets to a fruit, by a shortest way and without dithering, and gets home.
 - That each customer has a turn, which fruit they choose, and that the forecast's orders and dates come true, and don't shift when it's made again.
-- That what the cook's card says comes true, as do the best times, against the market itself run a tick at a time. So are the words for a refused ribbon, a miss and the win.
+- That what the cook's card says comes true, as do the best times, against the market itself run a tick at a time. So are its warning about the stallholder, and the words for a refused ribbon, a miss and the win.
 - That a stall which takes no order plays as it did before there was a cook, and that one kept from then opens. site/src/kept_before_the_cook.json is such a stall, as that program wrote it.
 - That the stallholder keeps the stall stocked, and takes your trays back after the three days.
 - That Undo goes back through the moves in order, and skips those that changed nothing, against a stack of whole sessions. So are when it's too late for a move, that moves from before an order stay beyond it, that there's no refund once the purse has been made up, that the stallholder gets back the move's trays and no others, and that the chalkboard follows.

@@ -67,11 +67,12 @@ main { display: grid; grid-template: 100dvh / minmax(0, 1fr) 330px; color: var(-
 .hint .refusal { color: var(--rose); }
 
 .special { display: grid; flex: none; padding: 3px 8px 5px; border-radius: 8px; font-size: 13px; line-height: 1.3; background: rgb(201 92 240 / 16%); }
-.special header, .offer, .verdict { display: flex; gap: 8px; justify-content: space-between; align-items: center; }
+.special header, .offer { display: flex; gap: 8px; justify-content: space-between; align-items: center; }
 .special header b { font-size: 14px; }
 .special .short { color: var(--rose); }
 .offer button { flex: none; }
 .verdict { font-weight: bold; color: var(--mint); }
+.verdict small { float: right; line-height: inherit; margin-top: 1px; }
 .findings { display: grid; grid-template-columns: 1fr 1fr; margin: 0; padding: 0; font-size: 11.5px; white-space: nowrap; }
 .findings li { position: relative; display: flex; gap: 2px; align-items: center; margin: 0; }
 .findings .emblem { flex: none; width: 14px; height: 14px; }

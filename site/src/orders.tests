@@ -302,10 +302,13 @@ test "at 1280 by 760, the fullest card and the four mornings show without scroll
   var visit = last_order_taken()
 
   // Bagged apart, the pears and oranges get the longest finding, and these columns have the longest
-  // numbers.
-  for tray, apart in [9, 11, 22, 33, 35, 46, 57, 59] {
-    visit.exchange(tray, apart)
-    visit.set_cover(apart, :bag)
+  // numbers. Left together, they get the longest verdict.
+  is_apart = each(true, false)
+  if is_apart {
+    for tray, apart in [9, 11, 22, 33, 35, 46, 57, 59] {
+      visit.exchange(tray, apart)
+      visit.set_cover(apart, :bag)
+    }
   }
 
   tab = open_blank_tab()
@@ -316,7 +319,12 @@ test "at 1280 by 760, the fullest card and the four mornings show without scroll
   tab.click("The stallholder helps")
   tab.scroll_by(css(".chalkboard"), 0.0, -1000.0)
   expect tab.count(css(".alert")) == 2 and findings(tab).size == 8
-  expect findings(tab).count(text => text.ends_with("not yet at its best")) == 4
+  if is_apart {
+    expect findings(tab).count(text => text.ends_with("not yet at its best")) == 4
+  } else {
+    expect verdict(tab) == is_likely
+  }
+
   (top, last) = (tab.bounding_box(css("h1")), tab.bounding_box(css(".morning:last-of-type")))
   expect top.y > 0.0 and last.y + last.height < 753.0
   expect top.y < tab.bounding_box("Undo").y < last.y

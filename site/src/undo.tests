@@ -90,7 +90,7 @@ test "the cook's card follows each Undo, which stops at the taking of his order"
   press_each(tab, "Ribbon", [at(2, 10), at(2, 11)])
   press_each(tab, "Gap", [at(3, 11)])
   wait(250ms)
-  expect card(tab)[4].starts_with("It will be filled.")
+  expect card(tab)[4].starts_with("It will be filled, unless the stallholder upsets it.")
   undo(tab)
   expect stall_in(tab).trays[at(3, 11)] == opening.trays[at(3, 11)]
   expect stall_in(tab).covers[at(3, 11)] == :bag

@@ -56,7 +56,7 @@ view Plan(special: Special, due: Size) {
   <p class="untied">"Ribbons still to tie: {@untied else "none"}"</p>
   if @outlook is some(outlook) {
     <p class="verdict" class.short={not outlook.is_filled}>
-      if outlook.is_filled { "It will be filled." } else { "It won't be filled." }
+      {verdict(outlook.is_filled, game.visit.has_help)}
       if not @stall.ribboned().is_empty() { <small>"He'll find, by row, column:"</small> }
     </p>
     <ul class="findings">
@@ -71,6 +71,13 @@ view Plan(special: Special, due: Size) {
       }
     </ul>
   }
+}
+
+// The forecast leaves out what the stallholder will do.
+table verdict(is_filled: Bool, has_help: Bool) -> Str {
+  true  | false => "It will be filled."
+  true  | true  => "It will be filled, unless the stallholder upsets it."
+  false | _     => "It won't be filled."
 }
 
 // Such as "2 bananas, 1 pear". This is none if there's none of any kind.
