@@ -217,6 +217,32 @@ test "a ripe fruit that's thrown out and brought back in the morning is still do
   expect before.forecast.ripe_date(apple) == 0 and player.visit.forecast.ripe_date(apple) == 0
 }
 
+test "bags are refunded after a long pause, but not once they've kept the monkey off" {
+  var player = Player { visit: Session.empty() }
+  for tool in [Tool.fruit(:banana), :cover(:bag)] {
+    player.drag(tool, at(3, 1), center_of(at(3, 12)))
+  }
+
+  expect player.visit.market.coins == 36
+  var paused = copy player
+  for _ in 0..60 * 60 { paused.hand.wait(edit paused.visit, 0.0) }
+  for _ in 0..2 { paused.undo() }
+  expect paused.visit.market.coins == 60
+
+  player.wait_until(2 * day)
+  player.expect_no_undo()
+  expect player.visit.market.coins == 36
+}
+
+test "a pear that's thrown out can't be kept from the gas for six hours" {
+  var player = Player {}
+  player.drag(:move, at(3, 6), street)
+  player.wait_until(12 * hour - 1)
+  expect player.hand.can_undo(player.visit)
+  player.wait_until(12 * hour)
+  player.expect_no_undo()
+}
+
 // ## Any mix of moves and undos
 
 // These few trays have ripe and green fruit, a gap, cloths and bags, so moves often meet there.

@@ -119,7 +119,7 @@ pub fn play_to(tab: BrowserTab, nearly: Str, time: Str) {
 }
 
 // A kept stall, in a tab whose clock can run.
-fn open_running(visit: Session) -> BrowserTab {
+pub fn open_running(visit: Session) -> BrowserTab {
   tab = open_unseen()
   tab.click("Pause")
   tab.store(:local, storage_key, text_of(visit))

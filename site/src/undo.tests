@@ -1,12 +1,12 @@
-// Undo on the page. Each test begins with the opening stall, paused at Monday 06:00.
+// Undo on the page. Each test begins with the opening stall, and makes its moves while it's paused.
 import shading { vec2 }
 import test_tabs { BrowserTab, css, wait }
-import ./kept { visit_at }
+import ./kept { play_until, visit_at }
 import ./looking {
   drag, is_yellow, look_after, on_canvas, open_stall, open_unseen, point_at_tray, shows_bag,
   shows_gap, tray_shows,
 }
-import ./orders { caption, card, findings, go_to, play_to, refusals, take_it }
+import ./orders { caption, card, findings, go_to, open_running, play_to, refusals, take_it }
 import ./reload { coins, is_at, kept_visit, press_all }
 import ./rules/calendar { day, hour }
 import ./rules/cook { at }
@@ -198,4 +198,96 @@ test "a slip is undone in the picture while the clock runs, and the pace and the
   tab.click("Pause")
   look_after(tab, 1s)
   expect tray_shows(tab, at(2, 4), is_yellow) and shows_bag(tab, at(2, 11))
+}
+
+// ## When it's too late
+
+fn fruit_count(tab: BrowserTab) -> Int { stall_in(tab).trays.count(held => held is not none) }
+
+fn open_before_noon() -> BrowserTab {
+  var visit = Session()
+  visit.has_help = false
+  play_until(edit visit, 11 * hour + 5)
+  tab = open_running(visit)
+  expect fruit_count(tab) == 54 and coins(tab) == "92"
+  tab
+}
+
+// This goes to and fro over the whole display, and leaves the button down.
+fn sweep(tab: BrowserTab, tool: Str) {
+  tab.click(tool)
+  point_at_tray(tab, 0)
+  tab.pointer_down()
+  for row in 1..=6 {
+    for column in if row % 2 == 1 { [1, 12] } else { [12, 1] } {
+      point_at_tray(tab, at(row, column))
+    }
+  }
+}
+
+// This uses the key, since the mouse may be in the middle of a stroke.
+fn run_to(tab: BrowserTab, time: Str) {
+  tab.press("p")
+  while not tab.is_visible(time) { wait(250ms) }
+  tab.press("p")
+}
+
+test "a sweep can be undone as the monkey sets out, and he then steals as usual" {
+  set_time_limit(5m)
+  tab = open_before_noon()
+  sweep(tab, "Gap")
+  tab.pointer_up()
+  run_to(tab, "Monday 12:00")
+  expect fruit_count(tab) == 0
+  undo(tab)
+  run_to(tab, "Monday 20:00")
+  expect fruit_count(tab) == 53 and tab.texts(css(".takings dd"))[2] == "1"
+}
+
+test "once the monkey has given up, a sweep can't be undone, even if it's still held" {
+  set_time_limit(5m)
+  tab = open_before_noon()
+  sweep(tab, "Gap")
+  if each(true, false) { tab.pointer_up() }
+  run_to(tab, "Monday 12:10")
+  expect tab.is_disabled("Undo")
+  tab.press("z")
+  expect fruit_count(tab) == 0
+}
+
+test "a theft leaves a move to be undone, until it's six hours old" {
+  set_time_limit(5m)
+  tab = open_before_noon()
+  tab.click("Gap")
+  drag(tab, at(2, 1), at(2, 12))
+  expect fruit_count(tab) == 45
+  run_to(tab, "Monday 17:40")
+  expect tab.texts(css(".takings dd"))[2] == "1"
+  if each(true, false) {
+    undo(tab)
+    expect fruit_count(tab) == 53
+    return
+  }
+
+  press_each(tab, "Cloth", [at(6, 1)])
+  run_to(tab, "Monday 17:50")
+  expect stall_in(tab).covers[at(6, 1)] == :cloth
+  undo(tab)
+  expect stall_in(tab).covers[at(6, 1)] == :bare and tab.is_disabled("Undo")
+  tab.press("z")
+  expect fruit_count(tab) == 44
+}
+
+test "a sweep that empties the purse is beyond Undo once the page's clock has made that up" {
+  set_time_limit(5m)
+  var visit = Session()
+  visit.take_order()
+  play_until(edit visit, day - 1)
+  tab = open_running(visit)
+  expect coins(tab) == "65"
+  sweep(tab, "Orange")
+  tab.pointer_up()
+  expect coins(tab) == "0" and not tab.is_disabled("Undo")
+  run_to(tab, "Tuesday 00:00")
+  expect coins(tab) == "8" and tab.is_disabled("Undo")
 }
