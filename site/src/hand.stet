@@ -158,7 +158,7 @@ pub fn Hand.release(edit self, edit visit: Session) {
   from = tray_holding(id, visit) else return
   to = @tray() else return @discard(from, edit visit)
   @history.begin_move()
-  @history.note(:exchanged(visit.glimpse(from), visit.glimpse(to)))
+  @history.note(:exchanged(visit.glimpse(from), visit.glimpse(to)), visit.market)
   visit.exchange(from, to)
 }
 
@@ -166,7 +166,7 @@ fn Hand.discard(edit self, tray: Tray, edit visit: Session) {
   was = visit.glimpse(tray)
   visit.throw_out(tray)
   @history.begin_move()
-  @history.note(:changed(was, visit.glimpse(tray)))
+  @history.note(:changed(was, visit.glimpse(tray)), visit.market)
 }
 
 // A fruit may have been moved, sold or stolen since it was picked up.
@@ -204,7 +204,7 @@ fn Hand.touch(edit self, tray: Tray, edit visit: Session) {
   }
 
   now = visit.glimpse(tray)
-  if now != was { @history.note(:changed(was, now)) }
+  if now != was { @history.note(:changed(was, now), visit.market) }
 }
 
 // ## The keyboard

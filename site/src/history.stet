@@ -1,11 +1,14 @@
 // The player's latest moves, for Undo. They aren't part of the session, and so aren't kept.
+import ./rules/calendar { hour }
+import ./rules/market { Market }
 import ./rules/step { Step, waits_without }
 import ./session { Session }
 
 const most_moves = 20
 
-// A move that's final can't be undone, and so nor can those before it.
-data Move { steps: List<Step>, is_final: Bool = false }
+// A move that's final can't be undone, and so nor can those before it. `time` and `raids_given_up`
+// are the market's, at its first change.
+data Move { steps: List<Step>, time: Size, raids_given_up: Size, is_final: Bool = false }
 
 // While `is_open`, the last move is the one that's being made.
 pub type History { moves: List<Move> = [], is_open: Bool = false }
@@ -15,6 +18,8 @@ pub type History { moves: List<Move> = [], is_open: Bool = false }
   claim every move in @moves {
     every step in move.steps { step.stake() >= 0 }
   }
+  // Nothing makes a move seem newer than it is. `note` and `undo` have their own claims.
+  claim every method except [note, undo] { @beginnings() == old @beginnings() }
 
 pub fn History.new() -> History { History {} }
 
@@ -22,18 +27,32 @@ pub fn History.begin_move(edit self) { @is_open = false }
 
 // A move counts from its first step that changes something. Its later steps are all noted, since
 // even a gap that's opened where there was one keeps the stallholder off.
-pub fn History.note(edit self, step: Step) {
+pub fn History.note(edit self, step: Step, market: Market) {
   proved require step.stake() >= 0
   claim @steps_so_far()
     == if old @is_open or step.is_a_change() { old @steps_so_far() + [step] } else { [] }
   claim @refunds() <= old @refunds() + step.cost()
   claim @stakes() <= old @stakes() + step.stake()
 
+  // A stroke dates from its first change, however long it's held.
+  claim @beginnings()
+    == if not old @is_open and step.is_a_change() {
+      (old @beginnings())[Int(old @moves.size == 20)..]
+        + [(market.time, market.monkey.raids_given_up)]
+    } else {
+      old @beginnings()
+    }
+
   if @is_open {
     @moves[@moves.size - 1].steps.push(step)
   } else if step.is_a_change() {
     if @moves.size == most_moves { _ = @moves.remove(0) }
-    @moves.push(Move { steps: [step] })
+    @moves.push(Move {
+      steps: [step],
+      time: market.time,
+      raids_given_up: market.monkey.raids_given_up,
+    })
+
     @is_open = true
   }
 }
@@ -65,6 +84,11 @@ pub fn History.undo(edit self, edit visit: Session) -> Bool {
       and @moves + [move] == old @moves
   }
 
+  // No move is undone once it's six hours old, or the monkey has given up a raid since.
+  claim if result and (old @beginnings()).last() is some((time, raids_given_up)) {
+    visit.market.time - time < 6 * hour and visit.market.monkey.raids_given_up == raids_given_up
+  }
+
   claim @worth(visit) == old @worth(visit)
 
   move = @moves.last() else return false
@@ -79,6 +103,10 @@ pub fn History.undo(edit self, edit visit: Session) -> Bool {
 // The steps of the move that's being made, or has just been.
 pub spec fn History.steps_so_far(self) -> [Step] {
   if @is_open and @moves.last() is some(move) { move.steps } else { [] }
+}
+
+spec fn History.beginnings(self) -> [(Size, Size)] {
+  @moves.map(move => (move.time, move.raids_given_up))
 }
 
 spec fn History.refunds(self) -> Int { @moves.sum(move => move.steps.sum(step => step.cost())) }

@@ -369,6 +369,54 @@ fn expect_only_move_returned(before: Session, after: Session, late: Session, und
   }
 }
 
+// Cloths are free, and nobody else touches them, so only the clock and the monkey can put one
+// beyond Undo. Each is on a tray of its own, and a held stroke goes on to the tray below.
+type Ticks = Int where 0 <= it <= 24
+data Spell { is_held: Bool, ticks: Ticks, is_one_frame: Bool, presses: Presses }
+
+test "a move can be undone just until it's six hours old, or the monkey has given up a raid" (
+  has_fruit: Bool,
+  start: u8,
+  spells: [Spell; 6],
+) {
+  set_time_limit(120s)
+  var player = Player { visit: Session.empty() }
+  if has_fruit { player.visit.lay(11, :apple) }
+  player.wait_until(15 * hour + start % day)
+  var move_times = List<Size>(), last_given_up: Size = 0
+  for column, spell in spells {
+    move_times.push(player.visit.market.time)
+    player.press_on(:cover(:cloth), column)
+    if not spell.is_held { player.lift() }
+
+    // The model watches a copy of the market, since a whole raid can fall within one frame.
+    var watched = copy player.visit.market
+    if spell.is_one_frame {
+      player.hand.wait(edit player.visit, 0.3 * F64(spell.ticks))
+    } else {
+      player.wait_until(watched.time + spell.ticks)
+    }
+
+    while watched.time < player.visit.market.time {
+      was_prowling = watched.monkey.errand is :prowling(_)
+      watched.tick()
+      if was_prowling and watched.monkey.errand is :resting { last_given_up = watched.time }
+    }
+
+    player.move_to(center_of(column + 12))
+    for _ in 0..spell.presses {
+      if move_times.last() is some(made) and watched.time - made < 36 and last_given_up <= made {
+        player.undo()
+        _ = move_times.pop()
+      } else {
+        player.expect_no_undo()
+      }
+    }
+
+    player.lift()
+  }
+}
+
 test "twenty strokes over the whole stall, each there and back many times, are all undone" {
   set_time_limit(120s)
   var player = Player {}

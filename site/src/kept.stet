@@ -58,7 +58,7 @@ fn has_possible_counts(market: Market) -> Bool {
     count => count <= largest_count
   )
     and market.streak <= days
-    and market.monkey.thefts <= 2 * days
+    and market.monkey.thefts + market.monkey.raids_given_up <= 2 * days
     and market.cook.misses <= days
 }
 

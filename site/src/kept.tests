@@ -236,6 +236,7 @@ pub const edits: List<(Text, Text, Text)> = [
   ("market.stall.next_id", "{largest_count}", "{largest_count + 1}"),
   ("market.monkey.spot", "97", "98"),
   ("market.monkey.thefts", "4", "5"),
+  ("market.monkey.raids_given_up", "1", "2"),
   ("market.monkey.errand.fleeing.id", "0", "90"),
   ("market.monkey.errand", `{"prowling":{"tray":71}}`, `{"prowling":{"tray":72}}`),
   (

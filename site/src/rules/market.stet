@@ -122,6 +122,15 @@ pub fn Market.tick(edit self) {
   claim before Monkey.tick(_, _, time) { time == old @time + 1 }
   claim @monkey.spot == old @monkey.spot or can_hop(@stall.covers, old @monkey.spot, @monkey.spot)
 
+  // Each raid that ends is counted, as a theft or as given up.
+  claim @monkey.raids_given_up
+    == old @monkey.raids_given_up
+      + Int(
+        old @monkey.errand is :prowling(_)
+          and @monkey.errand is not :prowling(_)
+          and @monkey.thefts == old @monkey.thefts
+      )
+
   // What the monkey steals wasn't in a bag, and he leaves nothing in reach that smells stronger.
   claim if @monkey.thefts != old @monkey.thefts {
     any robbed: Tray {

@@ -31,6 +31,7 @@ pub type Monkey {
   pub readonly spot: Spot,
   pub readonly errand: Errand,
   pub readonly thefts: Size,
+  pub readonly raids_given_up: Size = 0,
   is_due: Bool = false,
 }
 
@@ -112,6 +113,10 @@ pub fn Monkey.tick(edit self, edit stall: Stall, time: Size) {
     @errand is :prowling(_) | :fleeing(_)
   }
 
+  // That's counted, and nothing else is.
+  claim @raids_given_up
+    == old @raids_given_up + Int(old @errand is :prowling(_) and old @pick(stall) is none)
+
   // He never jumps a bag or a gap.
   claim @spot == old @spot or routes.can_hop(stall.covers, old @spot, @spot)
 
@@ -154,6 +159,7 @@ pub fn Monkey.tick(edit self, edit stall: Stall, time: Size) {
 fn Monkey.prowl(edit self, edit stall: Stall) {
   chase = @chase(stall) else {
     @errand = :resting
+    @raids_given_up += 1
     return
   }
 
