@@ -49,13 +49,15 @@ The cook has five special orders, which the chalkboard offers one at a time. Fil
 - **The mornings, the cook's card and the captions follow.** The stallholder keeps off the move's trays only for as long as she would have without it.
 - **Taking the cook's order can't be undone,** nor can any move before it.
 - **Undo never turns the clock back.** It works while the clock runs, but the gas, the sales and the thefts stand, and no fruit becomes less ripe. One that was thrown out comes back older by the time that it was away, in which it took in no gas and gave off none.
+- **Undo is for slips and tries,** so a move is beyond it, and so are those before it, once:
+  - six hours have passed on the stall's clock. While that's paused, a move waits for ever;
+  - or the monkey has given up a raid since the move, for want of anything in reach. A theft doesn't count.
+- **A stroke counts from its first change,** even while it's still held. Within those two limits a bag is still refunded, and a fruit that's away still misses the gas.
 - **A move is taken back whole, or not at all.** So it can't be, and nor can those before it, if:
   - a fruit that it laid, moved or ribboned has since left that tray, or the stallholder has changed what it would put back;
   - it tied or untied a ribbon on a fruit that's no longer green, or it would tie, untie or bring back a ribbon after the cook has been;
   - it cost coins, and the purse has since been made up at midnight, so that a refund would be a gain.
 - **When there's nothing that it can take back,** the button is disabled and the keys do nothing. An undo is kept like any move, but the list of moves isn't, so a reload or a fresh start begins with nothing to undo.
-
-**An open question for the owner:** should a move stay undoable for as long as it does here? The request for Undo doesn't say what happens once the clock has moved, and a slip is most often made while it runs, so there's no time limit. But a player can then get back the coin for a bag that has done its work, or throw a fruit out until the monkey has gone. That never gives back more than the move took.
 
 ## Coming back
 
@@ -85,7 +87,8 @@ These are **proved**:
 - **A ribbon is tied or untied just when the rules above allow it,** and costs nothing. There are never more on a kind than the taken order wants, and none without one. It goes with a fruit that's moved or covered, and time takes none off before he comes, though the monkey may take the fruit. Only the player ties one or takes an order.
 - **The stallholder throws out only spoiled fruit.** She never touches a ribboned fruit's tray, and touches nothing while her help is switched off. She keeps off a tray that you've changed for three days, and only Undo can shorten that. Whether it shortens it rightly is only tested.
 - **A move is taken back whole, or not at all.** If the clock hasn't moved since, that leaves the fruit, covers, ribbons and purse just as they were before the move. It never changes the clock, the gas, the monkey, the customers or the cook. With a fruit in hand, Undo only puts that back. At most 20 moves are remembered, and straight after an order is taken, none can be undone. That each press takes back one move when it should, and does nothing more, is only tested.
-- **Undo returns just the coins and the fruit that the move took,** so moves and undos alone can't make a coin or a fruit. If the clock runs in between, a player can still come out ahead, as the open question above says.
+- **Undo returns just the coins and the fruit that the move took,** so moves and undos alone can't make a coin or a fruit. If the clock runs in between, a player can still come out ahead, within Undo's two limits.
+- **No move is undone once it's six hours old, or the monkey has given up a raid since.** Both count from a stroke's first change. That a move can still be undone until then is only tested.
 - **Eight customers come on a Saturday, and six on any other day.** The calendar's feast is that Saturday.
 - **Pause stops the clock.** A frame at the paused pace changes nothing in the market, and brings the next tick no nearer.
 - **A kept stall that's read back is the very one that was written,** in every part. The page then works out the forecast afresh.
@@ -103,7 +106,7 @@ These are **only tested**:
 - That what the cook's card says comes true, as do the best times, against the market itself run a tick at a time. So are its warning about the stallholder, and the words for a refused ribbon, a miss and the win.
 - That a stall which takes no order plays as it did before there was a cook, and that one kept from then opens. site/src/kept_before_the_cook.json is such a stall, as that program wrote it.
 - That the stallholder keeps the stall stocked, and takes your trays back after the three days.
-- That Undo goes back through the moves in order, and skips those that changed nothing, against a stack of whole sessions. So are when it's too late for a move, that moves from before an order stay beyond it, that there's no refund once the purse has been made up, that the stallholder gets back the move's trays and no others, and that the chalkboard follows.
+- That Undo goes back through the moves in order, and skips those that changed nothing, against a stack of whole sessions. So are the other ways in which it's too late for a move, that moves from before an order stay beyond it, that there's no refund once the purse has been made up, that the stallholder gets back the move's trays and no others, and that the chalkboard follows.
 - That every tick, move and undo is kept, that a stall which came from play is never refused as impossible, the notices, what two tabs do, and what Back and Forward do.
 - That each frame runs at the pace that the buttons and keys set, how fast Play and Fast are, and that the chalkboard's feast is the day of the crowd.
 - That a stroke acts on every tray that it passes over, even by a corner, and on no other. It's compared with exact geometry, to a hundredth of a tray.

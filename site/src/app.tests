@@ -217,6 +217,8 @@ test "the help opens and closes" {
   expect tab.has_text(css("dialog"), "Use the tool")
   expect tab.has_text(css("dialog"), "The cook has five special orders")
   expect tab.has_text(css("dialog"), "Undo takes back your last move")
+  expect tab.has_text(css("dialog"), "six hours have passed on the stall's clock")
+  expect tab.has_text(css("dialog"), "the monkey has given up a raid since the move")
   tab.click("Back to the stall")
   expect tab.count(css("dialog")) == 0
 }

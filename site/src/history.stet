@@ -5,10 +5,18 @@ import ./rules/step { Step, waits_without }
 import ./session { Session }
 
 const most_moves = 20
+const time_to_undo = 6 * hour
 
 // A move that's final can't be undone, and so nor can those before it. `time` and `raids_given_up`
 // are the market's, at its first change.
 data Move { steps: List<Step>, time: Size, raids_given_up: Size, is_final: Bool = false }
+
+// Undo is for slips and tries, and not for a move that has done its work.
+fn Move.is_beyond_undo(self, market: Market) -> Bool {
+  @is_final
+    or market.time >= @time + time_to_undo
+    or market.monkey.raids_given_up != @raids_given_up
+}
 
 // While `is_open`, the last move is the one that's being made.
 pub type History { moves: List<Move> = [], is_open: Bool = false }
@@ -69,7 +77,9 @@ pub fn History.note_top_up(edit self) {
 }
 
 pub fn History.can_undo(self, visit: Session) -> Bool {
-  @moves.last() is some(move) and not move.is_final and visit.can_take_back(move.steps)
+  @moves.last() is some(move)
+    and not move.is_beyond_undo(visit.market)
+    and visit.can_take_back(move.steps)
 }
 
 // Returns false if there's nothing that it can take back.
@@ -92,7 +102,7 @@ pub fn History.undo(edit self, edit visit: Session) -> Bool {
   claim @worth(visit) == old @worth(visit)
 
   move = @moves.last() else return false
-  if move.is_final or not visit.take_back(move.steps) { return false }
+  if move.is_beyond_undo(visit.market) or not visit.take_back(move.steps) { return false }
   _ = @moves.pop()
   @is_open = false
   true

@@ -133,6 +133,7 @@ test "a cover comes off after its fruit is sold, and the sale stands" {
 
 test "a stroke of fruit stays once one of them is stolen, and so does the move before it" {
   var player = Player { visit: Session.empty() }
+  player.wait_until(20 * hour)
   player.tap(:cover(:cloth), 71)
   player.drag(:fruit(:pear), 0, center_of(2))
   player.wait_until(21 * hour)
@@ -148,23 +149,11 @@ test "a stroke of fruit stays once one of them is stolen, and so does the move b
   player.expect_no_undo()
 }
 
-test "a fruit doesn't come back to a tray that the stallholder has filled" {
-  set_time_limit(120s)
-  var player = Player {}
-  player.drag(:move, 0, street)
-  player.wait_until(3 * day)
-  expect player.hand.can_undo(player.visit)
-  while player.visit.market.stall.trays[0] is none {
-    player.wait_until(player.visit.market.time + 1)
-  }
-
-  player.expect_no_undo()
-}
-
 test "Undo neither ties nor unties a ribbon once its banana is turning" {
   var player = Player {}
   player.visit.has_help = false
   player.take_order()
+  player.wait_until(23 * hour)
   for _ in 0..each(1, 2) { player.tap(:ribbon, at(2, 10)) }
   player.wait_until(23 * hour + 4)
   expect player.hand.can_undo(player.visit)
@@ -176,6 +165,7 @@ test "a ribboned fruit can come back until the cook has been" {
   var player = Player {}
   player.take_order()
   player.tap(:ribbon, at(2, 10))
+  player.wait_until(wednesday_at_11 - hour)
   player.drag(:move, at(2, 10), street)
   player.wait_until(wednesday_at_11 - 1)
   var sooner = copy player
@@ -189,6 +179,7 @@ test "there's no refund once the grower has made up the purse, but a free move i
   coins = each(8, 9)
   text = with_value(text_of(Session.empty()), "market.coins", "{coins}")
   var player = Player { visit: session_in(text) else panic("it's a possible stall") }
+  player.wait_until(23 * hour)
   player.tap(:cover(:bag), 0)
   player.tap(:cover(:cloth), 1)
   player.wait_until(day)
@@ -312,18 +303,22 @@ test "while paused, Undo gives back the session from before the last move" (
   }
 }
 
-type Hours = Int where 0 <= it <= 9
+type HourOfDay = Int where 0 <= it < 24
+
+// Five of these may come to more than six hours, or to less.
+type Pause = Int where 0 <= it <= 2 * hour
 
 fn fruit_in(visit: Session) -> List<Fruit> { visit.market.stall.trays.filter_map(held => held) }
 
 test "with the clock, the stallholder and the monkey at work, Undo returns only what its move took" (
   has_order: Bool,
   is_poor: Bool,
-  turns: [(Turn, Hours); 5],
+  start: HourOfDay,
+  turns: [(Turn, Pause); 5],
 ) {
   set_time_limit(5m)
   var player = Player {}
-  player.wait_until(12 * hour)
+  player.wait_until((12 + start) * hour)
   if has_order { player.take_order() }
   if is_poor {
     text = with_value(text_of(player.visit), "market.coins", "9")
@@ -331,14 +326,14 @@ test "with the clock, the stallholder and the monkey at work, Undo returns only 
   }
 
   var moves = List<(Session, Session)>()
-  for (turn, hours) in turns {
+  for (turn, pause) in turns {
     before = copy player.visit
     player.play(turn)
     if turn != :take_order and arrangement(player.visit) != arrangement(before) {
       moves.push((before, player.visit))
     }
 
-    player.wait_until(player.visit.market.time + hours * hour)
+    player.wait_until(player.visit.market.time + pause)
   }
 
   while player.hand.can_undo(player.visit) {

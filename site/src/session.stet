@@ -32,7 +32,9 @@ pub type Session {
   // record as they were.
   claim every method except [pass, tick] { @market.is_same_moment_as(old @market) }
   // Undo goes by this count, so it never falls.
-  claim every method { @market.monkey.raids_given_up >= old @market.monkey.raids_given_up }
+  claim every method {
+    @market.monkey.raids_given_up >= old @market.monkey.raids_given_up
+  }
   // Only the player takes an order, and the forecast is then to be made again.
   claim every method except [pass, tick] {
     @market.cook.due == old @market.cook.due or @is_forecast_stale

@@ -152,6 +152,17 @@ test "a fruit comes back older by the time that it was away, and the gas stays a
   expect visit.market.stall.air == before.stall.air and visit.market.coins == before.coins
 }
 
+test "a fruit doesn't come back to a tray that the stallholder has filled" {
+  set_time_limit(120s)
+  var visit = Session()
+  step = step_of(edit visit, 0, (edit it) => it.throw_out(0))
+  pass_ticks(edit visit, 3 * calendar.day - 1)
+  expect visit.can_take_back([step])
+  while visit.market.stall.trays[0] is none { pass_ticks(edit visit, 1) }
+  before = copy visit
+  expect not visit.can_take_back([step]) and not visit.take_back([step]) and visit == before
+}
+
 test "no step of a move is taken back if one of them can't be" {
   var visit = Session()
   exchange = Step.exchanged(visit.glimpse(1), visit.glimpse(2))

@@ -90,7 +90,9 @@ view Help(on.close) {
       "Undo takes back your last move, such as a whole stroke, and returns its coins. It goes back "
       "up to 20 moves, but not past taking an order or a reload. With a fruit in hand, it only puts "
       "that back. It never turns back the clock, so fruit goes on ripening, and it can be too late, "
-      "as when a fruit that you moved has been sold or stolen."
+      "as when a fruit that you moved has been sold or stolen. It's also too late once six hours "
+      "have passed on the stall's clock, or the monkey has given up a raid since the move, with "
+      "nothing in reach."
     </p>
     <p>"The stallholder leaves any tray that you've touched alone for three days."</p>
     <p>"Your stall is kept in this browser. With two tabs open, it's the one that changed last."</p>
