@@ -167,6 +167,7 @@ fn Market.advance_clock(edit self) {
 fn Market.serve_customers(edit self) {
   claim @time == old @time and identical(@monkey, old @monkey)
   claim @has_traded_since(old self)
+  claim every tray: Tray { @stall.has_ribbon(tray) == old @stall.has_ribbon(tray) }
   claim have_same_orders(@customers, old @customers)
   claim every customer in @customers {
     if customer.turn == @time { customer.is_done_with(@stall) }
