@@ -124,12 +124,11 @@ pub fn Market.tick(edit self) {
 
   // Each raid that ends is counted, as a theft or as given up.
   claim @monkey.raids_given_up
-    == old @monkey.raids_given_up
-      + Int(
-        old @monkey.errand is :prowling(_)
-          and @monkey.errand is not :prowling(_)
-          and @monkey.thefts == old @monkey.thefts
-      )
+    == old @monkey.raids_given_up + Int(
+      old @monkey.errand is :prowling(_)
+        and @monkey.errand is not :prowling(_)
+        and @monkey.thefts == old @monkey.thefts
+    )
 
   // What the monkey steals wasn't in a bag, and he leaves nothing in reach that smells stronger.
   claim if @monkey.thefts != old @monkey.thefts {
