@@ -104,7 +104,7 @@ These are **only tested**:
 - That the monkey gets to a fruit, by a shortest way and without dithering, and gets home.
 - That each customer has a turn, which fruit they choose, and that the forecast's orders and dates come true, and don't shift when it's made again.
 - That what the cook's card says comes true, as do the best times, against the market itself run a tick at a time. So are its warning about the stallholder, and the words for a refused ribbon, a miss and the win.
-- That a stall which takes no order plays as it did before there was a cook, and that one kept from then opens. site/src/kept_before_the_cook.json is such a stall, as that program wrote it.
+- That a stall which takes no order plays as it did before there was a cook, and that one kept from then opens. site/src/testing/kept_before_the_cook.json is such a stall, as that program wrote it.
 - That the stallholder keeps the stall stocked, and takes your trays back after the three days.
 - That Undo goes back through the moves in order, and skips those that changed nothing, against a stack of whole sessions. So are the other ways in which it's too late for a move, that moves from before an order stay beyond it, that there's no refund once the purse has been made up, that the stallholder gets back the move's trays and no others, and that the chalkboard follows.
 - That every tick, move and undo is kept, that a stall which came from play is never refused as impossible, the notices, what two tabs do, and what Back and Forward do.

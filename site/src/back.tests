@@ -6,7 +6,7 @@ import ./looking { drag, open_unseen }
 import ./orders { card, take_it }
 import ./reload { coins, is_at, is_back, is_refused, kept_text, kept_visit, press_all }
 import ./rules/calendar
-import ./rules/cook { at }
+import ./testing/markets { at }
 
 with test_tabs
 

@@ -1,7 +1,7 @@
 import shading { vec2 }
-import ./rules/cook { at }
 import ./rules/forecast { Forecast }
 import ./scene/camera { center_of }
+import ./testing/markets { at }
 
 fn drag(edit visit: Session, tool: Tool, from: Tray, to: Vec2) {
   var hand = Hand { tool }

@@ -1,13 +1,14 @@
 // Undo, as the hand does it.
 import shading { Vec2, vec2 }
 import ./hand { Hand, Tool }
-import ./kept { session_in, text_of, with_value }
+import ./kept { session_in, text_of }
 import ./rules/calendar { day, hour }
-import ./rules/cook { at, wednesday_at_11 }
 import ./rules/drift { Cover }
 import ./rules/fruit { Fruit }
 import ./rules/grid { Tray }
 import ./scene/camera { center_of }
+import ./testing/kept_texts { with_value }
+import ./testing/markets { at, wednesday_at_11 }
 
 data Player { visit: Session = Session(), hand: Hand = Hand() }
 

@@ -1,19 +1,13 @@
-import json
 import ./rules/calendar { day, hour }
-import ./rules/cook { at, wednesday_at_11 }
 import ./rules/drift { Cover }
 import ./rules/fruit { Kind }
 import ./rules/grid { Tray }
-
-// A tenth of a second is less than any tick.
-pub fn play_until(edit visit: Session, time: Size) {
-  while visit.market.time < time { visit.pass(0.1) }
+import ./testing/kept_texts {
+  before_the_cook, edits, kept_in_mid_raid, stall_with_counts, with_value,
 }
-
-pub fn visit_at(time: Size) -> Session {
-  var visit = Session()
-  play_until(edit visit, time)
-  visit
+import ./testing/markets { at, wednesday_at_11 }
+import ./testing/visits {
+  first_order_at, fourth_friday_at_11, last_order_taken, play_until, visit_at,
 }
 
 fn reloaded(visit: Session) -> Session {
@@ -105,46 +99,6 @@ test "a stall that's left to itself can be reloaded at every tick of two weeks" 
 
 // ## The cook
 
-// The opening stall with no help, order 1 taken, and these trays ribboned.
-pub fn visit_with_ribbons(trays: [Tray]) -> Session {
-  var visit = Session()
-  visit.has_help = false
-  visit.take_order()
-  for tray in trays { expect visit.set_ribbon(tray, true) is none }
-  visit
-}
-
-// The same with two bananas that will fill it, at a later time.
-pub fn first_order_at(time: Size) -> Session {
-  var visit = visit_with_ribbons([at(2, 10), at(5, 10)])
-  play_until(edit visit, time)
-  visit
-}
-
-// Noon on the fourth Wednesday, with four rosettes and two misses. Order 5 has just been taken, and
-// two green fruits of each kind are ribboned in one bag, at ages that will fill it.
-pub fn last_order_taken() -> Session {
-  var visit = Session.empty()
-  play_until(edit visit, 23 * day + 12 * hour)
-  for tray in 0..8 {
-    visit.lay(tray, Kind.all[tray % 4])
-    visit.set_cover(tray, :bag)
-  }
-
-  record = `{"rosettes":4,"misses":2,"last_call":{"special":"fifth","time":3378,"found":[]}}`
-  var text = with_value(text_of(visit), "market.cook", record)
-  for tray in 0..8 {
-    text = with_value(text, "market.stall.trays.{tray}.age", "{[380, 600, 380, 0][tray % 4]}")
-  }
-
-  visit = session_in(text) else panic("it's a possible stall")
-  visit.take_order()
-  for tray in 0..8 { expect visit.set_ribbon(tray, true) is none }
-  visit
-}
-
-pub const fourth_friday_at_11 = 25 * day + 11 * hour
-
 test "an order ends the same if it's reloaded on Tuesday, and again just after the cook has paid" {
   var back = reloaded(first_order_at(day + 9 * hour))
   play_until(edit back, wednesday_at_11)
@@ -184,9 +138,6 @@ test "the fifth order pays 100, and then nothing more can be taken" {
   expect record.rosettes == 5 and record.misses == 2 and record.due is none
 }
 
-// What the program kept at Tuesday 13:30 of an untouched first visit, before there was a cook.
-pub const before_the_cook: Str = embed "kept_before_the_cook.json"
-
 test "a stall from before the cook is the one that an untouched visit gives today" {
   set_time_limit(120s)
   var back = session_in(before_the_cook) else panic("it has been refused")
@@ -197,17 +148,6 @@ test "a stall from before the cook is the one that an untouched visit gives toda
 
 // ## Stalls that are refused
 
-// Tuesday 13:30. Tray 0 has fruit 70, which is 151 ticks old, and 20 of gas. The monkey has
-// fruit 42.
-pub fn kept_in_mid_raid() -> Text { text_of(visit_at(day + 13 * hour + 3)) }
-
-// The text with other JSON at a path such as "market.stall.trays.0".
-pub fn with_value(text: Str, path: Str, value: Str) -> Text {
-  var tree = json.parse(text).tree()
-  expect tree.put_at(path.split('.').list(), json.parse(value).tree())
-  tree.json()
-}
-
 test "a text that's cut off anywhere is refused, and so is one that's no stall" {
   mid_raid = kept_in_mid_raid()
   expect session_in(mid_raid) is not none
@@ -217,65 +157,6 @@ test "a text that's cut off anywhere is refused, and so is one that's no stall" 
   // A fruit whose age was passed over would come back green.
   expect session_in(mid_raid.replace(`"age":151`, `"agf":151`)) is none
 }
-
-// Each has a path, a value that's possible there, and one that isn't.
-pub const edits: List<(Text, Text, Text)> = [
-  ("market.stall.air.gas.0", "20", "21"),
-  ("market.stall.air.gas.0", "20", "19"),
-  ("market.stall.air.released", "554937", "554938"),
-  ("market.stall.air.blown_away", "532181", "532180"),
-  ("market.stall.covers.0", `"bag"`, `"gap"`),
-  ("market.stall.covers.0", `"cloth"`, `"lid"`),
-  ("market.stall.trays.0.id", "0", "76"),
-  ("market.stall.trays.0.id", "0", "90"),
-  ("market.stall.trays.0.id", "0", "42"),
-  ("market.stall.trays.0.id", "0", "33"),
-  ("market.stall.trays.0.age", "152", "-1"),
-  ("market.stall.trays.0.age", "{largest_count}", "{largest_count + 1}"),
-  ("market.stall.trays.0.exposure", "211400", "211401"),
-  ("market.stall.next_id", "{largest_count}", "{largest_count + 1}"),
-  ("market.monkey.spot", "97", "98"),
-  ("market.monkey.thefts", "4", "5"),
-  ("market.monkey.raids_given_up", "1", "2"),
-  ("market.monkey.errand.fleeing.id", "0", "90"),
-  ("market.monkey.errand", `{"prowling":{"tray":71}}`, `{"prowling":{"tray":72}}`),
-  (
-    "market.monkey.errand",
-    `{"prowling":{"tray":0,"doubts":6}}`,
-    `{"prowling":{"tray":0,"doubts":7}}`,
-  ),
-  (
-    "market.monkey.errand",
-    `{"eating":[{"id":0,"kind":"pear"},18]}`,
-    `{"eating":[{"id":0,"kind":"pear"},19]}`,
-  ),
-  (
-    "market.monkey.errand",
-    `{"eating":[{"id":0,"kind":"pear"},0]}`,
-    `{"eating":[{"id":70,"kind":"pear"},0]}`,
-  ),
-  ("market.customers.0.wanted", "3", "4"),
-  ("market.customers.0.turn", "186", "187"),
-  ("market.customers.0.basket.0.kind", `"pear"`, `"apple"`),
-  ("market.customers.0.basket.0.exposure", "169124", "0"),
-  ("market.time", "287", "288"),
-  ("market.time", "216", "215"),
-  ("market.coins", "0", "-1"),
-  ("market.coins", "{largest_count}", "{largest_count + 1}"),
-  ("market.streak", "2", "3"),
-  ("forecast.mornings.1.date", "3", "2"),
-  ("forecast.mornings.0.orders.0.filled", "0", "-1"),
-  ("forecast.mornings.0.orders.0.filled", "3", "4"),
-  ("forecast.mornings.0.orders.0.wanted", "3", "4"),
-  ("forecast.mornings.0.orders.0.kind", `"banana"`, `"pear"`),
-  ("forecast.ripe_dates.0", "[0,5]", "[90,5]"),
-  ("forecast.ripe_dates.0", "[24,5]", "[24,6]"),
-  ("part_of_tick", "0.99", "1"),
-  ("part_of_tick", "0", "-0.5"),
-  ("part_of_tick", "0", `"NaN"`),
-  ("stallholder.column", "11", "12"),
-  ("stallholder.hands_off_until.5", "657", "658"),
-]
 
 test "an impossible stall is refused, though a possible one that's nearly the same is not" {
   set_time_limit(120s)
@@ -351,21 +232,6 @@ test "a customer can't have been served before their turn" {
     with_value(with_value(dawn, "market.stall.trays.0", "null"), "market.customers.0.basket", apple)
   expect session_in(with_value(sold, "market.time", "42")) is not none
   expect session_in(with_value(sold, "market.time", "41")) is none
-}
-
-// An opening stall with these counts raised to `count`, and all the gas in its first tray.
-pub fn stall_with_counts(count: Int) -> Text {
-  var text = text_of(Session())
-  for path in ["coins", "stall.next_id", "stall.trays.0.age", "stall.trays.0.exposure"] {
-    text = with_value(text, "market.{path}", "{count}")
-  }
-
-  gas = json.encode([count] + List.filled(71, 0))
-  with_value(
-    text,
-    "market.stall.air",
-    `{"released":` + "{count}" + `,"blown_away":0,"gas":` + gas + "}",
-  )
 }
 
 test "a stall whose counts are the largest allowed plays on, and one that could overflow is refused" {

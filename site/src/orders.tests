@@ -2,19 +2,20 @@
 import shading { vec2 }
 import test_tabs { BrowserTab, TestColor, css, open_blank_tab, open_tab, wait }
 import ./game { storage_key }
-import ./kept {
-  before_the_cook, first_order_at, fourth_friday_at_11, last_order_taken, play_until, text_of,
-  visit_with_ribbons, with_value,
-}
+import ./kept { text_of }
 import ./looking {
   brightness, color, colors_along, drag, is_yellow, look_after, open_stall, open_unseen, shows_near,
 }
 import ./reload { coins, is_unreadable, open_with, press_all }
 import ./rules/calendar { day, hour }
-import ./rules/cook { at, wednesday_at_11 }
 import ./rules/grid { Tray }
 import ./scene/camera { center_of }
 import ./session { Session }
+import ./testing/kept_texts { before_the_cook, with_value }
+import ./testing/markets { at, wednesday_at_11 }
+import ./testing/visits {
+  first_order_at, fourth_friday_at_11, last_order_taken, play_until, visit_with_ribbons,
+}
 
 with test_tabs
 

@@ -2,13 +2,15 @@
 import shading { vec2 }
 import test_tabs { BrowserTab, css, open_blank_tab, open_tab, role, wait }
 import ./game { storage_key }
-import ./kept { kept_in_mid_raid, session_in, stall_with_counts, text_of, visit_at, with_value }
+import ./kept { session_in, text_of }
 import ./looking {
   hurry, is_green, is_yellow, look_after, open_stall, open_unseen, point_at_tray, shows_bag,
   shows_gap, shows_near, tray_shows,
 }
 import ./rules/calendar { day, hour }
 import ./session { Session }
+import ./testing/kept_texts { edits, kept_in_mid_raid, stall_with_counts, with_value }
+import ./testing/visits { visit_at }
 
 with test_tabs
 
@@ -201,7 +203,7 @@ test "a kept stall that's cut off or has too much gas gives a first visit, and a
 test "the page refuses each impossible stall too, and opens whatever is kept" {
   set_time_limit(5m)
   (tab, text) = (open_tab("/"), kept_in_mid_raid())
-  var damaged = kept.edits.map(((path, _, impossible)) => with_value(text, path, impossible))
+  var damaged = edits.map(((path, _, impossible)) => with_value(text, path, impossible))
   damaged.extend(["null", "[".repeat(100_000), "9".repeat(1_000_000), stall_with_counts(1 << 56)])
   for path in [
     "market.time", "market.stall.trays.0.age", "forecast.mornings.0.date", "part_of_tick",

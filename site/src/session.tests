@@ -1,9 +1,5 @@
-import ./rules/cook { at, with_rosettes }
-
-fn pass_ticks(edit visit: Session, ticks: Int) {
-  goal = visit.market.time + ticks
-  while visit.market.time < goal { visit.pass(0.1) }
-}
+import ./testing/markets { at, with_rosettes }
+import ./testing/visits { play_until }
 
 // Spoiled oranges in the first five trays, which the stallholder would clear away at once.
 fn neglected_visit() -> Session {
@@ -23,27 +19,27 @@ test "the stallholder undoes none of the player's moves for three days, and then
   visit.throw_out(2)
   visit.lay(3, :pear)
   visit.set_cover(12, :gap)
-  pass_ticks(edit visit, 3 * calendar.day - 1)
+  play_until(edit visit, visit.market.time + 3 * calendar.day - 1)
   stall = copy visit.market.stall
   expect stall.trays[..3].map(held => held?.id) == [1, 0, none] and stall.trays[4]?.id != 4
   expect stall.covers[..4] == [:bag, :bag, :bag, :bag] and stall.covers[12] == :gap
   expect stall.trays[3]?.kind == :pear
 
-  pass_ticks(edit visit, 2 * hour)
+  play_until(edit visit, visit.market.time + 2 * hour)
   expect visit.market.stall.trays[..3].all(held => held?.stage() != :spoiled)
   expect visit.market.stall.covers[2] != :bag and visit.market.stall.covers[12] != :gap
 }
 
 test "she starts on those trays at once if the player hasn't touched them" {
   var visit = neglected_visit()
-  pass_ticks(edit visit, 2 * hour)
+  play_until(edit visit, visit.market.time + 2 * hour)
   expect visit.market.stall.trays[..5].all(held => held?.stage() != :spoiled)
   expect visit.market.stall.covers[..5].all(cover => cover != :bag)
 }
 
 test "a move during the morning doesn't put today's ripe fruit down for tomorrow" {
   var visit = Session()
-  pass_ticks(edit visit, 2 * hour)
+  play_until(edit visit, visit.market.time + 2 * hour)
   apple = visit.market.stall.trays[3] else panic("no customer takes this one")
   expect apple.stage().is_for_sale and visit.forecast.ripe_date(apple) == 0
   visit.set_cover(71, :cloth)
@@ -64,7 +60,7 @@ test "at any time of day, a move that's taken back leaves every fruit's date as 
   var visit = Session()
   visit.has_help = false
   for _ in 0..calendar.day + 6 * hour {
-    pass_ticks(edit visit, 1)
+    play_until(edit visit, visit.market.time + 1)
     var touched = copy visit
     for _ in 0..2 { touched.exchange(0, 71) }
     touched.pass(0.0)
@@ -102,13 +98,13 @@ test "the stallholder leaves a ribboned banana that spoils, and its bag, until t
   expect outlook.time == 5 * calendar.day + 11 * hour
   expect outlook.findings.size == 4 and outlook.findings.get(banana.id) == :late
 
-  pass_ticks(edit visit, 4 * calendar.day)
+  play_until(edit visit, visit.market.time + 4 * calendar.day)
   expect visit.market.stall.trays[tray]?.stage() == :spoiled
-  pass_ticks(edit visit, outlook.time - visit.market.time)
+  play_until(edit visit, outlook.time)
   expect visit.market.stall.trays[tray]?.id == banana.id and visit.market.stall.covers[tray] == :bag
   expect visit.market.cook.misses == 1
 
-  pass_ticks(edit visit, 6 * hour)
+  play_until(edit visit, visit.market.time + 6 * hour)
   expect visit.market.stall.trays[tray]?.id != banana.id and visit.market.stall.covers[tray] != :bag
   expect visit.market.cook.due is none and visit.market.stall.ribboned().is_empty()
 }
@@ -143,7 +139,7 @@ test "a fruit comes back older by the time that it was away, and the gas stays a
   var visit = Session()
   banana = copy visit.market.stall.trays[at(2, 7)] else panic("the row is full")
   step = step_of(edit visit, at(2, 7), (edit it) => it.throw_out(at(2, 7)))
-  pass_ticks(edit visit, 50)
+  play_until(edit visit, visit.market.time + 50)
   before = copy visit.market
   expect visit.take_back([step])
   var trays = copy before.stall.trays
@@ -156,9 +152,9 @@ test "a fruit doesn't come back to a tray that the stallholder has filled" {
   set_time_limit(120s)
   var visit = Session()
   step = step_of(edit visit, 0, (edit it) => it.throw_out(0))
-  pass_ticks(edit visit, 3 * calendar.day - 1)
+  play_until(edit visit, visit.market.time + 3 * calendar.day - 1)
   expect visit.can_take_back([step])
-  while visit.market.stall.trays[0] is none { pass_ticks(edit visit, 1) }
+  while visit.market.stall.trays[0] is none { play_until(edit visit, visit.market.time + 1) }
   before = copy visit
   expect not visit.can_take_back([step]) and not visit.take_back([step]) and visit == before
 }
@@ -168,7 +164,7 @@ test "no step of a move is taken back if one of them can't be" {
   exchange = Step.exchanged(visit.glimpse(1), visit.glimpse(2))
   visit.exchange(1, 2)
   bag = step_of(edit visit, 71, (edit it) => it.set_cover(71, :bag))
-  pass_ticks(edit visit, 2 * hour)
+  play_until(edit visit, visit.market.time + 2 * hour)
 
   // One of the two apples has been sold.
   expect visit.market.stall.trays[2] is none and visit.can_take_back([bag])

@@ -1,7 +1,6 @@
 // Undo on the page. Each test begins with the opening stall, and makes its moves while it's paused.
 import shading { vec2 }
 import test_tabs { BrowserTab, css, wait }
-import ./kept { play_until, visit_at }
 import ./looking {
   drag, is_yellow, look_after, on_canvas, open_stall, open_unseen, point_at_tray, shows_bag,
   shows_gap, tray_shows,
@@ -9,10 +8,11 @@ import ./looking {
 import ./orders { caption, card, findings, go_to, open_running, play_to, refusals, take_it }
 import ./reload { coins, is_at, kept_visit, press_all }
 import ./rules/calendar { day, hour }
-import ./rules/cook { at }
 import ./rules/grid { Tray }
 import ./rules/stall { Stall }
 import ./session { Session }
+import ./testing/markets { at }
+import ./testing/visits { play_until, visit_at }
 
 with test_tabs
 

@@ -1,27 +1,6 @@
+import ../testing/markets { at, first_order, tick_until, wednesday_at_11 }
 import ./market { Market }
 import ./opening { opening_market }
-
-// A tray as the ticket names it, counted from 1 at the top left.
-pub fn at(row: Int, column: Int) -> Tray { (row - 1) * grid.columns + column - 1 }
-
-pub const wednesday_at_11 = 2 * day + 11 * hour
-
-pub fn run_until(edit market: Market, time: Size) {
-  while market.time < time { market.tick() }
-}
-
-// The opening stall, with order 1 taken and these trays ribboned.
-pub fn first_order(trays: [Tray]) -> Market {
-  var market = opening_market()
-  expect market.take_order()
-  for tray in trays { expect market.set_ribbon(tray, true) is none }
-  market
-}
-
-// The market with other rosettes, as though those orders had been filled.
-pub fn with_rosettes(market: Market, rosettes: Int) -> Market {
-  json.decode<Market>(json.encode(market).replace(`"rosettes":0`, `"rosettes":` + "{rosettes}"))
-}
 
 fn ids_in(market: Market, trays: [Tray]) -> List<Size> {
   trays.filter_map(tray => market.stall.trays[tray]?.id)
@@ -31,7 +10,7 @@ fn bought_at_eight(market: Market) -> List<Size> {
   market.customers[2].basket.map(fruit => fruit.id).sorted()
 }
 
-test "the five orders are the ticket's" {
+test "the five orders are those of README.md's table" {
   expect Special.all.map(
     special => (Kind.all.map(kind => special.wants(kind)), special.days, special.pay)
   )
@@ -49,8 +28,8 @@ test "two bananas at their best are kept from a customer, and the cook takes the
   var market = first_order(trays), plain = opening_market()
   ids = ids_in(market, trays)
   expect market.coins == 30 and market.cook.due == wednesday_at_11
-  run_until(edit market, wednesday_at_11 - 1)
-  run_until(edit plain, wednesday_at_11 - 1)
+  tick_until(edit market, wednesday_at_11 - 1)
+  tick_until(edit plain, wednesday_at_11 - 1)
   expect bought_at_eight(plain) == ids and bought_at_eight(market).size == 2
   expect ids_in(market, trays) == ids and market.coins == 164
 
@@ -58,7 +37,7 @@ test "two bananas at their best are kept from a customer, and the cook takes the
   expect ids_in(market, trays).is_empty() and market.coins == 189
   expect market.cook.rosettes == 1 and market.cook.misses == 0
   expect market.cook.special() == :second and market.cook.due is none
-  run_until(edit market, 3 * day + 6 * hour)
+  tick_until(edit market, 3 * day + 6 * hour)
   expect market.coins == 189
 }
 
@@ -66,13 +45,13 @@ test "if one isn't yet at its best, he takes neither, and the ribbons come off" 
   trays = [at(2, 10), at(2, 11)]
   var market = first_order(trays)
   ids = ids_in(market, trays)
-  run_until(edit market, wednesday_at_11 - 1)
+  tick_until(edit market, wednesday_at_11 - 1)
   expect market.coins == 166
   market.tick()
   expect ids_in(market, trays) == ids and market.stall.ribboned().is_empty()
   expect market.coins == 166 and market.cook.rosettes == 0 and market.cook.misses == 1
   expect market.cook.special() == :first and market.cook.due is none
-  run_until(edit market, wednesday_at_11 + hour)
+  tick_until(edit market, wednesday_at_11 + hour)
   expect market.streak == 3
 }
 
@@ -80,7 +59,7 @@ test "a gap beside its bag brings it on in time, and he takes it from the bag" {
   var market = first_order([at(2, 10), at(2, 11)])
   market.throw_out(at(3, 11))
   expect market.set_cover(at(3, 11), :gap)
-  run_until(edit market, wednesday_at_11 - 1)
+  tick_until(edit market, wednesday_at_11 - 1)
   expect market.coins == 164
   market.tick()
   expect market.coins == 189 and market.stall.trays[at(2, 11)] is none
@@ -89,11 +68,11 @@ test "a gap beside its bag brings it on in time, and he takes it from the bag" {
 
 test "the monkey takes no notice of a ribbon, and the one that he steals is free again" {
   var market = first_order([at(2, 8), at(2, 9)])
-  run_until(edit market, day + 21 * hour + 4)
+  tick_until(edit market, day + 21 * hour + 4)
   expect market.stall.ribbons_on(:banana) == 2
   market.tick()
   expect market.stall.trays[at(2, 9)] is none and market.stall.ribbons_on(:banana) == 1
-  run_until(edit market, wednesday_at_11 - 1)
+  tick_until(edit market, wednesday_at_11 - 1)
   expect market.coins == 168
   market.tick()
   expect market.coins == 168 and market.stall.trays[at(2, 8)] is not none
@@ -101,7 +80,7 @@ test "the monkey takes no notice of a ribbon, and the one that he steals is free
 
 test "one banana at its best doesn't fill an order for two, and nor do two without ribbons" {
   var market = first_order(each<List<Tray>>([], [at(2, 10)]))
-  run_until(edit market, wednesday_at_11 - 1)
+  tick_until(edit market, wednesday_at_11 - 1)
   (coins, pieces) = (copy market.coins, ids_in(market, grid.all_trays()))
   market.tick()
   expect market.coins == coins and ids_in(market, grid.all_trays()) == pieces
@@ -126,7 +105,7 @@ test "a ribbon needs an order, and green fruit of a kind that it still wants" {
 test "a ribbon can be untied until its banana is turning" {
   (time, refusal) = each<(Size, Refusal?)>((23 * hour + 4, none), (23 * hour + 5, :not_green))
   var market = first_order([at(2, 10), at(5, 10)])
-  run_until(edit market, time)
+  tick_until(edit market, time)
   expect market.set_ribbon(at(2, 10), false) == refusal
   expect market.stall.has_ribbon(at(2, 10)) == (refusal is not none)
 }

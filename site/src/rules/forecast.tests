@@ -1,4 +1,4 @@
-import ./cook { at, first_order, run_until, wednesday_at_11, with_rosettes }
+import ../testing/markets { at, first_order, tick_until, wednesday_at_11, with_rosettes }
 import ./drift { Cover }
 import ./grid { Tray }
 import ./opening { opening_market }
@@ -12,7 +12,7 @@ test "the forecast comes true" (layout: List<(Tray, Kind, Cover)>, start: u8) {
   }
 
   for morning in Forecast(market).mornings {
-    while market.time < morning.date * calendar.day + closing_time { market.tick() }
+    tick_until(edit market, morning.date * calendar.day + closing_time)
     for order in morning.orders {
       sold =
         market.customers.sum(customer => customer.basket.count(fruit => fruit.kind == order.kind))
@@ -72,7 +72,7 @@ test "however the stall is arranged, and whenever, a fruit's date is its first r
 ) {
   set_time_limit(120s)
   var market = opening_market()
-  run_until(edit market, start)
+  tick_until(edit market, start)
   for (one, other, cover) in changes {
     market.exchange(one, other)
     _ = market.set_cover(one, cover)
@@ -100,7 +100,7 @@ test "it has nothing on the cook before an order is taken, or after he has been"
   expect Forecast(opening_market()).outlook_for(opening_market()) is none
   var market = first_order([])
   forecast = Forecast(market)
-  run_until(edit market, wednesday_at_11)
+  tick_until(edit market, wednesday_at_11)
   expect forecast.outlook_for(market) is none
   expect market.take_order() and forecast.outlook_for(market) is none
 }
@@ -186,7 +186,7 @@ test "the card, the best times and the mornings come true, whichever order is ta
 ) {
   set_time_limit(120s)
   var market = with_rosettes(opening_market(), rosettes)
-  run_until(edit market, start)
+  tick_until(edit market, start)
   for (tray, cover) in covers { _ = market.set_cover(tray, cover) }
   if not market.take_order() { return }
   for k in 0..grid.tray_count {

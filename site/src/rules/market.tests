@@ -1,3 +1,4 @@
+import ../testing/markets { tick_until }
 import ./fruit { Stage }
 
 // Fruit of one kind, spread thinly, and left until the first piece reaches this stage.
@@ -10,7 +11,7 @@ fn stall_of(kind: Kind, count: Int, stage: Stage) -> Stall {
 
 fn after_morning(take stall: Stall) -> Market {
   var market = Market(stall, time: customers.opening_time - 1, coins: 0)
-  while market.time < customers.closing_time { market.tick() }
+  tick_until(edit market, customers.closing_time)
   market
 }
 
@@ -64,7 +65,7 @@ test "the streak grows when every order is filled, and ends when one isn't" {
   var market = Market(stall_of(:orange, 2, :ripe))
   market.customers = [Customer { kind: :orange, wanted, turn: customers.opening_time }]
   market.streak = 3
-  while market.time < customers.closing_time { market.tick() }
+  tick_until(edit market, customers.closing_time)
   expect market.streak == streak
 }
 
@@ -119,26 +120,10 @@ test "the gas drifts the way that the day's breeze is chalked up" {
   expect (gas[30] - gas[28]).clamp(-1, 1) == breeze
 }
 
-test "the monkey sets out at noon and at nine, and steals one fruit each time" {
-  var stall = Stall()
-  for tray in 0..6 { expect stall.lay(tray, :orange) }
-  var market = Market(stall), raids = List<Text>()
-  for _ in 0..2 * calendar.day {
-    was_resting = market.monkey.errand is :resting
-    market.tick()
-    if was_resting and market.monkey.errand is :prowling(_) {
-      raids.push(calendar.clock_face(market.time))
-    }
-  }
-
-  expect raids == ["12:00", "21:00", "12:00", "21:00"]
-  expect market.monkey.thefts == 4 and market.stall.trays.count(held => held is not none) == 2
-}
-
-// The times at which the monkey sets out, up to the third day's noon.
-fn raids_on(take stall: Stall) -> List<Size> {
-  var market = Market(stall), raids = List<Size>()
-  for _ in 0..2 * calendar.day + 11 * calendar.hour {
+// Runs the market for so many hours, and returns the times at which the monkey set out.
+fn raids_on(edit market: Market, hours: Int) -> List<Size> {
+  var raids = List<Size>()
+  for _ in 0..hours * calendar.hour {
     was_resting = market.monkey.errand is :resting
     market.tick()
     if was_resting and market.monkey.errand is :prowling(_) { raids.push(market.time) }
@@ -147,11 +132,20 @@ fn raids_on(take stall: Stall) -> List<Size> {
   raids
 }
 
+test "the monkey sets out at noon and at nine, and steals one fruit each time" {
+  var stall = Stall()
+  for tray in 0..6 { expect stall.lay(tray, :orange) }
+  var market = Market(stall)
+  expect raids_on(edit market, 48).map(calendar.clock_face) == ["12:00", "21:00", "12:00", "21:00"]
+  expect market.monkey.thefts == 4 and market.stall.trays.count(held => held is not none) == 2
+}
+
 test "a detour makes the monkey late for the evening's raid, but he doesn't skip it" {
   var stall = Stall()
   for tray in 48..=60 { expect stall.set_cover(tray, :gap) }
   for tray in [61, 62, 63, 64] { expect stall.lay(tray, :banana) }
-  expect raids_on(stall).size == 4
+  var market = Market(stall)
+  expect raids_on(edit market, 59).size == 4
 }
 
 test "wherever the wall and the fruit are, he sets out once for each noon and each nine" {
@@ -160,7 +154,8 @@ test "wherever the wall and the fruit are, he sets out once for each noon and ea
   var stall = Stall()
   for k in 0..grid.columns { expect stall.set_cover(row * grid.columns + k, wall) }
   for k in 0..4 { expect stall.lay(60 + (column + k) % grid.columns, :banana) }
-  raids = raids_on(stall)
+  var market = Market(stall)
+  raids = raids_on(edit market, 59)
   due = [12, 21, 36, 45, 60].map(hours => hours * calendar.hour)
   expect raids.size == 4
   for k, time in raids { expect due[k] <= time < due[k + 1] }

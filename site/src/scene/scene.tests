@@ -1,4 +1,4 @@
-import ../kept
+import ../testing/visits { visit_at }
 
 test "the picture's breeze blows the way that the day's is chalked up" {
   (date, breeze) = each((1, F32(-1)), (2, F32(1)))
@@ -11,7 +11,7 @@ test "the picture's breeze blows the way that the day's is chalked up" {
 
 test "in a stall that comes back, sold and stolen fruit starts where it belongs" {
   // There are full baskets at the counter on Monday morning, and a stolen banana on Tuesday.
-  visit = kept.visit_at(each(8 * calendar.hour, calendar.day + 13 * calendar.hour + 3))
+  visit = visit_at(each(8 * calendar.hour, calendar.day + 13 * calendar.hour + 3))
   var scene = Scene(visit)
   scene.follow(visit, Hand(), none, 0.02)
   carried = scene.places(visit, Hand()).filter(place => not place.is_in_tray)
