@@ -2,21 +2,14 @@ import shading { vec2 }
 import ./rules/forecast { Forecast }
 import ./scene/camera { center_of }
 import ./testing/markets { at }
-
-fn drag(edit visit: Session, tool: Tool, from: Tray, to: Vec2) {
-  var hand = Hand { tool }
-  hand.move_to(center_of(from), edit visit)
-  hand.press(edit visit)
-  hand.move_to(to, edit visit)
-  hand.release(edit visit)
-}
+import ./testing/player { Player }
 
 test "a stroke covers every tray on its way, and one that starts on that cover takes it off" {
-  var visit = Session()
-  drag(edit visit, :cover(:cloth), 18, center_of(20))
-  expect visit.market.stall.covers[17..23] == [:bare, :cloth, :cloth, :cloth, :bare, :bag]
-  drag(edit visit, :cover(:cloth), 19, center_of(23))
-  expect visit.market.stall.covers[17..23] == [:bare, :cloth, :bare, :bare, :bare, :bag]
+  var player = Player {}
+  player.drag(:cover(:cloth), 18, center_of(20))
+  expect player.visit.market.stall.covers[17..23] == [:bare, :cloth, :cloth, :cloth, :bare, :bag]
+  player.drag(:cover(:cloth), 19, center_of(23))
+  expect player.visit.market.stall.covers[17..23] == [:bare, :cloth, :bare, :bare, :bare, :bag]
 }
 
 // The trays that change when the pointer gets from press to release in one event.
@@ -123,29 +116,30 @@ test "a stroke acts on a tray whose corner it cuts, but not on one that it only 
 }
 
 test "a dragged fruit changes places with another, or is thrown out if it's dropped outside" {
-  var visit = Session()
-  before = copy visit.market.stall.trays
-  drag(edit visit, :move, 13, center_of(35))
-  expect visit.market.stall.trays[35] == before[13] and visit.market.stall.trays[13] == before[35]
-  drag(edit visit, :move, 35, vec2(13, 2))
-  expect visit.market.stall.trays[35] is none
+  var player = Player {}
+  before = copy player.visit.market.stall.trays
+  player.drag(:move, 13, center_of(35))
+  expect player.visit.market.stall.trays[35] == before[13]
+    and player.visit.market.stall.trays[13] == before[35]
+  player.drag(:move, 35, vec2(13, 2))
+  expect player.visit.market.stall.trays[35] is none
 }
 
 test "new fruit or a gap replaces what's in a tray, but green fruit isn't bought twice" {
-  var visit = Session()
-  for _ in 0..2 { drag(edit visit, :fruit(:pear), 0, center_of(1)) }
-  expect visit.market.stall.trays[1]?.kind == :pear and visit.market.coins == 38
-  drag(edit visit, :cover(:gap), 2, center_of(2))
-  expect visit.market.stall.covers[2] == :gap
+  var player = Player {}
+  for _ in 0..2 { player.drag(:fruit(:pear), 0, center_of(1)) }
+  expect player.visit.market.stall.trays[1]?.kind == :pear and player.visit.market.coins == 38
+  player.drag(:cover(:gap), 2, center_of(2))
+  expect player.visit.market.stall.covers[2] == :gap
 }
 
 test "with an empty purse, no fruit is thrown out to make room" {
-  var visit = Session()
+  var player = Player {}
   for row in 0..5 {
-    drag(edit visit, :fruit(:orange), row * 12, center_of(row * 12 + 11))
+    player.drag(:fruit(:orange), row * 12, center_of(row * 12 + 11))
   }
 
-  expect visit.market.coins == 0 and visit.market.stall.trays[59]?.kind == :banana
+  expect player.visit.market.coins == 0 and player.visit.market.stall.trays[59]?.kind == :banana
 }
 
 test "a fruit that's sold while it's being dragged can't be dropped" {
@@ -173,26 +167,26 @@ fn ribboned_trays(visit: Session) -> List<Tray> {
 }
 
 test "a stroke ties ribbons where it may, and one that starts on a ribbon unties them" {
-  var visit = Session()
-  visit.take_order()
-  drag(edit visit, :ribbon, at(2, 6), center_of(at(2, 12)))
-  expect ribboned_trays(visit) == [at(2, 8), at(2, 9)]
-  drag(edit visit, :ribbon, at(2, 9), center_of(at(2, 12)))
-  expect ribboned_trays(visit) == [at(2, 8)]
-  drag(edit visit, :ribbon, at(2, 7), center_of(at(2, 9)))
-  expect ribboned_trays(visit) == [at(2, 8), at(2, 9)] and visit.market.coins == 30
+  var player = Player {}
+  player.take_order()
+  player.drag(:ribbon, at(2, 6), center_of(at(2, 12)))
+  expect ribboned_trays(player.visit) == [at(2, 8), at(2, 9)]
+  player.drag(:ribbon, at(2, 9), center_of(at(2, 12)))
+  expect ribboned_trays(player.visit) == [at(2, 8)]
+  player.drag(:ribbon, at(2, 7), center_of(at(2, 9)))
+  expect ribboned_trays(player.visit) == [at(2, 8), at(2, 9)] and player.visit.market.coins == 30
 }
 
 test "a ribbon goes with a fruit that's moved or covered, and is freed if that's replaced" {
-  var visit = Session()
-  visit.take_order()
-  drag(edit visit, :ribbon, at(2, 9), center_of(at(2, 10)))
-  drag(edit visit, :move, at(2, 9), center_of(0))
-  drag(edit visit, :cover(:bag), 0, center_of(0))
-  expect ribboned_trays(visit) == [0, at(2, 10)]
-  drag(edit visit, each(Tool.fruit(:pear), Tool.cover(:gap), Tool.move), 0, vec2(-1, 0.5))
-  drag(edit visit, :ribbon, at(5, 12), center_of(at(5, 12)))
-  expect ribboned_trays(visit) == [at(2, 10), at(5, 12)]
+  var player = Player {}
+  player.take_order()
+  player.drag(:ribbon, at(2, 9), center_of(at(2, 10)))
+  player.drag(:move, at(2, 9), center_of(0))
+  player.drag(:cover(:bag), 0, center_of(0))
+  expect ribboned_trays(player.visit) == [0, at(2, 10)]
+  player.drag(each(Tool.fruit(:pear), Tool.cover(:gap), Tool.move), 0, vec2(-1, 0.5))
+  player.drag(:ribbon, at(5, 12), center_of(at(5, 12)))
+  expect ribboned_trays(player.visit) == [at(2, 10), at(5, 12)]
 }
 
 type Gesture = choose(Tool) | press | release | move(Tray) | leave | wait | take_order

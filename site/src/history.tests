@@ -1,6 +1,5 @@
 // Undo, as the hand does it.
-import shading { Vec2, vec2 }
-import ./hand { Hand, Tool }
+import ./hand { Tool }
 import ./kept { session_in, text_of }
 import ./rules/calendar { day, hour }
 import ./rules/drift { Cover }
@@ -9,45 +8,7 @@ import ./rules/grid { Tray }
 import ./scene/camera { center_of }
 import ./testing/kept_texts { with_value }
 import ./testing/markets { at, wednesday_at_11 }
-
-data Player { visit: Session = Session(), hand: Hand = Hand() }
-
-const street = vec2(6, 7.5)
-
-fn Player.press_on(edit self, tool: Tool, tray: Tray) {
-  @hand.choose(tool)
-  @move_to(center_of(tray))
-  @hand.press(edit @visit)
-}
-
-fn Player.move_to(edit self, goal: Vec2) { @hand.move_to(goal, edit @visit) }
-fn Player.lift(edit self) { @hand.release(edit @visit) }
-
-fn Player.drag(edit self, tool: Tool, from: Tray, to: Vec2) {
-  @press_on(tool, from)
-  @move_to(to)
-  @lift()
-}
-
-fn Player.tap(edit self, tool: Tool, tray: Tray) { @drag(tool, tray, center_of(tray)) }
-fn Player.take_order(edit self) { @hand.take_order(edit @visit) }
-
-fn Player.wait_until(edit self, time: Size) {
-  while @visit.market.time < time { @hand.wait(edit @visit, 0.1) }
-}
-
-fn Player.undo(edit self) {
-  expect @hand.can_undo(@visit)
-  @hand.undo(edit @visit)
-  @hand.wait(edit @visit, 0.0)
-  expect session_in(text_of(@visit)) == @visit
-}
-
-fn Player.expect_no_undo(self) {
-  var tried = copy self
-  tried.hand.undo(edit tried.visit)
-  expect not @hand.can_undo(@visit) and tried == self
-}
+import ./testing/player { Player, street }
 
 test "an undone gap claims none of its trays, not even one that was a gap already" {
   var player = Player {}
@@ -251,21 +212,21 @@ type Turn =
   | backspace(Place)
   | take_order
 
-fn Player.play(edit self, turn: Turn) {
+fn play(edit player: Player, turn: Turn) {
   match turn {
-    :stroke(tool, from, to) => @drag(tool, from.tray(), center_of(to.tray()))
-    :drop_outside(from) => @drag(:move, from.tray(), street)
+    :stroke(tool, from, to) => player.drag(tool, from.tray(), center_of(to.tray()))
+    :drop_outside(from) => player.drag(:move, from.tray(), street)
     :use_tool(tool, place) => {
-      @hand.choose(tool)
-      @move_to(center_of(place.tray()))
-      @hand.tap(edit @visit)
-      @hand.withdraw()
+      player.hand.choose(tool)
+      player.move_to(center_of(place.tray()))
+      player.hand.tap(edit player.visit)
+      player.hand.withdraw()
     }
     :backspace(place) => {
-      @move_to(center_of(place.tray()))
-      @hand.throw_out(edit @visit)
+      player.move_to(center_of(place.tray()))
+      player.hand.throw_out(edit player.visit)
     }
-    :take_order => @take_order()
+    :take_order => player.take_order()
   }
 }
 
@@ -285,7 +246,7 @@ test "while paused, Undo gives back the session from before the last move" (
   if has_order { player.take_order() }
   for (turn, presses) in turns {
     before = copy player.visit
-    player.play(turn)
+    play(edit player, turn)
     if player.visit.market.cook != before.market.cook {
       earlier.clear()
     } else if arrangement(player.visit) != arrangement(before) {
@@ -329,7 +290,7 @@ test "with the clock, the stallholder and the monkey at work, Undo returns only 
   var moves = List<(Session, Session)>()
   for (turn, pause) in turns {
     before = copy player.visit
-    player.play(turn)
+    play(edit player, turn)
     if turn != :take_order and arrangement(player.visit) != arrangement(before) {
       moves.push((before, player.visit))
     }

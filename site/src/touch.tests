@@ -1,13 +1,12 @@
 // The page on an upright phone. With no GPU the clock stands still, so only fingers change things.
-import shading { Vec2, vec2 }
+import shading { Vec2 }
 import test_tabs { BrowserTab, css, open_blank_tab }
 import ./looking { on_canvas }
 import ./rules/grid { Tray }
 import ./scene/camera { center_of }
+import ./testing/player { street }
 
 with test_tabs
-
-const street = vec2(6, 7.5)
 
 fn open_phone() -> BrowserTab {
   tab = open_blank_tab()
