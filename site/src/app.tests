@@ -1,17 +1,17 @@
 import shading { vec2 }
 import test_tabs { css, open_tab, wait }
-import ./looking {
-  brightness, color, colors_along, drag, goldenness, hurry, is_apple, is_fur, is_green, is_orange,
-  is_red, is_yellow, look_after, open_stall, point_at_tray, shows_bag, shows_cloth, shows_gap,
-  shows_near, shows_warning, tray_shows,
-}
 import ./panel/toolbox { Choice }
+import ./testing/page { coins, drag, open_stall, point_at_tray, press_all }
+import ./testing/picture {
+  brightness, color, colors_along, goldenness, hurry, is_apple, is_fur, is_green, is_orange, is_red,
+  is_yellow, look_after, shows_bag, shows_cloth, shows_gap, shows_near, shows_warning, tray_shows,
+}
 
 with test_tabs
 
 test "the awning is striped, and the lanterns are lit when the sky goes dark" {
   set_time_limit(5m)
-  tab = open_stall()
+  tab = open_stall(:drawn)
   expect is_red(color(tab, 6, -2.2)) and brightness(color(tab, 6.7, -2.2)) > 190
   expect brightness(color(tab, 6, -3)) > 140
   unlit = color(tab, 6, -1.06)
@@ -26,7 +26,7 @@ test "a browser that has no GPU is told so" {
 
 test "each kind is ripe on the left and green on the right, and the wave moves on" {
   set_time_limit(5m)
-  tab = open_stall()
+  tab = open_stall(:drawn)
   expect tray_shows(tab, 2, is_red) and tray_shows(tab, 62, is_orange)
   expect tray_shows(tab, 15, is_yellow) and tray_shows(tab, 26, is_yellow)
   expect color(tab, 3.78, 1.26).b > 220 and color(tab, 6.78, 1.26).b < 120  // The best twinkle.
@@ -37,7 +37,7 @@ test "each kind is ripe on the left and green on the right, and the wave moves o
 
 test "cloths, bags and gaps are drawn on their own trays, and fruit shows through" {
   set_time_limit(5m)
-  tab = open_stall()
+  tab = open_stall(:drawn)
   expect shows_cloth(tab, 30) and not shows_cloth(tab, 32)
   expect shows_bag(tab, 22) and shows_bag(tab, 34) and not shows_bag(tab, 46)
   expect shows_gap(tab, 6) and shows_gap(tab, 67) and not shows_gap(tab, 7)
@@ -46,7 +46,7 @@ test "cloths, bags and gaps are drawn on their own trays, and fruit shows throug
 
 test "the haze lies round the ripe fruit, and follows the wave" {
   set_time_limit(5m)
-  tab = open_stall()
+  tab = open_stall(:drawn)
   expect goldenness(tab, 38) > 42 and goldenness(tab, 45) < 10
   hurry(tab, 81s)
   expect goldenness(tab, 38) < 25 and goldenness(tab, 45) > 42
@@ -54,7 +54,7 @@ test "the haze lies round the ripe fruit, and follows the wave" {
 
 test "motes glint and wisps curl where the gas is, and not at the green end" {
   set_time_limit(5m)
-  tab = open_stall()
+  tab = open_stall(:drawn)
   tab.click("Pause")
   var motes = 0, wisps = 0
   for _ in 0..3 {
@@ -78,7 +78,7 @@ test "motes glint and wisps curl where the gas is, and not at the green end" {
 
 test "the monkey leaves his perch for the banana that's ringed, and brings it back to eat" {
   set_time_limit(5m)
-  (tab, lap) = (open_stall(), vec2(10.55, -0.55))
+  (tab, lap) = (open_stall(:drawn), vec2(10.55, -0.55))
   expect shows_near(tab, lap, 0.1, is_fur) and not shows_near(tab, lap, 0.1, is_yellow)
   expect not shows_warning(tab, 16)
   hurry(tab, 16.2s)
@@ -89,7 +89,7 @@ test "the monkey leaves his perch for the banana that's ringed, and brings it ba
 
 test "a customer asks for apples, and they go from their trays to the basket" {
   set_time_limit(5m)
-  (tab, basket) = (open_stall(), vec2(0.8, 7.48))
+  (tab, basket) = (open_stall(:drawn), vec2(0.8, 7.48))
   expect color(tab, -1.42, 7).g > 2 * color(tab, -1.42, 7).r  // The stallholder wears teal.
   expect color(tab, 0.8, 6.8).r > 130 and color(tab, 3.7, 6.8).r < 60  // Only one face is here yet.
   expect is_apple(color(tab, 1.76, 6.82)) and brightness(color(tab, 1.98, 6.52)) > 230
@@ -100,7 +100,7 @@ test "a customer asks for apples, and they go from their trays to the basket" {
 
 test "the chalkboard gives the time, the orders and the takings, and its gas adds up" {
   set_time_limit(5m)
-  tab = open_stall()
+  tab = open_stall(:drawn)
   expect tab.is_visible("Monday 06:00")
   expect tab.texts(css(".morning b")) == ["Monday", "Tuesday", "Wednesday", "Thursday"]
   expect tab.texts(css(".morning small")) == ["still air", "breeze ←", "breeze →", "breeze ←"]
@@ -120,7 +120,7 @@ test "the chalkboard gives the time, the orders and the takings, and its gas add
 
 test "the morning that's chalked up as the feast has the orders of its eight customers" {
   set_time_limit(5m)
-  tab = open_stall()
+  tab = open_stall(:drawn)
   for button in ["Start empty", "Empty it"] { tab.click(button) }
   hurry(tab, 45s)
   expect tab.texts(css(".morning b")) == ["Wednesday", "Thursday", "Friday", "Saturday feast"]
@@ -131,7 +131,7 @@ test "the morning that's chalked up as the feast has the orders of its eight cus
 
 test "choosing a morning marks the fruit that comes ripe for it" {
   set_time_limit(5m)
-  tab = open_stall()
+  tab = open_stall(:drawn)
   expect color(tab, 7.5, 4.99).b < 100
   tab.click(css(".morning:nth-of-type(2)"))
   look_after(tab, 0s)
@@ -147,7 +147,7 @@ test "choosing a morning marks the fruit that comes ripe for it" {
 
 test "each tool acts on the trays under the pointer" {
   set_time_limit(5m)
-  tab = open_stall()
+  tab = open_stall(:drawn)
   tab.click("Pause")
   drag(tab, 2, 71)
   for (tool, from, to) in [("Cloth", 8, 9), ("Bag", 45, 46), ("Gap", 59, 59), ("Pear", 0, 0)] {
@@ -159,12 +159,12 @@ test "each tool acts on the trays under the pointer" {
   expect tray_shows(tab, 71, is_apple) and tray_shows(tab, 0, is_green)
   expect shows_cloth(tab, 8) and shows_cloth(tab, 9) and not shows_cloth(tab, 10)
   expect shows_bag(tab, 45) and shows_bag(tab, 46) and shows_gap(tab, 59)
-  expect tab.texts(css(".takings dd"))[0] == "37" and tab.has_text(css(".hint"), "Pears are slow")
+  expect coins(tab) == "37" and tab.has_text(css(".hint"), "Pears are slow")
 }
 
 test "the caption says when a pear will be ripe, which is sooner with a ripe banana in its bag" {
   set_time_limit(5m)
-  tab = open_stall()
+  tab = open_stall(:drawn)
   tab.click("Pause")
   point_at_tray(tab, 34)
   expect tab.has_text(
@@ -180,31 +180,14 @@ test "the caption says when a pear will be ripe, which is sooner with a ripe ban
   )
 }
 
-test "the keyboard moves a fruit, bags it, and throws it out" {
-  tab = open_tab("/")
-  for key in ["down", "down", "x", "up", "x", "3", "x"] { tab.press(key) }
-  expect tab.has_text(css(".caption"), "Banana, at its best")
-  expect tab.texts(css(".takings dd"))[0] == "39"
-  tab.press("backspace")
-  expect tab.has_text(css(".caption"), "Empty tray")
-}
-
-test "Backspace throws out the fruit in hand, and not the one that it's held over" {
-  tab = open_tab("/")
-  for key in ["down", "x", "down", "backspace"] { tab.press(key) }
-  expect tab.has_text(css(".caption"), "Banana, at its best")
-  tab.press("up")
-  expect tab.has_text(css(".caption"), "Empty tray")
-}
-
 test "an empty start fills no orders, and stays empty until the stallholder is asked to help" {
   set_time_limit(5m)
-  tab = open_stall()
+  tab = open_stall(:drawn)
   expect tab.count(css(".short")) == 2
   tab.click("Start empty")
   tab.click("Empty it")
   hurry(tab, 3s)
-  expect tab.count(css(".short")) == 16 and tab.texts(css(".takings dd"))[0] == "60"
+  expect tab.count(css(".short")) == 16 and coins(tab) == "60"
   expect not tray_shows(tab, 0, is_green) and not tray_shows(tab, 35, is_green)
   tab.click("The stallholder helps")
   look_after(tab, 1s)
@@ -235,7 +218,7 @@ test "on a small screen, the help opens at its top" {
 
 test "a dragged fruit follows the pointer, over a tray that's outlined" {
   set_time_limit(5m)
-  tab = open_stall()
+  tab = open_stall(:drawn)
   tab.click("Pause")
   point_at_tray(tab, 2)
   tab.pointer_down()
@@ -248,7 +231,7 @@ test "a dragged fruit follows the pointer, over a tray that's outlined" {
 // A browser that opens its menu doesn't tell the page when the button is let go.
 test "a right click in the middle of a stroke ends it" {
   set_time_limit(5m)
-  tab = open_stall()
+  tab = open_stall(:drawn)
   for button in ["Pause", "Gap"] { tab.click(button) }
   point_at_tray(tab, 12)
   tab.pointer_down()
@@ -259,7 +242,7 @@ test "a right click in the middle of a stroke ends it" {
 
 test "whatever the tool, an interrupted stroke goes no farther and drops nothing" {
   set_time_limit(5m)
-  tab = open_stall()
+  tab = open_stall(:drawn)
   tab.click("Pause")
   for choice in Choice.all {
     tab.click(choice.label)
@@ -280,7 +263,7 @@ test "whatever the tool, an interrupted stroke goes no farther and drops nothing
 
 test "the hint says when the purse is empty" {
   tab = open_tab("/")
-  for key in ["down", "3"] { tab.press(key) }
+  press_all(tab, ["down", "3"])
   for _ in 0..78 { tab.press("x") }  // Every other press buys a bag.
   expect not tab.has_text(css(".hint"), "The purse is empty")
   tab.press("x")
@@ -289,7 +272,7 @@ test "the hint says when the purse is empty" {
 
 test "the stall is as it was when a lost GPU comes back" {
   set_time_limit(5m)
-  tab = open_stall()
+  tab = open_stall(:drawn)
   tab.click("Pause")
   drag(tab, 2, 71)
   tab.lose_gpu(missing_for: 1s)

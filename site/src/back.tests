@@ -2,11 +2,12 @@
 // its vars as they were. The simulated browser only loads it again, so these all run in Chromium.
 import random
 import test_tabs { BrowserTab, css, wait }
-import ./looking { drag, open_unseen }
-import ./orders { card, take_it }
-import ./reload { coins, is_at, is_back, is_refused, kept_text, kept_visit, press_all }
 import ./rules/calendar
 import ./testing/markets { at }
+import ./testing/page {
+  back_notice, card, clock, coins, drag, is_chosen, kept_text, kept_visit, open_stall, press_all,
+  refused_notice, take_it,
+}
 
 with test_tabs
 
@@ -15,13 +16,13 @@ fn board(tab: BrowserTab) -> List<Text> {
 }
 
 fn expect_as_reloaded(tab: BrowserTab) {
-  expect is_at(tab, "Pause") and is_at(tab, "Move") and tab.is_disabled("Undo")
-  expect tab.texts(css(".alert")) == [is_back]
+  expect is_chosen(tab, "Pause") and is_chosen(tab, "Move") and tab.is_disabled("Undo")
+  expect tab.texts(css(".alert")) == [back_notice]
 }
 
 test "Back and Forward find the order and the bags of a later visit, paused, and lose nothing" {
   set_time_limit(10m)
-  tab = open_unseen()
+  tab = open_stall(:unseen)
   tab.click("Cloth")
   drag(tab, at(6, 1), at(6, 1))
   wait(1s)
@@ -80,19 +81,17 @@ fn be_busy(tab: BrowserTab, doing: Doing) {
   wait(750ms)
 }
 
-fn time_and_purse(tab: BrowserTab) -> (Text, Text) {
-  (tab.texts(css("[role=timer]"))[0], coins(tab))
-}
+fn time_and_purse(tab: BrowserTab) -> (Text, Text) { (clock(tab), coins(tab)) }
 
 // One tab has three visits in its history, and wanders among them.
 test "however a page was left, returning to it writes nothing, and finds the kept stall or its unkept one" {
   set_time_limit(10m)
-  tab = open_unseen()
+  tab = open_stall(:unseen)
   for address in ["/?second", "/?third"] { tab.visit(address) }
   var dice = random.new(1), here = 2, unkept: List<(Text, Text)?> = [none, none, none]
   for _ in 0..40 {
     be_busy(tab, Doing.all[dice.below(Doing.all.size)])
-    unkept[here] = if tab.is_visible(is_refused) { time_and_purse(tab) } else { none }
+    unkept[here] = if tab.is_visible(refused_notice) { time_and_purse(tab) } else { none }
     tab.set_storage_full(false)
     (text, market) = (kept_text(tab), kept_visit(tab).market)
 
@@ -102,7 +101,9 @@ test "however a page was left, returning to it writes nothing, and finds the kep
     wait(1s)
     expect kept_text(tab) == text and tab.count(css("dialog")) == 0
     if unkept[here] is some(own) {
-      expect time_and_purse(tab) == own and is_at(tab, "Pause") and tab.is_visible(is_refused)
+      expect time_and_purse(tab) == own
+        and is_chosen(tab, "Pause")
+        and tab.is_visible(refused_notice)
     } else {
       expect time_and_purse(tab) == (calendar.day_and_time(market.time), "{market.coins}")
       expect_as_reloaded(tab)

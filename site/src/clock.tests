@@ -1,12 +1,12 @@
 // The clock, and the buttons and keys that set its pace.
 import test_tabs { css, wait }
-import ./looking { open_unseen }
+import ./testing/page { open_stall }
 
 with test_tabs
 
 test "a minute after Pause is pressed at Monday 06:00, it's still 06:00" {
   set_time_limit(5m)
-  tab = open_unseen()
+  tab = open_stall(:unseen)
   if each(false, true) { tab.press("p") } else { tab.click("Pause") }
   before = tab.screen()
   wait(60s)
@@ -21,7 +21,7 @@ test "a minute after Pause is pressed at Monday 06:00, it's still 06:00" {
 
 test "Pause stops a fast clock too, and the clock waits after an empty start" {
   set_time_limit(5m)
-  tab = open_unseen()
+  tab = open_stall(:unseen)
   tab.click("Fast")
   wait(1s)
   for button in each<List<Text>>(["Pause"], ["Start empty", "Empty it"]) { tab.click(button) }
@@ -33,7 +33,7 @@ test "Pause stops a fast clock too, and the clock waits after an empty start" {
 test "a morning's ten minutes take 0.45 seconds, or a third of that when the clock is fast" {
   set_time_limit(5m)
   (button, time) = each(("Play", "Monday 07:10"), ("Fast", "Monday 09:30"))
-  tab = open_unseen()
+  tab = open_stall(:unseen)
   tab.click("Pause")
   wait(1s)
   tab.click(button)

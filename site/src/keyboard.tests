@@ -1,9 +1,29 @@
-// Keys that are held down. With no GPU the clock stands still, so only the keys change things.
+// The keys. With no GPU the clock stands still, so only the keys change things.
 import test_tabs { BrowserTab, css, open_blank_tab, open_tab }
 import ./game
 import ./panel/keys
+import ./testing/page { coins, press_all }
 
 with test_tabs
+
+test "the keyboard moves a fruit, bags it, and throws it out" {
+  tab = open_tab("/")
+  press_all(tab, ["down", "down", "x", "up", "x", "3", "x"])
+  expect tab.has_text(css(".caption"), "Banana, at its best")
+  expect coins(tab) == "39"
+  tab.press("backspace")
+  expect tab.has_text(css(".caption"), "Empty tray")
+}
+
+test "Backspace throws out the fruit in hand, and not the one that it's held over" {
+  tab = open_tab("/")
+  press_all(tab, ["down", "x", "down", "backspace"])
+  expect tab.has_text(css(".caption"), "Banana, at its best")
+  tab.press("up")
+  expect tab.has_text(css(".caption"), "Empty tray")
+}
+
+// ## Keys that are held down
 
 // In a chord such as "mod+z", it's the last key that repeats.
 fn hold(tab: BrowserTab, chord: Str, repeats: Int) {
@@ -16,9 +36,9 @@ fn hold(tab: BrowserTab, chord: Str, repeats: Int) {
 
 test "holding X for a second buys one bag" {
   tab = open_tab("/")
-  for key in ["down", "3"] { tab.press(key) }
+  press_all(tab, ["down", "3"])
   hold(tab, "x", 30)
-  expect tab.texts(css(".takings dd"))[0] == "39"
+  expect coins(tab) == "39"
 }
 
 // What a first visit shows once a key has been held, after some other keys were tapped.
@@ -26,11 +46,11 @@ fn screen_after(taps: [Str], key: Str, repeats: Int) -> Text {
   tab = open_blank_tab()
   tab.store(:local, game.storage_key, none)
   tab.visit("/")
-  for tapped in taps { tab.press(tapped) }
+  press_all(tab, taps)
   hold(tab, key, repeats)
 
   // This shows whether a fruit is in hand.
-  for tapped in ["down", "x"] { tab.press(tapped) }
+  press_all(tab, ["down", "x"])
   screen = tab.screen()
   tab.close()
   screen
@@ -54,12 +74,10 @@ test "a held arrow goes on from tray to tray" {
 test "Z, Ctrl+Z and Cmd+Z each undo one move, even if held, and the usual keys for redo do nothing" {
   tab = open_tab("/")
   tab.press("3")
-  for _ in 0..5 {
-    for key in ["right", "x"] { tab.press(key) }
-  }
+  for _ in 0..5 { press_all(tab, ["right", "x"]) }
 
-  for key in ["ctrl+shift+z", "ctrl+y"] { tab.press(key) }
-  expect tab.texts(css(".takings dd"))[0] == "35"
+  press_all(tab, ["ctrl+shift+z", "ctrl+y"])
+  expect coins(tab) == "35"
   hold(tab, each("z", "ctrl+z", "meta+z"), 30)
-  expect tab.texts(css(".takings dd"))[0] == "36"
+  expect coins(tab) == "36"
 }

@@ -3,36 +3,27 @@ import shading { vec2 }
 import test_tabs { BrowserTab, TestColor, css, open_blank_tab, open_tab, wait }
 import ./game { storage_key }
 import ./kept { text_of }
-import ./looking {
-  brightness, color, colors_along, drag, is_yellow, look_after, open_stall, open_unseen, shows_near,
-}
-import ./reload { coins, is_unreadable, open_with, press_all }
 import ./rules/calendar { day, hour }
 import ./rules/grid { Tray }
 import ./scene/camera { center_of }
 import ./session { Session }
 import ./testing/kept_texts { before_the_cook, with_value }
 import ./testing/markets { at, wednesday_at_11 }
+import ./testing/page {
+  caption, card, coins, drag, findings, go_to, open_stall, play_to, press_all, refusals,
+  reload_with, take_it, unreadable_notice,
+}
+import ./testing/picture { brightness, color, colors_along, is_yellow, look_after, shows_near }
 import ./testing/visits {
   first_order_at, fourth_friday_at_11, last_order_taken, play_until, visit_with_ribbons,
 }
 
 with test_tabs
 
-// Points at a tray with the arrow keys, counting from 1 at the top left.
-pub fn go_to(tab: BrowserTab, row: Int, column: Int) {
-  for (key, count) in [("up", 6), ("left", 11), ("down", row - 1), ("right", column - 1)] {
-    for _ in 0..count { tab.press(key) }
-  }
-}
-
 fn use_ribbon(tab: BrowserTab, row: Int, column: Int) {
   go_to(tab, row, column)
   press_all(tab, ["9", "x"])
 }
-
-pub fn caption(tab: BrowserTab) -> Text { tab.texts(css(".caption"))[0] }
-pub fn refusals(tab: BrowserTab) -> List<Text> { tab.texts(css(".refusal")) }
 
 test "pointing at a fruit says when it will be at its best, unless the monkey takes it first" {
   tab = open_tab("/")
@@ -63,7 +54,7 @@ test "a ribbon that's refused says why" {
   expect refusals(first) == ["Ribbons are for the cook's fruit, so take his order first."]
   expect not caption(first).contains("ribboned")
 
-  tab = open_with(text_of(visit_with_ribbons([])))
+  tab = open_stall(:no_gpu, kept: text_of(visit_with_ribbons([])))
   for (row, column, why) in [
     (2, 7, "That fruit isn't green any more, so a ribbon can't be tied or untied."),
     (3, 12, "The cook's order has no pears in it."),
@@ -83,17 +74,12 @@ test "a ribbon that's refused says why" {
 test "a ribbon can be untied at 23:40, but not once its banana is turning" {
   (time, start) =
     each((23 * hour + 4, "Banana, green ·"), (23 * hour + 5, "Banana, turning, ribboned"))
-  tab = open_with(text_of(first_order_at(time)))
+  tab = open_stall(:no_gpu, kept: text_of(first_order_at(time)))
   use_ribbon(tab, 2, 10)
   expect caption(tab).starts_with(start) and refusals(tab).size == Int(time == 23 * hour + 5)
 }
 
 // ## The card
-
-pub const take_it = "Take for 10 coins"
-
-pub fn card(tab: BrowserTab) -> List<Text> { tab.texts(css(".special header > *, .special p")) }
-pub fn findings(tab: BrowserTab) -> List<Text> { tab.texts(css(".findings li")) }
 
 const first_offer: List<Text> = [
   "Cook's order 1",
@@ -101,49 +87,30 @@ const first_offer: List<Text> = [
   "2 bananas at their best, in 2 days",
 ]
 
-// The opening stall, paused and with no help, once the player has taken order 1 and tied these.
-fn open_first_order(trays: [(Int, Int)]) -> BrowserTab {
-  tab = open_unseen()
+// Pauses the opening stall, switches the help off, takes order 1 and ribbons these trays.
+fn plan_first_order(tab: BrowserTab, trays: [(Int, Int)]) {
   for button in ["Pause", "The stallholder helps", take_it] { tab.click(button) }
   for (row, column) in trays { use_ribbon(tab, row, column) }
   wait(250ms)
-  tab
-}
-
-// The last hours go at the ordinary pace, at which no frame is as long as a daytime tick.
-pub fn play_to(tab: BrowserTab, nearly: Str, time: Str) {
-  tab.click("Fast")
-  while not tab.has_text(css("[role=timer]"), nearly) { wait(250ms) }
-  tab.click("Play")
-  while not tab.has_text(css("[role=timer]"), time) { wait(250ms) }
-  tab.click("Pause")
-}
-
-// A kept stall, in a tab whose clock can run.
-pub fn open_running(visit: Session) -> BrowserTab {
-  tab = open_unseen()
-  tab.click("Pause")
-  tab.store(:local, storage_key, text_of(visit))
-  tab.reload()
-  tab
 }
 
 test "order 1 is taken, planned and filled, through two reloads, and then order 2 is offered" {
   set_time_limit(10m)
   expect card(open_tab("/", browser: "another")) == first_offer
-  tab = open_first_order([(2, 10), (5, 10)])
+  tab = open_stall(:unseen)
+  plan_first_order(tab, [(2, 10), (5, 10)])
   expect coins(tab) == "30" and not tab.is_visible(take_it)
   plan = card(tab)
   expect plan[2..4] == ["2 bananas for Wednesday 11:00", "Ribbons still to tie: none"]
   expect plan[4].starts_with("It will be filled.")
   expect findings(tab) == ["banana 2,10 at its best", "banana 5,10 at its best"]
 
-  play_to(tab, "Tuesday 08", "Tuesday 09:00")
+  play_to(tab, "Tuesday 09:00", fast_until: "Tuesday 08")
   tab.reload()
   expect card(tab) == plan and findings(tab).size == 2
-  play_to(tab, "Wednesday 09", "Wednesday 10:50")
+  play_to(tab, "Wednesday 10:50", fast_until: "Wednesday 09")
   expect coins(tab) == "164"
-  play_to(tab, "Wednesday 10", "Wednesday 11:00")
+  play_to(tab, "Wednesday 11:00")
   for _ in 0..2 {
     expect coins(tab) == "189"
       and card(tab) == [
@@ -162,7 +129,8 @@ test "order 1 is taken, planned and filled, through two reloads, and then order 
 
 test "the card says that a bagged banana will be late, until a gap is opened beside it" {
   set_time_limit(5m)
-  tab = open_first_order([(2, 10), (2, 11)])
+  tab = open_stall(:unseen)
+  plan_first_order(tab, [(2, 10), (2, 11)])
   expect card(tab)[4].starts_with("It won't be filled.")
   expect findings(tab) == ["banana 2,10 at its best", "banana 2,11 not yet at its best"]
   go_to(tab, 3, 11)
@@ -172,27 +140,27 @@ test "the card says that a bagged banana will be late, until a gap is opened bes
   expect findings(tab) == ["banana 2,10 at its best", "banana 2,11 at its best"]
 }
 
-const is_sure = "It will be filled."
-const is_likely = "It will be filled, unless the stallholder upsets it."
+const sure_verdict = "It will be filled."
+const likely_verdict = "It will be filled, unless the stallholder upsets it."
 
 // The card's verdict, without the heading of its list.
 fn verdict(tab: BrowserTab) -> Text { tab.texts(css(".verdict"))[0].cut_text("He'll").0.trim() }
 
 test "the card warns of the stallholder while she helps, and its plain promise is kept" {
   set_time_limit(10m)
-  tab = open_unseen()
+  tab = open_stall(:unseen)
   for button in ["Pause", take_it] { tab.click(button) }
   wait(250ms)
   expect verdict(tab) == "It won't be filled."
   for column in [9, 10] { use_ribbon(tab, 5, column) }
   wait(250ms)
-  for words in [is_likely, is_sure, is_likely] {
+  for words in [likely_verdict, sure_verdict, likely_verdict] {
     expect verdict(tab) == words
     tab.click("The stallholder helps")
   }
 
-  expect verdict(tab) == is_sure
-  play_to(tab, "Wednesday 09", "Wednesday 11:00")
+  expect verdict(tab) == sure_verdict
+  play_to(tab, "Wednesday 11:00", fast_until: "Wednesday 09")
   expect card(tab)[1] == "pays 35 · 1 rosette"
 }
 
@@ -213,9 +181,8 @@ test "whichever bananas are ribboned, and whenever the card is read, a plain pro
         for has_help in [true, false] {
           var played = copy visit
           played.has_help = has_help
-          tab.store(:local, storage_key, text_of(played))
-          tab.reload()
-          if verdict(tab) != is_sure { continue }
+          reload_with(tab, text_of(played))
+          if verdict(tab) != sure_verdict { continue }
           play_until(edit played, wednesday_at_11)
           expect played.market.cook.rosettes == 1
           promises += 1
@@ -231,12 +198,14 @@ test "the card foresees a theft, and afterward has that ribbon still to tie" {
   set_time_limit(5m)
   var visit = visit_with_ribbons([at(2, 8), at(2, 9)])
   foreseen: List<Text> = ["banana 2,8 past its best", "banana 2,9 stolen"]
-  expect findings(open_first_order([(2, 8), (2, 9)])) == foreseen
+  first = open_stall(:unseen)
+  plan_first_order(first, [(2, 8), (2, 9)])
+  expect findings(first) == foreseen
 
   play_until(edit visit, day + 21 * hour + 4)
-  tab = open_running(visit)
+  tab = open_stall(:unseen, kept: text_of(visit))
   expect findings(tab) == foreseen and card(tab)[3] == "Ribbons still to tie: none"
-  play_to(tab, "Tuesday", "Tuesday 21:50")
+  play_to(tab, "Tuesday 21:50")
   expect findings(tab) == [foreseen[0]] and card(tab)[3] == "Ribbons still to tie: 1 banana"
 }
 
@@ -247,7 +216,7 @@ test "after a miss the same order is offered, and the card says why until it's t
   )
   var visit = visit_with_ribbons(trays)
   play_until(edit visit, wednesday_at_11 + 12 * hour)
-  tab = open_with(text_of(visit))
+  tab = open_stall(:no_gpu, kept: text_of(visit))
   expect card(tab) == first_offer + ["On Wednesday the cook took nothing. {why}"]
   expect coins(tab) == purse
   tab.click(take_it)
@@ -255,25 +224,25 @@ test "after a miss the same order is offered, and the card says why until it's t
 }
 
 test "an order can't be taken with 9 coins, and with 10 it leaves none" {
-  tab = open_with(with_value(text_of(Session()), "market.coins", "9"))
+  tab = open_stall(:no_gpu, kept: with_value(text_of(Session()), "market.coins", "9"))
   expect tab.is_disabled(take_it) and card(tab)[3] == "It can't be taken with fewer than 10 coins."
-  tab.store(:local, storage_key, with_value(text_of(Session()), "market.coins", "10"))
-  tab.reload()
+  reload_with(tab, with_value(text_of(Session()), "market.coins", "10"))
   expect card(tab) == first_offer
   tab.click(take_it)
   expect coins(tab) == "0"
 }
 
 test "a kept stall with three ribbons for order 1 can't be read" {
-  tab = open_with(
-    with_value(text_of(first_order_at(0)), "market.stall.trays.59.has_ribbon", "true")
+  tab = open_stall(
+    :no_gpu,
+    kept: with_value(text_of(first_order_at(0)), "market.stall.trays.59.has_ribbon", "true"),
   )
-  expect tab.is_visible(is_unreadable) and card(tab) == first_offer
+  expect tab.is_visible(unreadable_notice) and card(tab) == first_offer
 }
 
 test "a stall from before the cook opens as it was, with its fruit's times and order 1 on offer" {
-  tab = open_with(before_the_cook)
-  expect tab.is_visible("Tuesday 13:30") and not tab.is_visible(is_unreadable)
+  tab = open_stall(:no_gpu, kept: before_the_cook)
+  expect tab.is_visible("Tuesday 13:30") and not tab.is_visible(unreadable_notice)
   expect tab.texts(css(".takings dd")) == ["120", "2", "3"] and card(tab) == first_offer
   go_to(tab, 2, 10)
   expect caption(tab).contains("ripe for Wednesday · at its best from Wednesday")
@@ -283,15 +252,15 @@ test "the fifth rosette wins, the stall plays on with no offer, and a fresh star
   set_time_limit(5m)
   var visit = last_order_taken()
   play_until(edit visit, fourth_friday_at_11 - 1)
-  tab = open_running(visit)
+  tab = open_stall(:unseen, kept: text_of(visit))
   expect coins(tab) == "34"
-  play_to(tab, "Friday", "Friday 11:00")
+  play_to(tab, "Friday 11:00")
   won = card(tab)
   expect coins(tab) == "134" and won[0].ends_with("Won on day 26, with 2 missed.")
   tab.reload()
   expect card(tab) == won and not tab.is_visible(take_it)
   expect tab.texts(css(".morning b"))[0] == "Friday"
-  play_to(tab, "Friday 13", "Friday 14:00")
+  play_to(tab, "Friday 14:00", fast_until: "Friday 13")
   expect card(tab) == won and tab.texts(css(".morning b"))[0] == "Saturday feast"
 
   for button in each(["Start again", "Reset it"], ["Start empty", "Empty it"]) { tab.click(button) }
@@ -323,7 +292,7 @@ test "at 1280 by 760, the fullest card and the four mornings show without scroll
   if is_apart {
     expect findings(tab).count(text => text.ends_with("not yet at its best")) == 4
   } else {
-    expect verdict(tab) == is_likely
+    expect verdict(tab) == likely_verdict
   }
 
   (top, last) = (tab.bounding_box(css("h1")), tab.bounding_box(css(".morning:last-of-type")))
@@ -347,14 +316,13 @@ fn rosettes_shown(tab: BrowserTab) -> Int {
 fn shows_cook(tab: BrowserTab) -> Bool { brightness(color(tab, 12.4, 6.2)) > 220 }
 
 fn look_at(tab: BrowserTab, visit: Session) {
-  tab.store(:local, storage_key, text_of(visit))
-  tab.reload()
+  reload_with(tab, text_of(visit))
   look_after(tab, 0s)
 }
 
 test "a ribbon that's tied with the pointer shows under any cover, and goes with its fruit" {
   set_time_limit(5m)
-  tab = open_stall()
+  tab = open_stall(:drawn)
   for button in ["Pause", take_it, "Ribbon"] { tab.click(button) }
   drag(tab, at(2, 10), at(2, 12))
   tab.click("Cloth")
@@ -371,7 +339,7 @@ test "a ribbon that's tied with the pointer shows under any cover, and goes with
 
 test "the cook is seen at the stall, and leaves with the bananas and a rosette on the awning" {
   set_time_limit(5m)
-  (tab, basket) = (open_stall(), vec2(12.4, 7.48))
+  (tab, basket) = (open_stall(:drawn), vec2(12.4, 7.48))
   tab.click("Pause")
   expect not shows_cook(tab)
   look_at(tab, first_order_at(wednesday_at_11 - 1))
@@ -388,7 +356,7 @@ test "a win has five rosettes and confetti, and a fresh start has neither" {
   set_time_limit(5m)
   var visit = last_order_taken()
   play_until(edit visit, fourth_friday_at_11)
-  tab = open_stall()
+  tab = open_stall(:drawn)
   tab.click("Pause")
   look_at(tab, visit)
   expect rosettes_shown(tab) == 5 and shows_confetti(tab)

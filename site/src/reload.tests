@@ -1,44 +1,20 @@
 // The stall through a reload. A tab with no GPU has a clock that stands still.
 import shading { vec2 }
 import test_tabs { BrowserTab, css, open_blank_tab, open_tab, role, wait }
-import ./game { storage_key }
-import ./kept { session_in, text_of }
-import ./looking {
-  hurry, is_green, is_yellow, look_after, open_stall, open_unseen, point_at_tray, shows_bag,
-  shows_gap, shows_near, tray_shows,
-}
+import ./kept { text_of }
 import ./rules/calendar { day, hour }
 import ./session { Session }
 import ./testing/kept_texts { edits, kept_in_mid_raid, stall_with_counts, with_value }
+import ./testing/page {
+  back_notice, coins, is_chosen, kept_text, kept_visit, open_stall, point_at_tray, press_all,
+  refused_notice, reload_with, unreadable_notice,
+}
+import ./testing/picture {
+  hurry, is_green, is_yellow, look_after, shows_bag, shows_gap, shows_near, tray_shows,
+}
 import ./testing/visits { visit_at }
 
 with test_tabs
-
-pub const is_back = "Your stall is as you left it, and paused."
-pub const is_unreadable = "The kept stall couldn't be read, so this is a new one."
-pub const is_refused = "This stall isn't being kept, because the browser refuses to store it."
-
-pub fn kept_text(tab: BrowserTab) -> Text {
-  tab.stored(:local, storage_key) else panic("nothing is kept")
-}
-
-pub fn kept_visit(tab: BrowserTab) -> Session {
-  session_in(kept_text(tab)) else panic("it's unreadable")
-}
-
-pub fn coins(tab: BrowserTab) -> Text { tab.texts(css(".takings dd"))[0] }
-pub fn is_at(tab: BrowserTab, pace: Str) -> Bool { tab.attribute(pace, "aria-pressed") == "true" }
-
-pub fn press_all(tab: BrowserTab, keys: [Str]) {
-  for key in keys { tab.press(key) }
-}
-
-pub fn open_with(text: Str) -> BrowserTab {
-  tab = open_blank_tab()
-  tab.store(:local, storage_key, text)
-  tab.visit("/")
-  tab
-}
 
 // An empty start, with a bagged banana in the top left tray and a gap in the third.
 fn arrange(tab: BrowserTab) {
@@ -47,15 +23,15 @@ fn arrange(tab: BrowserTab) {
 }
 
 fn expect_arranged(tab: BrowserTab) {
-  expect tab.is_visible("Monday 15:00") and is_at(tab, "Pause") and coins(tab) == "58"
+  expect tab.is_visible("Monday 15:00") and is_chosen(tab, "Pause") and coins(tab) == "58"
   expect not tab.is_checked("The stallholder helps")
   stall = kept_visit(tab).market.stall
   expect stall.covers[..4] == [:bag, :bare, :gap, :bare] and stall.trays[0]?.kind == :banana
 }
 
 fn expect_opening(tab: BrowserTab) {
-  expect tab.is_visible("Monday 06:00") and is_at(tab, "Play") and coins(tab) == "40"
-  expect tab.is_checked("The stallholder helps") and not tab.is_visible(is_back)
+  expect tab.is_visible("Monday 06:00") and is_chosen(tab, "Play") and coins(tab) == "40"
+  expect tab.is_checked("The stallholder helps") and not tab.is_visible(back_notice)
 }
 
 test "a first visit plays, with no notice" {
@@ -85,7 +61,7 @@ test "moves that were made while paused come back after a reload, or on a later 
 test "a stall that was kept straight after a move comes back with that move in its dates" {
   var visit = Session()
   visit.exchange(17, 22)
-  tab = open_with(text_of(visit))
+  tab = open_stall(:no_gpu, kept: text_of(visit))
   press_all(tab, ["down", "down", "down"])
   for _ in 0..10 { tab.press("right") }
   expect tab.texts(css(".caption"))
@@ -93,10 +69,10 @@ test "a stall that was kept straight after a move comes back with that move in i
 }
 
 test "a line says that the stall is back, until the clock is started or the stall is replaced" {
-  tab = open_with(text_of(Session()))
+  tab = open_stall(:no_gpu, kept: text_of(Session()))
   tab.click("Pause")
   press_all(tab, ["down", "2", "x"])
-  expect tab.texts(css(".alert")) == [is_back]
+  expect tab.texts(css(".alert")) == [back_notice]
   match each(0..5) {
     0 => tab.click("Play")
     1 => tab.click("Fast")
@@ -132,7 +108,7 @@ test "a fruit that was being dragged is in its old tray" {
 
 test "reloaded as the monkey runs home, the stall waits, and then goes on as it would have" {
   set_time_limit(5m)
-  tab = open_unseen()
+  tab = open_stall(:unseen)
   tab.click("Fast")
   wait(20s)
   tab.click("Play")
@@ -143,7 +119,7 @@ test "reloaded as the monkey runs home, the stall waits, and then goes on as it 
   board = tab.texts(css(".timepiece, .orders, .figures"))
   tab.reload()
   wait(5s)
-  expect tab.is_visible("Tuesday 13:30") and is_at(tab, "Pause")
+  expect tab.is_visible("Tuesday 13:30") and is_chosen(tab, "Pause")
   expect tab.texts(css(".figures dd")) == ["120", "2", "3", "554,937", "22,756", "532,181"]
   expect tab.texts(css(".timepiece, .orders, .figures")) == board
   expect kept_visit(tab).market.monkey.errand is :fleeing(loot) and loot.kind == :banana
@@ -157,27 +133,25 @@ test "reloaded as the monkey runs home, the stall waits, and then goes on as it 
 
 test "the picture has the kept fruit, covers and loot, even with the largest counts allowed" {
   set_time_limit(5m)
-  tab = open_stall()
+  tab = open_stall(:drawn)
   arrange(tab)
   tab.reload()
   look_after(tab, 1s)
   expect shows_bag(tab, 0) and tray_shows(tab, 0, is_green) and shows_gap(tab, 2)
   expect not shows_bag(tab, 1) and not tray_shows(tab, 11, is_green)
 
-  tab.store(:local, storage_key, kept_in_mid_raid())
-  tab.reload()
+  reload_with(tab, kept_in_mid_raid())
   look_after(tab, 0s)
   expect shows_near(tab, vec2(9.38, 0.42), 0.1, is_yellow)
 
-  tab.store(:local, storage_key, stall_with_counts(1 << 50))
-  tab.reload()
+  reload_with(tab, stall_with_counts(1 << 50))
   hurry(tab, 3s)
   expect tray_shows(tab, 71, is_green) and kept_text(tab) != stall_with_counts(1 << 50)
 }
 
 test "a stall that's paused between two ticks is kept just there" {
   set_time_limit(5m)
-  tab = open_unseen()
+  tab = open_stall(:unseen)
   for button in ["Start empty", "Empty it"] { tab.click(button) }
   wait(1s)
   tab.click("Play")
@@ -190,11 +164,14 @@ test "a stall that's paused between two ticks is kept just there" {
 
 test "a kept stall that's cut off or has too much gas gives a first visit, and a notice" {
   text = kept_in_mid_raid()
-  tab = open_with(each(text[..text.size / 2], with_value(text, "market.stall.air.gas.0", "21"), ""))
+  tab = open_stall(
+    :no_gpu,
+    kept: each(text[..text.size / 2], with_value(text, "market.stall.air.gas.0", "21"), ""),
+  )
   expect_opening(tab)
-  expect tab.texts(role(:alert)) == [is_unreadable]
+  expect tab.texts(role(:alert)) == [unreadable_notice]
   for button in ["Pause", "Play"] { tab.click(button) }
-  expect tab.is_visible(is_unreadable)
+  expect tab.is_visible(unreadable_notice)
   tab.click("Dismiss")
   expect tab.count(css(".alert")) == 0 and kept_visit(tab) == Session()
 }
@@ -214,9 +191,8 @@ test "the page refuses each impossible stall too, and opens whatever is kept" {
   }
 
   for one in damaged {
-    tab.store(:local, storage_key, one)
-    tab.reload()
-    expect tab.is_visible(is_unreadable) and tab.is_visible("Monday 06:00")
+    reload_with(tab, one)
+    expect tab.is_visible(unreadable_notice) and tab.is_visible("Monday 06:00")
   }
 }
 
@@ -224,18 +200,18 @@ test "if the browser refuses to keep the stall, play goes on, with a notice for 
   tab = open_tab("/")
   tab.set_storage_full(true)
   press_all(tab, ["down", "3", "x"])
-  expect coins(tab) == "39" and tab.texts(role(:alert)) == [is_refused]
+  expect coins(tab) == "39" and tab.texts(role(:alert)) == [refused_notice]
   tab.set_storage_full(false)
   press_all(tab, ["right", "x"])
-  expect not tab.is_visible(is_refused) and kept_visit(tab).market.coins == 38
+  expect not tab.is_visible(refused_notice) and kept_visit(tab).market.coins == 38
 }
 
 test "the clock runs on while the browser refuses to keep the stall" {
   set_time_limit(5m)
-  tab = open_unseen()
+  tab = open_stall(:unseen)
   tab.set_storage_full(true)
   wait(3s)
-  expect tab.is_visible(is_refused) and tab.is_visible("Monday 07:00")
+  expect tab.is_visible(refused_notice) and tab.is_visible("Monday 07:00")
 }
 
 test "two tabs each play their own stall, and the one that changed last is kept whole" {
@@ -256,7 +232,7 @@ test "two tabs each play their own stall, and the one that changed last is kept 
 
 test "opening a paused tab, looking round it and closing it changes nothing that's kept" {
   set_time_limit(5m)
-  first = open_unseen()
+  first = open_stall(:unseen)
   arrange(first)
 
   // The kept forecast is behind as the second tab opens, and its catching up isn't a change.
@@ -265,7 +241,7 @@ test "opening a paused tab, looking round it and closing it changes nothing that
   second.set_frame_rate(4)
   before = kept_text(first)
   second.visit("/")
-  expect second.is_visible(is_back) and kept_text(first) == before
+  expect second.is_visible(back_notice) and kept_text(first) == before
   press_all(first, ["right", "x"])
   text = kept_text(first)
   wait(2s)
@@ -291,13 +267,13 @@ test "Start again changes nothing if it's declined, and otherwise replaces the k
   for button in ["Start again", "Reset it"] { tab.click(button) }
   expect_opening(tab)
   tab.reload()
-  expect tab.is_visible("Monday 06:00") and is_at(tab, "Pause") and coins(tab) == "40"
+  expect tab.is_visible("Monday 06:00") and is_chosen(tab, "Pause") and coins(tab) == "40"
   expect kept_visit(tab) == Session()
 }
 
 test "Start again leaves no tool, mark, pace, notice or fruit in hand from before" {
   first_visit = open_tab("/", browser: "another")
-  tab = open_with(each("cut off", kept_in_mid_raid()))
+  tab = open_stall(:no_gpu, kept: each("cut off", kept_in_mid_raid()))
   press_all(tab, each<List<Str>>(["down", "x", "f"], ["down", "4"]))
   tab.click(css(".morning:nth-of-type(2)"))
   for button in ["Start again", "Reset it"] { tab.click(button) }
@@ -310,7 +286,7 @@ test "Start again leaves no tool, mark, pace, notice or fruit in hand from befor
 test "a fresh start replaces another tab's stall, even if this tab's was just as fresh" {
   (fresh, buttons) =
     each((Session(), ["Start again", "Reset it"]), (Session.empty(), ["Start empty", "Empty it"]))
-  first = open_with(text_of(fresh))
+  first = open_stall(:no_gpu, kept: text_of(fresh))
   arrange(open_tab("/"))
   for button in buttons { first.click(button) }
   expect kept_visit(first) == fresh

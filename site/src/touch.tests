@@ -1,20 +1,13 @@
 // The page on an upright phone. With no GPU the clock stands still, so only fingers change things.
 import shading { Vec2 }
-import test_tabs { BrowserTab, css, open_blank_tab }
-import ./looking { on_canvas }
+import test_tabs { BrowserTab, css }
 import ./rules/grid { Tray }
 import ./scene/camera { center_of }
+import ./testing/page { caption, open_stall }
+import ./testing/picture { on_canvas }
 import ./testing/player { street }
 
 with test_tabs
-
-fn open_phone() -> BrowserTab {
-  tab = open_blank_tab()
-  tab.add_touch_screen()
-  tab.resize(390, 800)
-  tab.visit("/")
-  tab
-}
 
 fn land(tab: BrowserTab, at: Vec2, finger: Int = 1) {
   (left, top) = on_canvas(tab, at)
@@ -36,13 +29,13 @@ fn contents(tab: BrowserTab, trays: [Tray]) -> List<Text> {
   tab.tap("Move")
   trays.map(tray => {
     tap_tray(tab, tray)
-    Text(tab.texts(css(".caption"))[0].replace(",", "").cut(' ').0)
+    Text(caption(tab).replace(",", "").cut(' ').0)
   })
 }
 
 test "a finger drags a fruit to another tray, or off the display" {
   set_time_limit(5m)
-  tab = open_phone()
+  tab = open_stall(:phone)
   expect not tab.overflows_horizontally(css("html"))
   expect contents(tab, [2, 62, 13]) == ["Apple", "Orange", "Banana"]
   for (from, to) in [(Tray(2), center_of(62)), (Tray(13), street)] {
@@ -56,7 +49,7 @@ test "a finger drags a fruit to another tray, or off the display" {
 
 test "a stroke acts on every tray on its way, but two taps don't act on those between them" {
   set_time_limit(5m)
-  tab = open_phone()
+  tab = open_stall(:phone)
   tab.tap("Gap")
   tap_tray(tab, 12)
   tap_tray(tab, 15)
@@ -69,7 +62,7 @@ test "a stroke acts on every tray on its way, but two taps don't act on those be
 
 test "an interrupted drag leaves the fruit where it was, and the next drag works" {
   set_time_limit(5m)
-  tab = open_phone()
+  tab = open_stall(:phone)
   land(tab, center_of(2))
   slide(tab, street)
   tab.cancel_touch()
@@ -82,7 +75,7 @@ test "an interrupted drag leaves the fruit where it was, and the next drag works
 
 test "two fingers don't open gaps in the trays between them" {
   set_time_limit(5m)
-  tab = open_phone()
+  tab = open_stall(:phone)
   tab.tap("Gap")
   land(tab, center_of(12))
   land(tab, center_of(17), finger: 2)
@@ -96,7 +89,7 @@ test "two fingers don't open gaps in the trays between them" {
 
 test "a thumb that rests on the street doesn't throw out the fruit that a finger drags" {
   set_time_limit(5m)
-  tab = open_phone()
+  tab = open_stall(:phone)
   land(tab, street, finger: 2)
   land(tab, center_of(2))
   slide(tab, street + 0.3, finger: 2)
@@ -108,7 +101,7 @@ test "a thumb that rests on the street doesn't throw out the fruit that a finger
 
 test "Undo is among the tools, and takes back a finger's whole stroke" {
   set_time_limit(5m)
-  tab = open_phone()
+  tab = open_stall(:phone)
   (undo, orange) = (tab.bounding_box("Undo"), tab.bounding_box("Orange"))
   expect undo.y == orange.y and undo.y + undo.height < 800.0
   tab.tap("Gap")

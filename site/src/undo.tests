@@ -1,28 +1,22 @@
 // Undo on the page. Each test begins with the opening stall, and makes its moves while it's paused.
 import shading { vec2 }
 import test_tabs { BrowserTab, css, wait }
-import ./looking {
-  drag, is_yellow, look_after, on_canvas, open_stall, open_unseen, point_at_tray, shows_bag,
-  shows_gap, tray_shows,
-}
-import ./orders { caption, card, findings, go_to, open_running, play_to, refusals, take_it }
-import ./reload { coins, is_at, kept_visit, press_all }
+import ./kept { text_of }
 import ./rules/calendar { day, hour }
 import ./rules/grid { Tray }
 import ./rules/stall { Stall }
 import ./session { Session }
 import ./testing/markets { at }
+import ./testing/page {
+  caption, card, coins, drag, findings, go_to, is_chosen, kept_visit, open_stall, play_to,
+  point_at_tray, press_all, refusals, take_it,
+}
+import ./testing/picture { is_yellow, look_after, on_canvas, shows_bag, shows_gap, tray_shows }
 import ./testing/visits { play_until, visit_at }
 
 with test_tabs
 
 const opening = Session().market.stall
-
-fn open_paused() -> BrowserTab {
-  tab = open_unseen()
-  tab.click("Pause")
-  tab
-}
 
 fn stall_in(tab: BrowserTab) -> Stall { kept_visit(tab).market.stall }
 
@@ -45,7 +39,8 @@ fn banana_counts(tab: BrowserTab) -> List<Text> {
 
 test "one Undo brings back a row of bananas, and the stall then plays as if it were untouched" {
   set_time_limit(5m)
-  tab = open_paused()
+  tab = open_stall(:unseen)
+  tab.click("Pause")
   expect tab.is_disabled("Undo") and banana_counts(tab) == ["6/6", "2/6"]
   tab.click("Gap")
   drag(tab, at(2, 1), at(2, 12))
@@ -54,9 +49,9 @@ test "one Undo brings back a row of bananas, and the stall then plays as if it w
   undo(tab)
   expect stall_in(tab) == opening and stall_in(tab).covers[at(2, 11)] == :bag
   expect banana_counts(tab) == ["6/6", "2/6"] and coins(tab) == "40"
-  expect is_at(tab, "Gap") and is_at(tab, "Pause") and tab.is_disabled("Undo")
+  expect is_chosen(tab, "Gap") and is_chosen(tab, "Pause") and tab.is_disabled("Undo")
 
-  play_to(tab, "Tuesday 11", "Tuesday 13:30")
+  play_to(tab, "Tuesday 13:30", fast_until: "Tuesday 11")
   expect tab.texts(css(".takings dd")) == ["120", "2", "3"]
   (played, untouched) = (kept_visit(tab), visit_at(day + 13 * hour + 3))
   expect played.market == untouched.market and played.stallholder == untouched.stallholder
@@ -64,7 +59,8 @@ test "one Undo brings back a row of bananas, and the stall then plays as if it w
 
 test "Z takes off a bag, and Ctrl+Z then takes back a stroke of pears, each with its coins" {
   set_time_limit(5m)
-  tab = open_paused()
+  tab = open_stall(:unseen)
+  tab.click("Pause")
   tab.click("Pear")
   drag(tab, at(2, 1), at(2, 4))
   expect coins(tab) == "36"
@@ -82,7 +78,8 @@ test "Z takes off a bag, and Ctrl+Z then takes back a stroke of pears, each with
 
 test "the cook's card follows each Undo, which stops at the taking of his order" {
   set_time_limit(5m)
-  tab = open_paused()
+  tab = open_stall(:unseen)
+  tab.click("Pause")
   press_each(tab, "Cloth", [at(6, 1)])
   expect not tab.is_disabled("Undo")
   tab.click(take_it)
@@ -106,7 +103,8 @@ test "the cook's card follows each Undo, which stops at the taking of his order"
 
 test "a dropped fruit goes back with its ribbon, and one in hand is only put back" {
   set_time_limit(5m)
-  tab = open_paused()
+  tab = open_stall(:unseen)
+  tab.click("Pause")
   tab.click(take_it)
   press_each(tab, "Ribbon", [at(2, 10)])
   ribboned = stall_in(tab)
@@ -133,7 +131,8 @@ test "a dropped fruit goes back with its ribbon, and one in hand is only put bac
 
 test "a fruit in hand can be put back by the button, though there's no move to undo" {
   set_time_limit(5m)
-  tab = open_paused()
+  tab = open_stall(:unseen)
+  tab.click("Pause")
   press_all(tab, ["down", "x", "down"])
   undo(tab)
   expect tab.is_disabled("Undo")
@@ -145,7 +144,8 @@ test "a fruit in hand can be put back by the button, though there's no move to u
 
 test "presses that change nothing aren't counted" {
   set_time_limit(5m)
-  tab = open_paused()
+  tab = open_stall(:unseen)
+  tab.click("Pause")
   go_to(tab, 1, 2)
   tab.press("backspace")
   expect stall_in(tab).trays[at(1, 2)] is none
@@ -158,7 +158,8 @@ test "presses that change nothing aren't counted" {
 
 test "only the last 20 moves can be undone" {
   set_time_limit(5m)
-  tab = open_paused()
+  tab = open_stall(:unseen)
+  tab.click("Pause")
   trays = List.filled_by(12, k => at(5, k + 1))
     + [1, 2, 3, 4, 5, 9, 10, 11, 12].map(column => at(4, column))
   press_each(tab, "Cloth", trays)
@@ -170,7 +171,8 @@ test "only the last 20 moves can be undone" {
 
 test "an undo is kept, but a reload or a fresh start begins with nothing to undo" {
   set_time_limit(5m)
-  tab = open_paused()
+  tab = open_stall(:unseen)
+  tab.click("Pause")
   press_each(tab, "Bag", [at(1, 1), at(1, 3)])
   tab.click("Undo")
   tab.reload()
@@ -186,14 +188,14 @@ test "an undo is kept, but a reload or a fresh start begins with nothing to undo
 
 test "a slip is undone in the picture while the clock runs, and the pace and the switch stay" {
   set_time_limit(5m)
-  tab = open_stall()
+  tab = open_stall(:drawn)
   tab.click("Gap")
   drag(tab, at(2, 1), at(2, 12))
   tab.click("The stallholder helps")
   look_after(tab, 1s)
   expect shows_gap(tab, at(2, 4)) and shows_gap(tab, at(2, 11))
   tab.click("Undo")
-  expect not tab.is_visible("Monday 06:00") and is_at(tab, "Play")
+  expect not tab.is_visible("Monday 06:00") and is_chosen(tab, "Play")
   expect not tab.is_checked("The stallholder helps")
   tab.click("Pause")
   look_after(tab, 1s)
@@ -204,13 +206,12 @@ test "a slip is undone in the picture while the clock runs, and the pace and the
 
 fn fruit_count(tab: BrowserTab) -> Int { stall_in(tab).trays.count(held => held is not none) }
 
-fn open_before_noon() -> BrowserTab {
+// Monday 11:50 with no help, when the monkey is about to set out.
+fn kept_before_noon() -> Text {
   var visit = Session()
   visit.has_help = false
   play_until(edit visit, 11 * hour + 5)
-  tab = open_running(visit)
-  expect fruit_count(tab) == 54 and coins(tab) == "92"
-  tab
+  text_of(visit)
 }
 
 // This goes to and fro over the whole display, and leaves the button down.
@@ -225,31 +226,25 @@ fn sweep(tab: BrowserTab, tool: Str) {
   }
 }
 
-// This uses the key, since the mouse may be in the middle of a stroke.
-fn run_to(tab: BrowserTab, time: Str) {
-  tab.press("p")
-  while not tab.is_visible(time) { wait(250ms) }
-  tab.press("p")
-}
-
 test "a sweep can be undone as the monkey sets out, and he then steals as usual" {
   set_time_limit(5m)
-  tab = open_before_noon()
+  tab = open_stall(:unseen, kept: kept_before_noon())
+  expect fruit_count(tab) == 54 and coins(tab) == "92"
   sweep(tab, "Gap")
   tab.pointer_up()
-  run_to(tab, "Monday 12:00")
+  play_to(tab, "Monday 12:00")
   expect fruit_count(tab) == 0
   undo(tab)
-  run_to(tab, "Monday 20:00")
+  play_to(tab, "Monday 20:00")
   expect fruit_count(tab) == 53 and tab.texts(css(".takings dd"))[2] == "1"
 }
 
 test "once the monkey has given up, a sweep can't be undone, even if it's still held" {
   set_time_limit(5m)
-  tab = open_before_noon()
+  tab = open_stall(:unseen, kept: kept_before_noon())
   sweep(tab, "Gap")
   if each(true, false) { tab.pointer_up() }
-  run_to(tab, "Monday 12:10")
+  play_to(tab, "Monday 12:10")
   expect tab.is_disabled("Undo")
   tab.press("z")
   expect fruit_count(tab) == 0
@@ -257,11 +252,11 @@ test "once the monkey has given up, a sweep can't be undone, even if it's still 
 
 test "a theft leaves a move to be undone, until it's six hours old" {
   set_time_limit(5m)
-  tab = open_before_noon()
+  tab = open_stall(:unseen, kept: kept_before_noon())
   tab.click("Gap")
   drag(tab, at(2, 1), at(2, 12))
   expect fruit_count(tab) == 45
-  run_to(tab, "Monday 17:40")
+  play_to(tab, "Monday 17:40")
   expect tab.texts(css(".takings dd"))[2] == "1"
   if each(true, false) {
     undo(tab)
@@ -270,7 +265,7 @@ test "a theft leaves a move to be undone, until it's six hours old" {
   }
 
   press_each(tab, "Cloth", [at(6, 1)])
-  run_to(tab, "Monday 17:50")
+  play_to(tab, "Monday 17:50")
   expect stall_in(tab).covers[at(6, 1)] == :cloth
   undo(tab)
   expect stall_in(tab).covers[at(6, 1)] == :bare and tab.is_disabled("Undo")
@@ -283,11 +278,11 @@ test "a sweep that empties the purse is beyond Undo once the page's clock has ma
   var visit = Session()
   visit.take_order()
   play_until(edit visit, day - 1)
-  tab = open_running(visit)
+  tab = open_stall(:unseen, kept: text_of(visit))
   expect coins(tab) == "65"
   sweep(tab, "Orange")
   tab.pointer_up()
   expect coins(tab) == "0" and not tab.is_disabled("Undo")
-  run_to(tab, "Tuesday 00:00")
+  play_to(tab, "Tuesday 00:00")
   expect coins(tab) == "8" and tab.is_disabled("Undo")
 }

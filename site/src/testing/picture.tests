@@ -1,28 +1,8 @@
 // Helpers for the tests that look at the picture. Places are in the scene's own units.
 import shading { Vec2, direction, vec2 }
-import test_tabs { BoundingBox, BrowserTab, TestColor, css, open_blank_tab, wait }
-import ./rules/grid { Tray }
-import ./scene/camera
-
-pub fn open_stall() -> BrowserTab {
-  tab = open_blank_tab()
-  tab.add_gpu()
-  tab.resize(970, 480)
-  tab.set_frame_rate(5)
-  tab.visit("/")
-  look_after(tab, 0s)
-  tab
-}
-
-// No time has passed yet, and nothing is drawn.
-pub fn open_unseen() -> BrowserTab {
-  tab = open_blank_tab()
-  tab.add_gpu()
-  tab.set_gpu_drawing(false)
-  tab.set_frame_rate(4)
-  tab.visit("/")
-  tab
-}
+import test_tabs { BoundingBox, BrowserTab, TestColor, css, wait }
+import ../rules/grid { Tray }
+import ../scene/camera
 
 // Drawing in software is slow, so only the last frames of a wait are drawn.
 pub fn look_after(tab: BrowserTab, time: Duration) {
@@ -125,15 +105,3 @@ pub fn shows_warning(tab: BrowserTab, tray: Tray) -> Bool {
 }
 
 pub fn is_apple(seen: TestColor) -> Bool { seen.r > 160 and seen.g < 55 and seen.b < 55 }
-
-pub fn point_at_tray(tab: BrowserTab, tray: Tray) {
-  (left, top) = on_canvas(tab, camera.center_of(tray))
-  tab.point_at(css("canvas"), left, top)
-}
-
-pub fn drag(tab: BrowserTab, from: Tray, to: Tray) {
-  point_at_tray(tab, from)
-  tab.pointer_down()
-  point_at_tray(tab, to)
-  tab.pointer_up()
-}
