@@ -1,7 +1,7 @@
 import shading { vec2 }
 import test_tabs { css, open_tab, wait }
 import ./panel/toolbox { Choice }
-import ./testing/page { coins, drag, open_stall, point_at_tray, press_all }
+import ./testing/page { coins, drag, open_stall, point_at_tray, press_all, second_morning }
 import ./testing/picture {
   brightness, color, colors_along, goldenness, hurry, is_apple, is_fur, is_green, is_orange, is_red,
   is_yellow, look_after, shows_bag, shows_cloth, shows_gap, shows_near, shows_warning, tray_shows,
@@ -133,7 +133,7 @@ test "choosing a morning marks the fruit that comes ripe for it" {
   set_time_limit(5m)
   tab = open_stall(:drawn)
   expect color(tab, 7.5, 4.99).b < 100
-  tab.click(css(".morning:nth-of-type(2)"))
+  tab.click(second_morning)
   look_after(tab, 0s)
   expect color(tab, 7.5, 4.99).b > 170
   expect color(tab, 1.5, 4.99).b < 100 and color(tab, 11.5, 4.99).b < 100

@@ -2,11 +2,13 @@
 // its vars as they were. The simulated browser only loads it again, so these all run in Chromium.
 import random
 import test_tabs { BrowserTab, css, wait }
+import ./game { storage_key }
 import ./rules/calendar
+import ./session { Session }
 import ./testing/markets { at }
 import ./testing/page {
-  back_notice, card, clock, coins, drag, is_chosen, kept_text, kept_visit, open_stall, press_all,
-  refused_notice, take_it,
+  back_notice, card, clock, coins, drag, is_chosen, kept_text, kept_visit, marked_mornings,
+  open_stall, press_all, refused_notice, second_morning, take_it, unreadable_notice,
 }
 
 with test_tabs
@@ -51,6 +53,25 @@ test "Back and Forward find the order and the bags of a later visit, paused, and
   expect_as_reloaded(tab)
   wait(1s)
   expect kept_visit(tab).market.stall.covers[..5] == [:bag, :bare, :bag, :bare, :bag]
+}
+
+test "if the kept text was cut or removed meanwhile, Back gives a first visit, which is kept" {
+  set_time_limit(10m)
+  is_cut = each(true, false)
+  tab = open_stall(:unseen)
+  for button in ["Pause", "Bag"] { tab.click(button) }
+  drag(tab, at(1, 1), at(1, 1))
+  tab.click(second_morning)
+  expect coins(tab) == "39" and marked_mornings(tab) == ["Tuesday"]
+  text = kept_text(tab)
+  tab.visit("/licenses.txt")
+  tab.store(:local, storage_key, if is_cut { text[..text.size / 2] } else { none })
+
+  tab.back()
+  expect clock(tab) == "Monday 06:00" and coins(tab) == "40" and is_chosen(tab, "Play")
+  expect is_chosen(tab, "Move") and marked_mornings(tab).is_empty() and tab.is_disabled("Undo")
+  expect tab.texts(css(".alert")).join("") == if is_cut { unreadable_notice } else { "" }
+  expect kept_visit(tab).market == Session().market
 }
 
 type Doing =

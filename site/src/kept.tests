@@ -3,7 +3,7 @@ import ./rules/drift { Cover }
 import ./rules/fruit { Kind }
 import ./rules/grid { Tray }
 import ./testing/kept_texts {
-  before_the_cook, edits, kept_in_mid_raid, stall_with_counts, with_value,
+  before_the_cook, edits, kept_in_mid_raid, stall_with_counts, with_ribbons, with_value,
 }
 import ./testing/markets { at, wednesday_at_11 }
 import ./testing/visits {
@@ -144,6 +144,11 @@ test "a stall from before the cook is the one that an untouched visit gives toda
   var visit = visit_at(day + 13 * hour + 3)
   back.renew_forecast()
   expect back == visit
+}
+
+test "a stall from an earlier release is the one that the same moves give today, and is kept alike" {
+  back = session_in(with_ribbons) else panic("it has been refused")
+  expect back.market == first_order_at(day + 9 * hour).market and text_of(back) == with_ribbons
 }
 
 // ## Stalls that are refused

@@ -2,7 +2,7 @@
 import test_tabs { BrowserTab, css, open_blank_tab, open_tab }
 import ./game
 import ./panel/keys
-import ./testing/page { coins, press_all }
+import ./testing/page { coins, is_chosen, press_all }
 
 with test_tabs
 
@@ -21,6 +21,15 @@ test "Backspace throws out the fruit in hand, and not the one that it's held ove
   expect tab.has_text(css(".caption"), "Banana, at its best")
   tab.press("up")
   expect tab.has_text(css(".caption"), "Empty tray")
+}
+
+test "F goes between Fast and Play, and P between Pause and Play" {
+  tab = open_tab("/")
+  tab.click("Pause")
+  for (key, pace) in [("f", "Fast"), ("f", "Play"), ("f", "Fast"), ("p", "Pause"), ("p", "Play")] {
+    tab.press(key)
+    expect is_chosen(tab, pace)
+  }
 }
 
 // ## Keys that are held down

@@ -7,15 +7,16 @@ import ./rules/calendar { day, hour }
 import ./rules/grid { Tray }
 import ./scene/camera { center_of }
 import ./session { Session }
-import ./testing/kept_texts { before_the_cook, with_value }
+import ./testing/kept_texts { before_the_cook, with_ribbons, with_value }
 import ./testing/markets { at, wednesday_at_11 }
 import ./testing/page {
-  caption, card, coins, drag, findings, go_to, open_stall, play_to, press_all, refusals,
-  reload_with, take_it, unreadable_notice,
+  caption, card, clock, coins, drag, findings, go_to, is_chosen, open_stall, play_to, press_all,
+  refusals, reload_with, take_it, unreadable_notice,
 }
 import ./testing/picture { brightness, color, colors_along, is_yellow, look_after, shows_near }
 import ./testing/visits {
-  first_order_at, fourth_friday_at_11, last_order_taken, play_until, visit_with_ribbons,
+  first_order_at, fourth_friday_at_11, last_order_offered, last_order_taken, play_until,
+  visit_with_ribbons,
 }
 
 with test_tabs
@@ -125,6 +126,15 @@ test "order 1 is taken, planned and filled, through two reloads, and then order 
   tab.click(take_it)
   expect card(tab)[2..4] == ["3 pears for Friday 11:00", "Ribbons still to tie: 3 pears"]
   expect tab.count(css(".report")) == 0 and coins(tab) == "179"
+}
+
+test "the last order's ribbons are counted as so many of each kind, until one is tied" {
+  tab = open_stall(:no_gpu, kept: text_of(last_order_offered()))
+  expect card(tab)[2] == "2 of each kind at their best, in 2 days"
+  tab.click(take_it)
+  expect card(tab)[3] == "Ribbons still to tie: 2 of each kind"
+  press_all(tab, ["down", "5", "x", "9", "x"])
+  expect card(tab)[3] == "Ribbons still to tie: 1 banana, 2 pears, 2 apples, 2 oranges"
 }
 
 test "the card says that a bagged banana will be late, until a gap is opened beside it" {
@@ -246,6 +256,15 @@ test "a stall from before the cook opens as it was, with its fruit's times and o
   expect tab.texts(css(".takings dd")) == ["120", "2", "3"] and card(tab) == first_offer
   go_to(tab, 2, 10)
   expect caption(tab).contains("ripe for Wednesday · at its best from Wednesday")
+}
+
+test "a stall that an earlier release kept in the middle of order 1 opens as it was, and fills it" {
+  set_time_limit(10m)
+  tab = open_stall(:unseen, kept: with_ribbons)
+  expect clock(tab) == "Tuesday 09:00" and is_chosen(tab, "Pause")
+  expect tab.texts(css(".takings dd")) == ["122", "1", "2"] and verdict(tab) == sure_verdict
+  play_to(tab, "Wednesday 11:00", fast_until: "Wednesday 09")
+  expect coins(tab) == "189" and card(tab)[1] == "pays 35 · 1 rosette"
 }
 
 test "the fifth rosette wins, the stall plays on with no offer, and a fresh start clears it all" {

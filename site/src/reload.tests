@@ -6,8 +6,8 @@ import ./rules/calendar { day, hour }
 import ./session { Session }
 import ./testing/kept_texts { edits, kept_in_mid_raid, stall_with_counts, with_value }
 import ./testing/page {
-  back_notice, coins, is_chosen, kept_text, kept_visit, open_stall, point_at_tray, press_all,
-  refused_notice, reload_with, unreadable_notice,
+  back_notice, clock, coins, is_chosen, kept_text, kept_visit, marked_mornings, open_stall,
+  point_at_tray, press_all, refused_notice, reload_with, second_morning, unreadable_notice,
 }
 import ./testing/picture {
   hurry, is_green, is_yellow, look_after, shows_bag, shows_gap, shows_near, tray_shows,
@@ -248,7 +248,7 @@ test "opening a paused tab, looking round it and closing it changes nothing that
   point_at_tray(second, 0)
   second.pointer_down()
   second.pointer_up()
-  for target in ["Pause", "Cloth", css(".morning:nth-of-type(2)")] { second.click(target) }
+  for target in ["Pause", "Cloth", second_morning] { second.click(target) }
   second.hide()
   second.show()
   wait(1s)
@@ -275,12 +275,37 @@ test "Start again leaves no tool, mark, pace, notice or fruit in hand from befor
   first_visit = open_tab("/", browser: "another")
   tab = open_stall(:no_gpu, kept: each("cut off", kept_in_mid_raid()))
   press_all(tab, each<List<Str>>(["down", "x", "f"], ["down", "4"]))
-  tab.click(css(".morning:nth-of-type(2)"))
+  tab.click(second_morning)
   for button in ["Start again", "Reset it"] { tab.click(button) }
   pressed = css("[aria-pressed=true]")
   expect tab.texts(pressed) == first_visit.texts(pressed)
   for one in [tab, first_visit] { press_all(one, ["down", "right", "x"]) }
   expect tab.texts(css("main")) == first_visit.texts(css("main")) and kept_visit(tab) == Session()
+}
+
+test "Start empty leaves no mark, pace or notice, and gives Banana as the tool until a reload" {
+  tab = open_stall(:no_gpu, kept: each<Text?>(none, "cut off", text_of(Session())))
+  tab.click("Pause")
+  for marked in ["Tuesday", "", "Tuesday"] {
+    tab.click(second_morning)
+    expect marked_mornings(tab).join("") == marked
+  }
+
+  for button in ["Gap", "Fast", "Start empty", "Empty it"] { tab.click(button) }
+  expect clock(tab) == "Monday 15:00" and is_chosen(tab, "Pause") and coins(tab) == "60"
+  expect not tab.is_checked("The stallholder helps") and is_chosen(tab, "Banana")
+  expect marked_mornings(tab).is_empty() and tab.count(css(".alert")) == 0
+  tab.reload()
+  expect is_chosen(tab, "Move") and tab.texts(css(".alert")) == [back_notice]
+}
+
+test "after Start empty the keys point at the same tray, and after Start again at none" {
+  (buttons, words) =
+    each((["Start empty", "Empty it"], "Empty tray · gas 0"), (["Start again", "Reset it"], ""))
+  tab = open_tab("/")
+  tab.press("down")
+  for button in buttons { tab.click(button) }
+  expect tab.texts(css(".caption")).join("") == words
 }
 
 test "a fresh start replaces another tab's stall, even if this tab's was just as fresh" {

@@ -3,12 +3,14 @@ import shading { vec2 }
 import test_tabs { BrowserTab, css, wait }
 import ./kept { text_of }
 import ./rules/calendar { day, hour }
+import ./rules/drift { Cover }
+import ./rules/fruit { Kind }
 import ./rules/grid { Tray }
 import ./rules/stall { Stall }
 import ./session { Session }
 import ./testing/markets { at }
 import ./testing/page {
-  caption, card, coins, drag, findings, go_to, is_chosen, kept_visit, open_stall, play_to,
+  caption, card, clock, coins, drag, findings, go_to, is_chosen, kept_visit, open_stall, play_to,
   point_at_tray, press_all, refusals, take_it,
 }
 import ./testing/picture { is_yellow, look_after, on_canvas, shows_bag, shows_gap, tray_shows }
@@ -19,6 +21,11 @@ with test_tabs
 const opening = Session().market.stall
 
 fn stall_in(tab: BrowserTab) -> Stall { kept_visit(tab).market.stall }
+
+fn contents(tab: BrowserTab, tray: Tray) -> (Kind?, Cover) {
+  stall = stall_in(tab)
+  (stall.trays[tray]?.kind, stall.covers[tray])
+}
 
 fn press_each(tab: BrowserTab, tool: Str, trays: [Tray]) {
   tab.click(tool)
@@ -74,6 +81,44 @@ test "Z takes off a bag, and Ctrl+Z then takes back a stroke of pears, each with
     point_at_tray(tab, at(2, column))
     expect caption(tab).starts_with("Banana, at its best")
   }
+}
+
+test "a pear on a gap, an orange in a bag and a cloth in its place are each undone in turn" {
+  set_time_limit(5m)
+  tab = open_stall(:unseen)
+  tab.click("Pause")
+  (gap, bagged) = (at(1, 7), at(2, 11))
+  press_each(tab, "Pear", [gap])
+  expect contents(tab, gap) == (:pear, :bare) and coins(tab) == "39"
+  press_each(tab, "Orange", [bagged])
+  expect contents(tab, bagged) == (:orange, :bag) and coins(tab) == "38"
+  press_each(tab, "Cloth", [bagged])
+  expect contents(tab, bagged) == (:orange, :cloth) and coins(tab) == "38"
+
+  undo(tab)
+  expect contents(tab, bagged) == (:orange, :bag) and coins(tab) == "38"
+  undo(tab)
+  expect contents(tab, bagged) == (:banana, :bag) and coins(tab) == "39"
+  undo(tab)
+  expect contents(tab, gap) == (none, :gap) and coins(tab) == "40"
+  expect stall_in(tab).trays == opening.trays and tab.is_disabled("Undo")
+}
+
+test "with an empty purse, Undo puts back a bag that was taken off, and refunds just what was laid" {
+  set_time_limit(5m)
+  tab = open_stall(:unseen)
+  for button in ["Pause", "Orange"] { tab.click(button) }
+  for row in 1..=4 { drag(tab, at(row, 1), at(row, 12)) }
+  expect coins(tab) == "0"
+  expect contents(tab, at(4, 4)).0 == :orange and contents(tab, at(4, 5)).0 == :pear
+  press_each(tab, "Bag", [at(4, 6), at(2, 11)])
+  expect contents(tab, at(4, 6)).1 == :cloth and contents(tab, at(2, 11)).1 == :bare
+
+  undo(tab)
+  expect contents(tab, at(2, 11)).1 == :bag and coins(tab) == "0"
+  undo(tab)
+  expect coins(tab) == "4"
+  for column in 1..=12 { expect contents(tab, at(4, column)).0 == :pear }
 }
 
 test "the cook's card follows each Undo, which stops at the taking of his order" {
@@ -285,4 +330,25 @@ test "a sweep that empties the purse is beyond Undo once the page's clock has ma
   expect coins(tab) == "0" and not tab.is_disabled("Undo")
   play_to(tab, "Tuesday 00:00")
   expect coins(tab) == "8" and tab.is_disabled("Undo")
+}
+
+test "a bag from before the purse was made up is beyond Undo, and one from after is refunded" {
+  set_time_limit(5m)
+  tab = open_stall(:unseen)
+  for button in ["Start empty", "Empty it", "Orange"] { tab.click(button) }
+  for row in 1..=4 { drag(tab, at(row, 1), at(row, 12)) }
+  drag(tab, at(5, 1), at(5, 4))
+  expect coins(tab) == "8"
+  play_to(tab, "Monday 23:00", fast_until: "Monday 22")
+  press_each(tab, "Bag", [at(6, 1)])
+  expect coins(tab) == "7"
+
+  tab.click("Fast")
+  while not clock(tab).starts_with("Tuesday") { wait(250ms) }
+  tab.click("Pause")
+  expect coins(tab) == "8" and tab.is_disabled("Undo")
+  press_each(tab, "Bag", [at(6, 3)])
+  expect coins(tab) == "7"
+  undo(tab)
+  expect coins(tab) == "8" and tab.is_disabled("Undo") and contents(tab, at(6, 1)).1 == :bag
 }

@@ -8,6 +8,10 @@ import ./visits { visit_at }
 // What the program kept at Tuesday 13:30 of an untouched first visit, before there was a cook.
 pub const before_the_cook: Str = embed "kept_before_the_cook.json"
 
+// What the page kept at Tuesday 09:00, in the release that gave Undo its six hours. The help was
+// switched off, order 1 was taken, and (2, 10) and (5, 10) were ribboned, all at Monday 06:00.
+pub const with_ribbons: Str = embed "kept_with_ribbons.json"
+
 // Tuesday 13:30. Tray 0 has fruit 70, which is 151 ticks old, and 20 of gas. The monkey has
 // fruit 42.
 pub fn kept_in_mid_raid() -> Text { text_of(visit_at(day + 13 * hour + 3)) }

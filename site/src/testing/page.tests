@@ -54,6 +54,7 @@ pub const back_notice = "Your stall is as you left it, and paused."
 pub const unreadable_notice = "The kept stall couldn't be read, so this is a new one."
 pub const refused_notice = "This stall isn't being kept, because the browser refuses to store it."
 pub const take_it = "Take for 10 coins"
+pub const second_morning = css(".morning:nth-of-type(2)")
 
 pub fn clock(tab: BrowserTab) -> Text { tab.texts(css("[role=timer]"))[0] }
 pub fn coins(tab: BrowserTab) -> Text { tab.texts(css(".takings dd"))[0] }
@@ -65,6 +66,10 @@ pub fn findings(tab: BrowserTab) -> List<Text> { tab.texts(css(".findings li")) 
 // The button is a pace's or a tool's.
 pub fn is_chosen(tab: BrowserTab, button: Str) -> Bool {
   tab.attribute(button, "aria-pressed") == "true"
+}
+
+pub fn marked_mornings(tab: BrowserTab) -> List<Text> {
+  tab.texts(css(".morning[aria-pressed=true] b"))
 }
 
 pub fn kept_text(tab: BrowserTab) -> Text {

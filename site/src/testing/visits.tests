@@ -34,18 +34,24 @@ pub fn first_order_at(time: Size) -> Session {
   visit
 }
 
-// Noon on the fourth Wednesday, with four rosettes and two misses. Order 5 has just been taken, and
-// two green fruits of each kind are ribboned in one bag, at ages that will fill it.
-pub fn last_order_taken() -> Session {
+// An empty display at noon on the fourth Wednesday, with four rosettes and two misses.
+pub fn last_order_offered() -> Session {
   var visit = Session.empty()
   play_until(edit visit, 23 * day + 12 * hour)
+  record = `{"rosettes":4,"misses":2,"last_call":{"special":"fifth","time":3378,"found":[]}}`
+  session_in(with_value(text_of(visit), "market.cook", record)) else panic("it's a possible stall")
+}
+
+// The same once order 5 is taken. Two green fruits of each kind are ribboned in one bag, at ages
+// that will fill it.
+pub fn last_order_taken() -> Session {
+  var visit = last_order_offered()
   for tray in 0..8 {
     visit.lay(tray, Kind.all[tray % 4])
     visit.set_cover(tray, :bag)
   }
 
-  record = `{"rosettes":4,"misses":2,"last_call":{"special":"fifth","time":3378,"found":[]}}`
-  var text = with_value(text_of(visit), "market.cook", record)
+  var text = text_of(visit)
   for tray in 0..8 {
     text = with_value(text, "market.stall.trays.{tray}.age", "{[380, 600, 380, 0][tray % 4]}")
   }
