@@ -78,18 +78,18 @@ pub fn come_back() {
 
 pub fn dismiss_find() { @found = :nothing }
 
-fn run_clock(edit running: Session, edit player: Hand, at: Pace, seconds: F64) {
+fn run_clock(edit running: Session, at: Pace, seconds: F64) {
   // Pause stops the clock, however long the frame was.
   claim if at == :paused and seconds.is_finite() and old running.part_of_tick < 1.0 {
     identical(running.market, old running.market)
       and running.part_of_tick == old running.part_of_tick
   }
 
-  player.wait(edit running, seconds * at.factor)
+  running.pass(seconds * at.factor)
 }
 
 pub fn pass(seconds: F64) {
-  run_clock(edit @visit, edit @hand, @pace, seconds)
+  run_clock(edit @visit, @pace, seconds)
   if not @visit.forecast.mornings.any(morning => morning.date == @marked_date) {
     @marked_date = none
   }

@@ -5,7 +5,6 @@ import ./rules/cook { Refusal }
 import ./rules/drift { Cover }
 import ./rules/fruit { Kind }
 import ./rules/grid { Side, Tray }
-import ./rules/market { least_coins }
 import ./rules/step { Layout }
 import ./scene/camera { tray_under }
 import ./session { Session }
@@ -64,7 +63,7 @@ pub fn Hand.forget_moves(edit self) { @history = History() }
 pub fn Hand.withdraw(edit self) { (@at, @stroke) = (none, :idle) }
 
 pub fn Hand.press(edit self, edit visit: Session) {
-  claim @has_gained_nothing(visit, old self, old visit)
+  claim @has_played_fair(visit, old self, old visit)
   claim @has_noted_move(visit, old visit)
   claim if spares_fruit(@tool) { visit.market.stall.trays == old visit.market.stall.trays }
   claim if @tool == :ribbon {
@@ -96,7 +95,7 @@ pub fn Hand.press(edit self, edit visit: Session) {
 
 // It goes there in short steps, so that a quick drag skips no tray.
 pub fn Hand.move_to(edit self, goal: Vec2, edit visit: Session) {
-  claim @has_gained_nothing(visit, old self, old visit)
+  claim @has_played_fair(visit, old self, old visit)
   claim @start_of_move(visit) == old @start_of_move(visit)
   claim if spares_fruit(@tool) { visit.market.stall.trays == old visit.market.stall.trays }
   claim if @tool == :ribbon {
@@ -131,7 +130,7 @@ fn stops_in_step(from: Vec2, to: Vec2) -> List<Vec2> {
 }
 
 pub fn Hand.release(edit self, edit visit: Session) {
-  claim @has_gained_nothing(visit, old self, old visit)
+  claim @has_played_fair(visit, old self, old visit)
   claim @has_noted_move(visit, old visit)
 
   // The only fruit that can be lost is the one that's carried, if it's dropped off the display.
@@ -175,7 +174,7 @@ fn tray_holding(id: Size, visit: Session) -> Tray? {
 }
 
 fn Hand.touch(edit self, tray: Tray, edit visit: Session) {
-  claim @has_gained_nothing(visit, old self, old visit)
+  claim @has_played_fair(visit, old self, old visit)
   claim @start_of_move(visit) == old @start_of_move(visit)
   claim identical(self, Hand { ..old self, refusal: @refusal, history: @history })
   claim if @tool == :ribbon {
@@ -216,7 +215,7 @@ pub fn Hand.step(edit self, side: Side) {
 
 // A key isn't held down to drag, so one tap picks a fruit up and the next puts it down.
 pub fn Hand.tap(edit self, edit visit: Session) {
-  claim @has_gained_nothing(visit, old self, old visit)
+  claim @has_played_fair(visit, old self, old visit)
   claim @has_noted_move(visit, old visit)
   claim not @is_sweeping()
 
@@ -226,7 +225,7 @@ pub fn Hand.tap(edit self, edit visit: Session) {
 }
 
 pub fn Hand.throw_out(edit self, edit visit: Session) {
-  claim @has_gained_nothing(visit, old self, old visit)
+  claim @has_played_fair(visit, old self, old visit)
   claim @has_noted_move(visit, old visit)
 
   // What goes is the fruit in hand, or with an empty hand the one that's pointed at, and no other.
@@ -243,7 +242,7 @@ pub fn Hand.throw_out(edit self, edit visit: Session) {
   if target is some(tray) { @discard(tray, edit visit) }
 }
 
-// ## Undo, and what puts a move beyond it
+// ## Undo, and taking the cook's order
 
 fn Hand.has_fruit(self, visit: Session) -> Bool {
   @carried() is some(id) and tray_holding(id, visit) is not none
@@ -253,7 +252,7 @@ pub fn Hand.can_undo(self, visit: Session) -> Bool { @has_fruit(visit) or @histo
 
 // A fruit in hand is in its tray already, for the rules, so ending the stroke puts it back.
 pub fn Hand.undo(edit self, edit visit: Session) {
-  claim @has_gained_nothing(visit, old self, old visit)
+  claim @has_played_fair(visit, old self, old visit)
   claim if old @has_fruit(visit) {
     identical(visit, old visit) and @history == old @history and @carried() is none
   }
@@ -264,29 +263,22 @@ pub fn Hand.undo(edit self, edit visit: Session) {
 }
 
 pub fn Hand.take_order(edit self, edit visit: Session) {
-  claim @has_gained_nothing(visit, old self, old visit)
-  claim visit.market.cook.due == old visit.market.cook.due or not @history.can_undo(visit)
+  claim @has_played_fair(visit, old self, old visit)
+  claim if old @history.suits(visit) and visit.market.cook.due != old visit.market.cook.due {
+    not @history.can_undo(visit)
+  }
 
-  due = copy visit.market.cook.due
   visit.take_order()
-  if visit.market.cook.due != due { @history.note_order() }
   @refusal = none
-}
-
-// Lets a frame's time pass. No coin changes hands in the hour before midnight, which is longer than
-// any frame, so the purse that the grower finds is the one that the frame began with.
-pub fn Hand.wait(edit self, edit visit: Session, seconds: F64) {
-  (date, is_poor) = (visit.market.date(), visit.market.coins < least_coins)
-  visit.pass(seconds)
-  if is_poor and visit.market.date() > date { @history.note_top_up() }
 }
 
 // ## What the claims mean
 
-// Even if every move were undone, there would be no more coins or fruit than before.
-spec fn Hand.has_gained_nothing(self, visit: Session, earlier: Hand, before: Session) -> Bool {
+// Even if every move were undone, there would be no more coins or fruit than before. And the
+// history goes on suiting its stall, as an empty one does.
+spec fn Hand.has_played_fair(self, visit: Session, earlier: Hand, before: Session) -> Bool {
   (now, was) = (@history.worth(visit), earlier.history.worth(before))
-  now.0 <= was.0 and now.1 <= was.1
+  now.0 <= was.0 and now.1 <= was.1 and (@history.suits(visit) or not earlier.history.suits(before))
 }
 
 // What undoing the move that's being made would give.

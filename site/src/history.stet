@@ -7,15 +7,16 @@ import ./session { Session }
 const most_moves = 20
 const time_to_undo = 6 * hour
 
-// A move that's final can't be undone, and so nor can those before it. `time` and `raids_given_up`
-// are the market's, at its first change.
-data Move { steps: List<Step>, time: Size, raids_given_up: Size, is_final: Bool = false }
+// The time and the two counts are the market's, at the move's first change.
+data Move { steps: List<Step>, time: Size, raids_given_up: Size, specials_taken: Int }
 
-// Undo is for slips and tries, and not for a move that has done its work.
+// Undo is for slips and tries, and not for a move that has done its work. A top-up gives back some
+// of what was spent, so a refund as well would be a gain.
 fn Move.is_beyond_undo(self, market: Market) -> Bool {
-  @is_final
-    or market.time >= @time + time_to_undo
+  market.time >= @time + time_to_undo
     or market.monkey.raids_given_up != @raids_given_up
+    or market.cook.specials_taken() != @specials_taken
+    or (market.has_topped_up_since(@time) and @steps.any(step => step.cost() > 0))
 }
 
 // While `is_open`, the last move is the one that's being made.
@@ -46,7 +47,7 @@ pub fn History.note(edit self, step: Step, market: Market) {
   claim @beginnings()
     == if not old @is_open and step.is_a_change() {
       (old @beginnings())[Int(old @moves.size == 20)..]
-        + [(market.time, market.monkey.raids_given_up)]
+        + [(market.time, market.monkey.raids_given_up, market.cook.specials_taken())]
     } else {
       old @beginnings()
     }
@@ -59,20 +60,10 @@ pub fn History.note(edit self, step: Step, market: Market) {
       steps: [step],
       time: market.time,
       raids_given_up: market.monkey.raids_given_up,
+      specials_taken: market.cook.specials_taken(),
     })
 
     @is_open = true
-  }
-}
-
-pub fn History.note_order(edit self) {
-  for edit move in @moves { move.is_final = true }
-}
-
-// The grower has given back some of what was spent, so a refund as well would be a gain.
-pub fn History.note_top_up(edit self) {
-  for edit move in @moves {
-    if move.steps.any(step => step.cost() > 0) { move.is_final = true }
   }
 }
 
@@ -87,16 +78,25 @@ pub fn History.undo(edit self, edit visit: Session) -> Bool {
   claim result or (identical(self, old self) and identical(visit, old visit))
   claim if result {
     (old @moves).last() is some(move)
-      and not move.is_final
       and visit.market.is_rewound_from(old visit.market, move.steps)
       and visit.stallholder.hands_off_until
         == waits_without(old visit.stallholder.hands_off_until, move.steps)
       and @moves + [move] == old @moves
   }
 
-  // No move is undone once it's six hours old, or the monkey has given up a raid since.
-  claim if result and (old @beginnings()).last() is some((time, raids_given_up)) {
-    visit.market.time - time < 6 * hour and visit.market.monkey.raids_given_up == raids_given_up
+  // No move is undone once it's six hours old, or the monkey has given up a raid since, or one of
+  // the cook's orders has been taken since.
+  claim if result and (old @beginnings()).last() is some((time, raids_given_up, specials_taken)) {
+    visit.market.time - time < 6 * hour
+      and visit.market.monkey.raids_given_up == raids_given_up
+      and visit.market.cook.specials_taken() == specials_taken
+  }
+
+  // No coin is refunded once the grower has made up the purse.
+  claim if result
+      and (old @moves).last() is some(move)
+      and visit.market.last_top_up is some(top_up) {
+    top_up <= move.time or visit.market.coins == old visit.market.coins
   }
 
   claim @worth(visit) == old @worth(visit)
@@ -115,8 +115,13 @@ pub spec fn History.steps_so_far(self) -> [Step] {
   if @is_open and @moves.last() is some(move) { move.steps } else { [] }
 }
 
-spec fn History.beginnings(self) -> [(Size, Size)] {
-  @moves.map(move => (move.time, move.raids_given_up))
+spec fn History.beginnings(self) -> [(Size, Size, Int)] {
+  @moves.map(move => (move.time, move.raids_given_up, move.specials_taken))
+}
+
+// No move counts more of the cook's orders than have been taken, as one from another stall might.
+pub spec fn History.suits(self, visit: Session) -> Bool {
+  every move in @moves { move.specials_taken <= visit.market.cook.specials_taken() }
 }
 
 spec fn History.refunds(self) -> Int { @moves.sum(move => move.steps.sum(step => step.cost())) }

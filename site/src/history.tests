@@ -9,6 +9,7 @@ import ./scene/camera { center_of }
 import ./testing/kept_texts { with_value }
 import ./testing/markets { at, wednesday_at_11 }
 import ./testing/player { Player, street }
+import ./testing/visits { play_until }
 
 test "an undone gap claims none of its trays, not even one that was a gap already" {
   var player = Player {}
@@ -21,7 +22,7 @@ test "an undone gap claims none of its trays, not even one that was a gap alread
 test "an earlier move still keeps the stallholder off a tray, for its own three days" {
   var player = Player {}
   player.tap(:cover(:cloth), 71)
-  player.wait_until(7 * hour)
+  play_until(edit player.visit, 7 * hour)
   player.drag(:move, 71, center_of(70))
   player.undo()
   expect player.visit.stallholder.hands_off_until[70..] == [0, 6 * hour + 3 * day]
@@ -68,13 +69,13 @@ test "a stroke that lasts several ticks is one move, and its fruit comes back at
   var player = Player {}, untouched = Player {}
   player.press_on(:cover(:gap), 12)
   for tray in 13..24 {
-    player.wait_until(player.visit.market.time + tray % 2)
+    play_until(edit player.visit, player.visit.market.time + tray % 2)
     player.move_to(center_of(tray))
   }
 
   player.lift()
   player.undo()
-  untouched.wait_until(player.visit.market.time)
+  play_until(edit untouched.visit, player.visit.market.time)
   (stall, other) = (player.visit.market.stall, untouched.visit.market.stall)
   expect stall.covers == other.covers
   expect stall.trays.map(held => (held?.id, held?.age))
@@ -85,7 +86,7 @@ test "a stroke that lasts several ticks is one move, and its fruit comes back at
 test "a cover comes off after its fruit is sold, and the sale stands" {
   var player = Player {}
   player.tap(:cover(:bag), 1)
-  player.wait_until(8 * hour)
+  play_until(edit player.visit, 8 * hour)
   before = copy player.visit.market
   player.undo()
   market = player.visit.market
@@ -95,12 +96,12 @@ test "a cover comes off after its fruit is sold, and the sale stands" {
 
 test "a stroke of fruit stays once one of them is stolen, and so does the move before it" {
   var player = Player { visit: Session.empty() }
-  player.wait_until(20 * hour)
+  play_until(edit player.visit, 20 * hour)
   player.tap(:cover(:cloth), 71)
   player.drag(:fruit(:pear), 0, center_of(2))
-  player.wait_until(21 * hour)
+  play_until(edit player.visit, 21 * hour)
   expect player.hand.can_undo(player.visit)
-  player.wait_until(day)
+  play_until(edit player.visit, day)
   expect player.visit.market.monkey.thefts == 1
   player.expect_no_undo()
 
@@ -115,11 +116,11 @@ test "Undo neither ties nor unties a ribbon once its banana is turning" {
   var player = Player {}
   player.visit.has_help = false
   player.take_order()
-  player.wait_until(23 * hour)
+  play_until(edit player.visit, 23 * hour)
   for _ in 0..each(1, 2) { player.tap(:ribbon, at(2, 10)) }
-  player.wait_until(23 * hour + 4)
+  play_until(edit player.visit, 23 * hour + 4)
   expect player.hand.can_undo(player.visit)
-  player.wait_until(23 * hour + 5)
+  play_until(edit player.visit, 23 * hour + 5)
   player.expect_no_undo()
 }
 
@@ -127,13 +128,13 @@ test "a ribboned fruit can come back until the cook has been" {
   var player = Player {}
   player.take_order()
   player.tap(:ribbon, at(2, 10))
-  player.wait_until(wednesday_at_11 - hour)
+  play_until(edit player.visit, wednesday_at_11 - hour)
   player.drag(:move, at(2, 10), street)
-  player.wait_until(wednesday_at_11 - 1)
+  play_until(edit player.visit, wednesday_at_11 - 1)
   var sooner = copy player
   sooner.undo()
   expect sooner.visit.market.stall.has_ribbon(at(2, 10))
-  player.wait_until(wednesday_at_11)
+  play_until(edit player.visit, wednesday_at_11)
   player.expect_no_undo()
 }
 
@@ -141,30 +142,61 @@ test "there's no refund once the grower has made up the purse, but a free move i
   coins = each(8, 9)
   text = with_value(text_of(Session.empty()), "market.coins", "{coins}")
   var player = Player { visit: session_in(text) else panic("it's a possible stall") }
-  player.wait_until(23 * hour)
+  play_until(edit player.visit, 23 * hour)
   player.tap(:cover(:bag), 0)
   player.tap(:cover(:cloth), 1)
-  player.wait_until(day)
+  play_until(edit player.visit, day)
   player.undo()
   if coins == 8 { player.expect_no_undo() } else { player.undo() }
   expect player.visit.market.coins == coins
+}
+
+test "a top-up is seen however long the frame is, and spares a move that's made just after it" {
+  text = with_value(text_of(Session.empty()), "market.coins", "9")
+  var player = Player { visit: session_in(text) else panic("it's a possible stall") }
+  play_until(edit player.visit, 22 * hour)
+  player.visit.has_help = true
+  player.tap(:cover(:bag), 71)
+  expect player.visit.market.coins == 8 and player.hand.can_undo(player.visit)
+
+  // This frame lasts until midnight, and the stallholder spends some of those coins in it.
+  player.visit.pass(3.7)
+  expect player.visit.market.time == day and player.visit.market.coins == 8
+  player.expect_no_undo()
+
+  player.tap(:cover(:bag), 70)
+  player.undo()
+  expect player.visit.market.coins == 8
+}
+
+test "a move from before an order stays beyond Undo, and one from after it outlasts the cook's call" {
+  var player = Player {}
+  player.take_order()
+  play_until(edit player.visit, wednesday_at_11 - 1)
+  for tray in [70, 71] { player.tap(:cover(:cloth), tray) }
+  play_until(edit player.visit, wednesday_at_11)
+  player.undo()
+  expect player.visit.market.cook.misses == 1 and player.hand.can_undo(player.visit)
+  player.take_order()
+  play_until(edit player.visit, wednesday_at_11 + 1)
+  player.expect_no_undo()
 }
 
 test "a fruit that was sold out of the hand doesn't use up an Undo" {
   var player = Player {}
   player.tap(:cover(:cloth), 71)
   player.press_on(:move, 1)
-  player.wait_until(8 * hour)
+  play_until(edit player.visit, 8 * hour)
   player.undo()
   expect player.visit.market.stall.covers[71] == :bare and player.hand.carried() is none
 }
 
 test "a ripe fruit that's thrown out and brought back in the morning is still down for today" {
   var player = Player {}
-  player.wait_until(8 * hour)
+  play_until(edit player.visit, 8 * hour)
   before = copy player.visit
   player.drag(:move, 3, street)
-  player.hand.wait(edit player.visit, 0.0)
+  player.visit.pass(0.0)
   player.undo()
   apple = player.visit.market.stall.trays[3] else panic("it has come back")
   expect before.forecast.ripe_date(apple) == 0 and player.visit.forecast.ripe_date(apple) == 0
@@ -178,11 +210,11 @@ test "bags are refunded after a long pause, but not once they've kept the monkey
 
   expect player.visit.market.coins == 36
   var paused = copy player
-  for _ in 0..60 * 60 { paused.hand.wait(edit paused.visit, 0.0) }
+  for _ in 0..60 * 60 { paused.visit.pass(0.0) }
   for _ in 0..2 { paused.undo() }
   expect paused.visit.market.coins == 60
 
-  player.wait_until(2 * day)
+  play_until(edit player.visit, 2 * day)
   player.expect_no_undo()
   expect player.visit.market.coins == 36
 }
@@ -190,9 +222,9 @@ test "bags are refunded after a long pause, but not once they've kept the monkey
 test "a pear that's thrown out can't be kept from the gas for six hours" {
   var player = Player {}
   player.drag(:move, at(3, 6), street)
-  player.wait_until(12 * hour - 1)
+  play_until(edit player.visit, 12 * hour - 1)
   expect player.hand.can_undo(player.visit)
-  player.wait_until(12 * hour)
+  play_until(edit player.visit, 12 * hour)
   player.expect_no_undo()
 }
 
@@ -280,7 +312,7 @@ test "with the clock, the stallholder and the monkey at work, Undo returns only 
 ) {
   set_time_limit(5m)
   var player = Player {}
-  player.wait_until((12 + start) * hour)
+  play_until(edit player.visit, (12 + start) * hour)
   if has_order { player.take_order() }
   if is_poor {
     text = with_value(text_of(player.visit), "market.coins", "9")
@@ -295,7 +327,7 @@ test "with the clock, the stallholder and the monkey at work, Undo returns only 
       moves.push((before, player.visit))
     }
 
-    player.wait_until(player.visit.market.time + pause)
+    play_until(edit player.visit, player.visit.market.time + pause)
   }
 
   while player.hand.can_undo(player.visit) {
@@ -339,7 +371,7 @@ test "a move can be undone just until it's six hours old, or the monkey has give
   set_time_limit(120s)
   var player = Player { visit: Session.empty() }
   if has_fruit { player.visit.lay(11, :apple) }
-  player.wait_until(15 * hour + start % day)
+  play_until(edit player.visit, 15 * hour + start % day)
   var move_times = List<Size>(), last_given_up: Size = 0
   for column, spell in spells {
     move_times.push(player.visit.market.time)
@@ -349,9 +381,9 @@ test "a move can be undone just until it's six hours old, or the monkey has give
     // The model watches a copy of the market, since a whole raid can fall within one frame.
     var watched = copy player.visit.market
     if spell.is_one_frame {
-      player.hand.wait(edit player.visit, 0.3 * F64(spell.ticks))
+      player.visit.pass(0.3 * F64(spell.ticks))
     } else {
-      player.wait_until(watched.time + spell.ticks)
+      play_until(edit player.visit, watched.time + spell.ticks)
     }
 
     while watched.time < player.visit.market.time {

@@ -60,6 +60,7 @@ fn has_possible_counts(market: Market) -> Bool {
     and market.streak <= days
     and market.monkey.thefts + market.monkey.raids_given_up <= 2 * days
     and market.cook.misses <= days
+    and not market.has_topped_up_since(market.time)
 }
 
 // A taken order isn't overdue. It was taken by today, and no sooner than the day of his last call.

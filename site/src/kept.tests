@@ -217,6 +217,14 @@ test "there's no sixth order to have taken" {
   expect session_in(text) is none
 }
 
+test "the grower's top-up is kept, and one that's still to come is refused" {
+  text = with_value(text_of(Session.empty()), "market.coins", "7")
+  var visit = session_in(text) else panic("it's a possible stall")
+  play_until(edit visit, day)
+  expect reloaded(visit).market.last_top_up == day
+  expect session_in(with_value(text_of(visit), "market.last_top_up", "{2 * day}")) is none
+}
+
 test "a stall with a list that's too short is refused" {
   path = each(
     "market.stall.trays",

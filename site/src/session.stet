@@ -31,9 +31,12 @@ pub type Session {
   // The player's moves take no time, and leave the gas, the monkey, the customers and the cook's
   // record as they were.
   claim every method except [pass, tick] { @market.is_same_moment_as(old @market) }
-  // Undo goes by this count, so it never falls.
+  // Undo goes by these, so the counts never fall, and a top-up is forgotten only for a later one.
   claim every method {
     @market.monkey.raids_given_up >= old @market.monkey.raids_given_up
+      and @market.cook.specials_taken() >= old @market.cook.specials_taken()
+      and (@market.last_top_up == old @market.last_top_up
+        or @market.has_topped_up_since(old @market.time))
   }
   // Only the player takes an order, and the forecast is then to be made again.
   claim every method except [pass, tick] {

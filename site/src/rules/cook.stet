@@ -70,6 +70,9 @@ pub fn Cook.new() -> Cook { Cook {} }
 // The order that's on offer or taken, until they've all been filled.
 pub fn Cook.special(self) -> Special? { Special.all.get(@rosettes) }
 
+// Each order that was ever taken has been filled or missed, or is still due.
+pub fn Cook.specials_taken(self) -> Int { @rosettes + @misses + Int(@due is not none) }
+
 // How many of a kind he's coming for.
 pub fn Cook.wants(self, kind: Kind) -> Int {
   if @due is not none and @special() is some(special) { special.wants(kind) } else { 0 }

@@ -13,9 +13,10 @@ import ./stall { Stall }
 import ./step { Glimpse, Layout, Step, restored }
 
 // The grower makes the purse up to this at midnight, so nobody is left with no way to go on.
-pub const least_coins = 8
+const least_coins = 8
 
-// `streak` counts the mornings in a row on which every order was filled.
+// `streak` counts the mornings in a row on which every order was filled. `last_top_up` is the time
+// at which the grower last made up the purse.
 pub type Market {
   pub readonly stall: Stall,
   pub readonly monkey: Monkey,
@@ -24,11 +25,15 @@ pub type Market {
   pub readonly coins: Size,
   pub readonly streak: Size = 0,
   pub readonly cook: Cook = Cook(),
+  pub readonly last_top_up: Size? = none,
 }
   // There are ribbons only while an order is taken, and on no more of a kind than it wants.
   claim every kind in Kind.all { @stall.ribbons_on(kind) <= @cook.wants(kind) }
   // Only `take_order` sets the cook a time, and only a tick brings it.
   claim every pub method except [tick, take_order] { @cook.due == old @cook.due }
+  claim every pub method except [take_order] {
+    @cook.specials_taken() == old @cook.specials_taken()
+  }
   claim every customer in @customers { customer.is_fairly_served() }
   // Only a tick moves the clock, the gas, the monkey or the customers, or brings the cook.
   claim every pub method except [tick] { @is_same_moment_as(old self) }
@@ -47,6 +52,10 @@ pub fn Market.new(take stall: Stall, time: Size = 0, coins: Size = 40) -> Market
 pub fn Market.date(self) -> Size { calendar.date_of(@time) }
 pub fn Market.time_of_day(self) -> Size { calendar.time_of_day(@time) }
 pub fn Market.breeze(self) -> Breeze { calendar.breeze_on(@date()) }
+
+pub fn Market.has_topped_up_since(self, time: Size) -> Bool {
+  @last_top_up is some(top_up) and top_up > time
+}
 
 pub fn Market.tick(edit self) {
   spec earlier = old @stall
@@ -78,6 +87,8 @@ pub fn Market.tick(edit self) {
       + (if is_midnight { 0 } else { old @sold() })
   claim @coins - @takings() - (@cook.paid() - old @cook.paid())
     == if is_midnight { max(old @coins, least_coins) } else { old @coins - old @takings() }
+  claim @last_top_up
+    == if is_midnight and old @coins < least_coins { some(@time) } else { old @last_top_up }
 
   // An order is filled just when it's due, with all that it wants ribboned and at its best.
   spec is_due = old @cook.due == old @time + 1
@@ -159,7 +170,7 @@ fn Market.advance_clock(edit self) {
   @time += 1
   if @time_of_day() == 0 {
     @customers = customers_on(@date())
-    @coins = max(@coins, least_coins)
+    if @coins < least_coins { (@coins, @last_top_up) = (least_coins, @time) }
   }
 }
 
@@ -225,6 +236,7 @@ pub fn Market.set_cover(edit self, tray: Tray, cover: Cover) -> Bool {
 pub fn Market.take_order(edit self) -> Bool {
   claim result == (old @coins >= 10 and old @cook.due is none and old @cook.rosettes < 5)
   claim identical(@stall, old @stall)
+  claim @cook.specials_taken() == old @cook.specials_taken() + Int(result)
   claim if result {
     @coins == old @coins - 10
       and @cook.due
@@ -345,6 +357,7 @@ pub spec fn Market.is_same_moment_as(self, other: Market) -> Bool {
     and @monkey == other.monkey
     and @customers == other.customers
     and @streak == other.streak
+    and @last_top_up == other.last_top_up
     and @cook.has_record_of(other.cook)
 }
 

@@ -29,15 +29,11 @@ pub fn Player.drag(edit self, tool: Tool, from: Tray, to: Vec2) {
 pub fn Player.tap(edit self, tool: Tool, tray: Tray) { @drag(tool, tray, center_of(tray)) }
 pub fn Player.take_order(edit self) { @hand.take_order(edit @visit) }
 
-pub fn Player.wait_until(edit self, time: Size) {
-  while @visit.market.time < time { @hand.wait(edit @visit, 0.1) }
-}
-
 // The undo has to work, and to leave a stall that can be kept.
 pub fn Player.undo(edit self) {
   expect @hand.can_undo(@visit)
   @hand.undo(edit @visit)
-  @hand.wait(edit @visit, 0.0)
+  @visit.pass(0.0)
   expect session_in(text_of(@visit)) == @visit
 }
 
