@@ -34,7 +34,7 @@ claim never uses Stall.remove except [
   Monkey.tick,
   Stallholder.work,
   Session.throw_out,
-  Market.take_back,
+  Market.rewind_step,
 ]
 
 claim never uses Stall.tick except [Market.tick, opening_market]
@@ -43,7 +43,7 @@ claim never uses Air.carry except [drift.drift]
 
 // Nothing goes round the rules for ribbons, and only the player ties one or takes an order.
 claim never uses Stall.set_ribbon except [Market.set_ribbon, Cook.tick]
-claim never uses Market.set_ribbon except [Hand.touch, Market.take_back]
+claim never uses Market.set_ribbon except [Hand.touch, Market.rewind_step]
 claim never uses Market.take_order except [game.take_order]
 
 // The player throws fruit out only through the hand, whose claims say which.
@@ -51,8 +51,9 @@ claim never uses Session.throw_out except [Hand.release, Hand.throw_out, Hand.to
 
 // A move is taken back only through the history, which forgets it and so can't do it twice.
 claim never uses Session.take_back except [History.undo]
-claim never uses Market.take_back except [Session.take_back, Session.can_take_back]
-claim never uses Stall.put_back except [Market.take_back]
+claim never uses Market.rewind_step except [market.rewound]
+claim never uses market.rewound except [Session.take_back, Session.can_take_back]
+claim never uses Stall.put_back except [Market.rewind_step]
 claim never uses Stallholder.shorten_wait except [Session.take_back]
 
 // A fresh start replaces the kept stall for good, so the player is always asked first.

@@ -7,7 +7,7 @@ import ./rules/drift { Cover }
 import ./rules/forecast { Forecast }
 import ./rules/fruit { Fruit, Kind }
 import ./rules/grid { Tray }
-import ./rules/market { Market }
+import ./rules/market { Market, rewound }
 import ./rules/opening { opening_market }
 import ./rules/stall { Stall }
 import ./rules/stallholder { Stallholder }
@@ -287,19 +287,4 @@ pub fn Session.take_back(edit self, steps: [Step]) -> Bool {
 
   @is_forecast_stale = true
   true
-}
-
-fn rewound(take market: Market, steps: [Step]) -> Market? {
-  claim if result is some(back) { back.is_rewound_from(old market, steps) }
-
-  for place in reverse 0..steps.size {
-    invariant market.is_same_moment_as(old market) and market.cook.due == old market.cook.due
-    invariant market.layout().without(steps[..place], market.time)
-      == (old market).layout().without(steps, market.time)
-    invariant market.has_regained(old market, steps[place..])
-
-    if not market.take_back(steps[place]) { return none }
-  }
-
-  market
 }

@@ -10,7 +10,7 @@ import ./grid { Tray }
 import ./monkey { Monkey, is_within_reach }
 import ./routes { can_hop, spot_of }
 import ./stall { Stall }
-import ./step { Glimpse, Layout, Step, restored }
+import ./step { Glimpse, Layout, Step, change_between, restored }
 
 // The grower makes the purse up to this at midnight, so nobody is left with no way to go on.
 const least_coins = 8
@@ -37,9 +37,9 @@ pub type Market {
   claim every customer in @customers { customer.is_fairly_served() }
   // Only a tick moves the clock, the gas, the monkey or the customers, or brings the cook.
   claim every pub method except [tick] { @is_same_moment_as(old self) }
-  // Every fruit ages with the clock, and none becomes less ripe. `take_back` has its own claim,
+  // Every fruit ages with the clock, and none becomes less ripe. `rewound` has its own claim,
   // since it may bring one back.
-  claim every pub method except [take_back] { @stall.has_aged_from(old @stall, @time - old @time) }
+  claim every pub method { @stall.has_aged_from(old @stall, @time - old @time) }
 
 pub Market is Json
 
@@ -279,9 +279,28 @@ pub fn Market.set_ribbon(edit self, tray: Tray, has_ribbon: Bool) -> Refusal? {
 pub fn Market.exchange(edit self, one: Tray, other: Tray) { @stall.exchange(one, other) }
 pub fn Market.throw_out(edit self, tray: Tray) { _ = @stall.remove(tray) }
 
-// Takes back one of the player's steps, and returns what it cost. If too much has happened since,
-// this returns false and may have done part of it, so it's for a copy of the market.
-pub fn Market.take_back(edit self, step: Step) -> Bool {
+// ## Taking a move back
+
+// The market with all these steps taken back, or none if too much has happened since.
+pub fn rewound(take market: Market, steps: [Step]) -> Market? {
+  claim if result is some(back) { back.is_rewound_from(old market, steps) }
+
+  for place in reverse 0..steps.size {
+    invariant market.is_same_moment_as(old market) and market.cook.due == old market.cook.due
+    invariant market.layout().without(steps[..place], market.time)
+      == (old market).layout().without(steps, market.time)
+    invariant market.has_regained(old market, steps[place..])
+
+    if not market.rewind_step(steps[place]) { return none }
+  }
+
+  market
+}
+
+// Takes back one step, and refunds its cost. This and its helpers may stop half done and return
+// false, so they're only for `rewound`, which then throws that market away.
+fn Market.rewind_step(edit self, step: Step) -> Bool {
+  claim @is_same_moment_as(old self) and @cook.due == old @cook.due
   claim if result { @layout() == (old @layout()).without_one(step, @time) }
   claim @coins == old @coins + step.cost()
   claim if result {
@@ -304,42 +323,52 @@ pub fn Market.take_back(edit self, step: Step) -> Bool {
 
   @coins += step.cost()
   match step {
-    :changed(was, now) => @change_back(was, now)
-    :exchanged(one, other) => {
-      if not (@holds_at(one.tray, other.fruit) and @holds_at(other.tray, one.fruit)) {
-        return false
-      }
-
-      if @stall.covers[one.tray] == :gap or @stall.covers[other.tray] == :gap { return false }
-      @exchange(one.tray, other.tray)
-      true
-    }
+    :changed(was, now) => @rewind_change(was, now)
+    :exchanged(one, other) => @rewind_exchange(one, other)
   }
 }
 
-fn Market.change_back(edit self, was: Glimpse, now: Glimpse) -> Bool {
+fn Market.rewind_exchange(edit self, one: Glimpse, other: Glimpse) -> Bool {
+  if not (@holds_at(one.tray, other.fruit) and @holds_at(other.tray, one.fruit)) { return false }
+  if @stall.covers[one.tray] == :gap or @stall.covers[other.tray] == :gap { return false }
+  @exchange(one.tray, other.tray)
+  true
+}
+
+fn Market.rewind_change(edit self, was: Glimpse, now: Glimpse) -> Bool {
   spec held = (old @stall.trays)[was.tray]
   claim if result {
     @stall.trays == (old @stall.trays).with_item_at(was.tray, restored(held, was, now, @time))
       and @stall.covers == (old @stall.covers).with_item_at(was.tray, was.cover)
   }
 
-  tray = was.tray
-  if @stall.covers[tray] != now.cover { return false }
-
-  // A cover comes off whatever has become of the fruit under it.
-  if was.fruit != now.fruit and not @holds_at(tray, now.fruit) { return false }
-  is_replaced = was.fruit?.id != now.fruit?.id
-  if is_replaced { @throw_out(tray) }
-  if was.cover != now.cover and not @stall.set_cover(tray, was.cover) { return false }
-  fruit = was.fruit else return true
-  if not is_replaced {
-    return fruit == now.fruit or @set_ribbon(tray, fruit.has_ribbon) is none
+  @stall.covers[was.tray] == now.cover and match change_between(was, now) {
+    // A cover comes off whatever has become of the fruit under it.
+    :cover => @restore_cover(was)
+    :ribbon(was_tied) => @holds_at(was.tray, now.fruit) and @restore_ribbon(was, was_tied)
+    :fruit => @holds_at(was.tray, now.fruit) and @restore_fruit(was)
   }
+}
+
+fn Market.restore_cover(edit self, was: Glimpse) -> Bool {
+  @stall.covers[was.tray] == was.cover or @stall.set_cover(was.tray, was.cover)
+}
+
+// It's tied or untied by the usual rules, and only under the cover that it had.
+fn Market.restore_ribbon(edit self, was: Glimpse, was_tied: Bool) -> Bool {
+  @stall.covers[was.tray] == was.cover and @set_ribbon(was.tray, was_tied) is none
+}
+
+// A fruit that was laid may have closed a gap, and a gap may have taken a fruit. So the tray is
+// emptied, and gets its cover back before its fruit.
+fn Market.restore_fruit(edit self, was: Glimpse) -> Bool {
+  @throw_out(was.tray)
+  if not @restore_cover(was) { return false }
+  fruit = was.fruit else return true
 
   // The order that its ribbon was for may be over.
   if fruit.has_ribbon and @stall.ribbons_on(fruit.kind) >= @cook.wants(fruit.kind) { return false }
-  @stall.put_back(tray, fruit.after_absence(@time - was.time))
+  @stall.put_back(was.tray, fruit.after_absence(@time - was.time))
 }
 
 // Whether the tray has that very fruit, however it has ripened since, or is empty as it was.

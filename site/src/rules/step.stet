@@ -28,6 +28,17 @@ pub fn Step.is_a_change(self) -> Bool {
   }
 }
 
+// What a step changed in its tray: just the cover, just the ribbon, or which fruit is there.
+pub type Change = cover | ribbon(was_tied: Bool) | fruit
+
+pub fn change_between(was: Glimpse, now: Glimpse) -> Change {
+  match (was.fruit, now.fruit) {
+    _ if was.fruit == now.fruit => :cover
+    (some(one), some(other)) if one.id == other.id => :ribbon(one.has_ribbon)
+    else => :fruit
+  }
+}
+
 // ## What the claims mean
 
 // How many pieces of fruit it took from the stall, which is -1 if it added one.
