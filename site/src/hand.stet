@@ -5,6 +5,7 @@ import ./rules/cook { Refusal }
 import ./rules/drift { Cover }
 import ./rules/fruit { Kind }
 import ./rules/grid { Side, Tray }
+import ./rules/stall { Stall }
 import ./rules/step { Layout }
 import ./scene/camera { tray_under }
 import ./session { Session }
@@ -40,9 +41,6 @@ pub type Hand {
   // A sweep never jumps. The hand gets from one tray of it to the next only by `move_to`.
   claim every method except [move_to] { identical(@at, old @at) or not @is_sweeping() }
 
-// Only a gap or a new fruit takes the place of the fruit that's in a tray.
-spec fn spares_fruit(tool: Tool) -> Bool { tool is :move | :cover(:cloth | :bag) }
-
 pub fn Hand.new() -> Hand { Hand {} }
 pub fn Hand.tray(self) -> Tray? { tray_under(try @at) }
 
@@ -65,10 +63,7 @@ pub fn Hand.withdraw(edit self) { (@at, @stroke) = (none, :idle) }
 pub fn Hand.press(edit self, edit visit: Session) {
   claim @has_played_fair(visit, old self, old visit)
   claim @has_noted_move(visit, old visit)
-  claim if spares_fruit(@tool) { visit.market.stall.trays == old visit.market.stall.trays }
-  claim if @tool == :ribbon {
-    visit.market.stall.differs_only_in_ribbons(old visit.market.stall)
-  }
+  claim spares_fruit(@tool, old visit.market.stall, visit.market.stall)
 
   // It acts only on the tray that's pointed at, and Move picks up just the fruit that's there.
   claim every tray: Tray {
@@ -97,10 +92,7 @@ pub fn Hand.press(edit self, edit visit: Session) {
 pub fn Hand.move_to(edit self, goal: Vec2, edit visit: Session) {
   claim @has_played_fair(visit, old self, old visit)
   claim @start_of_move(visit) == old @start_of_move(visit)
-  claim if spares_fruit(@tool) { visit.market.stall.trays == old visit.market.stall.trays }
-  claim if @tool == :ribbon {
-    visit.market.stall.differs_only_in_ribbons(old visit.market.stall)
-  }
+  claim spares_fruit(@tool, old visit.market.stall, visit.market.stall)
 
   // Whatever the tool, only pointing at the stall changes nothing.
   claim @stroke == old @stroke
@@ -177,11 +169,7 @@ fn Hand.touch(edit self, tray: Tray, edit visit: Session) {
   claim @has_played_fair(visit, old self, old visit)
   claim @start_of_move(visit) == old @start_of_move(visit)
   claim identical(self, Hand { ..old self, refusal: @refusal, history: @history })
-  claim if @tool == :ribbon {
-    visit.market.stall.differs_only_in_ribbons(old visit.market.stall)
-  }
-
-  claim if spares_fruit(@tool) { visit.market.stall.trays == old visit.market.stall.trays }
+  claim spares_fruit(@tool, old visit.market.stall, visit.market.stall)
   claim @is_sweeping() or identical(visit, old visit)
   claim every other: Tray {
     other == tray or visit.market.stall.is_alike_at(other, old visit.market.stall)
@@ -273,6 +261,15 @@ pub fn Hand.take_order(edit self, edit visit: Session) {
 }
 
 // ## What the claims mean
+
+// Only a gap or a new fruit takes the place of the fruit that's in a tray.
+spec fn spares_fruit(tool: Tool, earlier: Stall, later: Stall) -> Bool {
+  match tool {
+    :cover(:gap) | :fruit(_) => true
+    :ribbon => later.differs_only_in_ribbons(earlier)
+    :move | :cover(_) => later.trays == earlier.trays
+  }
+}
 
 // Even if every move were undone, there would be no more coins or fruit than before. And the
 // history goes on suiting its stall, as an empty one does.

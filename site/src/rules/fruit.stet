@@ -56,8 +56,6 @@ pub fn Fruit.stage(self) -> Stage { stage_at(@ripeness()) }
 
 // The same fruit after one more tick in a tray that holds this much gas.
 pub fn Fruit.after_tick(self, gas: Size) -> Fruit {
-  claim result.id == @id and result.kind == @kind and result.age == @age + 1
-  claim @exposure <= result.exposure <= @exposure + gas
   claim result.is_tick_after(self, gas) and result.has_ribbon == @has_ribbon
   claim result.ripeness() >= @ripeness()
 

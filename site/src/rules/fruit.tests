@@ -4,6 +4,10 @@ fn ticks_to_ripen(kind: Kind, gas: Size) -> Int {
   fruit.age
 }
 
+test "a new fruit hasn't begun to ripen" {
+  expect Fruit { id: 0, kind: each(Kind.all) }.ripeness() == 0
+}
+
 test "every fruit ripens by age alone, and much sooner in gas" {
   kind = each(Kind.all)
   expect 3 * ticks_to_ripen(kind, 1000) < ticks_to_ripen(kind, 0)

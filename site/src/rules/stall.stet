@@ -164,10 +164,6 @@ pub fn Stall.ribbons_on(self, kind: Kind) -> Int {
 pub fn Stall.lay(edit self, tray: Tray, kind: Kind) -> Bool {
   claim result == old @has_room(tray)
   claim if result {
-    @trays[tray] is some(fruit) and fruit.kind == kind and fruit.ripeness() == 0
-  }
-
-  claim if result {
     @trays == (old @trays).with_item_at(tray, Fruit { id: old @next_id, kind })
       and @next_id == old @next_id + 1
   } else {
