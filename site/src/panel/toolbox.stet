@@ -88,7 +88,7 @@ fn describe(tray: Tray, visit: Session) -> Text {
   }
 
   outlook = match visit.forecast.ripe_date(fruit) {
-    _ if fruit.stage() is not :green | :turning => ""
+    _ if not fruit.is_unripe() => ""
     some(date) => " · ripe for {calendar.weekday(date)}"
     none => " · misses the next four mornings"
   }

@@ -17,8 +17,9 @@ pub data Morning { date: Size, orders: List<Order> }
 // How the cook's visit will go. `findings` has each ribboned fruit, by its id.
 pub data Outlook { time: Size, is_filled: Bool, findings: Map<Size, Finding> }
 
-// `ripe_dates` has the first morning on which each fruit is fit for sale, and `best_times` the time
-// at which it comes to its best, both by its id.
+// Both maps go by a fruit's id. `ripe_dates` has the first morning that it counts for, which it
+// does if it's ripe as the stall opens, or at the turn of a customer for its kind. `best_times` has
+// the time at which it comes to its best.
 pub type Forecast {
   pub readonly mornings: List<Morning>,
   ripe_dates: Map<Size, Size>,
@@ -34,8 +35,7 @@ pub fn Forecast.new(take market: Market) -> Forecast {
   while forecast.mornings.size < mornings_ahead {
     decreases (mornings_ahead - forecast.mornings.size, ticks_to_closing(market.time))
 
-    forecast.note_best(market)
-    forecast.note_ripe(market)
+    forecast.note_next_tick(market)
     market.tick()
     if market.time_of_day() == closing_time {
       orders = Kind.all.map(kind => order_for(kind, market.customers))
@@ -47,7 +47,7 @@ pub fn Forecast.new(take market: Market) -> Forecast {
   while market.time < time {
     decreases time - market.time
 
-    forecast.note_best(market)
+    forecast.note_next_tick(market)
     market.tick()
   }
 
@@ -62,28 +62,19 @@ fn outlook_of(call: Call, ribboned: [Fruit]) -> Outlook {
   Outlook { time: call.time, is_filled: call.is_filled(), findings }
 }
 
-// This looks a tick ahead, since a fruit may be taken in the very tick that it comes to its best.
-fn Forecast.note_best(edit self, market: Market) {
-  for tray, held in market.stall.trays {
-    fruit = held else continue
-    if fruit.after_tick(market.stall.air.gas[tray]).stage() == :best and fruit.stage() != :best {
-      @best_times[fruit.id] = market.time + 1
-    }
-  }
-}
-
-// A fruit counts for a morning if it's ripe as the stall opens, or when a customer for its kind has
-// their turn. This looks a tick ahead too, since they may take it.
-fn Forecast.note_ripe(edit self, market: Market) {
+// Notes the dates and the best times that the next tick will bring. It looks ahead, since a fruit
+// may be taken in that very tick. A call beyond the four mornings adds only best times.
+fn Forecast.note_next_tick(edit self, market: Market) {
   next = market.time + 1
+  needs_dates = @mornings.size < mornings_ahead
   is_opening = calendar.time_of_day(next) == opening_time
   asked_for = market.customers.first_where(customer => customer.turn == next)?.kind
   for tray, held in market.stall.trays {
     fruit = held else continue
-    if (is_opening or asked_for == fruit.kind)
-        and fruit.after_tick(market.stall.air.gas[tray]).stage().is_for_sale
-        and not @ripe_dates.has(fruit.id) {
-      @ripe_dates[fruit.id] = market.date()
+    stage = fruit.after_tick(market.stall.air.gas[tray]).stage()
+    if stage == :best and fruit.stage() != :best { @best_times[fruit.id] = next }
+    if needs_dates and (is_opening or asked_for == fruit.kind) and stage.is_for_sale {
+      _ = @ripe_dates.get_or_insert(fruit.id, market.date())
     }
   }
 }
@@ -96,7 +87,7 @@ pub fn Forecast.renew(edit self, market: Market) {
   if not (opening_time <= market.time_of_day() < closing_time) { return }
   for id, date in earlier.ripe_dates {
     is_unripe =
-      market.stall.trays.any(held => held?.id == id and held?.stage() is :green | :turning)
+      market.stall.trays.any(held => held is some(fruit) and fruit.id == id and fruit.is_unripe())
     if date == market.date() and not is_unripe { @ripe_dates[id] = date }
   }
 }

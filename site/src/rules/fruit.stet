@@ -53,6 +53,7 @@ pub fn Fruit.ripeness(self) -> Ripeness {
 }
 
 pub fn Fruit.stage(self) -> Stage { stage_at(@ripeness()) }
+pub fn Fruit.is_unripe(self) -> Bool { @stage() is :green | :turning }
 
 // The same fruit after one more tick in a tray that holds this much gas.
 pub fn Fruit.after_tick(self, gas: Size) -> Fruit {

@@ -166,7 +166,7 @@ fn tend(tray: Tray, stall: Stall, forecast: Forecast) -> Job? {
   if cover == :gap and gas_around(tray, stall) >= fresh { return none }
   match stall.trays[tray] {
     some(fruit) if fruit.stage() == :spoiled => :throw_out
-    some(fruit) if not fruit.stage().is_for_sale => {
+    some(fruit) if fruit.is_unripe() => {
       if cover != :bare or not is_needed_sooner(tray, fruit.kind, stall, forecast) { return none }
       :set_cover(if fruit.gas_given_off() > 10 { :bag } else { :cloth })
     }
@@ -191,7 +191,7 @@ fn is_needed_sooner(tray: Tray, kind: Kind, stall: Stall, forecast: Forecast) ->
     other => stall.trays[other] is some(fruit)
       and fruit.kind == kind
       and not fruit.has_ribbon
-      and fruit.stage() is :green | :turning
+      and fruit.is_unripe()
       and forecast.ripe_date(fruit) != morning.date
   )
   place =
