@@ -41,10 +41,10 @@ claim never uses Stall.tick except [Market.tick, opening_market]
 claim never uses Air.release except [Stall.tick]
 claim never uses Air.carry except [drift.drift]
 
-// Nothing goes round the rules for ribbons, and only the player ties one or takes an order.
+// Nothing goes round the rules for ribbons, and only the player ties one or takes a special.
 claim never uses Stall.set_ribbon except [Market.set_ribbon, Cook.tick]
 claim never uses Market.set_ribbon except [Hand.touch, Market.rewind_step]
-claim never uses Market.take_order except [game.take_order]
+claim never uses Market.take_special except [game.take_special]
 
 // The player throws fruit out only through the hand, whose claims say which.
 claim never uses Session.throw_out except [Hand.release, Hand.throw_out, Hand.touch]

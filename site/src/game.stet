@@ -113,7 +113,7 @@ pub fn step(side: Side) { @hand.step(side) }
 pub fn tap() { @hand.tap(edit @visit) }
 pub fn throw_out() { @hand.throw_out(edit @visit) }
 pub fn undo() { @hand.undo(edit @visit) }
-pub fn take_order() { @hand.take_order(edit @visit) }
+pub fn take_special() { @hand.take_special(edit @visit) }
 pub fn set_help(has_help: Bool) { @visit.has_help = has_help }
 
 pub fn start_again() {

@@ -230,7 +230,7 @@ pub fn Hand.throw_out(edit self, edit visit: Session) {
   if target is some(tray) { @discard(tray, edit visit) }
 }
 
-// ## Undo, and taking the cook's order
+// ## Undo, and taking a special
 
 fn Hand.has_fruit(self, visit: Session) -> Bool {
   @carried() is some(id) and tray_holding(id, visit) is not none
@@ -250,13 +250,13 @@ pub fn Hand.undo(edit self, edit visit: Session) {
   if @has_fruit(visit) or @history.undo(edit visit) { (@stroke, @refusal) = (:idle, none) }
 }
 
-pub fn Hand.take_order(edit self, edit visit: Session) {
+pub fn Hand.take_special(edit self, edit visit: Session) {
   claim @has_played_fair(visit, old self, old visit)
   claim if old @history.suits(visit) and visit.market.cook.due != old visit.market.cook.due {
     not @history.can_undo(visit)
   }
 
-  visit.take_order()
+  visit.take_special()
   @refusal = none
 }
 

@@ -168,7 +168,7 @@ fn ribboned_trays(visit: Session) -> List<Tray> {
 
 test "a stroke ties ribbons where it may, and one that starts on a ribbon unties them" {
   var player = Player {}
-  player.take_order()
+  player.take_special()
   player.drag(:ribbon, at(2, 6), center_of(at(2, 12)))
   expect ribboned_trays(player.visit) == [at(2, 8), at(2, 9)]
   player.drag(:ribbon, at(2, 9), center_of(at(2, 12)))
@@ -179,7 +179,7 @@ test "a stroke ties ribbons where it may, and one that starts on a ribbon unties
 
 test "a ribbon goes with a fruit that's moved or covered, and is freed if that's replaced" {
   var player = Player {}
-  player.take_order()
+  player.take_special()
   player.drag(:ribbon, at(2, 9), center_of(at(2, 10)))
   player.drag(:move, at(2, 9), center_of(0))
   player.drag(:cover(:bag), 0, center_of(0))
@@ -189,7 +189,7 @@ test "a ribbon goes with a fruit that's moved or covered, and is freed if that's
   expect ribboned_trays(player.visit) == [at(2, 10), at(5, 12)]
 }
 
-type Gesture = choose(Tool) | press | release | move(Tray) | leave | wait | take_order
+type Gesture = choose(Tool) | press | release | move(Tray) | leave | wait | take_special
 
 test "the forecast is up to date whatever the player, the stallholder and the monkey do at once" (
   gestures: [Gesture; 12],
@@ -205,7 +205,7 @@ test "the forecast is up to date whatever the player, the stallholder and the mo
       :move(tray) => hand.move_to(center_of(tray), edit visit)
       :leave => hand.move_to(vec2(-1, 3), edit visit)
       :wait => visit.pass(0.3)
-      :take_order => visit.take_order()
+      :take_special => visit.take_special()
     }
   }
 

@@ -84,8 +84,8 @@ pub fn History.undo(edit self, edit visit: Session) -> Bool {
       and @moves + [move] == old @moves
   }
 
-  // No move is undone once it's six hours old, or the monkey has given up a raid since, or one of
-  // the cook's orders has been taken since.
+  // No move is undone once it's six hours old, or the monkey has given up a raid since, or a
+  // special has been taken since.
   claim if result and (old @beginnings()).last() is some((time, raids_given_up, specials_taken)) {
     visit.market.time - time < 6 * hour
       and visit.market.monkey.raids_given_up == raids_given_up
@@ -119,7 +119,7 @@ spec fn History.beginnings(self) -> [(Size, Size, Int)] {
   @moves.map(move => (move.time, move.raids_given_up, move.specials_taken))
 }
 
-// No move counts more of the cook's orders than have been taken, as one from another stall might.
+// No move counts more specials than have been taken, as one from another stall might.
 pub spec fn History.suits(self, visit: Session) -> Bool {
   every move in @moves { move.specials_taken <= visit.market.cook.specials_taken() }
 }

@@ -47,7 +47,7 @@ test "in the middle of a stroke, Undo takes back all of it and ends it" {
 test "a stroke during which the order is taken can't be undone, even in part" {
   var player = Player {}
   player.press_on(:cover(:bag), 0)
-  player.take_order()
+  player.take_special()
   player.move_to(center_of(2))
   player.lift()
   expect player.visit.market.coins == 27
@@ -56,9 +56,9 @@ test "a stroke during which the order is taken can't be undone, even in part" {
 
 test "an order that's refused leaves the moves before it to be undone" {
   var player = Player {}
-  player.take_order()
+  player.take_special()
   player.tap(:cover(:bag), 0)
-  player.take_order()
+  player.take_special()
   player.undo()
   expect player.visit.market.coins == 30
 }
@@ -115,7 +115,7 @@ test "a stroke of fruit stays once one of them is stolen, and so does the move b
 test "Undo neither ties nor unties a ribbon once its banana is turning" {
   var player = Player {}
   player.visit.has_help = false
-  player.take_order()
+  player.take_special()
   play_until(edit player.visit, 23 * hour)
   for _ in 0..each(1, 2) { player.tap(:ribbon, at(2, 10)) }
   play_until(edit player.visit, 23 * hour + 4)
@@ -126,7 +126,7 @@ test "Undo neither ties nor unties a ribbon once its banana is turning" {
 
 test "a ribboned fruit can come back until the cook has been" {
   var player = Player {}
-  player.take_order()
+  player.take_special()
   player.tap(:ribbon, at(2, 10))
   play_until(edit player.visit, wednesday_at_11 - hour)
   player.drag(:move, at(2, 10), street)
@@ -171,13 +171,13 @@ test "a top-up is seen however long the frame is, and spares a move that's made 
 
 test "a move from before an order stays beyond Undo, and one from after it outlasts the cook's call" {
   var player = Player {}
-  player.take_order()
+  player.take_special()
   play_until(edit player.visit, wednesday_at_11 - 1)
   for tray in [70, 71] { player.tap(:cover(:cloth), tray) }
   play_until(edit player.visit, wednesday_at_11)
   player.undo()
   expect player.visit.market.cook.misses == 1 and player.hand.can_undo(player.visit)
-  player.take_order()
+  player.take_special()
   play_until(edit player.visit, wednesday_at_11 + 1)
   player.expect_no_undo()
 }
@@ -242,7 +242,7 @@ type Turn =
   | drop_outside(Place)
   | use_tool(Tool, Place)
   | backspace(Place)
-  | take_order
+  | take_special
 
 fn play(edit player: Player, turn: Turn) {
   match turn {
@@ -258,7 +258,7 @@ fn play(edit player: Player, turn: Turn) {
       player.move_to(center_of(place.tray()))
       player.hand.throw_out(edit player.visit)
     }
-    :take_order => player.take_order()
+    :take_special => player.take_special()
   }
 }
 
@@ -270,12 +270,12 @@ fn arrangement(visit: Session) -> (List<Fruit?>, List<Cover>, Size) {
 type Presses = Int where 0 <= it <= 2
 
 test "while paused, Undo gives back the session from before the last move" (
-  has_order: Bool,
+  has_special: Bool,
   turns: [(Turn, Presses); 12],
 ) {
   set_time_limit(120s)
   var player = Player {}, earlier = List<Session>()
-  if has_order { player.take_order() }
+  if has_special { player.take_special() }
   for (turn, presses) in turns {
     before = copy player.visit
     play(edit player, turn)
@@ -305,7 +305,7 @@ type Pause = Int where 0 <= it <= 2 * hour
 fn fruit_in(visit: Session) -> List<Fruit> { visit.market.stall.trays.filter_map(held => held) }
 
 test "with the clock, the stallholder and the monkey at work, Undo returns only what its move took" (
-  has_order: Bool,
+  has_special: Bool,
   is_poor: Bool,
   start: HourOfDay,
   turns: [(Turn, Pause); 5],
@@ -313,7 +313,7 @@ test "with the clock, the stallholder and the monkey at work, Undo returns only 
   set_time_limit(5m)
   var player = Player {}
   play_until(edit player.visit, (12 + start) * hour)
-  if has_order { player.take_order() }
+  if has_special { player.take_special() }
   if is_poor {
     text = with_value(text_of(player.visit), "market.coins", "9")
     player.visit = session_in(text) else panic("it's a possible stall")
@@ -323,7 +323,7 @@ test "with the clock, the stallholder and the monkey at work, Undo returns only 
   for (turn, pause) in turns {
     before = copy player.visit
     play(edit player, turn)
-    if turn != :take_order and arrangement(player.visit) != arrangement(before) {
+    if turn != :take_special and arrangement(player.visit) != arrangement(before) {
       moves.push((before, player.visit))
     }
 

@@ -63,7 +63,8 @@ fn has_possible_counts(market: Market) -> Bool {
     and not market.has_topped_up_since(market.time)
 }
 
-// A taken order isn't overdue. It was taken by today, and no sooner than the day of his last call.
+// A taken special isn't overdue. It was taken by today, and no sooner than the day of his last
+// call.
 fn has_possible_cook(market: Market) -> Bool {
   record = market.cook
   is_past_possible = match record.last_call {
@@ -82,7 +83,7 @@ fn date_taken(record: Cook) -> Int? {
   Int(calendar.date_of(try record.due)) - (try record.special()).days
 }
 
-// Each rosette took its order's days, and each miss at least two.
+// Each rosette took its special's days, and each miss at least two.
 fn could_end_with(record: Cook, call: Call) -> Bool {
   least_days = Special.all[..record.rosettes].sum(special => Int(special.days)) + 2 * record.misses
   calendar.time_of_day(call.time) == calling_time
@@ -93,7 +94,7 @@ fn could_end_with(record: Cook, call: Call) -> Bool {
     and Kind.all.all(kind => call.count_of(kind) <= call.special.wants(kind))
 }
 
-// Each ribboned fruit was green on the day that the order was taken.
+// Each ribboned fruit was green on the day that the special was taken.
 fn has_possible_ribbons(market: Market) -> Bool {
   taken = date_taken(market.cook) else return true
   ticks = market.time - taken * calendar.day

@@ -7,7 +7,7 @@ import ./testing/kept_texts {
 }
 import ./testing/markets { at, wednesday_at_11 }
 import ./testing/visits {
-  first_order_at, fourth_friday_at_11, last_order_taken, play_until, visit_at,
+  first_special_at, fourth_friday_at_11, last_special_taken, play_until, visit_at,
 }
 
 fn reloaded(visit: Session) -> Session {
@@ -55,7 +55,7 @@ type Move =
   | exchange(Tray, Tray)
   | throw_out(Tray)
   | help(Bool)
-  | take_order
+  | take_special
   | ribbon(Tray, Bool)
   | wait(Tenths)
 
@@ -66,7 +66,7 @@ fn make(move: Move, edit visit: Session) {
     :exchange(one, other) => visit.exchange(one, other)
     :throw_out(tray) => visit.throw_out(tray)
     :help(has_help) => visit.has_help = has_help
-    :take_order => visit.take_order()
+    :take_special => visit.take_special()
     :ribbon(tray, has_ribbon) => _ = visit.set_ribbon(tray, has_ribbon)
     :wait(tenths) => visit.pass(F64(tenths) / 10)
   }
@@ -100,22 +100,22 @@ test "a stall that's left to itself can be reloaded at every tick of two weeks" 
 // ## The cook
 
 test "an order ends the same if it's reloaded on Tuesday, and again just after the cook has paid" {
-  var back = reloaded(first_order_at(day + 9 * hour))
+  var back = reloaded(first_special_at(day + 9 * hour))
   play_until(edit back, wednesday_at_11)
   back = reloaded(back)
   play_until(edit back, wednesday_at_11 + 2 * hour)
   expect back.market.coins == 189 and back.market.cook.rosettes == 1
-  expect back.market == first_order_at(wednesday_at_11 + 2 * hour).market
+  expect back.market == first_special_at(wednesday_at_11 + 2 * hour).market
 }
 
 test "a stall whose orders are taken as soon as they're offered can be reloaded at every tick" {
   set_time_limit(120s)
-  var visit = first_order_at(0)
+  var visit = first_special_at(0)
   visit.has_help = each(false, true)
   while visit.market.date() < 10 {
     play_until(edit visit, visit.market.time + 1)
     expect reloaded(visit) == visit
-    visit.take_order()
+    visit.take_special()
     for tray in 0..72 {
       if not visit.market.stall.has_ribbon(tray) { _ = visit.set_ribbon(tray, true) }
     }
@@ -128,11 +128,11 @@ test "a stall whose orders are taken as soon as they're offered can be reloaded 
 
 test "the fifth order pays 100, and then nothing more can be taken" {
   set_time_limit(120s)
-  var visit = last_order_taken()
+  var visit = last_special_taken()
   play_until(edit visit, fourth_friday_at_11 - 1)
   coins = copy visit.market.coins
   play_until(edit visit, fourth_friday_at_11)
-  visit.take_order()
+  visit.take_special()
   record = reloaded(visit).market.cook
   expect visit.market.coins == coins + 100 and visit.market.stall.trays.all(held => held is none)
   expect record.rosettes == 5 and record.misses == 2 and record.due is none
@@ -148,7 +148,7 @@ test "a stall from before the cook is the one that an untouched visit gives toda
 
 test "a stall from an earlier release is the one that the same moves give today, and is kept alike" {
   back = session_in(with_ribbons) else panic("it has been refused")
-  expect back.market == first_order_at(day + 9 * hour).market and text_of(back) == with_ribbons
+  expect back.market == first_special_at(day + 9 * hour).market and text_of(back) == with_ribbons
 }
 
 // ## Stalls that are refused
@@ -204,14 +204,14 @@ const cook_edits: List<(Size, Text, Text, Text)> = [
 test "impossible orders, ribbons, rosettes and misses are refused" {
   set_time_limit(120s)
   (time, path, possible, impossible) = each(cook_edits)
-  text = text_of(first_order_at(time))
+  text = text_of(first_special_at(time))
   expect session_in(with_value(text, path, possible)) is not none
   expect session_in(with_value(text, path, impossible)) is none
 }
 
 test "there's no sixth order to have taken" {
   set_time_limit(120s)
-  var visit = last_order_taken()
+  var visit = last_special_taken()
   play_until(edit visit, fourth_friday_at_11)
   text = with_value(text_of(visit), "market.cook.due", "{fourth_friday_at_11 + 2 * day}")
   expect session_in(text) is none
@@ -249,7 +249,7 @@ test "a customer can't have been served before their turn" {
 
 test "a stall whose counts are the largest allowed plays on, and one that could overflow is refused" {
   var visit = session_in(stall_with_counts(largest_count)) else panic("it's in range")
-  visit.take_order()
+  visit.take_special()
   expect visit.set_ribbon(at(2, 10), true) is none
   play_until(edit visit, wednesday_at_11)
   expect visit.market.coins > largest_count and visit.market.cook.misses == 1
@@ -260,7 +260,7 @@ test "a stall whose counts are the largest allowed plays on, and one that could 
 
 test "whichever digit is changed, the stall is refused, or else plays on and can be kept again" {
   set_time_limit(120s)
-  text = if each(false, true) { text_of(first_order_at(day)) } else { kept_in_mid_raid() }
+  text = if each(false, true) { text_of(first_special_at(day)) } else { kept_in_mid_raid() }
   var played = 0
   for place, byte in text.bytes {
     digit = byte.to_digit(10) else continue

@@ -1,4 +1,4 @@
-// One visit to the market: the rules, run against the real clock.
+// The player's visit to the market: the rules, run against the real clock.
 import json { Json }
 import ./rules/calendar { hour }
 import ./rules/cook { Refusal }
@@ -38,7 +38,7 @@ pub type Session {
       and (@market.last_top_up == old @market.last_top_up
         or @market.has_topped_up_since(old @market.time))
   }
-  // Only the player takes an order, and the forecast is then to be made again.
+  // Only the player takes a special, and the forecast is then to be made again.
   claim every method except [pass, tick] {
     @market.cook.due == old @market.cook.due or @is_forecast_stale
   }
@@ -217,10 +217,10 @@ pub fn Session.throw_out(edit self, tray: Tray) {
   @note_touch(tray)
 }
 
-pub fn Session.take_order(edit self) {
+pub fn Session.take_special(edit self) {
   claim identical(@market.stall, old @market.stall)
 
-  if @market.take_order() { @is_forecast_stale = true }
+  if @market.take_special() { @is_forecast_stale = true }
 }
 
 // Ties or unties a ribbon, or else says why not.

@@ -85,7 +85,7 @@ test "a fruit that was to ripen for a late customer loses today's date if it's h
 test "the stallholder leaves a ribboned banana that spoils, and its bag, until the cook has been" {
   set_time_limit(120s)
   var visit = session_at(with_rosettes(opening_market(), 3), true)
-  visit.take_order()
+  visit.take_special()
   tray = at(2, 8)
   for other in [tray, at(5, 12), at(3, 11), at(4, 12)] {
     expect visit.set_ribbon(other, true) is none
@@ -111,11 +111,11 @@ test "the stallholder leaves a ribboned banana that spoils, and its bag, until t
 
 test "a ribbon or an order that's refused changes nothing, and claims no tray" {
   var visit = Session()
-  expect visit.set_ribbon(at(2, 10), true) == :no_order and visit == Session()
-  visit.take_order()
+  expect visit.set_ribbon(at(2, 10), true) == :no_special and visit == Session()
+  visit.take_special()
   visit.pass(0.0)
   before = copy visit
-  visit.take_order()
+  visit.take_special()
   expect visit.set_ribbon(at(2, 7), true) == :not_green and visit == before
 }
 

@@ -321,7 +321,7 @@ test "a theft leaves a move to be undone, until it's six hours old" {
 test "a sweep that empties the purse is beyond Undo once the page's clock has made that up" {
   set_time_limit(5m)
   var visit = Session()
-  visit.take_order()
+  visit.take_special()
   play_until(edit visit, day - 1)
   tab = open_stall(:unseen, kept: text_of(visit))
   expect coins(tab) == "65"

@@ -1,4 +1,4 @@
-// The cook's card on the chalkboard: the order that's on offer or taken, or else the win.
+// The cook's card on the chalkboard: the special that's on offer or taken, or else the win.
 import ../game
 import ../rules/calendar
 import ../rules/cook { Call, Finding, Special, finding_at }
@@ -9,7 +9,7 @@ import ./emblem { Emblem, drawing_of }
 pub view SpecialCard() {
   live record = game.visit.market.cook
 
-  // The focus comes here when the button that takes an order goes.
+  // The focus comes here when the button that takes a special goes.
   <section class="special" aria-label="The cook" tabindex="-1">
     if @record.special() is some(special) {
       <header>
@@ -38,7 +38,7 @@ view Offer(special: Special) {
 
   <div class="offer">
     <p>"{wants_of(special)} at their best, in {special.days} days"</p>
-    <button class="small primary" disabled={@is_too_dear} on.click={game.take_order()}>
+    <button class="small primary" disabled={@is_too_dear} on.click={game.take_special()}>
       "Take for {cook.fee} coins"
     </button>
   </div>
@@ -92,7 +92,7 @@ fn amounts(count_of: fn(Kind) -> Int) -> Text? {
 }
 
 fn wants_of(special: Special) -> Text {
-  amounts(kind => special.wants(kind)) else panic("every order wants something")
+  amounts(kind => special.wants(kind)) else panic("every special wants something")
 }
 
 fn report_of(call: Call) -> Text {

@@ -34,7 +34,7 @@ table hint(choice: Choice) -> Str {
 
 fn explain(refusal: Refusal) -> Text {
   match refusal {
-    :no_order => "Ribbons are for the cook's fruit, so take his order first."
+    :no_special => "Ribbons are for the cook's fruit, so take his order first."
     :no_fruit => "That tray has no fruit to tie a ribbon on."
     :not_green => "That fruit isn't green any more, so a ribbon can't be tied or untied."
     :not_wanted(kind) => "The cook's order has no {kind.plural} in it."

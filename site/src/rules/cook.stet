@@ -1,11 +1,13 @@
-// The cook, who has five special orders for fruit at its best, and comes for each on a set day.
+// The cook, who has five special orders for fruit at its best, and calls for each on a set day.
+// The page says "order" for his and for the customers'. The code calls his a special, and keeps
+// "order" for theirs.
 import json { Json }
 import ./calendar { day, hour }
 import ./fruit { Fruit, Kind, Stage }
 import ./grid { Tray }
 import ./stall { Stall }
 
-// What it costs to take an order.
+// What it costs to take a special.
 pub const fee = 10
 pub const calling_time = 11 * hour
 
@@ -26,7 +28,7 @@ pub fn Special.wants(self, kind: Kind) -> u8 {
   }
 }
 
-// One of his visits. `found` is the fruit that was ribboned, as it was then.
+// One of his calls at the stall. `found` is the fruit that was ribboned, as it was then.
 pub data Call { special: Special, time: Size, found: List<Fruit> }
 
 pub fn Call.count_of(self, kind: Kind) -> Int { @found.count(fruit => fruit.kind == kind) }
@@ -51,26 +53,26 @@ pub table finding_at(stage: Stage) -> Finding {
 }
 
 // Why a ribbon can't be tied or untied.
-pub type Refusal = no_order | no_fruit | not_green | not_wanted(Kind) | all_tied(Kind)
+pub type Refusal = no_special | no_fruit | not_green | not_wanted(Kind) | all_tied(Kind)
 
-// `due` is the time at which he comes, once an order has been taken.
+// `due` is the time at which he comes, once a special has been taken.
 pub type Cook {
   pub readonly rosettes: Int where 0 <= it <= 5 = 0,
   pub readonly misses: Size = 0,
   pub readonly due: Size? = none,
   pub readonly last_call: Call? = none,
 }
-  // There's no order to take after the fifth rosette.
+  // There's no special to take after the fifth rosette.
   claim @rosettes < 5 or @due is none
 
 pub Cook is Json
 
 pub fn Cook.new() -> Cook { Cook {} }
 
-// The order that's on offer or taken, until they've all been filled.
+// The special that's on offer or taken, until they've all been filled.
 pub fn Cook.special(self) -> Special? { Special.all.get(@rosettes) }
 
-// Each order that was ever taken has been filled or missed, or is still due.
+// Each special that was ever taken has been filled or missed, or is still due.
 pub fn Cook.specials_taken(self) -> Int { @rosettes + @misses + Int(@due is not none) }
 
 // How many of a kind he's coming for.
@@ -78,8 +80,8 @@ pub fn Cook.wants(self, kind: Kind) -> Int {
   if @due is not none and @special() is some(special) { special.wants(kind) } else { 0 }
 }
 
-// Returns false if there's no order on offer.
-pub fn Cook.take_order(edit self, date: Size) -> Bool {
+// Returns false if there's no special on offer.
+pub fn Cook.take_special(edit self, date: Size) -> Bool {
   claim result == (old @due is none and old @rosettes < 5)
   claim @has_record_of(old self)
   claim if result {
@@ -95,7 +97,7 @@ pub fn Cook.take_order(edit self, date: Size) -> Bool {
 }
 
 pub fn Cook.refusal(self, stall: Stall, tray: Tray, has_ribbon: Bool) -> Refusal? {
-  if @due is none { return :no_order }
+  if @due is none { return :no_special }
   fruit = stall.trays[tray] else return :no_fruit
   if fruit.stage() != :green { return :not_green }
   if fruit.has_ribbon or not has_ribbon { return none }
@@ -109,7 +111,7 @@ pub fn Cook.tick(edit self, edit stall: Stall, time: Size) -> Size {
   spec comes = old @due == time
   spec is_filled = comes and old @is_content_with(old stall)
 
-  // He takes all the ribboned fruit or none of it, and nothing else. No ribbon outlasts his visit.
+  // He takes all the ribboned fruit or none of it, and nothing else. No ribbon outlasts his call.
   claim every tray: Tray {
     stall.trays[tray] == match (old stall).trays[tray] {
       some(fruit) if fruit.has_ribbon and is_filled => none
@@ -176,7 +178,7 @@ spec fn cleared(held: Fruit?, is_sold: Bool) -> Fruit? {
   if fruit.has_ribbon and is_sold { none } else { fruit.with_ribbon(false) }
 }
 
-// All that he has ever paid, which is each filled order's price, once.
+// All that he has ever paid, which is each filled special's price, once.
 pub spec fn Cook.paid(self) -> Int {
   [0, 25, 25 + 35, 25 + 35 + 45, 25 + 35 + 45 + 65, 25 + 35 + 45 + 65 + 100][@rosettes]
 }

@@ -1,4 +1,4 @@
-import ../testing/markets { at, first_order, tick_until, wednesday_at_11 }
+import ../testing/markets { at, first_special, tick_until, wednesday_at_11 }
 import ./market { Market }
 import ./opening { opening_market }
 
@@ -25,7 +25,7 @@ test "the five orders are those of README.md's table" {
 
 test "two bananas at their best are kept from a customer, and the cook takes them and pays once" {
   trays = [at(2, 10), at(5, 10)]
-  var market = first_order(trays), plain = opening_market()
+  var market = first_special(trays), plain = opening_market()
   ids = ids_in(market, trays)
   expect market.coins == 30 and market.cook.due == wednesday_at_11
   tick_until(edit market, wednesday_at_11 - 1)
@@ -43,7 +43,7 @@ test "two bananas at their best are kept from a customer, and the cook takes the
 
 test "if one isn't yet at its best, he takes neither, and the ribbons come off" {
   trays = [at(2, 10), at(2, 11)]
-  var market = first_order(trays)
+  var market = first_special(trays)
   ids = ids_in(market, trays)
   tick_until(edit market, wednesday_at_11 - 1)
   expect market.coins == 166
@@ -56,7 +56,7 @@ test "if one isn't yet at its best, he takes neither, and the ribbons come off" 
 }
 
 test "a gap beside its bag brings it on in time, and he takes it from the bag" {
-  var market = first_order([at(2, 10), at(2, 11)])
+  var market = first_special([at(2, 10), at(2, 11)])
   market.throw_out(at(3, 11))
   expect market.set_cover(at(3, 11), :gap)
   tick_until(edit market, wednesday_at_11 - 1)
@@ -67,7 +67,7 @@ test "a gap beside its bag brings it on in time, and he takes it from the bag" {
 }
 
 test "the monkey takes no notice of a ribbon, and the one that he steals is free again" {
-  var market = first_order([at(2, 8), at(2, 9)])
+  var market = first_special([at(2, 8), at(2, 9)])
   tick_until(edit market, day + 21 * hour + 4)
   expect market.stall.ribbons_on(:banana) == 2
   market.tick()
@@ -79,7 +79,7 @@ test "the monkey takes no notice of a ribbon, and the one that he steals is free
 }
 
 test "one banana at its best doesn't fill an order for two, and nor do two without ribbons" {
-  var market = first_order(each<List<Tray>>([], [at(2, 10)]))
+  var market = first_special(each<List<Tray>>([], [at(2, 10)]))
   tick_until(edit market, wednesday_at_11 - 1)
   (coins, pieces) = (copy market.coins, ids_in(market, grid.all_trays()))
   market.tick()
@@ -89,8 +89,8 @@ test "one banana at its best doesn't fill an order for two, and nor do two witho
 
 test "a ribbon needs an order, and green fruit of a kind that it still wants" {
   var market = opening_market()
-  expect market.set_ribbon(at(2, 10), true) == :no_order
-  expect market.take_order()
+  expect market.set_ribbon(at(2, 10), true) == :no_special
+  expect market.take_special()
   expect market.set_ribbon(at(2, 7), true) == :not_green
   expect market.set_ribbon(at(3, 12), true) == :not_wanted(:pear)
   expect market.set_ribbon(at(1, 7), true) == :no_fruit
@@ -104,7 +104,7 @@ test "a ribbon needs an order, and green fruit of a kind that it still wants" {
 
 test "a ribbon can be untied until its banana is turning" {
   (time, refusal) = each<(Size, Refusal?)>((23 * hour + 4, none), (23 * hour + 5, :not_green))
-  var market = first_order([at(2, 10), at(5, 10)])
+  var market = first_special([at(2, 10), at(5, 10)])
   tick_until(edit market, time)
   expect market.set_ribbon(at(2, 10), false) == refusal
   expect market.stall.has_ribbon(at(2, 10)) == (refusal is not none)
@@ -112,12 +112,12 @@ test "a ribbon can be untied until its banana is turning" {
 
 test "an order takes 10 coins, and only one can be taken at a time" {
   var poor = Market(Stall(), coins: 9), exact = Market(Stall(), coins: 10), rich = Market(Stall())
-  expect not poor.take_order() and poor.coins == 9 and poor.cook.due is none
-  expect exact.take_order() and exact.coins == 0
-  expect rich.take_order() and not rich.take_order() and rich.coins == 30
+  expect not poor.take_special() and poor.coins == 9 and poor.cook.due is none
+  expect exact.take_special() and exact.coins == 0
+  expect rich.take_special() and not rich.take_special() and rich.coins == 30
 }
 
 test "he comes two days after the day it's taken, however early or late in that day" {
   var market = Market(Stall(), time: 3 * day + each(0, 11 * hour, day - 1))
-  expect market.take_order() and market.cook.due == 5 * day + 11 * hour
+  expect market.take_special() and market.cook.due == 5 * day + 11 * hour
 }

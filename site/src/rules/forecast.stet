@@ -1,4 +1,4 @@
-// What the next mornings and the cook's visit will bring if nobody touches the stall. The rules
+// What the next mornings and the cook's call will bring if nobody touches the stall. The rules
 // have no chance in them, so running a copy of the market ahead gives the exact answer, monkey and
 // all.
 import json { Json }
@@ -10,11 +10,11 @@ import ./market { Market }
 
 const mornings_ahead = 4
 
-// A morning's orders for one kind of fruit.
+// What a morning's customers order of one kind of fruit. The cook's are specials.
 pub data Order { kind: Kind, wanted: Int, filled: Int }
 pub data Morning { date: Size, orders: List<Order> }
 
-// How the cook's visit will go. `findings` has each ribboned fruit, by its id.
+// How the cook's call will go. `findings` has each ribboned fruit, by its id.
 pub data Outlook { time: Size, is_filled: Bool, findings: Map<Size, Finding> }
 
 // Both maps go by a fruit's id. `ripe_dates` has the first morning that it counts for, which it
@@ -109,7 +109,7 @@ pub fn Forecast.best_time(self, fruit: Fruit) -> Size? {
   if finding_at(fruit.stage()) == :early { @best_times.get(fruit.id) } else { none }
 }
 
-// This is none if no order is taken, or one has been since the forecast was made.
+// This is none if no special is taken, or one has been since the forecast was made.
 pub fn Forecast.outlook_for(self, market: Market) -> Outlook? {
   if @outlook?.time == market.cook.due { @outlook } else { none }
 }

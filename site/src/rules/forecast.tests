@@ -1,4 +1,4 @@
-import ../testing/markets { at, first_order, tick_until, wednesday_at_11, with_rosettes }
+import ../testing/markets { at, first_special, tick_until, wednesday_at_11, with_rosettes }
 import ./drift { Cover }
 import ./grid { Tray }
 import ./opening { opening_market }
@@ -93,16 +93,16 @@ test "it says what the cook will find of each ribboned fruit" {
     ([at(2, 8), at(2, 9)], false, [:late, :stolen]),
     ([at(2, 10)], false, [:best]),
   )
-  expect findings_at(first_order(trays), trays) == (is_filled, findings)
+  expect findings_at(first_special(trays), trays) == (is_filled, findings)
 }
 
 test "it has nothing on the cook before an order is taken, or after he has been" {
   expect Forecast(opening_market()).outlook_for(opening_market()) is none
-  var market = first_order([])
+  var market = first_special([])
   forecast = Forecast(market)
   tick_until(edit market, wednesday_at_11)
   expect forecast.outlook_for(market) is none
-  expect market.take_order() and forecast.outlook_for(market) is none
+  expect market.take_special() and forecast.outlook_for(market) is none
 }
 
 test "the mornings' counts leave out ribboned fruit" {
@@ -114,7 +114,7 @@ test "the mornings' counts leave out ribboned fruit" {
   while (stall.trays[0]?.ripeness() else 0) < 249 { stall.tick(0) }
   var market = Market(stall, time: 0)
   expect Forecast(market).mornings.map(morning => morning.orders[0].filled) == [0, 2, 0, 0]
-  expect market.take_order() and market.set_ribbon(0, true) is none
+  expect market.take_special() and market.set_ribbon(0, true) is none
   expect Forecast(market).mornings.map(morning => morning.orders[0].filled) == [0, 1, 0, 0]
 }
 
@@ -188,7 +188,7 @@ test "the card, the best times and the mornings come true, whichever order is ta
   var market = with_rosettes(opening_market(), rosettes)
   tick_until(edit market, start)
   for (tray, cover) in covers { _ = market.set_cover(tray, cover) }
-  if not market.take_order() { return }
+  if not market.take_special() { return }
   for k in 0..grid.tray_count {
     tray = (first_tray + k) % grid.tray_count
     _ = market.lay(tray, Kind.all[k % 4])
@@ -198,7 +198,7 @@ test "the card, the best times and the mornings come true, whichever order is ta
   expect_to_come_true(market)
 }
 
-test "it looks as far as a visit that's beyond the four mornings" {
+test "it looks as far as a call that's beyond the four mornings" {
   var market = with_rosettes(Market(Stall()), 3)
 
   // Alone in a bag, a new banana takes over four days to come to its best.
@@ -206,7 +206,7 @@ test "it looks as far as a visit that's beyond the four mornings" {
   banana = copy market.stall.trays[0] else panic("it was just laid")
   expect Forecast(market).best_time(banana) is none
 
-  expect market.take_order() and market.set_ribbon(0, true) is none
+  expect market.take_special() and market.set_ribbon(0, true) is none
   forecast = Forecast(market)
   expect forecast.best_time(banana).map(time => calendar.date_of(time)) == 4
   expect forecast.suits(market)

@@ -27,11 +27,11 @@ pub type Market {
   pub readonly cook: Cook = Cook(),
   pub readonly last_top_up: Size? = none,
 }
-  // There are ribbons only while an order is taken, and on no more of a kind than it wants.
+  // There are ribbons only while a special is taken, and on no more of a kind than it wants.
   claim every kind in Kind.all { @stall.ribbons_on(kind) <= @cook.wants(kind) }
-  // Only `take_order` sets the cook a time, and only a tick brings it.
-  claim every pub method except [tick, take_order] { @cook.due == old @cook.due }
-  claim every pub method except [take_order] {
+  // Only `take_special` sets the cook a time, and only a tick brings it.
+  claim every pub method except [tick, take_special] { @cook.due == old @cook.due }
+  claim every pub method except [take_special] {
     @cook.specials_taken() == old @cook.specials_taken()
   }
   claim every customer in @customers { customer.is_fairly_served() }
@@ -90,7 +90,7 @@ pub fn Market.tick(edit self) {
   claim @last_top_up
     == if is_midnight and old @coins < least_coins { some(@time) } else { old @last_top_up }
 
-  // An order is filled just when it's due, with all that it wants ribboned and at its best.
+  // A special is filled just when it's due, with all that it wants ribboned and at its best.
   spec is_due = old @cook.due == old @time + 1
   spec is_filled = is_due
     and (every kind: Kind { earlier.ribbons_on(kind) == old @cook.wants(kind) })
@@ -232,8 +232,8 @@ pub fn Market.set_cover(edit self, tray: Tray, cover: Cover) -> Bool {
   true
 }
 
-// This returns false if there's no order on offer, or the purse can't pay for it.
-pub fn Market.take_order(edit self) -> Bool {
+// This returns false if there's no special on offer, or the purse can't pay for it.
+pub fn Market.take_special(edit self) -> Bool {
   claim result == (old @coins >= 10 and old @cook.due is none and old @cook.rosettes < 5)
   claim identical(@stall, old @stall)
   claim @cook.specials_taken() == old @cook.specials_taken() + Int(result)
@@ -246,7 +246,7 @@ pub fn Market.take_order(edit self) -> Bool {
     identical(self, old self)
   }
 
-  if @coins < cook.fee or not @cook.take_order(@date()) { return false }
+  if @coins < cook.fee or not @cook.take_special(@date()) { return false }
   @coins -= cook.fee
   true
 }
@@ -366,7 +366,7 @@ fn Market.restore_fruit(edit self, was: Glimpse) -> Bool {
   if not @restore_cover(was) { return false }
   fruit = was.fruit else return true
 
-  // The order that its ribbon was for may be over.
+  // The special that its ribbon was for may be over.
   if fruit.has_ribbon and @stall.ribbons_on(fruit.kind) >= @cook.wants(fruit.kind) { return false }
   @stall.put_back(was.tray, fruit.after_absence(@time - was.time))
 }

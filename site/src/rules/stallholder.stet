@@ -57,7 +57,7 @@ pub fn Stallholder.work(edit self, edit market: Market, forecast: Forecast) -> C
   claim market.stall.has_aged_from(old market.stall, 0)
   claim keeps_sound_fruit(old market.stall, market.stall)
 
-  // She takes none of the cook's orders.
+  // She takes none of the cook's specials.
   claim market.cook == old market.cook
 
   // She doesn't touch a tray that's the player's, or move fruit into one.

@@ -35,7 +35,7 @@ pub fn Crowd.new(market: Market, part_of_tick: F32) -> Crowd {
     }
   }
 
-  // The cook may still be leaving when his next order is taken.
+  // The cook may still be leaving when his next special is taken.
   if market.cook.last_call is some(call) {
     crowd.add_cook(market, part_of_tick, call.time, if call.is_filled() { call.found } else { [] })
   }

@@ -1,7 +1,7 @@
 import ../rules/customers { opening_time }
 import ../rules/opening { opening_market }
 import ../rules/stall { Stall }
-import ../testing/markets { at, first_order, tick_until, wednesday_at_11 }
+import ../testing/markets { at, first_special, tick_until, wednesday_at_11 }
 
 fn after_first_turn(take market: Market) -> Crowd {
   tick_until(edit market, opening_time + 1)
@@ -23,9 +23,9 @@ test "a customer who finds nothing frowns, and their order is crossed out" {
 
 test "the cook smiles or frowns, and doesn't vanish if his next order is taken at once" {
   (second, smile, pieces) = each((at(5, 10), F32(1), 2), (at(2, 11), F32(-1), 0))
-  var market = first_order([at(2, 10), second])
+  var market = first_special([at(2, 10), second])
   tick_until(edit market, wednesday_at_11 + 1)
-  expect market.take_order()
+  expect market.take_special()
   crowd = Crowd(market, 0)
   expect crowd.people
       .filter(person => person.outfit.headwear == :toque)

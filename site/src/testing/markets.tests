@@ -16,9 +16,9 @@ pub fn tick_until(edit market: Market, time: Size) {
 }
 
 // The opening stall, with order 1 taken and these trays ribboned.
-pub fn first_order(trays: [Tray]) -> Market {
+pub fn first_special(trays: [Tray]) -> Market {
   var market = opening_market()
-  expect market.take_order()
+  expect market.take_special()
   for tray in trays { expect market.set_ribbon(tray, true) is none }
   market
 }

@@ -27,7 +27,7 @@ pub fn Player.drag(edit self, tool: Tool, from: Tray, to: Vec2) {
 }
 
 pub fn Player.tap(edit self, tool: Tool, tray: Tray) { @drag(tool, tray, center_of(tray)) }
-pub fn Player.take_order(edit self) { @hand.take_order(edit @visit) }
+pub fn Player.take_special(edit self) { @hand.take_special(edit @visit) }
 
 // The undo has to work, and to leave a stall that can be kept.
 pub fn Player.undo(edit self) {

@@ -22,20 +22,20 @@ pub fn visit_at(time: Size) -> Session {
 pub fn visit_with_ribbons(trays: [Tray]) -> Session {
   var visit = Session()
   visit.has_help = false
-  visit.take_order()
+  visit.take_special()
   for tray in trays { expect visit.set_ribbon(tray, true) is none }
   visit
 }
 
 // The same with two bananas that will fill it, at a later time.
-pub fn first_order_at(time: Size) -> Session {
+pub fn first_special_at(time: Size) -> Session {
   var visit = visit_with_ribbons([at(2, 10), at(5, 10)])
   play_until(edit visit, time)
   visit
 }
 
 // An empty display at noon on the fourth Wednesday, with four rosettes and two misses.
-pub fn last_order_offered() -> Session {
+pub fn last_special_offered() -> Session {
   var visit = Session.empty()
   play_until(edit visit, 23 * day + 12 * hour)
   record = `{"rosettes":4,"misses":2,"last_call":{"special":"fifth","time":3378,"found":[]}}`
@@ -44,8 +44,8 @@ pub fn last_order_offered() -> Session {
 
 // The same once order 5 is taken. Two green fruits of each kind are ribboned in one bag, at ages
 // that will fill it.
-pub fn last_order_taken() -> Session {
-  var visit = last_order_offered()
+pub fn last_special_taken() -> Session {
+  var visit = last_special_offered()
   for tray in 0..8 {
     visit.lay(tray, Kind.all[tray % 4])
     visit.set_cover(tray, :bag)
@@ -57,7 +57,7 @@ pub fn last_order_taken() -> Session {
   }
 
   visit = session_in(text) else panic("it's a possible stall")
-  visit.take_order()
+  visit.take_special()
   for tray in 0..8 { expect visit.set_ribbon(tray, true) is none }
   visit
 }

@@ -1,4 +1,4 @@
-// The cook's orders on the page. A tab with no GPU has a clock that stands still.
+// The cook's special orders on the page. A tab with no GPU has a clock that stands still.
 import shading { vec2 }
 import test_tabs { BrowserTab, TestColor, css, open_blank_tab, open_tab, wait }
 import ./game { storage_key }
@@ -15,7 +15,7 @@ import ./testing/page {
 }
 import ./testing/picture { brightness, color, colors_along, is_yellow, look_after, shows_near }
 import ./testing/visits {
-  first_order_at, fourth_friday_at_11, last_order_offered, last_order_taken, play_until,
+  first_special_at, fourth_friday_at_11, last_special_offered, last_special_taken, play_until,
   visit_with_ribbons,
 }
 
@@ -75,7 +75,7 @@ test "a ribbon that's refused says why" {
 test "a ribbon can be untied at 23:40, but not once its banana is turning" {
   (time, start) =
     each((23 * hour + 4, "Banana, green ·"), (23 * hour + 5, "Banana, turning, ribboned"))
-  tab = open_stall(:no_gpu, kept: text_of(first_order_at(time)))
+  tab = open_stall(:no_gpu, kept: text_of(first_special_at(time)))
   use_ribbon(tab, 2, 10)
   expect caption(tab).starts_with(start) and refusals(tab).size == Int(time == 23 * hour + 5)
 }
@@ -89,7 +89,7 @@ const first_offer: List<Text> = [
 ]
 
 // Pauses the opening stall, switches the help off, takes order 1 and ribbons these trays.
-fn plan_first_order(tab: BrowserTab, trays: [(Int, Int)]) {
+fn plan_first_special(tab: BrowserTab, trays: [(Int, Int)]) {
   for button in ["Pause", "The stallholder helps", take_it] { tab.click(button) }
   for (row, column) in trays { use_ribbon(tab, row, column) }
   wait(250ms)
@@ -99,7 +99,7 @@ test "order 1 is taken, planned and filled, through two reloads, and then order 
   set_time_limit(10m)
   expect card(open_tab("/", browser: "another")) == first_offer
   tab = open_stall(:unseen)
-  plan_first_order(tab, [(2, 10), (5, 10)])
+  plan_first_special(tab, [(2, 10), (5, 10)])
   expect coins(tab) == "30" and not tab.is_visible(take_it)
   plan = card(tab)
   expect plan[2..4] == ["2 bananas for Wednesday 11:00", "Ribbons still to tie: none"]
@@ -129,7 +129,7 @@ test "order 1 is taken, planned and filled, through two reloads, and then order 
 }
 
 test "the last order's ribbons are counted as so many of each kind, until one is tied" {
-  tab = open_stall(:no_gpu, kept: text_of(last_order_offered()))
+  tab = open_stall(:no_gpu, kept: text_of(last_special_offered()))
   expect card(tab)[2] == "2 of each kind at their best, in 2 days"
   tab.click(take_it)
   expect card(tab)[3] == "Ribbons still to tie: 2 of each kind"
@@ -140,7 +140,7 @@ test "the last order's ribbons are counted as so many of each kind, until one is
 test "the card says that a bagged banana will be late, until a gap is opened beside it" {
   set_time_limit(5m)
   tab = open_stall(:unseen)
-  plan_first_order(tab, [(2, 10), (2, 11)])
+  plan_first_special(tab, [(2, 10), (2, 11)])
   expect card(tab)[4].starts_with("It won't be filled.")
   expect findings(tab) == ["banana 2,10 at its best", "banana 2,11 not yet at its best"]
   go_to(tab, 3, 11)
@@ -209,7 +209,7 @@ test "the card foresees a theft, and afterward has that ribbon still to tie" {
   var visit = visit_with_ribbons([at(2, 8), at(2, 9)])
   foreseen: List<Text> = ["banana 2,8 past its best", "banana 2,9 stolen"]
   first = open_stall(:unseen)
-  plan_first_order(first, [(2, 8), (2, 9)])
+  plan_first_special(first, [(2, 8), (2, 9)])
   expect findings(first) == foreseen
 
   play_until(edit visit, day + 21 * hour + 4)
@@ -245,7 +245,7 @@ test "an order can't be taken with 9 coins, and with 10 it leaves none" {
 test "a kept stall with three ribbons for order 1 can't be read" {
   tab = open_stall(
     :no_gpu,
-    kept: with_value(text_of(first_order_at(0)), "market.stall.trays.59.has_ribbon", "true"),
+    kept: with_value(text_of(first_special_at(0)), "market.stall.trays.59.has_ribbon", "true"),
   )
   expect tab.is_visible(unreadable_notice) and card(tab) == first_offer
 }
@@ -269,7 +269,7 @@ test "a stall that an earlier release kept in the middle of order 1 opens as it 
 
 test "the fifth rosette wins, the stall plays on with no offer, and a fresh start clears it all" {
   set_time_limit(5m)
-  var visit = last_order_taken()
+  var visit = last_special_taken()
   play_until(edit visit, fourth_friday_at_11 - 1)
   tab = open_stall(:unseen, kept: text_of(visit))
   expect coins(tab) == "34"
@@ -288,7 +288,7 @@ test "the fifth rosette wins, the stall plays on with no offer, and a fresh star
 
 test "at 1280 by 760, the fullest card and the four mornings show without scrolling" {
   set_time_limit(5m)
-  var visit = last_order_taken()
+  var visit = last_special_taken()
 
   // Bagged apart, the pears and oranges get the longest finding, and these columns have the longest
   // numbers. Left together, they get the longest verdict.
@@ -361,7 +361,7 @@ test "the cook is seen at the stall, and leaves with the bananas and a rosette o
   (tab, basket) = (open_stall(:drawn), vec2(12.4, 7.48))
   tab.click("Pause")
   expect not shows_cook(tab)
-  look_at(tab, first_order_at(wednesday_at_11 - 1))
+  look_at(tab, first_special_at(wednesday_at_11 - 1))
   expect shows_cook(tab) and rosettes_shown(tab) == 0 and shows_ribbon(tab, at(5, 10))
   tab.click("Play")
   wait(600ms)
@@ -373,7 +373,7 @@ test "the cook is seen at the stall, and leaves with the bananas and a rosette o
 
 test "a win has five rosettes and confetti, and a fresh start has neither" {
   set_time_limit(5m)
-  var visit = last_order_taken()
+  var visit = last_special_taken()
   play_until(edit visit, fourth_friday_at_11)
   tab = open_stall(:drawn)
   tab.click("Pause")
