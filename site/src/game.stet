@@ -1,7 +1,7 @@
 // The page's state.
 import shading { Vec2 }
 import ./hand { Hand, Tool }
-import ./kept
+import ./kept { session_in, text_of }
 import ./rules/grid { Side }
 import ./session { Session }
 
@@ -13,41 +13,84 @@ pub table Pace | label: Str | factor: F64 {
 
 pub const storage_key = "stall"
 
-// What the page found in the browser as it opened. It's `nothing` again once that's no longer news.
-pub type Find = nothing | unreadable | stall(Session)
+// What the chalkboard says about the stall that a visit began with, until that's no longer news.
+pub type Notice = stall_is_back | unreadable
 
-fn Find.kept(self) -> Session? {
-  if self is :stall(back) { back } else { none }
+// A visit begins with a load, with Back or Forward, or with a fresh start. Each makes one of these,
+// and names only what differs from a first visit. The fields are the vars of the same names.
+data Beginning {
+  visit: Session,
+  hand: Hand = Hand(),
+  pace: Pace = :normal,
+  notice: Notice? = none,
+  marked_date: Size? = none,
+  last_kept: Session? = none,
 }
 
-fn Find.first_pace(self) -> Pace {
-  if self is :stall(_) { :paused } else { :normal }
-}
-
-pub var found = find_kept()
-pub var visit = @found.kept() else Session()
-pub var hand = Hand()
-pub var pace = @found.first_pace()
-
-// The stall as this tab found it, or last asked the browser to keep it.
-var last_kept = @found.kept()
-pub var is_keeping_refused = false
+// The clock changes `visit` on every frame, so the rest are vars of their own, and the views that
+// read only those aren't drawn again.
+var at_load = beginning_from_storage()
+pub var visit = @at_load.visit
+pub var hand = @at_load.hand
+pub var pace = @at_load.pace
+pub var notice = @at_load.notice
 
 // The morning whose newly ripe fruit is marked on the display.
-pub var marked_date: Size? = none
+pub var marked_date = @at_load.marked_date
 
-// How often Back or Forward has woken the page. The picture and the dialogs start afresh each time.
+// The stall as this tab found it, or last asked the browser to keep it.
+var last_kept = @at_load.last_kept
+
+// These two are about the page, and outlast a visit. `returns` counts how often Back or Forward has
+// woken it, and the picture and the dialogs start afresh each time.
+pub var is_keeping_refused = false
 pub var returns = 0
 
-fn find_kept() -> Find {
-  text = Storage.get(:local, storage_key) else return :nothing
-  var back = kept.session_in(text) else return :unreadable
+// ## Beginning a visit
+
+fn begin(take beginning: Beginning) {
+  (@visit, @hand, @pace) = (beginning.visit, beginning.hand, beginning.pace)
+  (@notice, @marked_date, @last_kept) =
+    (beginning.notice, beginning.marked_date, beginning.last_kept)
+}
+
+fn beginning_from_storage() -> Beginning {
+  text = Storage.get(:local, storage_key) else return Beginning { visit: Session() }
+  var back = session_in(text) else return Beginning { visit: Session(), notice: :unreadable }
 
   // A move is kept before the forecast has caught up with it, and a stall that was kept before
   // there was a cook has no best times.
   back.renew_forecast()
-  :stall(back)
+  Beginning { visit: back, pace: :paused, notice: :stall_is_back, last_kept: back }
 }
+
+// Back or Forward has woken the page as it was left, and a later visit may have been kept since.
+pub fn come_back() {
+  @returns += 1
+  if @is_keeping_refused {
+    // There's no other copy of this stall, so its visit goes on. Pausing it mustn't count as a
+    // change to be kept.
+    (@last_kept, @pace) = (@visit, :paused)
+  } else {
+    begin(beginning_from_storage())
+  }
+}
+
+pub fn start_again() { start_afresh(Beginning { visit: Session() }) }
+
+// The player has fruit to lay out before the clock starts, beginning wherever they're pointing.
+pub fn start_empty() {
+  with_banana = Hand(tool: :fruit(:banana), at: @hand.at)
+  start_afresh(Beginning { visit: Session.empty(), hand: with_banana, pace: :paused })
+}
+
+// This replaces the kept stall even if this tab's was no different.
+fn start_afresh(take beginning: Beginning) {
+  begin(beginning)
+  keep()
+}
+
+// ## Keeping the stall
 
 // Each tick and each move is kept, and so is the part of a tick at which the clock is stopped. A
 // tab that's only looked at writes nothing, and so leaves another tab's stall alone.
@@ -59,24 +102,10 @@ task keep_changes {
 
 fn keep() {
   @last_kept = @visit
-  @is_keeping_refused = not Storage.set(:local, storage_key, kept.text_of(@visit))
+  @is_keeping_refused = not Storage.set(:local, storage_key, text_of(@visit))
 }
 
-// Back or Forward has woken the page as it was left, and a later visit may have been kept since.
-pub fn come_back() {
-  @returns += 1
-  if @is_keeping_refused {
-    // There's no other copy of this stall. Pausing it mustn't count as a change to be kept.
-    (@last_kept, @pace) = (@visit, :paused)
-    return
-  }
-
-  @found = find_kept()
-  (@visit, @last_kept) = (@found.kept() else Session(), @found.kept())
-  (@hand, @pace, @marked_date) = (Hand(), @found.first_pace(), none)
-}
-
-pub fn dismiss_find() { @found = :nothing }
+// ## Playing
 
 fn run_clock(edit running: Session, at: Pace, seconds: F64) {
   // Pause stops the clock, however long the frame was.
@@ -97,7 +126,7 @@ pub fn pass(seconds: F64) {
 
 pub fn set_pace(chosen: Pace) {
   @pace = chosen
-  if chosen != :paused and @found is :stall(_) { @found = :nothing }
+  if chosen != :paused and @notice == :stall_is_back { @notice = none }
 }
 
 pub fn toggle_marks(date: Size) {
@@ -115,21 +144,4 @@ pub fn throw_out() { @hand.throw_out(edit @visit) }
 pub fn undo() { @hand.undo(edit @visit) }
 pub fn take_special() { @hand.take_special(edit @visit) }
 pub fn set_help(has_help: Bool) { @visit.has_help = has_help }
-
-pub fn start_again() {
-  @hand = Hand()
-  start(Session(), :normal)
-}
-
-pub fn start_empty() {
-  @hand.choose(:fruit(:banana))
-  @hand.forget_moves()
-  start(Session.empty(), :paused)
-}
-
-fn start(take fresh: Session, at: Pace) {
-  (@visit, @pace, @marked_date, @found) = (fresh, at, none, :nothing)
-
-  // This replaces the kept stall even if this tab's was no different.
-  keep()
-}
+pub fn dismiss_notice() { @notice = none }

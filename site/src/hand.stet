@@ -41,7 +41,7 @@ pub type Hand {
   // A sweep never jumps. The hand gets from one tray of it to the next only by `move_to`.
   claim every method except [move_to] { identical(@at, old @at) or not @is_sweeping() }
 
-pub fn Hand.new() -> Hand { Hand {} }
+pub fn Hand.new(tool: Tool = :move, at: Vec2? = none) -> Hand { Hand { tool, at } }
 pub fn Hand.tray(self) -> Tray? { tray_under(try @at) }
 
 // The id of the fruit that's being dragged. For the rules, that's in its tray until it's dropped.
@@ -55,7 +55,6 @@ fn Hand.is_sweeping(self) -> Bool {
 }
 
 pub fn Hand.choose(edit self, tool: Tool) { (@tool, @stroke, @refusal) = (tool, :idle, none) }
-pub fn Hand.forget_moves(edit self) { @history = History() }
 
 // Ends any stroke without dropping what it carries.
 pub fn Hand.withdraw(edit self) { (@at, @stroke) = (none, :idle) }

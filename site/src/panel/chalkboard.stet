@@ -33,12 +33,14 @@ pub view Timepiece() {
 }
 
 pub view Notices() {
-  match game.found {
-    :nothing => {}
-    :stall(_) => <p class="alert" role="status">"Your stall is as you left it, and paused."</p>
-    :unreadable => <p class="alert warning" role="alert">
+  match game.notice {
+    none => {}
+    some(:stall_is_back) => <p class="alert" role="status">
+      "Your stall is as you left it, and paused."
+    </p>
+    some(:unreadable) => <p class="alert warning" role="alert">
       <span>"The kept stall couldn't be read, so this is a new one."</span>
-      <button class="icon small ghost" aria-label="Dismiss" on.click={game.dismiss_find()}>
+      <button class="icon small ghost" aria-label="Dismiss" on.click={game.dismiss_notice()}>
         <Icon name={icons.x}/>
       </button>
     </p>
