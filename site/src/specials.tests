@@ -16,7 +16,7 @@ import ./testing/page {
 import ./testing/picture { brightness, color, colors_along, is_yellow, look_after, shows_near }
 import ./testing/visits {
   first_special_at, fourth_friday_at_11, last_special_offered, last_special_taken, play_until,
-  visit_with_ribbons,
+  visit_at, visit_with_ribbons,
 }
 
 with test_tabs
@@ -126,6 +126,17 @@ test "order 1 is taken, planned and filled, through two reloads, and then order 
   tab.click(take_it)
   expect card(tab)[2..4] == ["3 pears for Friday 11:00", "Ribbons still to tie: 3 pears"]
   expect tab.count(css(".report")) == 0 and coins(tab) == "179"
+}
+
+test "README.md's first game wins a rosette, at whichever hour of Monday the player pauses" {
+  set_time_limit(120s)
+  var visit = visit_at(each(6..=23) * hour)
+  visit.has_help = false
+  visit.take_special()
+  for tray in [at(2, 10), at(5, 10)] { expect visit.set_ribbon(tray, true) is none }
+  expect verdict(open_stall(:no_gpu, kept: text_of(visit))) == sure_verdict
+  play_until(edit visit, wednesday_at_11)
+  expect visit.market.cook.rosettes == 1
 }
 
 test "the last order's ribbons are counted as so many of each kind, until one is tied" {
