@@ -190,6 +190,9 @@ fn Hand.touch(edit self, tray: Tray, edit visit: Session) {
   }
 
   now = visit.glimpse(tray)
+
+  // Taking this one step back would give the layout that there was.
+  prove visit.market.layout().without_one(:changed(was, now), now.time) == old visit.market.layout()
   if now != was { @history.note(:changed(was, now), visit.market) }
 }
 
